@@ -1,3 +1,31 @@
 // Checks long text against a short script of expected, adjacent, unordered and forbidden lines.
 
 pub module
+
+import scan { LineIndex }
+
+import ./src/explain
+import ./src/judge
+import ./src/report
+import ./src/script as scripts
+import ./src/span
+
+pub type ScriptError = scripts.ScriptError
+pub type Verdict = report.Verdict
+pub type Failure = report.Failure
+pub type Problem = judge.Problem
+pub type Line = report.Line
+pub type Region = report.Region
+pub type Span = span.Span
+
+// A script that has been read, and can check any number of texts.
+pub type Script { section: scripts.Section }
+
+pub fn Script.parse(source: Str) -> Script fails ScriptError {
+  Script { section: scripts.parse(source) }
+}
+
+pub fn Script.check(self, text: Str) -> Verdict {
+  outcome = judge.judge(@section, text, Span { start: 0, end: text.size })
+  explain.verdict(outcome, LineIndex.new(text))
+}

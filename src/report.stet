@@ -1,0 +1,34 @@
+// What a caller is told about a text, as data and in words.
+import scan { Position }
+
+import ./judge { Problem }
+import ./span { Span }
+
+pub data Verdict {
+  // The bytes that each expected check matched, in the script's order. After a failure, only the
+  // checks that were placed are here.
+  matches: List<Span>,
+  failure: Failure?,
+}
+
+// The first check that wasn't met.
+pub data Failure { problem: Problem, check: Line, region: Region }
+
+// A line of the script or of the text. Lines and columns are counted from 1.
+pub data Line { number: Int, text: Text }
+
+// The part of the text that was searched, from `start` up to, but not including, `end`.
+pub data Region { start: Position, end: Position }
+
+Failure is Shown {
+  fn text(self) -> Text {
+    Region { start, end } = @region
+    [
+      "script line {@check.number}: {describe(@problem)}",
+      "  {@check.text}",
+      "searched from {start.line}:{start.column} to {end.line}:{end.column}",
+    ].join("\n")
+  }
+}
+
+table describe(problem: Problem) -> Str { :not_found => "this wasn't found" }

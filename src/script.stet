@@ -1,0 +1,45 @@
+// A script, and how it's read. Each line is blank, a comment or `keyword: pattern`.
+import ./pattern as patterns { Pattern }
+
+pub type Keyword = check
+
+pub data Check { line: Int, source: Text, keyword: Keyword, pattern: Pattern }
+
+pub data Section {
+  // The checks that have to match, in the script's order.
+  expected: List<Check> = [],
+}
+
+// Why a script was refused, and at which of its lines, counted from 1.
+pub data ScriptError { line: Int, reason: Text }
+
+ScriptError is Shown {
+  fn text(self) -> Text { "script line {@line}: {@reason}" }
+}
+
+pub fn parse(script: Str) -> Section fails ScriptError {
+  var section = Section {}
+  for index, line in script.lines() {
+    source = line.trim()
+    if source.is_empty() or source.starts_with("#") { continue }
+    section.expected.push(parse_check(source, index + 1))
+  }
+
+  if section.expected.is_empty() { fail ScriptError { line: 1, reason: "there are no checks" } }
+
+  section
+}
+
+fn parse_check(source: Str, line: Int) -> Check fails ScriptError {
+  (word, rest) = source.cut(':')
+
+  // If other lines were ignored, a mistyped keyword would turn its check off.
+  keyword = Keyword.from_name(word) else {
+    keywords = Keyword.all.map(each => "{each.name}:").join(" ")
+    fail ScriptError { line, reason: "a line has to begin with # or one of {keywords}" }
+  }
+
+  pattern_source = rest else fail ScriptError { line, reason: "`{word}` needs a colon after it" }
+  pattern = patterns.parse(pattern_source) catch e { fail ScriptError { line, reason: e.reason } }
+  Check { line, source, keyword, pattern }
+}

@@ -1,0 +1,19 @@
+fn refusal(script: Str) -> Text {
+  _ = parse(script) catch e { return "{e}" }
+  "accepted"
+}
+
+test "blank lines, comments and indentation are allowed" {
+  expect refusal("# The prologue\r\n\r\n  check: push\r\n") == "accepted"
+}
+
+test "a line that isn't a check is refused, and not skipped" {
+  expect refusal("check: a\n{each("chek: b", "CHECK: b", "check b", "b")}")
+    .starts_with("script line 2: a line has to begin with # or one of check:")
+  expect refusal("check") == "script line 1: `check` needs a colon after it"
+  expect refusal("\ncheck:") == "script line 2: there's nothing to look for"
+}
+
+test "a script with no checks is refused, since any text would pass" {
+  expect refusal(each("", "# check: a")) == "script line 1: there are no checks"
+}
