@@ -1,10 +1,10 @@
 // Decides whether a stretch of text meets a section's checks.
 import ./script { Check, Section }
 import ./search { Match, first_match }
-import ./span { Span }
+import ./span { Span, next_line_start }
 
 // Why a check wasn't met.
-pub type Problem = not_found
+pub type Problem = not_found | not_on_next_line
 
 pub data Fault { check: Check, problem: Problem, region: Span }
 
@@ -16,15 +16,54 @@ pub data Outcome {
 
 pub fn judge(section: Section, text: [u8], extent: Span) -> Outcome {
   var outcome = Outcome {}, rest = extent
-  for check in section.expected {
-    found = first_match(check.pattern, text, rest) else {
-      outcome.fault = Fault { check, problem: :not_found, region: rest }
-      break
-    }
-
-    rest.start = found.end
-    outcome.matches.push(found)
+  while outcome.fault is none and outcome.matches.size < section.expected.size {
+    checks = section.expected[outcome.matches.size..]
+    step = place_run(checks[..step_size(checks)], text, rest)
+    for found in step.matches { rest.start = max(rest.start, found.end) }
+    outcome.matches.extend(step.matches)
+    outcome.fault = step.fault
   }
 
   outcome
+}
+
+// Returns how many checks at the front of the list are placed together.
+fn step_size(checks: [Check]) -> Size {
+  1 + (checks[1..].find_where(check => check.keyword != :next) else checks.size - 1)
+}
+
+// Places a check and the adjacent checks that follow it, at the first line where they all fit. If
+// there's no such line, the fault is that of the earliest attempt that got furthest.
+fn place_run(checks: [Check], text: [u8], region: Span) -> Outcome {
+  var best = Outcome { fault: Fault { check: checks[0], problem: :not_found, region } }
+  var rest = region
+  while first_match(checks[0].pattern, text, rest) is some(found) {
+    below = place_adjacent(checks[1..], text, Span { start: found.end, end: region.end })
+    if below.fault is none or below.matches.size >= best.matches.size {
+      best = Outcome { matches: [found] + below.matches, fault: below.fault }
+    }
+
+    if best.fault is none { break }
+    rest.start = next_line_start(text, found.start)
+  }
+
+  best
+}
+
+// Places checks on consecutive lines. The region begins where the previous match ended.
+fn place_adjacent(checks: [Check], text: [u8], region: Span) -> Outcome {
+  var matches = List<Match>(), previous_end = region.start
+  for check in checks {
+    start = next_line_start(text, previous_end - 1)
+    line = Span { start, end: min(next_line_start(text, start), region.end) }
+    found = first_match(check.pattern, text, line) else return Outcome {
+      matches,
+      fault: Fault { check, problem: :not_on_next_line, region: line },
+    }
+
+    previous_end = found.end
+    matches.push(found)
+  }
+
+  Outcome { matches }
 }

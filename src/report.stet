@@ -31,4 +31,7 @@ Failure is Shown {
   }
 }
 
-table describe(problem: Problem) -> Str { :not_found => "this wasn't found" }
+table describe(problem: Problem) -> Str {
+  :not_found        => "this wasn't found"
+  :not_on_next_line => "this isn't on the line after the previous match"
+}

@@ -1,7 +1,7 @@
 // A script, and how it's read. Each line is blank, a comment or `keyword: pattern`.
 import ./pattern as patterns { Pattern }
 
-pub type Keyword = check
+pub type Keyword = check | next
 
 pub data Check { line: Int, source: Text, keyword: Keyword, pattern: Pattern }
 
@@ -22,12 +22,20 @@ pub fn parse(script: Str) -> Section fails ScriptError {
   for index, line in script.lines() {
     source = line.trim()
     if source.is_empty() or source.starts_with("#") { continue }
-    section.expected.push(parse_check(source, index + 1))
+    section.add(parse_check(source, index + 1))
   }
 
   if section.expected.is_empty() { fail ScriptError { line: 1, reason: "there are no checks" } }
 
   section
+}
+
+fn Section.add(edit self, take check: Check) fails ScriptError {
+  if check.keyword == :next and @expected.is_empty() {
+    fail ScriptError { line: check.line, reason: "`next:` needs a match before it" }
+  }
+
+  @expected.push(check)
 }
 
 fn parse_check(source: Str, line: Int) -> Check fails ScriptError {

@@ -17,3 +17,7 @@ test "a line that isn't a check is refused, and not skipped" {
 test "a script with no checks is refused, since any text would pass" {
   expect refusal(each("", "# check: a")) == "script line 1: there are no checks"
 }
+
+test "an adjacent check needs something to be adjacent to" {
+  expect refusal("next: a") == "script line 1: `next:` needs a match before it"
+}

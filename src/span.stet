@@ -2,3 +2,8 @@
 
 // The bytes from `start` up to, but not including, `end`.
 pub data Span { start: Size, end: Size }
+
+// Returns where the line after the one that holds `at` begins, or the end of the text.
+pub fn next_line_start(text: [u8], at: Size) -> Size {
+  if text[at..].find('\n') is some(offset) { at + offset + 1 } else { text.size }
+}

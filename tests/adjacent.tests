@@ -1,0 +1,23 @@
+import ./helpers { outcome, starts }
+
+test "an adjacent check matches on the very next line, and on no other" {
+  script = "check: cmp\nnext: jne"
+  expect outcome(script, each("cmp a\n  jne b", "cmp\r\njne\r\n")) == "ok"
+  expect outcome(script, each("cmp jne", "cmp\n\njne", "cmp\nnop\njne", "jne\ncmp\n"))
+    == "2 not_on_next_line"
+}
+
+test "a run of adjacent checks matches at the first place where all of it fits" {
+  expect starts("check: a\nnext: b\nnext: c", "a\nb\na\nb\nc\na\nb\nc") == [4, 6, 8]
+}
+
+test "a run that fits nowhere is blamed where it first got furthest" {
+  script = "check: a\nnext: b\nnext: c"
+  text = "a\nx\na\nb\nx\na\nb\na"
+  expect outcome(script, text) == "3 not_on_next_line"
+  expect starts(script, text) == [4, 6]
+}
+
+test "the check after a run comes after all of it" {
+  expect outcome("check: a\nnext: b\ncheck: c", "a c\nb") == "3 not_found"
+}
