@@ -4,7 +4,7 @@ import ./search { Match, first_match }
 import ./span { Span, next_line_start }
 
 // Why a check wasn't met.
-pub type Problem = not_found | not_on_next_line
+pub type Problem = not_found | not_on_next_line | forbidden
 
 pub data Fault { check: Check, problem: Problem, region: Span }
 
@@ -15,6 +15,31 @@ pub data Outcome {
 }
 
 pub fn judge(section: Section, text: [u8], extent: Span) -> Outcome {
+  var outcome = place_expected(section, text, extent)
+  for ban in section.forbidden {
+    // If the check after a ban didn't match, there's no saying how far the ban reaches.
+    if outcome.fault is not none and ban.after >= outcome.matches.size { break }
+
+    region = between_neighbors(outcome.matches, ban.after, extent)
+    if first_match(ban.check.pattern, text, region) is not none {
+      outcome.fault = Fault { check: ban.check, problem: :forbidden, region }
+      break
+    }
+  }
+
+  outcome
+}
+
+// Returns the text between the first `count` matches and the others.
+fn between_neighbors(matches: [Match], count: Size, extent: Span) -> Span {
+  var region = extent
+  for found in matches[..count] { region.start = max(region.start, found.end) }
+  for found in matches[count..] { region.end = min(region.end, found.start) }
+  region
+}
+
+// Bans have no say in where the expected checks match, so that a match can't be moved to hide one.
+fn place_expected(section: Section, text: [u8], extent: Span) -> Outcome {
   var outcome = Outcome {}, rest = extent
   while outcome.fault is none and outcome.matches.size < section.expected.size {
     checks = section.expected[outcome.matches.size..]

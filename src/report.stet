@@ -34,4 +34,5 @@ Failure is Shown {
 table describe(problem: Problem) -> Str {
   :not_found        => "this wasn't found"
   :not_on_next_line => "this isn't on the line after the previous match"
+  :forbidden        => "this is forbidden here, but was found"
 }

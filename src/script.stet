@@ -1,14 +1,22 @@
 // A script, and how it's read. Each line is blank, a comment or `keyword: pattern`.
 import ./pattern as patterns { Pattern }
 
-pub type Keyword = check | next
+pub table Keyword | word: Str {
+  check           | "check"
+  next            | "next"
+  forbid          | "not"
+}
 
 pub data Check { line: Int, source: Text, keyword: Keyword, pattern: Pattern }
 
 pub data Section {
   // The checks that have to match, in the script's order.
   expected: List<Check> = [],
+  forbidden: List<Ban> = [],
 }
+
+// A `not:` check, and how many expected checks come before it.
+pub data Ban { check: Check, after: Size }
 
 // Why a script was refused, and at which of its lines, counted from 1.
 pub data ScriptError { line: Int, reason: Text }
@@ -25,7 +33,9 @@ pub fn parse(script: Str) -> Section fails ScriptError {
     section.add(parse_check(source, index + 1))
   }
 
-  if section.expected.is_empty() { fail ScriptError { line: 1, reason: "there are no checks" } }
+  if section.expected.is_empty() and section.forbidden.is_empty() {
+    fail ScriptError { line: 1, reason: "there are no checks" }
+  }
 
   section
 }
@@ -35,15 +45,19 @@ fn Section.add(edit self, take check: Check) fails ScriptError {
     fail ScriptError { line: check.line, reason: "`next:` needs a match before it" }
   }
 
-  @expected.push(check)
+  if check.keyword == :forbid {
+    @forbidden.push(Ban { check, after: @expected.size })
+  } else {
+    @expected.push(check)
+  }
 }
 
 fn parse_check(source: Str, line: Int) -> Check fails ScriptError {
   (word, rest) = source.cut(':')
 
   // If other lines were ignored, a mistyped keyword would turn its check off.
-  keyword = Keyword.from_name(word) else {
-    keywords = Keyword.all.map(each => "{each.name}:").join(" ")
+  keyword = Keyword.all.first_where(each => each.word == word) else {
+    keywords = Keyword.all.map(each => "{each.word}:").join(" ")
     fail ScriptError { line, reason: "a line has to begin with # or one of {keywords}" }
   }
 

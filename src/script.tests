@@ -20,4 +20,5 @@ test "a script with no checks is refused, since any text would pass" {
 
 test "an adjacent check needs something to be adjacent to" {
   expect refusal("next: a") == "script line 1: `next:` needs a match before it"
+  expect refusal("not: a\nnext: b") == "script line 2: `next:` needs a match before it"
 }

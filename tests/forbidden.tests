@@ -1,0 +1,39 @@
+import ./helpers { outcome }
+
+test "a forbidden fragment counts only between its neighbors" {
+  script = "check: begin\nnot: spill\ncheck: end"
+  expect outcome(script, "spill\nbegin\nend\nspill") == "ok"
+  expect outcome(script, "spill begin end spill") == "ok"
+  expect outcome(script, each("begin\nspill\nend", "beginspillend")) == "2 forbidden"
+}
+
+test "a forbidden fragment that overlaps a neighbor isn't between them" {
+  expect outcome("check: ab\nnot: {each("bc", "cd")}\ncheck: de", "abcde") == "ok"
+}
+
+test "where it has no neighbor, a ban reaches the edge of the text" {
+  expect outcome("not: x\ncheck: a", "x\na") == "1 forbidden"
+  expect outcome("not: x\ncheck: a", "a\nx") == "ok"
+  expect outcome("check: a\nnot: x", "a\n\nx") == "2 forbidden"
+  expect outcome("not: x", "a\nx") == "1 forbidden"
+  expect outcome("not: x", "") == "ok"
+}
+
+test "every one of several bans counts" {
+  expect outcome("check: a\nnot: x\nnot: y\ncheck: b", "a y b") == "3 forbidden"
+}
+
+test "a match isn't moved to get past a forbidden fragment" {
+  expect outcome("check: a\nnot: x\ncheck: b", "a x a b") == "2 forbidden"
+}
+
+test "a ban between adjacent checks leaves them adjacent" {
+  script = "check: a\nnot: x\nnext: b"
+  expect outcome(script, "x a\nb x") == "ok"
+  expect outcome(script, each("a x\nb", "a\nx b")) == "2 forbidden"
+}
+
+test "a ban is judged only if both of its neighbors matched" {
+  expect outcome("check: a\nnot: x\ncheck: b", "a x") == "3 not_found"
+  expect outcome("not: x\ncheck: a\ncheck: b", "x a") == "1 forbidden"
+}
