@@ -9,7 +9,7 @@ pub type Problem = not_found | not_on_next_line | forbidden
 pub data Fault { check: Check, problem: Problem, region: Span }
 
 pub data Outcome {
-  // Where each expected check matched, in the script's order, up to the one that didn't.
+  // Where each expected check matched, in the script's order, up to the step that didn't fit.
   matches: List<Match> = [],
   fault: Fault? = none,
 }
@@ -41,12 +41,15 @@ fn between_neighbors(matches: [Match], count: Size, extent: Span) -> Span {
 // Bans have no say in where the expected checks match, so that a match can't be moved to hide one.
 fn place_expected(section: Section, text: [u8], extent: Span) -> Outcome {
   var outcome = Outcome {}, rest = extent
-  while outcome.fault is none and outcome.matches.size < section.expected.size {
+  while outcome.matches.size < section.expected.size {
     checks = section.expected[outcome.matches.size..]
-    step = place_run(checks[..step_size(checks)], text, rest)
-    for found in step.matches { rest.start = max(rest.start, found.end) }
-    outcome.matches.extend(step.matches)
-    outcome.fault = step.fault
+    step = place_run(checks[..step_size(checks)], text, rest) catch fault {
+      outcome.fault = fault
+      break
+    }
+
+    for found in step { rest.start = max(rest.start, found.end) }
+    outcome.matches.extend(step)
   }
 
   outcome
@@ -59,36 +62,36 @@ fn step_size(checks: [Check]) -> Size {
 
 // Places a check and the adjacent checks that follow it, at the first line where they all fit. If
 // there's no such line, the fault is that of the earliest attempt that got furthest.
-fn place_run(checks: [Check], text: [u8], region: Span) -> Outcome {
-  var best = Outcome { fault: Fault { check: checks[0], problem: :not_found, region } }
-  var rest = region
+fn place_run(checks: [Check], text: [u8], region: Span) -> List<Match> fails Fault {
+  var best = List<Match>(), rest = region
   while first_match(checks[0].pattern, text, rest) is some(found) {
-    below = place_adjacent(checks[1..], text, Span { start: found.end, end: region.end })
-    if below.fault is none or below.matches.size >= best.matches.size {
-      best = Outcome { matches: [found] + below.matches, fault: below.fault }
-    }
-
-    if best.fault is none { break }
+    attempt =
+      [found] + place_adjacent(checks[1..], text, Span { start: found.end, end: region.end })
+    if attempt.size == checks.size { return attempt }
+    if attempt.size > best.size { best = attempt }
     rest.start = next_line_start(text, found.start)
   }
 
-  best
+  last = best.last() else fail Fault { check: checks[0], problem: :not_found, region }
+  line = line_below(text, Span { start: last.end, end: region.end })
+  fail Fault { check: checks[best.size], problem: :not_on_next_line, region: line }
 }
 
-// Places checks on consecutive lines. The region begins where the previous match ended.
-fn place_adjacent(checks: [Check], text: [u8], region: Span) -> Outcome {
-  var matches = List<Match>(), previous_end = region.start
+// Places checks on consecutive lines, and stops at the first that doesn't match. The region begins
+// where the previous match ended.
+fn place_adjacent(checks: [Check], text: [u8], region: Span) -> List<Match> {
+  var matches = List<Match>(), rest = region
   for check in checks {
-    start = next_line_start(text, previous_end - 1)
-    line = Span { start, end: min(next_line_start(text, start), region.end) }
-    found = first_match(check.pattern, text, line) else return Outcome {
-      matches,
-      fault: Fault { check, problem: :not_on_next_line, region: line },
-    }
-
-    previous_end = found.end
+    found = first_match(check.pattern, text, line_below(text, rest)) else break
+    rest.start = found.end
     matches.push(found)
   }
 
-  Outcome { matches }
+  matches
+}
+
+// Returns the line below a match, given the region that follows the match.
+fn line_below(text: [u8], region: Span) -> Span {
+  start = next_line_start(text, region.start - 1)
+  Span { start, end: min(next_line_start(text, start), region.end) }
 }

@@ -37,3 +37,7 @@ test "a ban is judged only if both of its neighbors matched" {
   expect outcome("check: a\nnot: x\ncheck: b", "a x") == "3 not_found"
   expect outcome("not: x\ncheck: a\ncheck: b", "x a") == "1 forbidden"
 }
+
+test "the start of a run that didn't fit isn't a neighbor" {
+  expect outcome("not: x\ncheck: a\nnext: b", "x a") == "3 not_on_next_line"
+}
