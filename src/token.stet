@@ -1,0 +1,90 @@
+// The words and numbers that placeholders stand for.
+import big { Integer }
+import unicode
+
+pub type Kind = word | int | hex
+
+// Numbers are compared by value, and can be of any size.
+pub type Value = word(Text) | number(Integer)
+
+const ascii_word = ascii_set_where(c => c is 'a'..='z' | 'A'..='Z' | '0'..='9' | '_')
+const decimal_digit = ascii_set("0123456789")
+const hex_digit = ascii_set("0123456789abcdefABCDEF")
+
+// Returns where the longest token of this kind that begins at `start` ends.
+pub fn Kind.end_from(self, text: [u8], start: Size) -> Size? {
+  body = start + @prefix_size(text[start..])
+  end = match self {
+    :word => word_end(text, body)
+    :int => text.skip(body, decimal_digit)
+    :hex => text.skip(body, hex_digit)
+  }
+
+  if end > body { end } else { none }
+}
+
+// Whether a token that begins here would be the tail of a longer one, like the 5 of r5, 1.5 or -5.
+pub fn Kind.is_tail(self, text: [u8], start: Size) -> Bool {
+  before = text[..start]
+  if ends_in_word(before) { return true }
+  if self != :int { return false }
+
+  match before {
+    [.., digit, '.'] => digit.is_digit()
+
+    // After a word, as in 3-5, it's a dash and not a sign.
+    [.., '-'] => text.get(start) != '-' and not ends_in_word(before[..start - 1])
+    else => false
+  }
+}
+
+// Whether a token that ends here would be the head of a longer one, like the 1 of 1st or 1.5.
+pub fn Kind.is_head(self, text: [u8], end: Size) -> Bool {
+  if text.decode_char(end) is some((next, _)) and is_word_char(next) { return true }
+  self == :int and text[end..] is ['.', digit, ..] and digit.is_digit()
+}
+
+// Whether this byte would be read as one more digit of a number of this kind.
+pub fn Kind.has_digit(self, byte: u8) -> Bool {
+  match self {
+    :word => false
+    :int => decimal_digit.has(byte)
+    :hex => hex_digit.has(byte)
+  }
+}
+
+// Returns the value of a token that `end_from` found.
+pub fn Kind.value_of(self, token: [u8]) -> Value {
+  spelling = token.utf8() else panic("a token is made of whole characters")
+  number = match self {
+    :word => return :word(spelling)
+    :int => Integer.parse_radix(spelling, 10, spelling.size)
+    :hex => Integer.parse_radix(spelling[@prefix_size(token)..], 16, spelling.size)
+  }
+
+  :number(number else panic("a number's token is made of digits"))
+}
+
+// Returns the size of a leading - or 0x.
+fn Kind.prefix_size(self, text: [u8]) -> Size {
+  if self == :int and text is ['-', ..] { return 1 }
+  if self == :hex and text is ['0', 'x' | 'X', digit, ..] and hex_digit.has(digit) { return 2 }
+  0
+}
+
+fn word_end(text: [u8], start: Size) -> Size {
+  var at = text.skip(start, ascii_word)
+  while text.decode_char(at) is some((next, size)) and is_word_char(next) { at += size }
+  at
+}
+
+fn ends_in_word(text: [u8]) -> Bool {
+  // Bytes from 0x80 to 0xbf continue a character.
+  start = text.find_last_where(byte => byte is not 0x80..=0xbf) else return false
+  text.decode_char(start) is some((last, _)) and is_word_char(last)
+}
+
+fn is_word_char(c: Char) -> Bool {
+  if Int(c) < 0x80 { return ascii_word.has(u8(Int(c))) }
+  unicode.is_letter(c) or unicode.category(c) is :nonspacing_mark | :spacing_mark | :decimal_number
+}
