@@ -1,4 +1,5 @@
 // Decides whether a stretch of text meets a section's checks.
+import ./names { Values }
 import ./script { Check, Section }
 import ./search { Match, first_match }
 import ./span { Span, next_line_start }
@@ -11,6 +12,7 @@ pub data Fault { check: Check, problem: Problem, region: Span }
 pub data Outcome {
   // Where each expected check matched, in the script's order, up to the step that didn't fit.
   matches: List<Match> = [],
+  values: Values = Map(),
   fault: Fault? = none,
 }
 
@@ -21,7 +23,7 @@ pub fn judge(section: Section, text: [u8], extent: Span) -> Outcome {
     if outcome.fault is not none and ban.after >= outcome.matches.size { break }
 
     region = between_neighbors(outcome.matches, ban.after, extent)
-    if first_match(ban.check.pattern, text, region) is not none {
+    if first_match(ban.check.pattern, text, region, outcome.values) is not none {
       outcome.fault = Fault { check: ban.check, problem: :forbidden, region }
       break
     }
@@ -43,7 +45,7 @@ fn place_expected(section: Section, text: [u8], extent: Span) -> Outcome {
   var outcome = Outcome {}, rest = extent
   while outcome.matches.size < section.expected.size {
     checks = section.expected[outcome.matches.size..]
-    step = place_run(checks[..step_size(checks)], text, rest) catch fault {
+    step = place_run(checks[..step_size(checks)], text, rest, edit outcome.values) catch fault {
       outcome.fault = fault
       break
     }
@@ -62,11 +64,13 @@ fn step_size(checks: [Check]) -> Size {
 
 // Places a check and the adjacent checks that follow it, at the first line where they all fit. If
 // there's no such line, the fault is that of the earliest attempt that got furthest.
-fn place_run(checks: [Check], text: [u8], region: Span) -> List<Match> fails Fault {
+fn place_run(checks: [Check], text: [u8], region: Span, edit values: Values) -> List<Match>
+    fails Fault {
   var best = List<Match>(), rest = region
-  while first_match(checks[0].pattern, text, rest) is some(found) {
-    attempt =
-      [found] + place_adjacent(checks[1..], text, Span { start: found.end, end: region.end })
+  while first_match(checks[0].pattern, text, rest, values) is some(found) {
+    remember(found, edit values)
+    attempt = [found]
+      + place_adjacent(checks[1..], text, Span { start: found.end, end: region.end }, edit values)
     if attempt.size == checks.size { return attempt }
     if attempt.size > best.size { best = attempt }
     rest.start = next_line_start(text, found.start)
@@ -79,10 +83,11 @@ fn place_run(checks: [Check], text: [u8], region: Span) -> List<Match> fails Fau
 
 // Places checks on consecutive lines, and stops at the first that doesn't match. The region begins
 // where the previous match ended.
-fn place_adjacent(checks: [Check], text: [u8], region: Span) -> List<Match> {
+fn place_adjacent(checks: [Check], text: [u8], region: Span, edit values: Values) -> List<Match> {
   var matches = List<Match>(), rest = region
   for check in checks {
-    found = first_match(check.pattern, text, line_below(text, rest)) else break
+    found = first_match(check.pattern, text, line_below(text, rest), values) else break
+    remember(found, edit values)
     rest.start = found.end
     matches.push(found)
   }
@@ -94,4 +99,8 @@ fn place_adjacent(checks: [Check], text: [u8], region: Span) -> List<Match> {
 fn line_below(text: [u8], region: Span) -> Span {
   start = next_line_start(text, region.start - 1)
   Span { start, end: min(next_line_start(text, start), region.end) }
+}
+
+fn remember(found: Match, edit values: Values) {
+  for binding in found.bindings { values[binding.slot] = binding.value }
 }

@@ -1,8 +1,25 @@
 fn refusal(source: Str) -> Text {
-  _ = parse(source) catch e { return e.reason }
+  var scope = Scope {}
+  _ = parse(source, 1, edit scope) catch e { return e.reason }
   "accepted"
 }
 
 test "an empty pattern is refused, since it would match anywhere" {
   expect refusal(each("", " \t")) == "there's nothing to look for"
+}
+
+test "a placeholder that makes no sense is refused, and not taken as plain text" {
+  expect refusal("[[a:word") == "a [[ isn't closed"
+  expect refusal("[[1]]") == "[[1]] isn't a placeholder"
+  expect refusal("[[a:float]]") == "in [[a:float]], the kind has to be word, int or hex"
+  expect refusal("[[a]] [[a:word]]") == "`a` hasn't been captured"
+  expect refusal("[[a:word]] [[a+1]]") == "`a` is a word, so it can't have an offset"
+
+  suffix = each("*2", "+", "+-1", "+b", "é")
+  expect refusal("[[a:int]] [[a{suffix}]]") == "`{suffix}` isn't an offset, such as +4 or -0x10"
+}
+
+test "parts that would run into each other are refused" {
+  expect refusal(each("[[a:word]][[b:int]]", "[[a:int]][[b:hex]]", "[[a:int]]0", "[[a:hex]]f"))
+    == "there's no telling where one part ends and the next begins"
 }

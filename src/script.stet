@@ -1,4 +1,5 @@
 // A script, and how it's read. Each line is blank, a comment or `keyword: pattern`.
+import ./names { Scope }
 import ./pattern as patterns { Pattern }
 
 pub table Keyword | word: Str {
@@ -26,11 +27,11 @@ ScriptError is Shown {
 }
 
 pub fn parse(script: Str) -> Section fails ScriptError {
-  var section = Section {}
+  var section = Section {}, scope = Scope {}
   for index, line in script.lines() {
     source = line.trim()
     if source.is_empty() or source.starts_with("#") { continue }
-    section.add(parse_check(source, index + 1))
+    section.add(parse_check(source, index + 1, edit scope))
   }
 
   if section.expected.is_empty() and section.forbidden.is_empty() {
@@ -52,7 +53,7 @@ fn Section.add(edit self, take check: Check) fails ScriptError {
   }
 }
 
-fn parse_check(source: Str, line: Int) -> Check fails ScriptError {
+fn parse_check(source: Str, line: Int, edit scope: Scope) -> Check fails ScriptError {
   (word, rest) = source.cut(':')
 
   // If other lines were ignored, a mistyped keyword would turn its check off.
@@ -62,6 +63,13 @@ fn parse_check(source: Str, line: Int) -> Check fails ScriptError {
   }
 
   pattern_source = rest else fail ScriptError { line, reason: "`{word}` needs a colon after it" }
-  pattern = patterns.parse(pattern_source) catch e { fail ScriptError { line, reason: e.reason } }
+
+  // A forbidden fragment has no match to capture from, so its names end with its line.
+  outer_names = if keyword == :forbid { some(scope.visible) } else { none }
+  pattern = patterns.parse(pattern_source, line, edit scope) catch e {
+    fail ScriptError { line, reason: e.reason }
+  }
+
+  if outer_names is some(visible) { scope.visible = visible }
   Check { line, source, keyword, pattern }
 }

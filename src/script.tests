@@ -22,3 +22,8 @@ test "an adjacent check needs something to be adjacent to" {
   expect refusal("next: a") == "script line 1: `next:` needs a match before it"
   expect refusal("not: a\nnext: b") == "script line 2: `next:` needs a match before it"
 }
+
+test "a name that's captured in a ban can't be used after it" {
+  expect refusal("not: [[r:word]], [[r]]\ncheck: [[r]]")
+    == "script line 2: `r` hasn't been captured"
+}

@@ -1,15 +1,19 @@
 // Finds a pattern in a region of the text. A match never continues onto another line.
-import ./pattern { Pattern, Piece, blank }
+import ./names { Slot, Values }
+import ./pattern { Pattern, Piece, Role, blank }
 import ./span { Span }
+import ./token { Kind, Value }
 
-pub data Match { start: Size, end: Size } where start < end
+pub data Match { start: Size, end: Size, bindings: List<Binding> } where start < end
+pub data Binding { slot: Slot, value: Value }
 
 // Returns the leftmost match that lies wholly inside the region.
-pub fn first_match(pattern: Pattern, text: [u8], region: Span) -> Match? {
+pub fn first_match(pattern: Pattern, text: [u8], region: Span, known: Values) -> Match? {
+  var search = Search { pieces: pattern.pieces, text, limit: region.end, known }
   var from = region.start
   while next_start(pattern, text, from, region.end) is some(start) {
-    if match_pieces(pattern.pieces, text, start) is some(end) and end <= region.end {
-      return Match { start, end }
+    if search.match_from(0, start) is some(end) {
+      return Match { start, end, bindings: search.bindings }
     }
 
     from = start + 1
@@ -21,28 +25,79 @@ pub fn first_match(pattern: Pattern, text: [u8], region: Span) -> Match? {
 // Skips the positions at which the pattern's first piece can't match.
 fn next_start(pattern: Pattern, text: [u8], from: Size, end: Size) -> Size? {
   if from >= end { return none }
-
-  match pattern.pieces[0] {
-    :literal(literal) => from + try text[from..end].find_bytes(literal)
-    :blanks => from
-  }
+  :literal(literal) = pattern.pieces[0] else return from
+  from + try text[from..end].find_bytes(literal)
 }
 
-// Returns where the pieces end, if they match at `start`.
-fn match_pieces(pieces: [Piece], text: [u8], start: Size) -> Size? {
+// `text` is all of the text, and not just the region, so that the region's edge can't make part of
+// a word look like a whole one.
+type Search {
+  pieces: [Piece],
+  text: [u8],
+  limit: Size,
+  known: read Values,
+  bindings: List<Binding> = [],  // What the attempt has captured so far.
+}
+
+// Matches the pieces from `first` on, and returns where they end.
+fn Search.match_from(edit self, first: Size, start: Size) -> Size? {
   var at = start
-  for piece in pieces {
-    match piece {
+  for index in first..@pieces.size {
+    match @pieces[index] {
       :literal(literal) => {
-        if not text[at..].starts_with(literal) { return none }
+        if not @text[at..].starts_with(literal) { return none }
         at += literal.size
       }
       :blanks => {
-        if not blank.has(try text.get(at)) { return none }
-        at = text.skip(at, blank)
+        if not blank.has(try @text.get(at)) { return none }
+        at = @text.skip(at, blank)
       }
+      :token(kind, role) => return @match_token(index, at, kind, role)
     }
   }
 
-  at
+  if at <= @limit { at } else { none }
+}
+
+// A token is a whole word or number, except on a side where the pattern spells out what it touches,
+// as `r[[n:int]]` and `[[name]]_exit` do.
+fn Search.match_token(edit self, index: Size, start: Size, kind: Kind, role: Role) -> Size? {
+  if not @is_adjoining(index - 1) and kind.is_tail(@text, start) { return none }
+  longest = try kind.end_from(@text, start)
+  if not @is_adjoining(index + 1) and kind.is_head(@text, longest) { return none }
+
+  if kind == :word and @pieces.get(index + 1) is some(:literal(suffix)) {
+    for end in start + 1..longest {
+      if not @text[end..].starts_with(suffix) { continue }
+      if @bind_and_continue(index, Span { start, end }, kind, role) is some(done) { return done }
+    }
+  }
+
+  @bind_and_continue(index, Span { start, end: longest }, kind, role)
+}
+
+fn Search.is_adjoining(self, index: Int) -> Bool {
+  @pieces.get(index) is some(:literal(_) | :token(_, _))
+}
+
+fn Search.bind_and_continue(edit self, index: Size, token: Span, kind: Kind, role: Role) -> Size? {
+  count = @bindings.size
+  spelling = @text[token.start..token.end]
+  match role {
+    :anything => {}
+    :capture(slot) => @bindings.push(Binding { slot, value: kind.value_of(spelling) })
+    :reuse(slot, offset) => {
+      captured = @value_in(slot) else panic("a name is captured before it's reused")
+      if kind.value_of(spelling) != captured.plus(offset) { return none }
+    }
+  }
+
+  end = @match_from(index + 1, token.end)
+  if end is none { @bindings.truncate(count) }
+  end
+}
+
+fn Search.value_in(self, slot: Slot) -> read Value? {
+  if @bindings.first_where(binding => binding.slot == slot) is some(own) { return own.value }
+  @known.get(slot)
 }

@@ -1,9 +1,16 @@
+import ./names { Scope }
 import ./pattern as patterns
+
+fn find(source: Str, text: Str, region: Span) -> Span? {
+  var scope = Scope {}
+  found = try first_match(patterns.parse(source, 1, edit scope), text, region, Map())
+  Span { start: found.start, end: found.end }
+}
 
 // Returns the text with its first match between angle brackets.
 fn marked(source: Str, text: Str) -> Text {
   region = Span { start: 0, end: text.size }
-  found = first_match(patterns.parse(source), text, region) else return "no match"
+  found = find(source, text, region) else return "no match"
   "{text[..found.start]}<{text[found.start..found.end]}>{text[found.end..]}"
 }
 
@@ -20,8 +27,28 @@ test "a space stands for any run of spaces and tabs, but not for none or a line 
 }
 
 test "a match has to lie wholly inside the region" {
-  pattern = patterns.parse("a b")
-  expect first_match(pattern, "-a b-", Span { start: 1, end: 4 }) == Match { start: 1, end: 4 }
-  expect first_match(pattern, "-a b-", Span { start: 2, end: 5 }) is none
-  expect first_match(pattern, "-a b-", Span { start: 0, end: 3 }) is none
+  expect find("a b", "-a b-", Span { start: 1, end: 4 }) == Span { start: 1, end: 4 }
+  expect find("a b", "-a b-", Span { start: 2, end: 5 }) is none
+  expect find("a b", "-a b-", Span { start: 0, end: 3 }) is none
+}
+
+test "the region's edge doesn't make a word out of part of one" {
+  expect find("[[_:word]]", "abc", each(Span { start: 1, end: 3 }, Span { start: 0, end: 2 }))
+    is none
+}
+
+test "a placeholder takes a whole word or number" {
+  expect marked("[[_:word]],", "add r10, r2") == "add <r10,> r2"
+  expect marked("[[_:int]]", "r1 2nd 1.5 -30") == "r1 2nd 1.5 <-30>"
+  expect marked("[[[_:word]], [[_:hex]]]", "ld [sp, 0x1c]") == "ld <[sp, 0x1c]>"
+}
+
+test "a placeholder can be part of a word whose other parts are spelled out" {
+  expect marked("r[[_:int]]", "ret r12") == "ret <r12>"
+  expect marked("[[_:int]][[_:word]]", "in 12ms") == "in <12ms>"
+  expect marked("[[f:word]]_end [[f]]", "a_end_end a_end") == "<a_end_end a_end>"
+}
+
+test "a name can be reused on the line that captures it" {
+  expect marked("[[r:word]], [[r]]", "r1, r10; xr2, r2; r3, r3") == "r1, r10; xr2, r2; <r3, r3>"
 }

@@ -7,6 +7,11 @@ pub type Kind = word | int | hex
 // Numbers are compared by value, and can be of any size.
 pub type Value = word(Text) | number(Integer)
 
+// A script can't give a word an offset, so a word is returned as it is.
+pub fn Value.plus(self, offset: Integer) -> Value {
+  if self is :number(number) { :number(number.add(offset)) } else { self }
+}
+
 const ascii_word = ascii_set_where(c => c is 'a'..='z' | 'A'..='Z' | '0'..='9' | '_')
 const decimal_digit = ascii_set("0123456789")
 const hex_digit = ascii_set("0123456789abcdefABCDEF")

@@ -1,0 +1,21 @@
+// The names that a script captures.
+import ./token { Kind, Value }
+
+// Each capture in a script has a slot of its own, even if it takes over an earlier one's name. So a
+// slot's value never changes once its check has been placed.
+pub type Slot = Size
+pub type Values = Map<Slot, Value>
+
+pub data Name { text: Text, kind: Kind, line: Int }
+
+pub data Scope {
+  names: List<Name> = [],  // Indexed by slot.
+  visible: Map<Text, Slot> = Map(),
+}
+
+pub fn Scope.declare(edit self, take name: Name) -> Slot {
+  slot = @names.size
+  @visible[name.text] = slot
+  @names.push(name)
+  slot
+}

@@ -1,0 +1,40 @@
+import ./helpers { outcome, starts }
+
+test "a later check demands the same word, and not one that contains it" {
+  script = "check: load [[r:word]]\ncheck: use [[r]]"
+  expect outcome(script, "load r1\nuse r2\nuse r1") == "ok"
+  expect outcome(script, "load r1\nuse {each("r10", "r", "R1", "r1é")}") == "2 not_found"
+}
+
+test "a later check demands the same number, or an offset from it" {
+  script = "check: at [[n:int]]\ncheck: [[n]]\ncheck: [[n+4]]\ncheck: [[ n - 0x10 ]]"
+  expect outcome(script, "at 8 008 12 -8") == "ok"
+  expect outcome(script, "at 8 8 {each("120", "112", "-12", "12.5", "1.12")} -8") == "3 not_found"
+  expect outcome(script, "at 8 8 12 8") == "4 not_found"
+}
+
+test "a number of any size is exact, and doesn't wrap" {
+  script = "check: [[a:hex]]:\nnext: [[a+8]]:"
+  expect outcome(script, "0xfffffffffffffff8:\n0x10000000000000000:") == "ok"
+  expect outcome(script, "0xfffffffffffffff8:\n0x0:") == "2 not_on_next_line"
+
+  nines = "9".repeat(60)
+  expect outcome("check: [[n:int]] [[n+1]]", "{nines} 1{"0".repeat(60)}") == "ok"
+}
+
+test "capturing a name again replaces it from there on" {
+  script = "check: i=[[i:int]]\ncheck: [[i+1]] i=[[i:int]]\ncheck: end [[i]]"
+  expect outcome(script, "i=1, 2 i=7, end 7") == "ok"
+  expect outcome(script, "i=1, 2 i=7, end 1") == "3 not_found"
+}
+
+test "a ban uses the value that a name had on its own line of the script" {
+  script = "check: def [[r:word]]\nnot: kill [[r]]\ncheck: def [[r:word]]"
+  expect outcome(script, "def a, kill b, def b") == "ok"
+  expect outcome(script, "def a, kill a, def b") == "2 forbidden"
+}
+
+test "a run that moves on captures afresh" {
+  script = "check: load [[r:word]]\nnext: use [[r]]\ncheck: free [[r]]"
+  expect starts(script, "load a\nload b\nuse b\nfree a\nfree b") == [7, 14, 27]
+}
