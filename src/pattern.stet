@@ -13,11 +13,27 @@ pub type Piece =
   | literal(Text)
   | blanks  // A whole run of spaces and tabs.
   | token(Kind, Role)
+  | gap  // Any text within the line, and as little as will do.
+  | line_start
+  | line_end  // This takes the line break too, so that even an empty line has text to claim.
 
 pub type Role = anything | capture(Slot) | reuse(Slot, offset: Integer)
 
 // A pattern has at least one piece that takes some text, so none of its matches is empty.
-pub type Pattern { pub readonly pieces: List<Piece> }
+pub type Pattern {
+  pub readonly pieces: List<Piece>,
+
+  // The slots that it captures or reuses, once for each time that it does.
+  pub readonly slots: List<Slot>,
+}
+
+pub fn Pattern.repeats_a_slot(self) -> Bool {
+  @slots.any(slot => @slots.count(other => other == slot) > 1)
+}
+
+fn Piece.slot(self) -> Slot? {
+  if self is :token(_, :capture(slot) | :reuse(slot, _)) { slot } else { none }
+}
 
 pub data BadPattern { reason: Text }
 
@@ -33,9 +49,12 @@ pub fn parse(source: Str, line: Int, edit scope: Scope) -> Pattern fails BadPatt
     add(edit pieces, parse_placeholder(edit input, line, edit scope))
   }
 
-  if pieces.is_empty() { fail BadPattern { reason: "there's nothing to look for" } }
+  has_content = pieces.any(piece => piece is :literal(_) | :token(_, _))
+  if not has_content and not (pieces.has(:line_start) and pieces.has(:line_end)) {
+    fail BadPattern { reason: "there's nothing to look for" }
+  }
 
-  Pattern { pieces }
+  Pattern { pieces, slots: pieces.filter_map(piece => piece.slot()) }
 }
 
 fn add_plain_text(edit pieces: List<Piece>, text: Str) fails BadPattern {
@@ -46,9 +65,12 @@ fn add_plain_text(edit pieces: List<Piece>, text: Str) fails BadPattern {
 }
 
 fn add(edit pieces: List<Piece>, take piece: Piece) fails BadPattern {
+  // A search passes over any text anyway, so a gap adds nothing at the front or after another.
+  if piece is :gap and pieces.last() is none | some(:gap) { return }
+
   // Such a pattern could never match as it was meant to, and in a `not:` nobody would notice.
-  if pieces.last() is some(last) and runs_into(last, piece) {
-    fail BadPattern { reason: "there's no telling where one part ends and the next begins" }
+  if pieces.last() is some(last) and clash(last, piece) is some(reason) {
+    fail BadPattern { reason }
   }
 
   if piece is :literal(more) and edit pieces.last() is some(:literal(text)) {
@@ -58,23 +80,49 @@ fn add(edit pieces: List<Piece>, take piece: Piece) fails BadPattern {
   }
 }
 
-// Whether the first piece would take the text that the second is meant for.
-fn runs_into(first: Piece, second: Piece) -> Bool {
+// Says why the second piece can't follow the first, if it can't.
+fn clash(first: Piece, second: Piece) -> Str? {
+  run_together = "there's no telling where one part ends and the next begins"
   match (first, second) {
-    (:token(kind, _), :literal(text)) => kind.has_digit(text[0])
-    (:token(kind, _), :token(next_kind, _)) => kind == :word or next_kind != :word
-    else => false
+    (:line_end, _) => "[[$]] has to come last"
+    (_, :line_start) => "[[^]] has to come first"
+    (:blanks, :literal(text)) if blank.has(text[0]) => run_together
+    (:token(kind, _), :literal(text)) if kind.has_digit(text[0]) => run_together
+    (:token(kind, _), :token(next_kind, _)) if kind == :word or next_kind != :word => run_together
+    else => none
   }
 }
 
 // Reads what follows a `[[`.
 fn parse_placeholder(edit input: Scanner, line: Int, edit scope: Scope) -> Piece fails BadPattern {
+  if input.eat(`"`) { return parse_quoted(edit input) }
+
   body = input.eat_until_text("]]").trim()
   if not input.eat("]]") { fail BadPattern { reason: "a [[ isn't closed" } }
 
+  match body {
+    ".." => :gap
+    "^" => :line_start
+    "$" => :line_end
+    else => parse_token(body, line, edit scope)
+  }
+}
+
+// Reads what follows a `[["`.
+fn parse_quoted(edit input: Scanner) -> Piece fails BadPattern {
+  text = input.eat_until_text(`"]]`)
+  if not input.eat(`"]]`) { fail BadPattern { reason: `a [[" isn't closed` } }
+  if text.is_empty() {
+    fail BadPattern { reason: "there's nothing between the quotes" }
+  }
+
+  :literal(text)
+}
+
+fn parse_token(body: Str, line: Int, edit scope: Scope) -> Piece fails BadPattern {
   name = body[..body.skip(0, name_byte)]
   if name.is_empty() or name[0].is_digit() {
-    fail BadPattern { reason: "[[{body}]] isn't a placeholder" }
+    fail BadPattern { reason: "[[{body}]] isn't a placeholder (for a plain [[, write [[\"[[\"]])" }
   }
 
   rest = body[name.size..].trim()

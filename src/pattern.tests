@@ -5,12 +5,15 @@ fn refusal(source: Str) -> Text {
 }
 
 test "an empty pattern is refused, since it would match anywhere" {
-  expect refusal(each("", " \t")) == "there's nothing to look for"
+  expect refusal(each("", " \t", "[[..]]", "[[^]]", "[[$]]", "[[^]] [[..]]", "[[..]] [[$]]"))
+    == "there's nothing to look for"
 }
 
 test "a placeholder that makes no sense is refused, and not taken as plain text" {
   expect refusal("[[a:word") == "a [[ isn't closed"
-  expect refusal("[[1]]") == "[[1]] isn't a placeholder"
+  expect refusal("[[1]]") == `[[1]] isn't a placeholder (for a plain [[, write [["[["]])`
+  expect refusal(`[["a]]`) == `a [[" isn't closed`
+  expect refusal(`a[[""]]`) == "there's nothing between the quotes"
   expect refusal("[[a:float]]") == "in [[a:float]], the kind has to be word, int or hex"
   expect refusal("[[a]] [[a:word]]") == "`a` hasn't been captured"
   expect refusal("[[a:word]] [[a+1]]") == "`a` is a word, so it can't have an offset"
@@ -20,6 +23,12 @@ test "a placeholder that makes no sense is refused, and not taken as plain text"
 }
 
 test "parts that would run into each other are refused" {
-  expect refusal(each("[[a:word]][[b:int]]", "[[a:int]][[b:hex]]", "[[a:int]]0", "[[a:hex]]f"))
-    == "there's no telling where one part ends and the next begins"
+  source =
+    each("[[a:word]][[b:int]]", "[[a:int]][[b:hex]]", "[[a:int]]0", "[[a:hex]]f", `a [[" "]]`)
+  expect refusal(source) == "there's no telling where one part ends and the next begins"
+}
+
+test "an anchor has to be at its own end of the pattern" {
+  expect refusal("a[[^]]b") == "[[^]] has to come first"
+  expect refusal("a[[$]]b") == "[[$]] has to come last"
 }

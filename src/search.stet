@@ -9,7 +9,7 @@ pub data Binding { slot: Slot, value: Value }
 
 // Returns the leftmost match that lies wholly inside the region.
 pub fn first_match(pattern: Pattern, text: [u8], region: Span, known: Values) -> Match? {
-  var search = Search { pieces: pattern.pieces, text, limit: region.end, known }
+  var search = Search { pattern, text, limit: region.end, known }
   var from = region.start
   while next_start(pattern, text, from, region.end) is some(start) {
     if search.match_from(0, start) is some(end) {
@@ -32,31 +32,68 @@ fn next_start(pattern: Pattern, text: [u8], from: Size, end: Size) -> Size? {
 // `text` is all of the text, and not just the region, so that the region's edge can't make part of
 // a word look like a whole one.
 type Search {
-  pieces: [Piece],
+  pattern: read Pattern,
   text: [u8],
   limit: Size,
   known: read Values,
   bindings: List<Binding> = [],  // What the attempt has captured so far.
+
+  // For each gap, by its index, the last positions from which the rest was found not to match.
+  // Without this, `a[[..]]b[[..]]c` would take cubic time on a long line.
+  dead_ends: Map<Size, Span> = Map(),
 }
 
 // Matches the pieces from `first` on, and returns where they end.
 fn Search.match_from(edit self, first: Size, start: Size) -> Size? {
   var at = start
-  for index in first..@pieces.size {
-    match @pieces[index] {
+  for index in first..@pattern.pieces.size {
+    match @pattern.pieces[index] {
       :literal(literal) => {
         if not @text[at..].starts_with(literal) { return none }
         at += literal.size
       }
       :blanks => {
-        if not blank.has(try @text.get(at)) { return none }
         at = @text.skip(at, blank)
+
+        // Looking back lets `a [[..]] b` match "a b", where both spaces stand for the same one.
+        follows_blank = at > 0 and blank.has(@text[at - 1])
+        if not follows_blank and not @is_beside_anchor(index) { return none }
       }
       :token(kind, role) => return @match_token(index, at, kind, role)
+      :gap => return @match_gap(index, at)
+      :line_start => if at > 0 and @text[at - 1] != '\n' { return none }
+      :line_end => at += try line_break_size(@text[at..])
     }
   }
 
   if at <= @limit { at } else { none }
+}
+
+fn Search.is_beside_anchor(self, index: Size) -> Bool {
+  @pattern.pieces.get(index - 1) is some(:line_start)
+    or @pattern.pieces.get(index + 1) is some(:line_end)
+}
+
+table line_break_size(rest: [u8]) -> Size? {
+  []               => 0
+  ['\n', ..]       => 1
+  ['\r', '\n', ..] => 2
+  else             => none
+}
+
+fn Search.match_gap(edit self, index: Size, start: Size) -> Size? {
+  if @dead_ends.get(index) is some(dead) and dead.start <= start < dead.end { return none }
+
+  var at = start
+  while at <= @limit {
+    if @match_from(index + 1, at) is some(end) { return end }
+    at += 1
+    if @text.get(at - 1) == '\n' { break }
+  }
+
+  // If the rest reuses what this attempt captured, it may yet match for another attempt.
+  if not @pattern.repeats_a_slot() { @dead_ends[index] = Span { start, end: at } }
+  none
 }
 
 // A token is a whole word or number, except on a side where the pattern spells out what it touches,
@@ -66,7 +103,7 @@ fn Search.match_token(edit self, index: Size, start: Size, kind: Kind, role: Rol
   longest = try kind.end_from(@text, start)
   if not @is_adjoining(index + 1) and kind.is_head(@text, longest) { return none }
 
-  if kind == :word and @pieces.get(index + 1) is some(:literal(suffix)) {
+  if kind == :word and @pattern.pieces.get(index + 1) is some(:literal(suffix)) {
     for end in start + 1..longest {
       if not @text[end..].starts_with(suffix) { continue }
       if @bind_and_continue(index, Span { start, end }, kind, role) is some(done) { return done }
@@ -77,7 +114,7 @@ fn Search.match_token(edit self, index: Size, start: Size, kind: Kind, role: Rol
 }
 
 fn Search.is_adjoining(self, index: Int) -> Bool {
-  @pieces.get(index) is some(:literal(_) | :token(_, _))
+  @pattern.pieces.get(index) is some(:literal(_) | :token(_, _))
 }
 
 fn Search.bind_and_continue(edit self, index: Size, token: Span, kind: Kind, role: Role) -> Size? {

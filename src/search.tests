@@ -52,3 +52,42 @@ test "a placeholder can be part of a word whose other parts are spelled out" {
 test "a name can be reused on the line that captures it" {
   expect marked("[[r:word]], [[r]]", "r1, r10; xr2, r2; r3, r3") == "r1, r10; xr2, r2; <r3, r3>"
 }
+
+test "a gap takes as little as it can, and stays on its line" {
+  expect marked("f([[..]])", "f(a) g(b)") == "<f(a)> g(b)"
+  expect marked("f([[..]])", "f(a\n) f()") == "f(a\n) <f()>"
+  expect marked("[[..]]b[[..]]", "abc") == "a<b>c"
+}
+
+test "a gap between two spaces may be empty" {
+  expect marked("call [[..]] f", "call f") == "<call f>"
+  expect marked("call [[..]] f", "call fast f") == "<call f>ast f"
+  expect marked("call [[..]] f", "call xf") == "no match"
+}
+
+test "a gap goes further if that lets a name be reused" {
+  expect marked("[[a:word]] [[..]] [[a]];", "x y z y;") == "x <y z y;>"
+  expect marked("([[..]][[a:int]][[..]]=[[a]]", "(1 2 3)=2") == "<(1 2 3)=2>"
+}
+
+test "gaps don't make a long line slow" {
+  expect marked("a[[..]]a[[..]]a[[..]]b", "a".repeat(100_000)) == "no match"
+}
+
+test "anchors tie a pattern to the ends of a line" {
+  expect marked("[[^]]ret", " ret\nret") == " ret\n<ret>"
+  expect marked("ret 1[[$]]", "ret 10\nret 1") == "ret 10\n<ret 1>"
+  expect marked("ret[[$]]", "ret\r\n") == "<ret\r\n>"
+  expect marked("[[^]][[$]]", "a\n\nb") == "a\n<\n>b"
+  expect marked("[[^]][[$]]", each("", "a\n")) == "no match"
+}
+
+test "beside an anchor, a space may stand for nothing" {
+  line = each("ret", "\tret", "ret ")
+  expect marked("[[^]] ret [[$]]", "a ret\n{line}") == "a ret\n<{line}>"
+}
+
+test "quoted text is matched exactly" {
+  expect marked(`[["[[nodiscard]]"]] int`, "[[nodiscard]] int f") == "<[[nodiscard]] int> f"
+  expect marked(`[[^]][["  "]]x`, " x\n   x\n  x") == " x\n   x\n<  x>"
+}

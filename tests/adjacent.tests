@@ -23,3 +23,9 @@ test "a run that fits nowhere is blamed where it first got furthest" {
 test "the check after a run comes after all of it" {
   expect outcome("check: a\nnext: b\ncheck: c", "a c\nb") == "3 not_found"
 }
+
+test "a match that ends at a line break is still on its own line" {
+  script = "check: a[[$]]\nnext: [[^]][[$]]\nnext: b"
+  expect outcome(script, "a\n\nb") == "ok"
+  expect outcome(script, "a\n\n\nb") == "3 not_on_next_line"
+}
