@@ -1,0 +1,168 @@
+// Chooses a match for each check of an unordered group, so that no two overlap or disagree about a
+// name. That's NP-hard in general, so the search runs on a budget.
+import graph { Network }
+
+import ./search { Match }
+
+pub data Budget { steps_left: Int }
+pub data OutOfSteps {}
+
+pub fn Budget.spend(edit self, steps: Size) fails OutOfSteps {
+  if steps > @steps_left { fail OutOfSteps {} }
+  @steps_left -= steps
+}
+
+// Chooses one match from each list, or returns none if they can't be made to fit. Of the choices
+// that end earliest, it takes the one that comes first in the first list, and then in the second,
+// and so on. So the order of the lists doesn't change how much text is left for later checks.
+pub fn choose(candidates: [List<Match>], edit budget: Budget) -> List<Match>? fails OutOfSteps {
+  var solver = Solver { budget, conflicts: List.filled(candidates.size, 0) }
+  end = solver.earliest_end(candidates)
+  chosen = if end is some(limit) {
+    some(solver.first_fit(ending_by(candidates, limit)))
+  } else {
+    none
+  }
+
+  budget = solver.budget
+  chosen
+}
+
+// The matches that are still open to one check.
+type Options { check: Size, matches: List<read Match> }
+
+type Solver {
+  budget: Budget,
+
+  // How often each check has been part of a dead end. Those with the most are tried first, or else
+  // one pair that can't fit would be tried again for every placement of the unrelated checks.
+  conflicts: List<Int>,
+}
+
+fn ending_by(candidates: [List<Match>], limit: Size) -> List<Options> {
+  var all = List<Options>()
+  for check, matches in candidates {
+    var options = Options { check, matches: [] }
+    for found in matches {
+      if found.end <= limit { options.matches.push(found) }
+    }
+
+    all.push(options)
+  }
+
+  all
+}
+
+fn Solver.earliest_end(edit self, candidates: [List<Match>]) -> Size? fails OutOfSteps {
+  var ends = candidates.flat_map(matches => matches.map(found => found.end))
+  ends.sort()
+  ends.dedup()
+  if not @can_fit(ending_by(candidates, try ends.last())) { return none }
+
+  var low = 0, high = ends.size - 1
+  while low < high {
+    middle = (low + high) / 2
+    if @can_fit(ending_by(candidates, ends[middle])) { high = middle } else { low = middle + 1 }
+  }
+
+  ends[high]
+}
+
+// The checks have to be known to fit.
+fn Solver.first_fit(edit self, take all: List<Options>) -> List<Match> fails OutOfSteps {
+  var chosen = List<Match>(), open = all
+  while not open.is_empty() {
+    index = @first_that_leaves_room(open)
+    found = copy open[0].matches[index]
+    open = @narrowed(open, 0, found)
+    chosen.push(found)
+  }
+
+  chosen
+}
+
+// Returns the index of the first check's first match that lets the other checks fit.
+fn Solver.first_that_leaves_room(edit self, open: [Options]) -> Size fails OutOfSteps {
+  last = open[0].matches.size - 1
+  for index, found in open[0].matches[..last] {
+    if @can_fit(@narrowed(open, 0, found)) { return index }
+  }
+
+  last
+}
+
+fn Solver.can_fit(edit self, open: [Options]) -> Bool fails OutOfSteps {
+  if open.any(options => options.matches.is_empty()) { return false }
+  next =
+    open.find_min_by(options => (-@conflicts[options.check], options.matches.size)) else return true
+
+  for attempt, found in open[next].matches {
+    // The first attempt usually works, so this costlier test waits until it hasn't.
+    if attempt == 1 and not @has_enough_places(open) { return false }
+
+    rest = @narrowed(open, next, found)
+    if rest.first_where(options => options.matches.is_empty()) is some(starved) {
+      @conflicts[starved.check] += 1
+      @conflicts[open[next].check] += 1
+    } else if @can_fit(rest) {
+      return true
+    }
+  }
+
+  false
+}
+
+// Returns what's open to the other checks, once the one at `index` has claimed a match.
+fn Solver.narrowed(
+  edit self,
+  take open: List<Options>,
+  index: Size,
+  claimed: Match,
+) -> List<Options> fails OutOfSteps {
+  from open
+
+  _ = open.remove(index)
+  for edit options in open {
+    @budget.spend(options.matches.size)
+    options.matches.retain(found => are_compatible(found, claimed))
+  }
+
+  open
+}
+
+fn are_compatible(a: Match, b: Match) -> Bool {
+  (a.end <= b.start or b.end <= a.start)
+    and a.bindings.all(
+      mine => b.bindings.all(theirs => mine.slot != theirs.slot or mine.value == theirs.value)
+    )
+}
+
+// Sorts the matches into places, such that all of a place's matches share a byte, and asks whether
+// each check can have a place to itself. If not, they can't fit. Without this, finding that twenty
+// similar checks have only nineteen matches would take 19! attempts.
+fn Solver.has_enough_places(edit self, open: [Options]) -> Bool fails OutOfSteps {
+  var spans = List<(Size, Size, Size)>()
+  for index, options in open {
+    @budget.spend(options.matches.size * steps_to_place)
+    for found in options.matches { spans.push((found.end, found.start, index)) }
+  }
+
+  spans.sort()
+
+  // The graph's nodes are the checks and then the places.
+  var edges = List<(Int, Int)>(), nodes = open.size, place_end = 0
+  for (end, start, index) in spans {
+    if start >= place_end {
+      place_end = end
+      nodes += 1
+    }
+
+    edges.push((index, nodes - 1))
+  }
+
+  network = Network.undirected(nodes, edges) else panic("the budget keeps the graph small")
+  network.maximum_matching()[..open.size].all(edge => edge is not none)
+}
+
+// A step is one comparison of two matches, and this is roughly how many a match costs above.
+const steps_to_place = 16

@@ -1,0 +1,46 @@
+import ./search { Binding }
+
+fn at(start: Size, end: Size) -> Match { Match { start, end, bindings: [] } }
+
+fn naming(start: Size, word: Str) -> Match {
+  Match { start, end: start + 1, bindings: [Binding { slot: 0, value: :word(word) }] }
+}
+
+fn chosen_starts(candidates: [List<Match>], steps: Int = 1_000_000) -> List<Size>? {
+  var budget = Budget { steps_left: steps }
+  (try choose(candidates, edit budget)).map(found => found.start)
+}
+
+test "a check gives up its first match if another check needs it" {
+  expect chosen_starts([[at(0, 3), at(9, 12)], [at(2, 5)]]) == [9, 2]
+  expect chosen_starts([[at(0, 3)], [at(2, 5)]]) is none
+  expect chosen_starts([[at(0, 3)], []]) is none
+}
+
+test "the choice that ends earliest wins, and then the first lists get the first pick" {
+  expect chosen_starts([[at(0, 1), at(2, 3)], [at(0, 1), at(8, 9)]]) == [2, 0]
+  expect chosen_starts([[at(0, 1), at(2, 3)], [at(0, 1), at(2, 3)]]) == [0, 2]
+}
+
+test "matches have to agree about a name" {
+  expect chosen_starts([[naming(0, "a"), naming(1, "b")], [naming(2, "b")]]) == [1, 2]
+  expect chosen_starts([[naming(0, "a")], [naming(2, "b")]]) is none
+}
+
+test "too few matches for many similar checks are noticed quickly" {
+  matches = List.filled_by(29, index => at(index, index + 1))
+  expect chosen_starts(List.filled(30, matches)) is none
+  expect chosen_starts(List.filled(29, matches)) == List.filled_by(29, index => Size(index))
+}
+
+test "a pair that can't agree isn't tried for every placement of the other checks" {
+  var candidates =
+    List.filled_by(40, index => List.filled_by(2, n => at(2 * index + n, 2 * index + n + 1)))
+  candidates.push(List.filled_by(5, index => naming(100 + index, "a")))
+  candidates.push(List.filled_by(5, index => naming(200 + index, "b")))
+  expect chosen_starts(candidates) is none
+}
+
+test "running out of steps isn't mistaken for an answer" {
+  expect chosen_starts([[at(0, 1)], [at(1, 2)]], 0) fails OutOfSteps {}
+}
