@@ -18,6 +18,9 @@ pub type Line = report.Line
 pub type Region = report.Region
 pub type Span = span.Span
 
+// How hard to look for a way to place one unordered group. This is a few seconds' work.
+pub const default_group_steps = 500_000_000
+
 // A script that has been read, and can check any number of texts.
 pub type Script { section: scripts.Section }
 
@@ -25,7 +28,7 @@ pub fn Script.parse(source: Str) -> Script fails ScriptError {
   Script { section: scripts.parse(source) }
 }
 
-pub fn Script.check(self, text: Str) -> Verdict {
-  outcome = judge.judge(@section, text, Span { start: 0, end: text.size })
+pub fn Script.check(self, text: Str, max_group_steps: Size = default_group_steps) -> Verdict {
+  outcome = judge.judge(@section, text, Span { start: 0, end: text.size }, max_group_steps)
   explain.verdict(outcome, LineIndex.new(text))
 }

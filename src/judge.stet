@@ -1,11 +1,18 @@
 // Decides whether a stretch of text meets a section's checks.
+import ./fitting { Budget }
+import ./group
 import ./names { Values }
 import ./script { Check, Section }
 import ./search { Match, first_match }
 import ./span { Span, next_line_start }
 
 // Why a check wasn't met.
-pub type Problem = not_found | not_on_next_line | forbidden
+pub type Problem =
+  | not_found
+  | not_on_next_line
+  | forbidden
+  | already_claimed  // It's there, but the rest of its unordered group needs that text.
+  | gave_up  // Its unordered group ran out of steps, so it isn't known whether that can be placed.
 
 pub data Fault { check: Check, problem: Problem, region: Span }
 
@@ -16,8 +23,8 @@ pub data Outcome {
   fault: Fault? = none,
 }
 
-pub fn judge(section: Section, text: [u8], extent: Span) -> Outcome {
-  var outcome = place_expected(section, text, extent)
+pub fn judge(section: Section, text: [u8], extent: Span, max_group_steps: Size) -> Outcome {
+  var outcome = place_expected(section, text, extent, max_group_steps)
   for ban in section.forbidden {
     // If the check after a ban didn't match, there's no saying how far the ban reaches.
     if outcome.fault is not none and ban.after >= outcome.matches.size { break }
@@ -41,11 +48,17 @@ fn between_neighbors(matches: [Match], count: Size, extent: Span) -> Span {
 }
 
 // Bans have no say in where the expected checks match, so that a match can't be moved to hide one.
-fn place_expected(section: Section, text: [u8], extent: Span) -> Outcome {
+fn place_expected(section: Section, text: [u8], extent: Span, max_group_steps: Size) -> Outcome {
   var outcome = Outcome {}, rest = extent
   while outcome.matches.size < section.expected.size {
     checks = section.expected[outcome.matches.size..]
-    step = place_run(checks[..step_size(checks)], text, rest, edit outcome.values) catch fault {
+    step = place_step(
+      first_step(checks),
+      text,
+      rest,
+      edit outcome.values,
+      max_group_steps,
+    ) catch fault {
       outcome.fault = fault
       break
     }
@@ -57,9 +70,57 @@ fn place_expected(section: Section, text: [u8], extent: Span) -> Outcome {
   outcome
 }
 
-// Returns how many checks at the front of the list are placed together.
-fn step_size(checks: [Check]) -> Size {
-  1 + (checks[1..].find_where(check => check.keyword != :next) else checks.size - 1)
+// Returns the checks at the front of the list that are placed together.
+fn first_step(checks: [Check]) -> [Check] {
+  checks[..1 + (checks[1..].find_where(check => not check.is_joined) else checks.size - 1)]
+}
+
+fn place_step(
+  checks: [Check],
+  text: [u8],
+  region: Span,
+  edit values: Values,
+  max_group_steps: Size,
+) -> List<Match> fails Fault {
+  match checks[0].keyword {
+    :check => place_run(checks, text, region, edit values)
+    :next => place_below(checks[0], text, region, edit values)
+    :unordered => place_group(checks, text, region, edit values, max_group_steps)
+    :forbid => panic("a ban isn't an expected check")
+  }
+}
+
+fn place_group(
+  checks: [Check],
+  text: [u8],
+  region: Span,
+  edit values: Values,
+  max_steps: Size,
+) -> List<Match> fails Fault {
+  var budget = Budget { steps_left: max_steps }
+  matches = group.place_most(checks, text, region, values, edit budget) catch _ {
+    fail Fault { check: checks[0], problem: :gave_up, region }
+  }
+
+  for found in matches { remember(found, edit values) }
+  left_out = checks.get(matches.size) else return matches
+  is_there = first_match(left_out.pattern, text, region, values) is not none
+  fail Fault {
+    check: left_out,
+    problem: if is_there { :already_claimed } else { :not_found },
+    region,
+  }
+}
+
+// Places an adjacent check that isn't part of a run, because what it follows can't be moved.
+fn place_below(check: Check, text: [u8], region: Span, edit values: Values) -> List<Match>
+    fails Fault {
+  matches = place_adjacent([check], text, region, edit values)
+  if matches.is_empty() {
+    fail Fault { check, problem: :not_on_next_line, region: line_below(text, region) }
+  }
+
+  matches
 }
 
 // Places a check and the adjacent checks that follow it, at the first line where they all fit. If

@@ -35,4 +35,6 @@ table describe(problem: Problem) -> Str {
   :not_found        => "this wasn't found"
   :not_on_next_line => "this isn't on the line after the previous match"
   :forbidden        => "this is forbidden here, but was found"
+  :already_claimed  => "this is only found in text that the rest of its group needs"
+  :gave_up          => "gave up placing this group, after max_group_steps steps"
 }

@@ -5,10 +5,19 @@ import ./pattern as patterns { Pattern }
 pub table Keyword | word: Str {
   check           | "check"
   next            | "next"
+  unordered       | "unordered"
   forbid          | "not"
 }
 
-pub data Check { line: Int, source: Text, keyword: Keyword, pattern: Pattern }
+pub data Check {
+  line: Int,
+  source: Text,
+  keyword: Keyword,
+  pattern: Pattern,
+
+  // Whether it's placed together with the expected check before it, in a run or a group.
+  is_joined: Bool = false,
+}
 
 pub data Section {
   // The checks that have to match, in the script's order.
@@ -49,7 +58,19 @@ fn Section.add(edit self, take check: Check) fails ScriptError {
   if check.keyword == :forbid {
     @forbidden.push(Ban { check, after: @expected.size })
   } else {
-    @expected.push(check)
+    @expected.push(Check { ..check, is_joined: @would_join(check.keyword) })
+  }
+}
+
+fn Section.would_join(self, keyword: Keyword) -> Bool {
+  previous = @expected.last() else return false
+  match (previous.keyword, keyword) {
+    (:check, :next) => true
+    (:next, :next) => previous.is_joined
+
+    // A ban needs a neighbor on each side, so it divides a group in two.
+    (:unordered, :unordered) => @forbidden.last()?.after != @expected.size
+    else => false
   }
 }
 

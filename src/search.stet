@@ -9,17 +9,27 @@ pub data Binding { slot: Slot, value: Value }
 
 // Returns the leftmost match that lies wholly inside the region.
 pub fn first_match(pattern: Pattern, text: [u8], region: Span, known: Values) -> Match? {
-  var search = Search { pattern, text, limit: region.end, known }
+  all_matches(pattern, text, region, known, 1).first()
+}
+
+// Returns every way in which the pattern matches inside the region, from left to right, but stops
+// at `max_count` of them.
+pub fn all_matches(
+  pattern: Pattern,
+  text: [u8],
+  region: Span,
+  known: Values,
+  max_count: Int,
+) -> List<Match> {
+  var search = Search { pattern, text, limit: region.end, known, wanted: max_count }
   var from = region.start
   while next_start(pattern, text, from, region.end) is some(start) {
-    if search.match_from(0, start) is some(end) {
-      return Match { start, end, bindings: search.bindings }
-    }
-
+    search.start = start
+    if search.match_from(0, start) { break }
     from = start + 1
   }
 
-  none
+  search.found
 }
 
 // Skips the positions at which the pattern's first piece can't match.
@@ -36,20 +46,26 @@ type Search {
   text: [u8],
   limit: Size,
   known: read Values,
-  bindings: List<Binding> = [],  // What the attempt has captured so far.
+  wanted: Int,
+  found: List<Match> = [],
+
+  // Where the current attempt began, and what it has captured so far.
+  start: Size = 0,
+  bindings: List<Binding> = [],
 
   // For each gap, by its index, the last positions from which the rest was found not to match.
   // Without this, `a[[..]]b[[..]]c` would take cubic time on a long line.
   dead_ends: Map<Size, Span> = Map(),
 }
 
-// Matches the pieces from `first` on, and returns where they end.
-fn Search.match_from(edit self, first: Size, start: Size) -> Size? {
+// Records each way in which the pieces from `first` on match at `start`. This and the methods that
+// it calls return true once enough matches have been found.
+fn Search.match_from(edit self, first: Size, start: Size) -> Bool {
   var at = start
   for index in first..@pattern.pieces.size {
     match @pattern.pieces[index] {
       :literal(literal) => {
-        if not @text[at..].starts_with(literal) { return none }
+        if not @text[at..].starts_with(literal) { return false }
         at += literal.size
       }
       :blanks => {
@@ -57,16 +73,20 @@ fn Search.match_from(edit self, first: Size, start: Size) -> Size? {
 
         // Looking back lets `a [[..]] b` match "a b", where both spaces stand for the same one.
         follows_blank = at > 0 and blank.has(@text[at - 1])
-        if not follows_blank and not @is_beside_anchor(index) { return none }
+        if not follows_blank and not @is_beside_anchor(index) { return false }
       }
       :token(kind, role) => return @match_token(index, at, kind, role)
       :gap => return @match_gap(index, at)
-      :line_start => if at > 0 and @text[at - 1] != '\n' { return none }
-      :line_end => at += try line_break_size(@text[at..])
+      :line_start => if at > 0 and @text[at - 1] != '\n' { return false }
+      :line_end => at += (line_break_size(@text[at..]) else return false)
     }
   }
 
-  if at <= @limit { at } else { none }
+  if at <= @limit {
+    @found.push(Match { start: @start, end: at, bindings: @bindings })
+  }
+
+  @found.size >= @wanted
 }
 
 fn Search.is_beside_anchor(self, index: Size) -> Bool {
@@ -81,32 +101,36 @@ table line_break_size(rest: [u8]) -> Size? {
   else             => none
 }
 
-fn Search.match_gap(edit self, index: Size, start: Size) -> Size? {
-  if @dead_ends.get(index) is some(dead) and dead.start <= start < dead.end { return none }
+fn Search.match_gap(edit self, index: Size, start: Size) -> Bool {
+  if @dead_ends.get(index) is some(dead) and dead.start <= start < dead.end { return false }
 
+  found_before = @found.size
   var at = start
   while at <= @limit {
-    if @match_from(index + 1, at) is some(end) { return end }
+    if @match_from(index + 1, at) { return true }
     at += 1
     if @text.get(at - 1) == '\n' { break }
   }
 
   // If the rest reuses what this attempt captured, it may yet match for another attempt.
-  if not @pattern.repeats_a_slot() { @dead_ends[index] = Span { start, end: at } }
-  none
+  if @found.size == found_before and not @pattern.repeats_a_slot() {
+    @dead_ends[index] = Span { start, end: at }
+  }
+
+  false
 }
 
 // A token is a whole word or number, except on a side where the pattern spells out what it touches,
 // as `r[[n:int]]` and `[[name]]_exit` do.
-fn Search.match_token(edit self, index: Size, start: Size, kind: Kind, role: Role) -> Size? {
-  if not @is_adjoining(index - 1) and kind.is_tail(@text, start) { return none }
-  longest = try kind.end_from(@text, start)
-  if not @is_adjoining(index + 1) and kind.is_head(@text, longest) { return none }
+fn Search.match_token(edit self, index: Size, start: Size, kind: Kind, role: Role) -> Bool {
+  if not @is_adjoining(index - 1) and kind.is_tail(@text, start) { return false }
+  longest = kind.end_from(@text, start) else return false
+  if not @is_adjoining(index + 1) and kind.is_head(@text, longest) { return false }
 
   if kind == :word and @pattern.pieces.get(index + 1) is some(:literal(suffix)) {
     for end in start + 1..longest {
       if not @text[end..].starts_with(suffix) { continue }
-      if @bind_and_continue(index, Span { start, end }, kind, role) is some(done) { return done }
+      if @bind_and_continue(index, Span { start, end }, kind, role) { return true }
     }
   }
 
@@ -117,21 +141,26 @@ fn Search.is_adjoining(self, index: Int) -> Bool {
   @pattern.pieces.get(index) is some(:literal(_) | :token(_, _))
 }
 
-fn Search.bind_and_continue(edit self, index: Size, token: Span, kind: Kind, role: Role) -> Size? {
+fn Search.bind_and_continue(edit self, index: Size, token: Span, kind: Kind, role: Role) -> Bool {
   count = @bindings.size
   spelling = @text[token.start..token.end]
   match role {
     :anything => {}
     :capture(slot) => @bindings.push(Binding { slot, value: kind.value_of(spelling) })
     :reuse(slot, offset) => {
-      captured = @value_in(slot) else panic("a name is captured before it's reused")
-      if kind.value_of(spelling) != captured.plus(offset) { return none }
+      value = kind.value_of(spelling).plus(offset.neg())
+      match @value_in(slot) {
+        some(captured) => if value != captured { return false }
+
+        // The capture is in the same unordered group, and will have to agree with this.
+        none => @bindings.push(Binding { slot, value })
+      }
     }
   }
 
-  end = @match_from(index + 1, token.end)
-  if end is none { @bindings.truncate(count) }
-  end
+  is_done = @match_from(index + 1, token.end)
+  @bindings.truncate(count)
+  is_done
 }
 
 fn Search.value_in(self, slot: Slot) -> read Value? {

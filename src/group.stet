@@ -1,0 +1,109 @@
+// Places the checks of an unordered group in a region of the text.
+import ./fitting { Budget, OutOfSteps }
+import ./names { Values }
+import ./script { Check }
+import ./search { Match, all_matches, first_match }
+import ./span { Span, next_line_start }
+
+// What keeping a match costs from the budget, which therefore limits memory as well as time.
+const steps_to_keep = 50
+
+// Returns a match for each check, or if they can't all be placed, for as many of the first as can.
+pub fn place_most(
+  checks: [Check],
+  text: [u8],
+  region: Span,
+  known: Values,
+  edit budget: Budget,
+) -> List<Match> fails OutOfSteps {
+  if place(checks, text, region, known, edit budget) is some(all) { return all }
+
+  var placed = List<Match>(), too_many = checks.size
+  while placed.size + 1 < too_many {
+    count = (placed.size + too_many) / 2
+    match place(checks[..count], text, region, known, edit budget) {
+      some(matches) => placed = matches
+      none => too_many = count
+    }
+  }
+
+  placed
+}
+
+// Returns a match for each check, or none if there's no way to place them all.
+fn place(
+  checks: [Check],
+  text: [u8],
+  region: Span,
+  known: Values,
+  edit budget: Budget,
+) -> List<Match>? fails OutOfSteps {
+  // A group usually ends near where it begins, so it's sought in a window that doubles. The best
+  // placement is one that ends earliest, so the first window that holds any holds that one.
+  var window = Span { start: region.start, end: region.start }
+  for check in checks {
+    window.end = max(window.end, (try first_match(check.pattern, text, region, known)).end)
+  }
+
+  loop {
+    var candidates = List<List<Match>>()
+    for check in checks {
+      candidates.push(candidates_for(check, checks, text, window, known, edit budget))
+    }
+
+    if fitting.choose(candidates, edit budget) is some(chosen) { return chosen }
+    if window.end == region.end { return none }
+    window.end = min(region.end, window.end + (window.end - window.start))
+  }
+}
+
+// Returns the matches that a check might claim, from left to right. A name that the group itself
+// captures can have any value here, and it's left to the fitting to make them agree.
+fn candidates_for(
+  check: Check,
+  group: [Check],
+  text: [u8],
+  window: Span,
+  known: Values,
+  edit budget: Budget,
+) -> List<Match> fails OutOfSteps {
+  matches = if shares_a_new_name(check, group, known) {
+    all_matches(check.pattern, text, window, known, budget.steps_left / steps_to_keep + 1)
+  } else {
+    // Each of the other checks takes up part of just one line, so they can't block this many.
+    matches_on_first_lines(check, text, window, known, group.size)
+  }
+
+  budget.spend(matches.size * steps_to_keep)
+  matches
+}
+
+fn shares_a_new_name(check: Check, group: [Check], known: Values) -> Bool {
+  check.pattern.slots.any(
+    slot => not known.has(slot)
+      and group.any(other => other.line != check.line and other.pattern.slots.has(slot))
+  )
+}
+
+// Returns the shortest match at each position, on the first few lines that have any.
+fn matches_on_first_lines(
+  check: Check,
+  text: [u8],
+  window: Span,
+  known: Values,
+  line_count: Size,
+) -> List<Match> {
+  var matches = List<Match>(), rest = window
+  for _ in 0..line_count {
+    first = first_match(check.pattern, text, rest, known) else break
+    var line = Span { start: first.start, end: min(next_line_start(text, first.start), window.end) }
+    while first_match(check.pattern, text, line, known) is some(found) {
+      line.start = found.start + 1
+      matches.push(found)
+    }
+
+    rest.start = line.end
+  }
+
+  matches
+}

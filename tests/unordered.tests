@@ -1,0 +1,56 @@
+import textcheck { Script }
+
+import ./helpers { outcome, starts }
+
+test "a group's checks match in any order, between the checks around it" {
+  script = "check: begin\nunordered: x\nunordered: y\ncheck: end"
+  expect outcome(script, each("begin x y end", "begin\ny\nx\nend")) == "ok"
+  expect outcome(script, "y begin x end") == "3 not_found"
+  expect outcome(script, "begin x end y") == "4 not_found"
+}
+
+test "no two checks claim the same text" {
+  expect outcome("unordered: ab\nunordered: bc", "abc") == "2 already_claimed"
+  expect outcome("unordered: a\nunordered: a\nunordered: a\nunordered: b", "a b a")
+    == "3 already_claimed"
+  expect starts("unordered: aa\nunordered: aa", "aaaa") == [0, 2]
+}
+
+test "a loose check doesn't take the only match of an exact one" {
+  script = each("unordered: add\nunordered: add r1", "unordered: add r1\nunordered: add")
+  expect outcome("{script}\ncheck: ret", "add r1\nadd r2\nret\nadd r1") == "ok"
+}
+
+test "a capture is chosen so that the rest of its group fits" {
+  script =
+    "unordered: load [[r:word]] [[at:int]]\nunordered: store [[r]] [[at+4]]\ncheck: free [[r]]"
+  expect outcome(script, "load a 0\nstore b 12\nstore a 8\nload b 8\nfree b") == "ok"
+  expect outcome(script, "load a 0\nstore b 4\nstore a 8") == "2 not_found"
+}
+
+test "a capture after a gap can be any that's on the line" {
+  expect outcome("unordered: f([[..]][[r:word]]\nunordered: use [[r]]", "use b; f(a, b)") == "ok"
+}
+
+test "checks that are alike capture in the order of the text" {
+  script = "unordered: load [[a:word]]\nunordered: load [[b:word]]\ncheck: sub [[a]], [[b]]"
+  expect outcome(script, "load x\nload y\nsub x, y") == "ok"
+}
+
+test "a ban divides a group, and doesn't reach inside either half" {
+  script = "unordered: a\nunordered: b\nnot: x\nunordered: c\nunordered: d"
+  expect outcome(script, "b x a d x c") == "ok"
+  expect outcome(script, "b a x d c") == "3 forbidden"
+  expect outcome(script, "c a b d") == "4 not_found"
+}
+
+test "an adjacent check follows whichever of a group's matches is last" {
+  script = "unordered: a\nunordered: b\nnext: c\nnext: d"
+  expect outcome(script, "b\na\nc\nd") == "ok"
+  expect outcome(script, "b\nc\na\nd") == "3 not_on_next_line"
+}
+
+test "a group that runs out of steps fails, and says so" {
+  script = Script.parse("unordered: a\nunordered: b")
+  expect script.check("a b", max_group_steps: 10).failure?.problem == :gave_up
+}
