@@ -8,9 +8,11 @@ import ./src/explain
 import ./src/judge
 import ./src/report
 import ./src/script as scripts
+import ./src/sections
 import ./src/span
 
 pub type ScriptError = scripts.ScriptError
+pub type Report = report.Report
 pub type Verdict = report.Verdict
 pub type Failure = report.Failure
 pub type Problem = judge.Problem
@@ -22,13 +24,25 @@ pub type Span = span.Span
 pub const default_group_steps = 500_000_000
 
 // A script that has been read, and can check any number of texts.
-pub type Script { section: scripts.Section }
+pub type Script { parsed: scripts.Script }
 
 pub fn Script.parse(source: Str) -> Script fails ScriptError {
-  Script { section: scripts.parse(source) }
+  Script { parsed: scripts.parse(source) }
 }
 
-pub fn Script.check(self, text: Str, max_group_steps: Size = default_group_steps) -> Verdict {
-  outcome = judge.judge(@section, text, Span { start: 0, end: text.size }, max_group_steps)
-  explain.verdict(outcome, LineIndex.new(text))
+pub fn Script.check(self, text: Str, max_group_steps: Size = default_group_steps) -> Report {
+  lines = LineIndex.new(text)
+  headings = sections.find_headings(@parsed.headings, text)
+  above_headings = Span { start: 0, end: headings.first()?.start else text.size }
+  top = judge.judge(@parsed.top, text, above_headings, max_group_steps)
+  Report {
+    top: explain.verdict(@parsed.top, top, lines),
+    sections: @parsed.sections.map(section => {
+      explain.verdict(
+        section,
+        sections.judge_labeled(section, text, headings, max_group_steps),
+        lines,
+      )
+    }),
+  }
 }

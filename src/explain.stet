@@ -3,10 +3,14 @@ import scan { LineIndex }
 
 import ./judge { Fault, Outcome }
 import ./report { Failure, Line, Region, Verdict }
+import ./script { Check, Section }
 import ./span { Span }
 
-pub fn verdict(outcome: Outcome, lines: LineIndex) -> Verdict {
+pub fn verdict(section: Section, outcome: Outcome, lines: LineIndex) -> Verdict {
   Verdict {
+    label: section.expected
+      .first_where(check => check.keyword == :section)
+      .map(label => quote(label)),
     matches: outcome.matches.map(found => Span { start: found.start, end: found.end }),
     failure: outcome.fault.map(fault => failure(fault, lines)),
   }
@@ -15,10 +19,12 @@ pub fn verdict(outcome: Outcome, lines: LineIndex) -> Verdict {
 fn failure(fault: Fault, lines: LineIndex) -> Failure {
   Failure {
     problem: fault.problem,
-    check: Line { number: fault.check.line, text: fault.check.source },
+    check: quote(fault.check),
     region: Region {
       start: lines.position(fault.region.start),
       end: lines.position(fault.region.end),
     },
   }
 }
+
+fn quote(check: Check) -> Line { Line { number: check.line, text: check.source } }

@@ -13,6 +13,8 @@ pub type Problem =
   | forbidden
   | already_claimed  // It's there, but the rest of its unordered group needs that text.
   | gave_up  // Its unordered group ran out of steps, so it isn't known whether that can be placed.
+  | no_such_heading
+  | several_headings
 
 pub data Fault { check: Check, problem: Problem, region: Span }
 
@@ -83,10 +85,10 @@ fn place_step(
   max_group_steps: Size,
 ) -> List<Match> fails Fault {
   match checks[0].keyword {
-    :check => place_run(checks, text, region, edit values)
+    :check | :section => place_run(checks, text, region, edit values)
     :next => place_below(checks[0], text, region, edit values)
     :unordered => place_group(checks, text, region, edit values, max_group_steps)
-    :forbid => panic("a ban isn't an expected check")
+    :forbid | :heading => panic("bans and headings aren't expected checks")
   }
 }
 

@@ -4,7 +4,23 @@ import scan { Position }
 import ./judge { Problem }
 import ./span { Span }
 
+pub data Report {
+  // The verdict on the checks before the first label, which is all of them if there are no labels.
+  top: Verdict,
+  sections: List<Verdict>,
+}
+
+pub fn Report.passed(self) -> Bool {
+  @top.failure is none and @sections.all(section => section.failure is none)
+}
+
+pub fn Report.failures(self) -> List<Failure> {
+  ([@top] + @sections).filter_map(verdict => verdict.failure)
+}
+
 pub data Verdict {
+  label: Line?,
+
   // The bytes that each expected check matched, in the script's order. After a failure, only the
   // checks that were placed are here.
   matches: List<Span>,
@@ -37,4 +53,6 @@ table describe(problem: Problem) -> Str {
   :forbidden        => "this is forbidden here, but was found"
   :already_claimed  => "this is only found in text that the rest of its group needs"
   :gave_up          => "gave up placing this group, after max_group_steps steps"
+  :no_such_heading  => "no heading matches this label"
+  :several_headings => "more than one heading matches this label"
 }

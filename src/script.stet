@@ -1,5 +1,5 @@
 // A script, and how it's read. Each line is blank, a comment or `keyword: pattern`.
-import ./names { Scope }
+import ./names { Name, Scope }
 import ./pattern as patterns { Pattern }
 
 pub table Keyword | word: Str {
@@ -7,6 +7,8 @@ pub table Keyword | word: Str {
   next            | "next"
   unordered       | "unordered"
   forbid          | "not"
+  heading         | "heading"
+  section         | "section"
 }
 
 pub data Check {
@@ -17,6 +19,13 @@ pub data Check {
 
   // Whether it's placed together with the expected check before it, in a run or a group.
   is_joined: Bool = false,
+}
+
+pub data Script {
+  headings: List<Pattern> = [],
+  top: Section = Section {},     // The checks before the first label.
+  sections: List<Section> = [],  // Each has its label as its first expected check.
+  names: List<Name> = [],        // Indexed by slot.
 }
 
 pub data Section {
@@ -35,19 +44,53 @@ ScriptError is Shown {
   fn text(self) -> Text { "script line {@line}: {@reason}" }
 }
 
-pub fn parse(script: Str) -> Section fails ScriptError {
-  var section = Section {}, scope = Scope {}
-  for index, line in script.lines() {
-    source = line.trim()
-    if source.is_empty() or source.starts_with("#") { continue }
-    section.add(parse_check(source, index + 1, edit scope))
+pub fn parse(source: Str) -> Script fails ScriptError {
+  var script = Script {}, scope = Scope {}
+  lines = source.lines()
+  for index, line in lines {
+    if line.is_blank() or line.trim().starts_with("#") { continue }
+    script.add(parse_check(line.trim(), index + 1, edit scope))
   }
 
-  if section.expected.is_empty() and section.forbidden.is_empty() {
-    fail ScriptError { line: 1, reason: "there are no checks" }
+  if not script.has_checks() { fail ScriptError { line: 1, reason: "there are no checks" } }
+
+  // Only the text above the first heading would be checked.
+  if script.sections.is_empty() and not script.headings.is_empty() {
+    fail ScriptError { line: lines.size, reason: "there's a `heading:`, but no `section:`" }
   }
 
-  section
+  script.names = scope.names
+  script
+}
+
+fn Script.has_checks(self) -> Bool {
+  not (@top.expected.is_empty() and @top.forbidden.is_empty() and @sections.is_empty())
+}
+
+fn Script.add(edit self, take check: Check) fails ScriptError {
+  line = check.line
+  match check.keyword {
+    :heading => {
+      if @has_checks() {
+        fail ScriptError { line, reason: "`heading:` has to come before any check" }
+      }
+
+      @headings.push(check.pattern)
+    }
+    :section => {
+      if @headings.is_empty() {
+        fail ScriptError {
+          line,
+          reason: "`section:` needs the script to begin with a `heading:`, as in `heading: [[^]]fn`",
+        }
+      }
+
+      @sections.push(Section { expected: [check] })
+    }
+    :check | :next | :unordered | :forbid => {
+      if edit @sections.last() is some(section) { section.add(check) } else { @top.add(check) }
+    }
+  }
 }
 
 fn Section.add(edit self, take check: Check) fails ScriptError {
@@ -85,8 +128,10 @@ fn parse_check(source: Str, line: Int, edit scope: Scope) -> Check fails ScriptE
 
   pattern_source = rest else fail ScriptError { line, reason: "`{word}` needs a colon after it" }
 
-  // A forbidden fragment has no match to capture from, so its names end with its line.
-  outer_names = if keyword == :forbid { some(scope.visible) } else { none }
+  if keyword == :section { scope.visible.clear() }
+
+  // A ban or a heading has no one match to capture from, so its names end with its line.
+  outer_names = if keyword is :forbid | :heading { some(scope.visible) } else { none }
   pattern = patterns.parse(pattern_source, line, edit scope) catch e {
     fail ScriptError { line, reason: e.reason }
   }

@@ -27,3 +27,14 @@ test "a name that's captured in a ban can't be used after it" {
   expect refusal("not: [[r:word]], [[r]]\ncheck: [[r]]")
     == "script line 2: `r` hasn't been captured"
 }
+
+test "headings come first, and go together with sections" {
+  expect refusal("section: a").starts_with("script line 1: `section:` needs the script to begin")
+  expect refusal("check: a\nheading: b") == "script line 2: `heading:` has to come before any check"
+  expect refusal("heading: a\ncheck: b") == "script line 2: there's a `heading:`, but no `section:`"
+}
+
+test "a section can't use what another one captures" {
+  expect refusal("heading: fn\nsection: a\ncheck: [[r:word]]\nsection: b\ncheck: [[r]]")
+    == "script line 5: `r` hasn't been captured"
+}

@@ -17,7 +17,7 @@ test "a run that fits nowhere is blamed where it first got furthest" {
   script = "check: a\nnext: b\nnext: c"
   text = "a\nx\na\nb\nx\na\nb\na"
   expect outcome(script, text) == "3 not_on_next_line"
-  expect (try Script.parse(script).check(text).failure).region.start.line == 5
+  expect (try Script.parse(script).check(text).top.failure).region.start.line == 5
 }
 
 test "the check after a run comes after all of it" {

@@ -1,12 +1,13 @@
 import textcheck { Script }
 
-// Returns "ok", or the script line that failed and why, as in "2 not_found".
+// Returns "ok", or each script line that failed and why, as in "2 not_found, 5 forbidden".
 pub fn outcome(script: Str, text: Str) -> Text {
-  failure = Script.parse(script).check(text).failure else return "ok"
-  "{failure.check.number} {failure.problem.name}"
+  report = Script.parse(script).check(text)
+  if report.passed() { return "ok" }
+  report.failures().map(failure => "{failure.check.number} {failure.problem.name}").join(", ")
 }
 
 // Returns the offset at which each expected check matched.
 pub fn starts(script: Str, text: Str) -> List<Int> {
-  Script.parse(script).check(text).matches.map(found => Int(found.start))
+  Script.parse(script).check(text).top.matches.map(found => Int(found.start))
 }

@@ -52,5 +52,5 @@ test "an adjacent check follows whichever of a group's matches is last" {
 
 test "a group that runs out of steps fails, and says so" {
   script = Script.parse("unordered: a\nunordered: b")
-  expect script.check("a b", max_group_steps: 10).failure?.problem == :gave_up
+  expect script.check("a b", max_group_steps: 10).top.failure?.problem == :gave_up
 }

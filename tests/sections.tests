@@ -1,0 +1,61 @@
+import textcheck { Line, Script }
+
+import ./helpers { outcome }
+
+const script = `
+  heading: [[^]]fn
+  section: fn first(
+  check: one
+  not: two
+  section: fn second(
+  check: two
+  `
+
+test "each section is checked from its heading to the next, in whatever order they come" {
+  expect outcome(script, "fn first()\n one\nfn second()\n two") == "ok"
+  expect outcome(script, "fn second()\n two\nfn first()\n one") == "ok"
+  expect outcome(script, "fn first()\n two\nfn second()\n one") == "3 not_found, 6 not_found"
+}
+
+test "a check doesn't borrow from a section that has no label" {
+  expect outcome(script, "fn first()\nfn other()\n one\nfn second()\n two") == "3 not_found"
+}
+
+test "a missing label doesn't lend its text to the section above" {
+  expect outcome(script, "fn first()\n one\nfn renamed()\n two") == "5 no_such_heading"
+  expect outcome(script, "fn first()\nfn renamed()\n one") == "3 not_found, 5 no_such_heading"
+}
+
+test "a label is sought only in headings, and has to pick out one" {
+  expect outcome(script, "fn first()\n one = fn second(\nfn second()\n two") == "ok"
+  expect outcome(script, "fn first()\nfn first()\n one\nfn second()\n two") == "2 several_headings"
+}
+
+test "a label can capture, and be followed by an adjacent check" {
+  labeled = "heading: fn\nsection: id([[x:word]])\nnext: ret [[x]]"
+  expect outcome(labeled, "fn id(a)\n ret a") == "ok"
+  expect outcome(
+    labeled,
+    each("fn id(a)\n ret b", "fn id(a)\n id(a)\n ret a", "fn id(a)\nfn ret a"),
+  ) == "3 not_on_next_line"
+}
+
+test "the checks before the first label cover the text above the first heading" {
+  with_top = "heading: fn\ncheck: target\nnot: ret\nsection: f"
+  expect outcome(with_top, "target\nfn f\n ret") == "ok"
+  expect outcome(with_top, "fn f\n target") == "2 not_found"
+}
+
+test "there can be several kinds of heading" {
+  report = "heading: Summary\nheading: Details\nheading: Sum\nsection: Summary\nnot: row"
+  expect outcome(report, "Details\nrow\nSummary\nDetails\nrow") == "ok"
+}
+
+test "each section has its own verdict" {
+  [first, second] = Script.parse(script).check("fn first()\nfn second()\n two").sections else {
+    panic("there are two sections")
+  }
+
+  expect first.label == Line { number: 2, text: "section: fn first(" }
+  expect first.failure is not none and second.failure is none
+}
