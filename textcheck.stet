@@ -34,13 +34,14 @@ pub fn Script.check(self, text: Str, max_group_steps: Size = default_group_steps
   lines = LineIndex.new(text)
   headings = sections.find_headings(@parsed.headings, text)
   above_headings = Span { start: 0, end: headings.first()?.start else text.size }
-  top = judge.judge(@parsed.top, text, above_headings, max_group_steps)
+  top = judge.judge(@parsed.top, text, above_headings, Map(), max_group_steps)
+  inherited = sections.Inherited.new(@parsed.shared_slots, top)
   Report {
     top: explain.verdict(@parsed.top, top, lines),
     sections: @parsed.sections.map(section => {
       explain.verdict(
         section,
-        sections.judge_labeled(section, text, headings, max_group_steps),
+        sections.judge_labeled(section, text, headings, inherited, max_group_steps),
         lines,
       )
     }),

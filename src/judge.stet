@@ -15,6 +15,7 @@ pub type Problem =
   | gave_up  // Its unordered group ran out of steps, so it isn't known whether that can be placed.
   | no_such_heading
   | several_headings
+  | never_captured  // It reuses a name from above the first label, whose check didn't match.
 
 pub data Fault { check: Check, problem: Problem, region: Span }
 
@@ -25,8 +26,14 @@ pub data Outcome {
   fault: Fault? = none,
 }
 
-pub fn judge(section: Section, text: [u8], extent: Span, max_group_steps: Size) -> Outcome {
-  var outcome = place_expected(section, text, extent, max_group_steps)
+pub fn judge(
+  section: Section,
+  text: [u8],
+  extent: Span,
+  known: Values,
+  max_group_steps: Size,
+) -> Outcome {
+  var outcome = place_expected(section, text, extent, known, max_group_steps)
   for ban in section.forbidden {
     // If the check after a ban didn't match, there's no saying how far the ban reaches.
     if outcome.fault is not none and ban.after >= outcome.matches.size { break }
@@ -50,8 +57,14 @@ fn between_neighbors(matches: [Match], count: Size, extent: Span) -> Span {
 }
 
 // Bans have no say in where the expected checks match, so that a match can't be moved to hide one.
-fn place_expected(section: Section, text: [u8], extent: Span, max_group_steps: Size) -> Outcome {
-  var outcome = Outcome {}, rest = extent
+fn place_expected(
+  section: Section,
+  text: [u8],
+  extent: Span,
+  known: Values,
+  max_group_steps: Size,
+) -> Outcome {
+  var outcome = Outcome { values: known }, rest = extent
   while outcome.matches.size < section.expected.size {
     checks = section.expected[outcome.matches.size..]
     step = place_step(
@@ -164,6 +177,6 @@ fn line_below(text: [u8], region: Span) -> Span {
   Span { start, end: min(next_line_start(text, start), region.end) }
 }
 
-fn remember(found: Match, edit values: Values) {
+pub fn remember(found: Match, edit values: Values) {
   for binding in found.bindings { values[binding.slot] = binding.value }
 }

@@ -11,6 +11,14 @@ pub data Name { text: Text, kind: Kind, line: Int }
 pub data Scope {
   names: List<Name> = [],  // Indexed by slot.
   visible: Map<Text, Slot> = Map(),
+
+  // What was visible at the first label, and so is visible in every section.
+  shared: Map<Text, Slot>? = none,
+}
+
+// Forgets the names that the previous section captured.
+pub fn Scope.begin_section(edit self) {
+  if @shared is some(shared) { @visible = shared } else { @shared = @visible }
 }
 
 pub fn Scope.declare(edit self, take name: Name) -> Slot {

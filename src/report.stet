@@ -55,4 +55,5 @@ table describe(problem: Problem) -> Str {
   :gave_up          => "gave up placing this group, after max_group_steps steps"
   :no_such_heading  => "no heading matches this label"
   :several_headings => "more than one heading matches this label"
+  :never_captured   => "this reuses a name whose own check didn't match"
 }

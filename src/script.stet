@@ -1,5 +1,5 @@
 // A script, and how it's read. Each line is blank, a comment or `keyword: pattern`.
-import ./names { Name, Scope }
+import ./names { Name, Scope, Slot }
 import ./pattern as patterns { Pattern }
 
 pub table Keyword | word: Str {
@@ -23,9 +23,10 @@ pub data Check {
 
 pub data Script {
   headings: List<Pattern> = [],
-  top: Section = Section {},     // The checks before the first label.
-  sections: List<Section> = [],  // Each has its label as its first expected check.
-  names: List<Name> = [],        // Indexed by slot.
+  top: Section = Section {},        // The checks before the first label.
+  sections: List<Section> = [],     // Each has its label as its first expected check.
+  names: List<Name> = [],           // Indexed by slot.
+  shared_slots: Set<Slot> = Set(),  // Those that the top captures for the sections.
 }
 
 pub data Section {
@@ -59,6 +60,7 @@ pub fn parse(source: Str) -> Script fails ScriptError {
     fail ScriptError { line: lines.size, reason: "there's a `heading:`, but no `section:`" }
   }
 
+  if scope.shared is some(shared) { script.shared_slots = Set.of(shared.values()) }
   script.names = scope.names
   script
 }
@@ -128,7 +130,7 @@ fn parse_check(source: Str, line: Int, edit scope: Scope) -> Check fails ScriptE
 
   pattern_source = rest else fail ScriptError { line, reason: "`{word}` needs a colon after it" }
 
-  if keyword == :section { scope.visible.clear() }
+  if keyword == :section { scope.begin_section() }
 
   // A ban or a heading has no one match to capture from, so its names end with its line.
   outer_names = if keyword is :forbid | :heading { some(scope.visible) } else { none }

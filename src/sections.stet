@@ -1,8 +1,8 @@
 // Divides a text at its headings, and judges each labeled section by itself.
 import ./judge { Fault, Outcome }
-import ./names { Values }
+import ./names { Slot, Values }
 import ./pattern { Pattern }
-import ./script { Section }
+import ./script { Check, Section }
 import ./search { first_match }
 import ./span { Span, line_start, next_line_start }
 
@@ -23,25 +23,59 @@ pub fn find_headings(patterns: [Pattern], text: [u8]) -> List<Span> {
   headings
 }
 
+// What the checks above the first label hand down to every section.
+pub type Inherited { values: Values, missing: Set<Slot> }
+
+// A step that didn't fit may have tried some values, but it captured none.
+pub fn Inherited.new(shared_slots: Set<Slot>, top: Outcome) -> Inherited {
+  var values = Values()
+  for found in top.matches { judge.remember(found, edit values) }
+  Inherited { values, missing: shared_slots.difference(Set.of(values.keys())) }
+}
+
+fn Inherited.lets_down(self, check: Check) -> Bool {
+  check.pattern.slots.any(slot => @missing.has(slot))
+}
+
 // The section's first expected check is its label, which has to match exactly one heading.
 pub fn judge_labeled(
   section: Section,
   text: [u8],
   headings: [Span],
+  inherited: Inherited,
   max_group_steps: Size,
 ) -> Outcome {
-  label = section.expected[0]
+  extent = locate(section, text, headings, inherited) catch fault {
+    return Outcome { values: inherited.values, fault }
+  }
+
+  judge.judge(section, text, extent, inherited.values, max_group_steps)
+}
+
+fn locate(section: Section, text: [u8], headings: [Span], inherited: Inherited) -> Span
+    fails Fault {
   whole = Span { start: 0, end: text.size }
+
+  // A search would let a name that has no value match anything.
+  checks = section.expected + section.forbidden.map(ban => ban.check)
+  if checks.filter(check => inherited.lets_down(check)).min_by(check => check.line) is some(check) {
+    fail Fault { check, problem: :never_captured, region: whole }
+  }
+
+  label = section.expected[0]
   var matching = List<Size>()
   for index, heading in headings {
-    if first_match(label.pattern, text, heading, Values()) is not none { matching.push(index) }
+    if first_match(label.pattern, text, heading, inherited.values) is not none {
+      matching.push(index)
+    }
   }
 
-  [index] = matching else {
-    problem: judge.Problem = if matching.is_empty() { :no_such_heading } else { :several_headings }
-    return Outcome { fault: Fault { check: label, problem, region: whole } }
+  match matching {
+    [] => fail Fault { check: label, problem: :no_such_heading, region: whole }
+    [index] => Span {
+      start: headings[index].start,
+      end: headings.get(index + 1)?.start else text.size,
+    }
+    else => fail Fault { check: label, problem: :several_headings, region: whole }
   }
-
-  extent = Span { start: headings[index].start, end: headings.get(index + 1)?.start else text.size }
-  judge.judge(section, text, extent, max_group_steps)
 }

@@ -59,3 +59,25 @@ test "each section has its own verdict" {
   expect first.label == Line { number: 2, text: "section: fn first(" }
   expect first.failure is not none and second.failure is none
 }
+
+const sharing = `
+  heading: fn
+  check: const [[name:word]]
+  next: size
+  section: a(
+  check: use [[name]] as [[name:word]]
+  section: b(
+  not: drop [[name]]
+  section: c(
+  `
+
+test "every section can use what's captured at the top, and none can change it for another" {
+  start = "const k\nsize\nfn c()\nfn a() use k as j\n"
+  expect outcome(sharing, "{start}fn b() drop j") == "ok"
+  expect outcome(sharing, "{start}fn b() drop k") == "7 forbidden"
+}
+
+test "if the top didn't capture a name, just the sections that need it fail" {
+  expect outcome(sharing, "const k\nfn a() use k as j\nfn b()\nfn c()")
+    == "3 not_on_next_line, 5 never_captured, 7 never_captured"
+}
