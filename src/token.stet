@@ -58,6 +58,23 @@ pub fn Kind.has_digit(self, byte: u8) -> Bool {
   }
 }
 
+// Whether this byte looks like part of a token. It's a rough test, for finding near matches.
+pub fn Kind.may_hold(self, byte: u8) -> Bool {
+  match self {
+    :word => ascii_word.has(byte) or byte >= 0x80
+    :int => decimal_digit.has(byte) or byte == '-'
+    :hex => hex_digit.has(byte) or byte == 'x'
+  }
+}
+
+// Returns the usual spelling of a value.
+pub fn Kind.spell(self, value: Value) -> Text {
+  match value {
+    :word(word) => word
+    :number(number) => if self == :hex { "0x{number.to_radix(16)}" } else { number.decimal() }
+  }
+}
+
 // Returns the value of a token that `end_from` found.
 pub fn Kind.value_of(self, token: [u8]) -> Value {
   spelling = token.utf8() else panic("a token is made of whole characters")
