@@ -2,8 +2,6 @@
 
 pub module
 
-import scan { LineIndex }
-
 import ./src/explain
 import ./src/judge
 import ./src/report
@@ -14,6 +12,7 @@ import ./src/span
 pub type ScriptError = scripts.ScriptError
 pub type Report = report.Report
 pub type Verdict = report.Verdict
+pub type Capture = report.Capture
 pub type Failure = report.Failure
 pub type Problem = judge.Problem
 pub type Line = report.Line
@@ -31,19 +30,16 @@ pub fn Script.parse(source: Str) -> Script fails ScriptError {
 }
 
 pub fn Script.check(self, text: Str, max_group_steps: Size = default_group_steps) -> Report {
-  lines = LineIndex.new(text)
   headings = sections.find_headings(@parsed.headings, text)
   above_headings = Span { start: 0, end: headings.first()?.start else text.size }
   top = judge.judge(@parsed.top, text, above_headings, Map(), max_group_steps)
   inherited = sections.Inherited.new(@parsed.shared_slots, top)
+  explainer = explain.Explainer.new(text, headings, @parsed.names)
   Report {
-    top: explain.verdict(@parsed.top, top, lines),
+    top: explainer.verdict(@parsed.top, top),
     sections: @parsed.sections.map(section => {
-      explain.verdict(
-        section,
-        sections.judge_labeled(section, text, headings, inherited, max_group_steps),
-        lines,
-      )
+      outcome = sections.judge_labeled(section, text, headings, inherited, max_group_steps)
+      explainer.verdict(section, outcome)
     }),
   }
 }

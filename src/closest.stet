@@ -62,8 +62,11 @@ fn cells_for(piece: Piece, known: Values) -> List<Cell> {
 
 fn exactly(text: [u8]) -> List<Cell> { text.map(wanted => Cell(byte => byte == wanted)) }
 
+// The time grows with the number of cells, and a captured word can be as long as the text.
+const max_compared_bytes = 64
+
 fn spelled(kind: Kind, value: Value) -> List<Cell> {
-  spelling = kind.spell(value)
+  spelling = Text(kind.spell(value).first_bytes(max_compared_bytes))
   if kind != :hex { return exactly(spelling) }
 
   [Cell(byte => byte is '0' | 'x' | 'X', repeats: true, is_optional: true)]

@@ -1,30 +1,113 @@
 // Turns an outcome, which is in byte offsets, into a verdict that a person can act on.
 import scan { LineIndex }
 
+import ./closest { closest }
 import ./judge { Fault, Outcome }
-import ./report { Failure, Line, Region, Verdict }
+import ./names { Name, Values }
+import ./report { Capture, Failure, Line, Region, Verdict }
 import ./script { Check, Section }
-import ./span { Span }
+import ./search { Match }
+import ./span { Span, line_start, next_line_start }
 
-pub fn verdict(section: Section, outcome: Outcome, lines: LineIndex) -> Verdict {
-  Verdict {
-    label: section.expected
-      .first_where(check => check.keyword == :section)
-      .map(label => quote(label)),
-    matches: outcome.matches.map(found => Span { start: found.start, end: found.end }),
-    failure: outcome.fault.map(fault => failure(fault, lines)),
-  }
+// A region is shown by this many lines from each end, and a long line by this many bytes on each
+// side of the place that matters.
+const edge_lines = 3
+const excerpt_radius = 80
+
+pub type Explainer { text: Str, lines: LineIndex, headings: [Span], names: [Name] }
+
+pub fn Explainer.new(text: Str, headings: [Span], names: [Name]) -> Explainer {
+  Explainer { text, lines: LineIndex.new(text), headings, names }
 }
 
-fn failure(fault: Fault, lines: LineIndex) -> Failure {
-  Failure {
-    problem: fault.problem,
-    check: quote(fault.check),
-    region: Region {
-      start: lines.position(fault.region.start),
-      end: lines.position(fault.region.end),
-    },
+pub fn Explainer.verdict(self, section: Section, outcome: Outcome) -> Verdict {
+  label = section.expected.first_where(check => check.keyword == :section)
+  Verdict {
+    label: label.map(check => quote(check)),
+    matches: outcome.matches.map(found => Span { start: found.start, end: found.end }),
+    captures: @captures(outcome.values, outcome.fault?.check.line else Int.max_value()),
+    failure: outcome.fault.map(fault => @failure(fault, outcome)),
   }
 }
 
 fn quote(check: Check) -> Line { Line { number: check.line, text: check.source } }
+
+// Returns the value that each name had, just above a line of the script.
+fn Explainer.captures(self, values: Values, line: Int) -> List<Capture> {
+  var latest = Map<Text, Capture>()
+  for slot in values.keys().sorted() {
+    name = @names[slot]
+    if name.line >= line { continue }
+    latest[name.text] = Capture {
+      name: name.text,
+      value: name.kind.spell(values[slot]),
+      line: name.line,
+    }
+  }
+
+  latest.values()
+}
+
+fn Explainer.failure(self, fault: Fault, outcome: Outcome) -> Failure {
+  Failure {
+    problem: fault.problem,
+    check: quote(fault.check),
+    region: Region {
+      start: @lines.position(fault.region.start),
+      end: @lines.position(fault.region.end),
+      preview: @preview(fault.region),
+    },
+    closest: @closest_place(fault, outcome).map(at => @excerpt(at)),
+  }
+}
+
+fn Explainer.closest_place(self, fault: Fault, outcome: Outcome) -> Size? {
+  if fault.found_at is some(at) { return at }
+
+  // The whole section is compared, since a line is often there but in the wrong place.
+  stretches = match fault.problem {
+    :not_found | :not_on_next_line => unclaimed(outcome.extent, outcome.matches)
+    :no_such_heading => copy @headings
+    :forbidden | :already_claimed | :several_headings | :gave_up | :never_captured => return none
+  }
+
+  closest(fault.check.pattern, outcome.values, @text, stretches, fault.region)
+}
+
+fn unclaimed(extent: Span, matches: [Match]) -> List<Span> {
+  var stretches = List<Span>(), start = extent.start
+  for found in matches.sorted_by(found => found.start) {
+    stretches.push(Span { start, end: found.start })
+    start = found.end
+  }
+
+  stretches.push(Span { start, end: extent.end })
+  stretches
+}
+
+fn Explainer.preview(self, region: Span) -> List<Line> {
+  var first = List<Line>(), last = List<Line>(), rest = region
+  while rest.start < rest.end and first.size < edge_lines {
+    first.push(@excerpt(rest.start))
+    rest.start = next_line_start(@text, rest.start)
+  }
+
+  while rest.start < rest.end and last.size < edge_lines {
+    rest.end = line_start(@text, rest.end - 1)
+    last.push(@excerpt(rest.end))
+  }
+
+  first + last.reversed()
+}
+
+// Returns the line that holds a position, or the part around that position if it's long.
+fn Explainer.excerpt(self, at: Size) -> Line {
+  start = line_start(@text, at)
+  line = @text[start..next_line_start(@text, at)].trim_end()
+  from =
+    line.first_bytes(max(0, min(at - start - excerpt_radius, line.size - 2 * excerpt_radius))).size
+  shown = line[from..].first_bytes(2 * excerpt_radius)
+  before = if from > 0 { "…" } else { "" }
+  after = if from + shown.size < line.size { "…" } else { "" }
+  Line { number: @lines.line_at(at), text: "{before}{shown}{after}" }
+}

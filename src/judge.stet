@@ -17,9 +17,16 @@ pub type Problem =
   | several_headings
   | never_captured  // It reuses a name from above the first label, whose check didn't match.
 
-pub data Fault { check: Check, problem: Problem, region: Span }
+pub data Fault {
+  check: Check,
+  problem: Problem,
+  region: Span,
+  found_at: Size? = none,  // Where the pattern matched, if it did so in a place that won't do.
+}
 
 pub data Outcome {
+  extent: Span,
+
   // Where each expected check matched, in the script's order, up to the step that didn't fit.
   matches: List<Match> = [],
   values: Values = Map(),
@@ -39,8 +46,8 @@ pub fn judge(
     if outcome.fault is not none and ban.after >= outcome.matches.size { break }
 
     region = between_neighbors(outcome.matches, ban.after, extent)
-    if first_match(ban.check.pattern, text, region, outcome.values) is not none {
-      outcome.fault = Fault { check: ban.check, problem: :forbidden, region }
+    if first_match(ban.check.pattern, text, region, outcome.values) is some(found) {
+      outcome.fault = Fault { check: ban.check, problem: :forbidden, region, found_at: found.start }
       break
     }
   }
@@ -64,7 +71,7 @@ fn place_expected(
   known: Values,
   max_group_steps: Size,
 ) -> Outcome {
-  var outcome = Outcome { values: known }, rest = extent
+  var outcome = Outcome { extent, values: known }, rest = extent
   while outcome.matches.size < section.expected.size {
     checks = section.expected[outcome.matches.size..]
     step = place_step(
@@ -119,12 +126,9 @@ fn place_group(
 
   for found in matches { remember(found, edit values) }
   left_out = checks.get(matches.size) else return matches
-  is_there = first_match(left_out.pattern, text, region, values) is not none
-  fail Fault {
-    check: left_out,
-    problem: if is_there { :already_claimed } else { :not_found },
-    region,
-  }
+  found_at = first_match(left_out.pattern, text, region, values)?.start
+  problem: Problem = if found_at is none { :not_found } else { :already_claimed }
+  fail Fault { check: left_out, problem, region, found_at }
 }
 
 // Places an adjacent check that isn't part of a run, because what it follows can't be moved.
@@ -152,6 +156,8 @@ fn place_run(checks: [Check], text: [u8], region: Span, edit values: Values) -> 
     rest.start = next_line_start(text, found.start)
   }
 
+  // The values are those of the last attempt, but it's the best one that's reported.
+  for found in best { remember(found, edit values) }
   last = best.last() else fail Fault { check: checks[0], problem: :not_found, region }
   line = line_below(text, Span { start: last.end, end: region.end })
   fail Fault { check: checks[best.size], problem: :not_on_next_line, region: line }

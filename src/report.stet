@@ -1,4 +1,5 @@
 // What a caller is told about a text, as data and in words.
+import printf
 import scan { Position }
 
 import ./judge { Problem }
@@ -24,27 +25,79 @@ pub data Verdict {
   // The bytes that each expected check matched, in the script's order. After a failure, only the
   // checks that were placed are here.
   matches: List<Span>,
+
+  // What each name stood for at the end of the section, or at the check that failed.
+  captures: List<Capture>,
   failure: Failure?,
 }
 
-// The first check that wasn't met.
-pub data Failure { problem: Problem, check: Line, region: Region }
+// A number's value is in its usual spelling, such as -7 or 0xff. `line` is in the script.
+pub data Capture { name: Text, value: Text, line: Int }
 
-// A line of the script or of the text. Lines and columns are counted from 1.
+// The first check that wasn't met.
+pub data Failure {
+  problem: Problem,
+  check: Line,
+  region: Region,
+
+  // The line that comes closest to matching, or that matches where it shouldn't.
+  closest: Line?,
+}
+
+// A line of the script or of the text. Lines and columns are counted from 1. A long line of the
+// text is cut down, with … where something was left out.
 pub data Line { number: Int, text: Text }
 
 // The part of the text that was searched, from `start` up to, but not including, `end`.
-pub data Region { start: Position, end: Position }
+pub data Region {
+  start: Position,
+  end: Position,
+  preview: List<Line>,  // Its first and last few lines.
+}
 
-Failure is Shown {
+Report is Shown {
   fn text(self) -> Text {
-    Region { start, end } = @region
-    [
-      "script line {@check.number}: {describe(@problem)}",
-      "  {@check.text}",
-      "searched from {start.line}:{start.column} to {end.line}:{end.column}",
-    ].join("\n")
+    if @passed() { return "all checks passed" }
+    ([@top] + @sections).filter_map(verdict => verdict.explanation()).join("\n\n")
   }
+}
+
+fn Verdict.explanation(self) -> Text? {
+  failure = try @failure
+  var lines: List<Text> = ["script line {failure.check.number}: {describe(failure.problem)}"]
+  if @label is some(label) and label != failure.check { lines.push(numbered(label)) }
+  lines.push(numbered(failure.check))
+
+  Region { start, end, preview } = failure.region
+  span = "from {start.line}:{start.column} to {end.line}:{end.column}"
+  lines.push(
+    if preview.is_empty() { "searched {span}, which is empty" } else { "searched {span}:" }
+  )
+  for index, line in preview {
+    if index > 0 and line.number > preview[index - 1].number + 1 { lines.push("     ...") }
+    lines.push(numbered(line))
+  }
+
+  if not @captures.is_empty() { lines.push("captures:") }
+  for capture in @captures {
+    lines.push("  {capture.name} = {capture.value} (script line {capture.line})")
+  }
+
+  if failure.closest is some(closest) {
+    is_inside = preview.first() is some(first)
+      and preview.last() is some(last)
+      and first.number <= closest.number <= last.number
+    lines.push(if is_inside { "closest line:" } else { "closest line, outside that region:" })
+    lines.push(numbered(closest))
+  }
+
+  lines.join("\n")
+}
+
+// The text is another program's output, so it mustn't be able to control the reader's terminal.
+fn numbered(line: Line) -> Text {
+  text = printf.replace_control_chars(line.text.replace("\t", "    "))
+  "{line.number.text().pad_start(8)} | {text}".trim_end()
 }
 
 table describe(problem: Problem) -> Str {

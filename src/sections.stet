@@ -46,7 +46,7 @@ pub fn judge_labeled(
   max_group_steps: Size,
 ) -> Outcome {
   extent = locate(section, text, headings, inherited) catch fault {
-    return Outcome { values: inherited.values, fault }
+    return Outcome { extent: fault.region, values: inherited.values, fault }
   }
 
   judge.judge(section, text, extent, inherited.values, max_group_steps)
@@ -71,11 +71,22 @@ fn locate(section: Section, text: [u8], headings: [Span], inherited: Inherited) 
   }
 
   match matching {
-    [] => fail Fault { check: label, problem: :no_such_heading, region: whole }
     [index] => Span {
       start: headings[index].start,
       end: headings.get(index + 1)?.start else text.size,
     }
-    else => fail Fault { check: label, problem: :several_headings, region: whole }
+    [] => {
+      found_at = first_match(label.pattern, text, whole, inherited.values)?.start
+      fail Fault { check: label, problem: :no_such_heading, region: whole, found_at }
+    }
+    [first, second, ..] => {
+      region = Span { start: headings[first].start, end: headings[second].end }
+      fail Fault {
+        check: label,
+        problem: :several_headings,
+        region,
+        found_at: headings[second].start,
+      }
+    }
   }
 }
