@@ -66,7 +66,7 @@ fn Explainer.closest_place(self, fault: Fault, outcome: Outcome) -> Size? {
 
   // The whole section is compared, since a line is often there but in the wrong place.
   stretches = match fault.problem {
-    :not_found | :not_on_next_line => unclaimed(outcome.extent, outcome.matches)
+    :not_found | :not_on_next_line => unclaimed(outcome.extent, outcome.matches + fault.partners)
     :no_such_heading => copy @headings
     :forbidden | :already_claimed | :several_headings | :gave_up | :never_captured => return none
   }

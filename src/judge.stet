@@ -21,7 +21,8 @@ pub data Fault {
   check: Check,
   problem: Problem,
   region: Span,
-  found_at: Size? = none,  // Where the pattern matched, if it did so in a place that won't do.
+  found_at: Size? = none,      // Where the pattern matched, if it did so in a place that won't do.
+  partners: List<Match> = [],  // The matches of the checks before it in its run or group.
 }
 
 pub data Outcome {
@@ -128,7 +129,7 @@ fn place_group(
   left_out = checks.get(matches.size) else return matches
   found_at = first_match(left_out.pattern, text, region, values)?.start
   problem: Problem = if found_at is none { :not_found } else { :already_claimed }
-  fail Fault { check: left_out, problem, region, found_at }
+  fail Fault { check: left_out, problem, region, found_at, partners: matches }
 }
 
 // Places an adjacent check that isn't part of a run, because what it follows can't be moved.
@@ -160,7 +161,7 @@ fn place_run(checks: [Check], text: [u8], region: Span, edit values: Values) -> 
   for found in best { remember(found, edit values) }
   last = best.last() else fail Fault { check: checks[0], problem: :not_found, region }
   line = line_below(text, Span { start: last.end, end: region.end })
-  fail Fault { check: checks[best.size], problem: :not_on_next_line, region: line }
+  fail Fault { check: checks[best.size], problem: :not_on_next_line, region: line, partners: best }
 }
 
 // Places checks on consecutive lines, and stops at the first that doesn't match. The region begins

@@ -47,6 +47,9 @@ test "a line that's in the wrong place is pointed out" {
 
 test "text that an earlier check matched isn't offered as the closest line" {
   expect failure("check: push\ncheck: push", "push\npop\npusj").closest?.text == "pusj"
+  expect failure("check: push\nnext: push", "push\npop\npusj").closest?.text == "pusj"
+  expect failure("unordered: ld [[n:int]]\nunordered: ld [[n+1]]", "ld 1\nld 3").closest?.number
+    == 2
 }
 
 test "a fragment that's found where it can't be is shown where it was found" {
