@@ -22,6 +22,12 @@ pub type Span = span.Span
 // How hard to look for a way to place one unordered group. This is a few seconds' work.
 pub const default_group_steps = 500_000_000
 
+// Checks a text against a script, and fails with the report unless every check is met.
+pub fn verify(script: Str, text: Str) fails ScriptError | Report {
+  found = Script.parse(script).check(text)
+  if not found.passed() { fail found }
+}
+
 // A script that has been read, and can check any number of texts.
 pub type Script { parsed: scripts.Script }
 
@@ -29,6 +35,7 @@ pub fn Script.parse(source: Str) -> Script fails ScriptError {
   Script { parsed: scripts.parse(source) }
 }
 
+// Returns a verdict on each section. To fail unless they all pass, call `verify` instead.
 pub fn Script.check(self, text: Str, max_group_steps: Size = default_group_steps) -> Report {
   headings = sections.find_headings(@parsed.headings, text)
   above_headings = Span { start: 0, end: headings.first()?.start else text.size }
