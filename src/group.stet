@@ -67,7 +67,8 @@ fn candidates_for(
   known: Values,
   edit budget: Budget,
 ) -> List<Match> fails OutOfSteps {
-  matches = if shares_a_new_name(check, group, known) {
+  // If a pattern repeats a name, the first match at a position may not be the shortest.
+  matches = if shares_a_new_name(check, group, known) or check.pattern.repeats_a_slot() {
     all_matches(check.pattern, text, window, known, budget.steps_left / steps_to_keep + 1)
   } else {
     // Each of the other checks takes up part of just one line, so they can't block this many.

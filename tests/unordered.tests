@@ -32,6 +32,13 @@ test "a capture after a gap can be any that's on the line" {
   expect outcome("unordered: f([[..]][[r:word]]\nunordered: use [[r]]", "use b; f(a, b)") == "ok"
 }
 
+test "a check that repeats a name takes its shortest match, if that leaves room" {
+  script = "unordered: ([[..]][[w:word]][[..]][[w]]\ncheck: stop"
+  expect outcome(script, "(a b b stop a") == "ok"
+  expect outcome("unordered: go\nunordered: z\n{script}", "go (a b b z a stop") == "ok"
+  expect outcome("unordered: z\nunordered: ([[..]][[w:word]][[..]][[w]]", "(a b b z a") == "ok"
+}
+
 test "checks that are alike capture in the order of the text" {
   script = "unordered: load [[a:word]]\nunordered: load [[b:word]]\ncheck: sub [[a]], [[b]]"
   expect outcome(script, "load x\nload y\nsub x, y") == "ok"
