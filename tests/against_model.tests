@@ -1,0 +1,156 @@
+import random { Rng }
+import textcheck { Script, Verdict }
+
+import ./model { Kind, Part, Result, Rule }
+
+// There are few words, and some contain others, so that checks often compete for the same text.
+const words: List<Text> = ["a", "a", "b", "ab", "1", "2", "12"]
+
+fn pick<T: Copy>(edit rng: Rng, choices: [T]) -> T { choices[rng.below(choices.size)] }
+
+fn draw_text(edit rng: Rng) -> Text {
+  var text = ""
+  for _ in 0..rng.below(24) {
+    text.add(pick(edit rng, words))
+    text.add(pick(edit rng, [" ", " ", "  ", ",", "\n", "\n", ""]))
+  }
+
+  text
+}
+
+// The names x and y are for words, and n is for numbers.
+fn draw_parts(edit rng: Rng, edit captured: List<Text>) -> List<Part> {
+  var parts = List<Part>()
+  if rng.below(12) == 0 { parts.push(:line_start) }
+  for index in 0..pick(edit rng, [1, 1, 1, 2, 2, 3]) {
+    if index > 0 {
+      parts.push(pick<Part>(edit rng, [:space, :gap, :gap, :text(",")]))
+    }
+
+    choice = rng.below(8)
+    if choice < 2 {
+      name = Text(pick(edit rng, ["x", "y", "n"]))
+      parts.push(:capture(name, name == "n"))
+      captured.push(name)
+    } else if choice < 5 and not captured.is_empty() {
+      name = pick(edit rng, captured)
+      parts.push(:reuse(name, if name == "n" { rng.below(3) - 1 } else { 0 }))
+    } else {
+      parts.push(:text(pick(edit rng, words)))
+    }
+  }
+
+  if rng.below(12) == 0 { parts.push(:line_end) }
+  parts
+}
+
+fn draw_rules(edit rng: Rng, first_line: Int) -> List<Rule> {
+  var rules = List<Rule>(), captured = List<Text>()
+  for line in first_line..first_line + 1 + rng.below(5) {
+    var kind = pick<Kind>(edit rng, [:check, :next, :forbid, :unordered, :unordered, :unordered])
+    has_match_above = first_line > 1 or rules.any(rule => rule.kind != :forbid)
+    if kind == :next and not has_match_above { kind = :check }
+
+    count = captured.size
+    rules.push(Rule { line, kind, parts: draw_parts(edit rng, edit captured) })
+    if kind == :forbid { captured.truncate(count) }
+  }
+
+  rules
+}
+
+fn source_of(rules: [Rule]) -> Text {
+  rules
+    .map(rule => {
+      keyword = if rule.kind == :forbid { "not" } else { rule.kind.name }
+      "{keyword}: {rule.parts.map(part => spelling_of(part)).join("")}\n"
+    })
+    .join("")
+}
+
+fn spelling_of(part: Part) -> Text {
+  match part {
+    :text(text) => text
+    :space => " "
+    :gap => "[[..]]"
+    :line_start => "[[^]]"
+    :line_end => "[[$]]"
+    :capture(name, is_number) => "[[{name}:{if is_number { "int" } else { "word" }}]]"
+    :reuse(name, 0) => "[[{name}]]"
+    :reuse(name, offset) => "[[{name}{if offset > 0 { "+" } else { "" }}{offset}]]"
+  }
+}
+
+fn result_of(verdict: Verdict) -> Result {
+  Result {
+    spans: verdict.matches.map(span => (Int(span.start), Int(span.end))),
+    failed_line: verdict.failure?.check.number,
+  }
+}
+
+// Returns whether the text passed.
+fn compare_one(edit rng: Rng) -> Bool {
+  rules = draw_rules(edit rng, 1)
+  source = source_of(rules)
+  text = draw_text(edit rng)
+  report = Script.parse(source).check(text)
+  expect (source, text, result_of(report.top))
+    == (source, text, model.judge(rules, text, 0, text.size))
+  expect "{report}".starts_with(if report.passed() { "all checks passed" } else { "script line" })
+  report.passed()
+}
+
+test "the matches and the failed check are the model's" (seed: u64) {
+  var rng = random.new(seed)
+  for _ in 0..20 { _ = compare_one(edit rng) }
+}
+
+test "the drawn texts often pass, and often fail" {
+  var rng = random.new(1), passes = 0
+  for _ in 0..500 { passes += Int(compare_one(edit rng)) }
+  expect 75 < passes < 425
+}
+
+test "a section's verdict is the model's for its own text, whatever becomes of the others" (
+  seed: u64,
+) {
+  var rng = random.new(seed), source = "heading: [[^]]h\n", text = ""
+  var expected = List<(List<Rule>, Int, Int)?>()
+  for name in ["hp", "hq", "hr"] {
+    label = Rule { line: source.count("\n") + 1, kind: :label, parts: [:text(name)] }
+    rules = draw_rules(edit rng, label.line + 1)
+    source.add("section: {name}\n{source_of(rules)}")
+
+    start = text.size
+    is_missing = rng.below(4) == 0
+    text.add("{if is_missing { "hz" } else { name }} {draw_text(edit rng)}\n")
+    expected.push(if is_missing { none } else { ([label] + rules, start, Int(text.size)) })
+  }
+
+  for index, verdict in Script.parse(source).check(text).sections {
+    match expected[index] {
+      some((rules, start, end)) => expect result_of(verdict) == model.judge(rules, text, start, end)
+      none => expect verdict.failure?.problem == :no_such_heading
+    }
+  }
+}
+
+const fragments = `[[ ]] [ " .. ^ $ x :word :int :hex + - 0x 1 . é`.split(' ')
+    .map(part => Text(part))
+  + `[[x:hex]] [[x:word]] [[x]] [[x-1]] [[..]] [[^]] [[$]]`.split(' ').map(part => Text(part))
+  + [" ", "\t", "\r", "\n", "\ncheck:", "\nnext:", "\nnot:", "\nunordered:", "\nsection:"]
+
+fn jumble(edit rng: Rng, size: Int) -> Text {
+  var text = ""
+  for _ in 0..rng.below(size) { text.add(pick(edit rng, fragments)) }
+  text
+}
+
+test "no script or text causes a panic" (seed: u64) {
+  var rng = random.new(seed)
+  for _ in 0..100 {
+    start = pick(edit rng, ["check:", "not:", "unordered:", "heading: x\nsection:"])
+    script = Script.parse("{start}{jumble(edit rng, 7)}") catch _ { continue }
+    expect not "{script.check(jumble(edit rng, 60))}".is_empty()
+  }
+}
