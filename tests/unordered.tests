@@ -57,6 +57,13 @@ test "an adjacent check follows whichever of a group's matches is last" {
   expect outcome(script, "b\nc\na\nd") == "3 not_on_next_line"
 }
 
+test "checks that never agree are noticed without comparing every pair of their matches" {
+  var text = ""
+  for n in 0..2_000 { text.add("def a{n}\nuse b{n}\n") }
+  script = Script.parse("unordered: def [[r:word]]\nunordered: use [[r]]")
+  expect script.check(text, max_group_steps: 1_000_000).top.failure?.problem == :not_found
+}
+
 test "a group that runs out of steps fails, and says so" {
   script = Script.parse("unordered: a\nunordered: b")
   expect script.check("a b", max_group_steps: 10).top.failure?.problem == :gave_up
