@@ -1,0 +1,60 @@
+// Runs each kind of check on a million lines, and prints how long it took.
+import textcheck { Problem, Script }
+
+const functions = 1_000
+const loads_per_function = 500
+
+data WrongVerdict { case: Text, report: Text }
+
+fn listing() -> Text {
+  var text = ""
+  for f in 0..functions {
+    text.add("fn f{f}():\n")
+    for n in 0..loads_per_function { text.add("  load r{f}_{n}, [sp+{8 * n}]\n  push r{f}_{n}\n") }
+
+    text.add("  ret {f}\n")
+  }
+
+  text + "end\n"
+}
+
+fn every_section() -> Text {
+  var script = "heading: [[^]]fn\n"
+  for f in 0..functions {
+    script.add("section: f{f}(\nunordered: load [[r:word]], [sp+3200]\nunordered: push [[r]]\n")
+    script.add("not: call\ncheck: ret {f}[[$]]\n")
+  }
+
+  script
+}
+
+fn run(case: Str, script: Str, text: Str, problem: Problem?) {
+  start = Clock.monotonic()
+  report = Script.parse(script).check(text)
+  Console.print("{case}: {(Clock.monotonic() - start).ms()} ms")
+  if report.failures().first()?.problem != problem {
+    fail WrongVerdict { case, report: "{report}" }
+  }
+}
+
+fn main() {
+  text = listing()
+  Console.print("{text.count("\n").with_commas()} lines, {text.size.with_commas()} bytes")
+  run("ordered", "check: ret 5\nnot: call\ncheck: ret 999\nnext: end", text, none)
+  run("a ban that begins with a placeholder", "not: [[r:word]], [[r]]", text, none)
+  run("a run that fits late", "check: load [[r:word]]\nnext: push [[r]]\nnext: ret 999", text, none)
+  run("a thousand sections", every_section(), text, none)
+  run("a missing line", "check: store [[r:word]], [sp+8]", text, :not_found)
+  run("a group that spans it all", "{"unordered: push\n".repeat(50)}unordered: end", text, none)
+  run("a group with one match too few", "unordered: ret 99\n".repeat(12), text, :already_claimed)
+
+  linked = "unordered: load [[r:word]]\nunordered: push [[r]]"
+  run("a linked group that spans it all", "{linked}\nunordered: end", text, none)
+  run(
+    "a linked group that never agrees",
+    "unordered: fn [[f:word]]\nunordered: push [[f]]",
+    text,
+    :not_found,
+  )
+  run("one long line", "check: load [[..]] push [[..]] call", text.replace("\n", ";"), :not_found)
+}
