@@ -2,7 +2,7 @@
 // name. That's NP-hard in general, so the search runs on a budget.
 import graph { Network }
 
-import ./search { Match }
+import ./search { Match, all_inside }
 
 pub data Budget { steps_left: Int }
 pub data OutOfSteps {}
@@ -12,10 +12,24 @@ pub fn Budget.spend(edit self, steps: Size) fails OutOfSteps {
   @steps_left -= steps
 }
 
+pub spec fn are_apart(a: Match, b: Match) -> Bool { max(a.start, b.start) >= min(a.end, b.end) }
+
+pub spec fn none_overlap(matches: [Match]) -> Bool {
+  every j in 0..matches.size {
+    every i in 0..j { are_apart(matches[i], matches[j]) }
+  }
+}
+
 // Chooses one match from each list, or returns none if they can't be made to fit. Of the choices
 // that end earliest, it takes the one that comes first in the first list, and then in the second,
 // and so on. So the order of the lists doesn't change how much text is left for later checks.
 pub fn choose(candidates: [List<Match>], edit budget: Budget) -> List<Match>? fails OutOfSteps {
+  claim if succeeds and result is some(chosen) {
+    chosen.size == candidates.size
+      and none_overlap(chosen)
+      and every i, found in chosen { candidates[i].has(found) }
+  }
+
   var solver = Solver { budget, conflicts: List.filled(candidates.size, 0) }
   end = solver.earliest_end(candidates)
   chosen = if end is some(limit) {
@@ -40,6 +54,11 @@ type Solver {
 }
 
 fn ending_by(candidates: [List<Match>], limit: Size) -> List<Options> {
+  claim result.size == candidates.size
+  claim every i, options in result {
+    every found in options.matches { candidates[i].has(found) }
+  }
+
   var all = List<Options>()
   for check, matches in candidates {
     var options = Options { check, matches: [] }
@@ -70,8 +89,22 @@ fn Solver.earliest_end(edit self, candidates: [List<Match>]) -> Size? fails OutO
 
 // The checks have to be known to fit.
 fn Solver.first_fit(edit self, take all: List<Options>) -> List<Match> fails OutOfSteps {
+  claim if succeeds { result.size == (old all).size and none_overlap(result) }
+  claim if succeeds {
+    every i, found in result { (old all)[i].matches.has(found) }
+  }
+
   var chosen = List<Match>(), open = all
   while not open.is_empty() {
+    invariant chosen.size + open.size == (old all).size and none_overlap(chosen)
+    invariant every i, found in chosen { (old all)[i].matches.has(found) }
+    invariant every i, options in open {
+      every found in options.matches {
+        (old all)[chosen.size + i].matches.has(found)
+          and every other in chosen { are_apart(other, found) }
+      }
+    }
+
     index = @first_that_leaves_room(open)
     found = copy open[0].matches[index]
     open = @narrowed(open, 0, found)
@@ -104,9 +137,11 @@ fn Solver.can_fit(edit self, open: [Options]) -> Bool fails OutOfSteps {
     if rest.first_where(options => options.matches.is_empty()) is some(starved) {
       @conflicts[starved.check] += 1
       @conflicts[open[next].check] += 1
-    } else if @can_fit(rest) {
-      return true
+      continue
     }
+
+    // allow(may-not-terminate): each level of the recursion has one check fewer.
+    if @can_fit(rest) { return true }
   }
 
   false
@@ -120,6 +155,16 @@ fn Solver.narrowed(
   claimed: Match,
 ) -> List<Options> fails OutOfSteps {
   from open
+
+  claim if succeeds { result.size == (old open).size - 1 }
+  claim if succeeds {
+    every i, options in result {
+      every found in options.matches {
+        are_apart(claimed, found)
+          and (old open)[if i < index { i } else { i + 1 }].matches.has(found)
+      }
+    }
+  }
 
   _ = open.remove(index)
   for edit options in open {

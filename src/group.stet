@@ -1,8 +1,8 @@
 // Places the checks of an unordered group in a region of the text.
-import ./fitting { Budget, OutOfSteps }
+import ./fitting { Budget, OutOfSteps, none_overlap }
 import ./names { Slot, Values }
 import ./script { Check }
-import ./search { Binding, Match, all_matches, first_match }
+import ./search { Binding, Match, all_inside, all_matches, first_match }
 import ./span { Span, next_line_start }
 
 // What keeping a match costs from the budget, which therefore limits memory as well as time.
@@ -16,6 +16,10 @@ pub fn place_most(
   known: Values,
   edit budget: Budget,
 ) -> List<Match> fails OutOfSteps {
+  claim if succeeds {
+    result.size <= checks.size and all_inside(result, region) and none_overlap(result)
+  }
+
   if place(checks, text, region, known, edit budget) is some(all) { return all }
 
   var placed = List<Match>(), too_many = checks.size
@@ -38,6 +42,10 @@ fn place(
   known: Values,
   edit budget: Budget,
 ) -> List<Match>? fails OutOfSteps {
+  claim if succeeds and result is some(matches) {
+    matches.size == checks.size and all_inside(matches, region) and none_overlap(matches)
+  }
+
   // A group usually ends near where it begins, so it's sought in a window that doubles. The best
   // placement is one that ends earliest, so the first window that holds any holds that one.
   var window = Span { start: region.start, end: region.start }
@@ -46,6 +54,8 @@ fn place(
   }
 
   loop {
+    invariant window.start == region.start and (window.end <= region.end or checks.is_empty())
+
     var candidates = List<List<Match>>()
     for check in checks {
       candidates.push(candidates_for(check, checks, text, window, known, edit budget))
@@ -68,6 +78,8 @@ fn candidates_for(
   known: Values,
   edit budget: Budget,
 ) -> List<Match> fails OutOfSteps {
+  claim if succeeds { all_inside(result, window) }
+
   // If a pattern repeats a name, the first match at a position may not be the shortest.
   matches = if shares_a_new_name(check, group, known) or check.pattern.repeats_a_slot() {
     all_matches(check.pattern, text, window, known, budget.steps_left / steps_to_keep + 1)
@@ -95,11 +107,19 @@ fn matches_on_first_lines(
   known: Values,
   line_count: Size,
 ) -> List<Match> {
+  claim all_inside(result, window)
+
   var matches = List<Match>(), rest = window
   for _ in 0..line_count {
+    invariant all_inside(matches, window) and rest.start >= window.start and rest.end == window.end
+
     first = first_match(check.pattern, text, rest, known) else break
     var line = Span { start: first.start, end: min(next_line_start(text, first.start), window.end) }
     while first_match(check.pattern, text, line, known) is some(found) {
+      invariant all_inside(matches, window)
+        and line.start >= window.start
+        and line.end <= window.end
+
       line.start = found.start + 1
       matches.push(found)
     }
@@ -113,6 +133,11 @@ fn matches_on_first_lines(
 // Drops each match that gives a name a value that some other check with that name never gives it.
 // That's the usual reason for a group to fail, and the fitting would compare every pair to see it.
 fn drop_unshared_values(edit candidates: [List<Match>]) {
+  claim candidates.size == (old candidates).size
+  claim every i, matches in candidates {
+    every found in matches { (old candidates)[i].has(found) }
+  }
+
   var checks_with_slot = Map<Slot, Int>(), checks_with_value = Map<Binding, Int>()
   for matches in candidates {
     first = matches.first() else continue

@@ -7,8 +7,18 @@ import ./token { Kind, Value }
 pub data Match { start: Size, end: Size, bindings: List<Binding> } where start < end
 pub data Binding { slot: Slot, value: Value }
 
+pub spec fn Match.is_inside(self, region: Span) -> Bool {
+  region.start <= @start and @end <= region.end
+}
+
+pub spec fn all_inside(matches: [Match], region: Span) -> Bool {
+  every found in matches { found.is_inside(region) }
+}
+
 // Returns the leftmost match that lies wholly inside the region.
 pub fn first_match(pattern: Pattern, text: [u8], region: Span, known: Values) -> Match? {
+  claim if result is some(found) { found.is_inside(region) }
+
   all_matches(pattern, text, region, known, 1).first()
 }
 
@@ -21,7 +31,9 @@ pub fn all_matches(
   known: Values,
   max_count: Int,
 ) -> List<Match> {
-  var search = Search { pattern, text, limit: region.end, known, wanted: max_count }
+  claim all_inside(result, region)
+
+  var search = Search { pattern, text, region, known, wanted: max_count, start: region.start }
   var from = region.start
   while next_start(pattern, text, from, region.end) is some(start) {
     search.start = start
@@ -44,19 +56,21 @@ fn next_start(pattern: Pattern, text: [u8], from: Size, end: Size) -> Size? {
 type Search {
   pattern: read Pattern,
   text: [u8],
-  limit: Size,
+  region: Span,
   known: read Values,
   wanted: Int,
   found: List<Match> = [],
 
   // Where the current attempt began, and what it has captured so far.
-  start: Size = 0,
+  start: Size,
   bindings: List<Binding> = [],
 
   // For each gap, by its index, the last positions from which the rest was found not to match.
   // Without this, `a[[..]]b[[..]]c` would take cubic time on a long line.
   dead_ends: Map<Size, Span> = Map(),
 }
+  claim @region.start <= @start and all_inside(@found, @region)
+  claim every method { @region == old @region }
 
 // Records each way in which the pieces from `first` on match at `start`. This and the methods that
 // it calls return true once enough matches have been found.
@@ -75,6 +89,7 @@ fn Search.match_from(edit self, first: Size, start: Size) -> Bool {
         follows_blank = at > 0 and blank.has(@text[at - 1])
         if not follows_blank and not @is_beside_anchor(index) { return false }
       }
+      // allow(may-not-terminate): each level of the recursion moves on to a later piece.
       :token(kind, role) => return @match_token(index, at, kind, role)
       :gap => return @match_gap(index, at)
       :line_start => if at > 0 and @text[at - 1] != '\n' { return false }
@@ -82,7 +97,7 @@ fn Search.match_from(edit self, first: Size, start: Size) -> Bool {
     }
   }
 
-  if at <= @limit {
+  if at <= @region.end {
     @found.push(Match { start: @start, end: at, bindings: @bindings })
   }
 
@@ -106,7 +121,7 @@ fn Search.match_gap(edit self, index: Size, start: Size) -> Bool {
 
   found_before = @found.size
   var at = start
-  while at <= @limit {
+  while at <= @region.end {
     if @match_from(index + 1, at) { return true }
     at += 1
     if @text.get(at - 1) == '\n' { break }
