@@ -1,9 +1,9 @@
 // Decides whether a stretch of text meets a section's checks.
-import ./fitting { Budget }
+import ./fitting { Budget, none_overlap }
 import ./group
 import ./names { Values }
 import ./script { Check, Section }
-import ./search { Match, first_match }
+import ./search { Match, all_inside, first_match }
 import ./span { Span, next_line_start }
 
 // Why a check wasn't met.
@@ -34,6 +34,43 @@ pub data Outcome {
   fault: Fault? = none,
 }
 
+// Each match ends before every later check's match begins. Two checks of one unordered group may be
+// the other way round, but they still don't overlap.
+pub spec fn follows_script(matches: [Match], checks: [Check]) -> Bool {
+  matches.size <= checks.size and every j in 0..matches.size {
+    every i in 0..j {
+      matches[i].end <= matches[j].start
+        or (matches[j].end <= matches[i].start and are_in_one_group(checks, i, j))
+    }
+  }
+}
+
+spec fn are_in_one_group(checks: [Check], first: Int, last: Int) -> Bool {
+  0 <= first and last < checks.size and every k in first..=last {
+    checks[k].keyword == :unordered and (k == first or checks[k].is_joined)
+  }
+}
+
+spec fn advances(matches: [Match]) -> Bool {
+  every j in 0..matches.size {
+    every i in 0..j { matches[i].end <= matches[j].start }
+  }
+}
+
+// The region has all of the extent that's after the first `count` matches and before the others,
+// and nothing else.
+pub spec fn is_between(region: Span, matches: [Match], count: Int, extent: Span) -> Bool {
+  region.start >= extent.start
+    and region.end <= extent.end
+    and (every i, found in matches {
+      if i < count { found.end <= region.start } else { region.end <= found.start }
+    })
+    and (region.start == extent.start
+      or any i, found in matches { i < count and found.end == region.start })
+    and (region.end == extent.end
+      or any i, found in matches { i >= count and found.start == region.end })
+}
+
 pub fn judge(
   section: Section,
   text: [u8],
@@ -41,6 +78,30 @@ pub fn judge(
   known: Values,
   max_group_steps: Size,
 ) -> Outcome {
+  claim follows_script(result.matches, section.expected) and all_inside(result.matches, extent)
+
+  // A section passes only if every check matched, and a search for each ban came up empty.
+  claim if result.fault is none {
+    result.matches.size == section.expected.size and every ban in section.forbidden {
+      first_match(
+        ban.check.pattern,
+        text,
+        between_neighbors(result.matches, ban.after, extent),
+        result.values,
+      ) is none
+    }
+  }
+
+  // A fragment that's reported as forbidden begins between its ban's neighbors.
+  claim if result.fault is some(fault) and fault.problem == :forbidden {
+    fault.found_at is some(at)
+      and fault.region.start <= at < fault.region.end
+      and any ban in section.forbidden {
+        ban.check.line == fault.check.line
+          and is_between(fault.region, result.matches, ban.after, extent)
+      }
+  }
+
   var outcome = place_expected(section, text, extent, known, max_group_steps)
   for ban in section.forbidden {
     // If the check after a ban didn't match, there's no saying how far the ban reaches.
@@ -58,6 +119,8 @@ pub fn judge(
 
 // Returns the text between the first `count` matches and the others.
 fn between_neighbors(matches: [Match], count: Size, extent: Span) -> Span {
+  claim is_between(result, matches, count, extent)
+
   var region = extent
   for found in matches[..count] { region.start = max(region.start, found.end) }
   for found in matches[count..] { region.end = min(region.end, found.start) }
@@ -72,8 +135,18 @@ fn place_expected(
   known: Values,
   max_group_steps: Size,
 ) -> Outcome {
+  claim follows_script(result.matches, section.expected) and all_inside(result.matches, extent)
+  claim (result.fault is none) == (result.matches.size == section.expected.size)
+  claim result.fault?.problem != :forbidden
+
   var outcome = Outcome { extent, values: known }, rest = extent
   while outcome.matches.size < section.expected.size {
+    invariant outcome.fault is none and follows_script(outcome.matches, section.expected)
+    invariant rest.start >= extent.start
+      and rest.end == extent.end
+      and all_inside(outcome.matches, extent)
+    invariant every found in outcome.matches { found.end <= rest.start }
+
     checks = section.expected[outcome.matches.size..]
     step = place_step(
       first_step(checks),
@@ -95,6 +168,9 @@ fn place_expected(
 
 // Returns the checks at the front of the list that are placed together.
 fn first_step(checks: [Check]) -> [Check] {
+  claim 0 < result.size <= checks.size and identical(result, checks[..result.size])
+  claim every k in 1..result.size { checks[k].is_joined }
+
   checks[..1 + (checks[1..].find_where(check => not check.is_joined) else checks.size - 1)]
 }
 
@@ -105,9 +181,17 @@ fn place_step(
   edit values: Values,
   max_group_steps: Size,
 ) -> List<Match> fails Fault {
+  proved require every k in 1..checks.size { checks[k].is_joined }
+
+  claim if succeeds {
+    result.size == checks.size and all_inside(result, region) and follows_script(result, checks)
+  }
+
+  claim never (fails Fault { problem: :forbidden, .. })
+
   match checks[0].keyword {
     :check | :section => place_run(checks, text, region, edit values)
-    :next => place_below(checks[0], text, region, edit values)
+    :next => place_below(checks, text, region, edit values)
     :unordered => place_group(checks, text, region, edit values, max_group_steps)
     :forbid | :heading => panic("bans and headings aren't expected checks")
   }
@@ -120,6 +204,12 @@ fn place_group(
   edit values: Values,
   max_steps: Size,
 ) -> List<Match> fails Fault {
+  require checks.all(check => check.keyword == :unordered)
+
+  claim if succeeds {
+    result.size == checks.size and all_inside(result, region) and none_overlap(result)
+  }
+
   var budget = Budget { steps_left: max_steps }
   matches = group.place_most(checks, text, region, values, edit budget) catch _ {
     fail Fault { check: checks[0], problem: :gave_up, region }
@@ -132,14 +222,11 @@ fn place_group(
   fail Fault { check: left_out, problem, region, found_at, partners: matches }
 }
 
-// Places an adjacent check that isn't part of a run, because what it follows can't be moved.
-fn place_below(check: Check, text: [u8], region: Span, edit values: Values) -> List<Match>
+// Places adjacent checks that aren't part of a run, because what they follow can't be moved.
+fn place_below(checks: [Check], text: [u8], region: Span, edit values: Values) -> List<Match>
     fails Fault {
-  matches = place_adjacent([check], text, region, edit values)
-  if matches.is_empty() {
-    fail Fault { check, problem: :not_on_next_line, region: line_below(text, region) }
-  }
-
+  matches = place_adjacent(checks, text, region, edit values)
+  if matches.size < checks.size { fail not_adjacent(checks, matches, text, region) }
   matches
 }
 
@@ -147,8 +234,14 @@ fn place_below(check: Check, text: [u8], region: Span, edit values: Values) -> L
 // there's no such line, the fault is that of the earliest attempt that got furthest.
 fn place_run(checks: [Check], text: [u8], region: Span, edit values: Values) -> List<Match>
     fails Fault {
+  claim if succeeds {
+    result.size == checks.size and all_inside(result, region) and advances(result)
+  }
+
   var best = List<Match>(), rest = region
   while first_match(checks[0].pattern, text, rest, values) is some(found) {
+    invariant rest.start >= region.start and rest.end == region.end
+
     remember(found, edit values)
     attempt = [found]
       + place_adjacent(checks[1..], text, Span { start: found.end, end: region.end }, edit values)
@@ -159,16 +252,27 @@ fn place_run(checks: [Check], text: [u8], region: Span, edit values: Values) -> 
 
   // The values are those of the last attempt, but it's the best one that's reported.
   for found in best { remember(found, edit values) }
-  last = best.last() else fail Fault { check: checks[0], problem: :not_found, region }
-  line = line_below(text, Span { start: last.end, end: region.end })
-  fail Fault { check: checks[best.size], problem: :not_on_next_line, region: line, partners: best }
+  if best.is_empty() { fail Fault { check: checks[0], problem: :not_found, region } }
+  fail not_adjacent(checks, best, text, region)
+}
+
+// Blames the first check that has no match.
+fn not_adjacent(checks: [Check], matches: [Match], text: [u8], region: Span) -> Fault {
+  line = line_below(text, Span { ..region, start: matches.last()?.end else region.start })
+  Fault { check: checks[matches.size], problem: :not_on_next_line, region: line, partners: matches }
 }
 
 // Places checks on consecutive lines, and stops at the first that doesn't match. The region begins
 // where the previous match ended.
 fn place_adjacent(checks: [Check], text: [u8], region: Span, edit values: Values) -> List<Match> {
+  claim result.size <= checks.size and all_inside(result, region) and advances(result)
+
   var matches = List<Match>(), rest = region
-  for check in checks {
+  for index, check in checks {
+    invariant matches.size == index and all_inside(matches, region) and advances(matches)
+    invariant rest.start >= region.start and rest.end == region.end
+    invariant every found in matches { found.end <= rest.start }
+
     found = first_match(check.pattern, text, line_below(text, rest), values) else break
     remember(found, edit values)
     rest.start = found.end
