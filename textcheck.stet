@@ -37,16 +37,12 @@ pub fn Script.parse(source: Str) -> Script fails ScriptError {
 
 // Returns a verdict on each section. To fail unless they all pass, call `verify` instead.
 pub fn Script.check(self, text: Str, max_group_steps: Size = default_group_steps) -> Report {
-  headings = sections.find_headings(@parsed.headings, text)
-  above_headings = Span { start: 0, end: headings.first()?.start else text.size }
-  top = judge.judge(@parsed.top, text, above_headings, Map(), max_group_steps)
-  inherited = sections.Inherited.new(@parsed.shared_slots, top)
-  explainer = explain.Explainer.new(text, headings, @parsed.names)
+  outcomes = sections.judge_script(@parsed, text, max_group_steps)
+  explainer = explain.Explainer.new(text, outcomes.headings, @parsed.names)
   Report {
-    top: explainer.verdict(@parsed.top, top),
-    sections: @parsed.sections.map(section => {
-      outcome = sections.judge_labeled(section, text, headings, inherited, max_group_steps)
-      explainer.verdict(section, outcome)
+    top: explainer.verdict(@parsed.top, outcomes.top),
+    sections: List.filled_by(@parsed.sections.size, index => {
+      explainer.verdict(@parsed.sections[index], outcomes.sections[index])
     }),
   }
 }

@@ -21,6 +21,11 @@ pub fn Explainer.new(text: Str, headings: [Span], names: [Name]) -> Explainer {
 }
 
 pub fn Explainer.verdict(self, section: Section, outcome: Outcome) -> Verdict {
+  claim (result.failure is none) == (outcome.fault is none)
+  claim result.matches.size == outcome.matches.size and every i, span in result.matches {
+    span.start == outcome.matches[i].start and span.end == outcome.matches[i].end
+  }
+
   label = section.expected.first_where(check => check.keyword == :section)
   Verdict {
     label: label.map(check => quote(check)),

@@ -2,13 +2,41 @@
 import ./judge { Fault, Outcome }
 import ./names { Slot, Values }
 import ./pattern { Pattern }
-import ./script { Check, Section }
+import ./script { Check, Script, Section }
 import ./search { first_match }
 import ./span { Span, line_start, next_line_start }
 
+pub data Outcomes { headings: List<Span>, top: Outcome, sections: List<Outcome> }
+
+pub fn judge_script(script: Script, text: [u8], max_group_steps: Size) -> Outcomes {
+  claim result.sections.size == script.sections.size
+  claim identical(result.headings, find_headings(script.headings, text))
+  claim identical(result.top, judge_top(script.top, text, result.headings, max_group_steps))
+  claim every index, outcome in result.sections {
+    identical(
+      outcome,
+      judge_labeled(
+        script.sections[index],
+        text,
+        result.headings,
+        Inherited.new(script.shared_slots, result.top),
+        max_group_steps,
+      ),
+    )
+  }
+
+  headings = find_headings(script.headings, text)
+  top = judge_top(script.top, text, headings, max_group_steps)
+  inherited = Inherited.new(script.shared_slots, top)
+  sections = script.sections.map(
+    section => judge_labeled(section, text, headings, inherited, max_group_steps)
+  )
+  Outcomes { headings, top, sections }
+}
+
 // Returns the lines that match any of the patterns, in order. Labels have no part in this, or one
 // that's missing would make the section above it longer.
-pub fn find_headings(patterns: [Pattern], text: [u8]) -> List<Span> {
+fn find_headings(patterns: [Pattern], text: [u8]) -> List<Span> {
   var headings = List<Span>()
   for pattern in patterns {
     var rest = Span { start: 0, end: text.size }
@@ -23,11 +51,16 @@ pub fn find_headings(patterns: [Pattern], text: [u8]) -> List<Span> {
   headings
 }
 
+fn judge_top(top: Section, text: [u8], headings: [Span], max_group_steps: Size) -> Outcome {
+  above_headings = Span { start: 0, end: headings.first()?.start else text.size }
+  judge.judge(top, text, above_headings, Values(), max_group_steps)
+}
+
 // What the checks above the first label hand down to every section.
-pub type Inherited { values: Values, missing: Set<Slot> }
+type Inherited { values: Values, missing: Set<Slot> }
 
 // A step that didn't fit may have tried some values, but it captured none.
-pub fn Inherited.new(shared_slots: Set<Slot>, top: Outcome) -> Inherited {
+fn Inherited.new(shared_slots: Set<Slot>, top: Outcome) -> Inherited {
   var values = Values()
   for found in top.matches { judge.remember(found, edit values) }
   Inherited { values, missing: shared_slots.difference(Set.of(values.keys())) }
@@ -38,7 +71,7 @@ fn Inherited.lets_down(self, check: Check) -> Bool {
 }
 
 // The section's first expected check is its label, which has to match exactly one heading.
-pub fn judge_labeled(
+fn judge_labeled(
   section: Section,
   text: [u8],
   headings: [Span],
