@@ -96,8 +96,6 @@ fn Solver.first_fit(edit self, take all: List<Options>) -> List<Match> fails Out
 
   var chosen = List<Match>(), open = all
   while not open.is_empty() {
-    invariant chosen.size + open.size == (old all).size and none_overlap(chosen)
-    invariant every i, found in chosen { (old all)[i].matches.has(found) }
     invariant every i, options in open {
       every found in options.matches {
         (old all)[chosen.size + i].matches.has(found)

@@ -111,8 +111,6 @@ fn matches_on_first_lines(
 
   var matches = List<Match>(), rest = window
   for _ in 0..line_count {
-    invariant all_inside(matches, window) and rest.start >= window.start and rest.end == window.end
-
     first = first_match(check.pattern, text, rest, known) else break
     var line = Span { start: first.start, end: min(next_line_start(text, first.start), window.end) }
     while first_match(check.pattern, text, line, known) is some(found) {

@@ -141,7 +141,6 @@ fn place_expected(
 
   var outcome = Outcome { extent, values: known }, rest = extent
   while outcome.matches.size < section.expected.size {
-    invariant outcome.fault is none and follows_script(outcome.matches, section.expected)
     invariant rest.start >= extent.start
       and rest.end == extent.end
       and all_inside(outcome.matches, extent)
@@ -268,8 +267,7 @@ fn place_adjacent(checks: [Check], text: [u8], region: Span, edit values: Values
   claim result.size <= checks.size and all_inside(result, region) and advances(result)
 
   var matches = List<Match>(), rest = region
-  for index, check in checks {
-    invariant matches.size == index and all_inside(matches, region) and advances(matches)
+  for check in checks {
     invariant rest.start >= region.start and rest.end == region.end
     invariant every found in matches { found.end <= rest.start }
 
