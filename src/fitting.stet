@@ -2,7 +2,8 @@
 // name. That's NP-hard in general, so the search runs on a budget.
 import graph { Network }
 
-import ./search { Match, all_inside }
+import ./names { Slot }
+import ./search { Binding, Match, all_inside }
 
 pub data Budget { steps_left: Int }
 pub data OutOfSteps {}
@@ -69,7 +70,34 @@ fn ending_by(candidates: [List<Match>], limit: Size) -> List<Options> {
     all.push(options)
   }
 
+  if all.all(options => not options.matches.is_empty()) { drop_unshared_values(edit all) }
   all
+}
+
+// Drops each match that gives a name a value that some other check with that name never gives it.
+// That's the usual reason for a group to fail, and the search would compare every pair to see it.
+fn drop_unshared_values(edit open: [Options]) {
+  claim open.size == (old open).size
+  claim every i, options in open {
+    every found in options.matches { (old open)[i].matches.has(found) }
+  }
+
+  var checks_with_slot = Map<Slot, Int>(), checks_with_value = Map<Binding, Int>()
+  for options in open {
+    for binding in options.matches[0].bindings { checks_with_slot.increment(binding.slot) }
+
+    var seen = Set<Binding>()
+    for found in options.matches { seen.extend(found.bindings) }
+    for binding in seen { checks_with_value.increment(binding) }
+  }
+
+  for edit options in open {
+    options.matches.retain(
+      found => found.bindings.all(
+        binding => checks_with_value[binding] == checks_with_slot[binding.slot]
+      )
+    )
+  }
 }
 
 fn Solver.earliest_end(edit self, candidates: [List<Match>]) -> Size? fails OutOfSteps {

@@ -37,8 +37,12 @@ test "a pair that can't agree isn't tried for every placement of the other check
   var candidates =
     List.filled_by(40, index => List.filled_by(2, n => at(2 * index + n, 2 * index + n + 1)))
   candidates.push(List.filled_by(5, index => naming(100 + index, "a")))
-  candidates.push(List.filled_by(5, index => naming(200 + index, "b")))
-  expect chosen_starts(candidates) is none
+  others = List.filled_by(5, index => naming(200 + index, "b"))
+  expect chosen_starts(candidates + [others]) is none
+
+  // These share their values, but each value only at the one place that both need.
+  rivals = List.filled_by(5, index => naming(200 + index, "v{index}"))
+  expect chosen_starts(candidates[..40] + [rivals, rivals]) is none
 }
 
 test "running out of steps isn't mistaken for an answer" {

@@ -1,8 +1,8 @@
 // Places the checks of an unordered group in a region of the text.
 import ./fitting { Budget, OutOfSteps, none_overlap }
-import ./names { Slot, Values }
+import ./names { Values }
 import ./script { Check }
-import ./search { Binding, Match, all_inside, all_matches, first_match }
+import ./search { Match, all_inside, all_matches, first_match }
 import ./span { Span, next_line_start }
 
 // What keeping a match costs from the budget, which therefore limits memory as well as time.
@@ -61,7 +61,6 @@ fn place(
       candidates.push(candidates_for(check, checks, text, window, known, edit budget))
     }
 
-    drop_unshared_values(edit candidates)
     if fitting.choose(candidates, edit budget) is some(chosen) { return chosen }
     if window.end == region.end { return none }
     window.end = min(region.end, window.end + (window.end - window.start))
@@ -126,31 +125,4 @@ fn matches_on_first_lines(
   }
 
   matches
-}
-
-// Drops each match that gives a name a value that some other check with that name never gives it.
-// That's the usual reason for a group to fail, and the fitting would compare every pair to see it.
-fn drop_unshared_values(edit candidates: [List<Match>]) {
-  claim candidates.size == (old candidates).size
-  claim every i, matches in candidates {
-    every found in matches { (old candidates)[i].has(found) }
-  }
-
-  var checks_with_slot = Map<Slot, Int>(), checks_with_value = Map<Binding, Int>()
-  for matches in candidates {
-    first = matches.first() else continue
-    for binding in first.bindings { checks_with_slot.increment(binding.slot) }
-
-    var seen = Set<Binding>()
-    for found in matches { seen.extend(found.bindings) }
-    for binding in seen { checks_with_value.increment(binding) }
-  }
-
-  for edit matches in candidates {
-    matches.retain(
-      found => found.bindings.all(
-        binding => checks_with_value[binding] == checks_with_slot[binding.slot]
-      )
-    )
-  }
 }

@@ -64,6 +64,18 @@ test "checks that never agree are noticed without comparing every pair of their 
   expect script.check(text, max_group_steps: 1_000_000).top.failure?.problem == :not_found
 }
 
+test "a value that's used twice among many similar pairs is diagnosed" {
+  var script = "", loads = "", uses = ""
+  for n in 0..20 {
+    script.add("unordered: load [[r{n}:word]]\nunordered: use [[r{n}]]\n")
+    loads.add("load x{n}\n")
+    uses.add("use x{19 - n}\n")
+  }
+
+  expect outcome(script, loads + uses) == "ok"
+  expect outcome(script, loads + uses.replace("x7", "x8")) == "40 not_found"
+}
+
 test "a group that runs out of steps fails, and says so" {
   script = Script.parse("unordered: a\nunordered: b")
   expect script.check("a b", max_group_steps: 10).top.failure?.problem == :gave_up
