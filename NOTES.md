@@ -12,3 +12,17 @@
 4. A failure in one labeled section never changes the verdict on another.
 5. A reused capture matches the same value, plus its offset, and nothing else: `r1` isn't `r10`.
 6. No check is skipped silently. A mistyped script is refused, and a text passes only if every check was met.
+
+## Other rules
+- A section reports only its first failure.
+- A check isn't moved to suit a later `check:` or a `not:`. So `check: a`, `not: x`, `check: b` fails on "a x a b".
+- If a `check:` is followed by `next:` lines, only its first match on each line is tried. A label or a group isn't moved to suit a `next:`.
+- A `not:` isn't judged if the check after it didn't match. One that's among `unordered:` lines divides them into two groups.
+- If several placements of a group end equally early, each check in the script's order takes the earliest text that it can.
+- Rule 2 has one exception: a group that runs out of steps fails as `gave_up`, and never passes.
+- Capturing a name again replaces it from there on. A name that's captured in a `not:` or a `heading:` ends with that line.
+- If the checks above the first label fail to capture a name, each section that reuses it fails as `never_captured`.
+- A number is reused in the radix that it was captured in, and leading zeros and the case of hex digits don't count. A minus right after a word, as in 3-5, isn't a sign. A comma ends a number.
+- Matching is case-sensitive, and lines end with LF or CR LF.
+- A script is refused if it has no checks, or if parts of a pattern would run together, as in `[[n:int]]0`.
+- The closest line is sought in all of the section's unmatched text, so it may be outside the region. A report shows three lines from each end of the region, and 160 bytes of a long line.
