@@ -14,6 +14,8 @@ pub fn closest(
   stretches: [Span],
   region: Span,
 ) -> Size? {
+  require stretches.all(stretch => stretch.end <= text.size)
+
   cells = pattern.pieces.flat_map(piece => cells_for(piece, known))
   var costs = List.filled(cells.size, 0)
   var best: Size? = none, best_rank = (Int.max_value(), 0)

@@ -17,6 +17,8 @@ pub spec fn all_inside(matches: [Match], region: Span) -> Bool {
 
 // Returns the leftmost match that lies wholly inside the region.
 pub fn first_match(pattern: Pattern, text: [u8], region: Span, known: Values) -> Match? {
+  require region.end <= text.size
+
   claim if result is some(found) { found.is_inside(region) }
 
   all_matches(pattern, text, region, known, 1).first()
@@ -31,6 +33,8 @@ pub fn all_matches(
   known: Values,
   max_count: Int,
 ) -> List<Match> {
+  require region.end <= text.size
+
   claim all_inside(result, region)
 
   var search = Search { pattern, text, region, known, wanted: max_count, start: region.start }

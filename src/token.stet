@@ -18,6 +18,8 @@ const hex_digit = ascii_set("0123456789abcdefABCDEF")
 
 // Returns where the longest token of this kind that begins at `start` ends.
 pub fn Kind.end_from(self, text: [u8], start: Size) -> Size? {
+  require start <= text.size
+
   body = start + @prefix_size(text[start..])
   end = match self {
     :word => word_end(text, body)
@@ -30,6 +32,8 @@ pub fn Kind.end_from(self, text: [u8], start: Size) -> Size? {
 
 // Whether a token that begins here would be the tail of a longer one, like the 5 of r5, 1.5 or -5.
 pub fn Kind.is_tail(self, text: [u8], start: Size) -> Bool {
+  require start <= text.size
+
   before = text[..start]
   if ends_in_word(before) { return true }
   if self != :int { return false }
@@ -45,6 +49,8 @@ pub fn Kind.is_tail(self, text: [u8], start: Size) -> Bool {
 
 // Whether a token that ends here would be the head of a longer one, like the 1 of 1st or 1.5.
 pub fn Kind.is_head(self, text: [u8], end: Size) -> Bool {
+  require end <= text.size
+
   if text.decode_char(end) is some((next, _)) and is_word_char(next) { return true }
   self == :int and text[end..] is ['.', digit, ..] and digit.is_digit()
 }
@@ -77,6 +83,8 @@ pub fn Kind.spell(self, value: Value) -> Text {
 
 // Returns the value of a token that `end_from` found.
 pub fn Kind.value_of(self, token: [u8]) -> Value {
+  require @end_from(token, 0) == token.size
+
   spelling = token.utf8() else panic("a token is made of whole characters")
   number = match self {
     :word => return :word(spelling)
