@@ -1,7 +1,12 @@
 // Helpers for the tests of programs that use this package.
 
-// Stops the test unless the text meets the script. A test prints a failure's fields on one line, so
-// this panics instead, to have the report printed as it's meant to be read.
+// Stops the test unless the text meets the script.
 pub fn assert(script: Str, text: Str) {
-  verify(script, text) catch problem { panic("{problem}") }
+  parsed = Script.parse(script) catch refusal { panic("{refusal}") }
+  found = parsed.check(text)
+
+  // A failed `expect` prints its values on one line, and a panic prints the report as it's meant to
+  // be read. The `expect` is still needed, since a release refuses a test that reaches none.
+  if not found.passed() { panic("{found}") }
+  expect found.passed()
 }
