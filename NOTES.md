@@ -15,6 +15,7 @@
 
 ## Other rules
 - A section reports only its first failure.
+- A label that matches no heading, or several, fails its section. Two labels may pick the same heading, and are judged separately.
 - A check isn't moved to suit a later `check:` or a `not:`. So `check: a`, `not: x`, `check: b` fails on "a x a b".
 - If a `check:` is followed by `next:` lines, only its first match on each line is tried. A label or a group isn't moved to suit a `next:`.
 - A `not:` isn't judged if the check after it didn't match. One that's among `unordered:` lines divides them into two groups.

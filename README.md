@@ -83,9 +83,9 @@ Placing an unordered group is a search, and some groups are too hard, such as tw
 
 ## What's proved
 These are about a script once it has been read, and the matches and verdicts that are worked out for it.
-- Each match ends before the next check's match begins, except within an unordered group, and no two matches overlap. That no match is empty is checked on every call.
+- In a section, each match ends before the next check's match begins, except within an unordered group, and no two matches overlap. That no match is empty is checked on every call.
 - A section passes only if each expected check has a match, and the search for each forbidden fragment found nothing.
 - A forbidden fragment is sought in all of the text between its neighboring matches, and one that's reported begins there.
 - A section has the same outcome as it would with the other sections taken out.
 
-The rest is only tested: reading scripts, whether a pattern matches, captures and offsets, adjacency, where sections begin and end, that a group is placed whenever it can be, and what a failure shows. Apart from the wording of errors and reports, most of that is also compared with a slow model (tests/model.tests) on generated scripts and texts.
+The rest is only tested: reading scripts, whether a pattern matches, captures and offsets, adjacency, where sections begin and end, that a group is placed whenever it can be, and what a failure shows. Where checks match, and which one fails, is also compared with a slow model (tests/model.tests) on generated scripts and texts, with words and decimal numbers in ASCII.
