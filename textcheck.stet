@@ -24,6 +24,8 @@ pub const default_group_steps = 500_000_000
 
 // Checks a text against a script, and fails with the report unless every check is met.
 pub fn verify(script: Str, text: Str) fails ScriptError | Report {
+  claim succeeds == (Script.parse(script) returns parsed and parsed.check(text).passed())
+
   found = Script.parse(script).check(text)
   if not found.passed() { fail found }
 }
@@ -37,6 +39,12 @@ pub fn Script.parse(source: Str) -> Script fails ScriptError {
 
 // Returns a verdict on each section. To fail unless they all pass, call `verify` instead.
 pub fn Script.check(self, text: Str, max_group_steps: Size = default_group_steps) -> Report {
+  spec judged = sections.judge_script(@parsed, text, max_group_steps)
+
+  claim explain.is_faithful(result.top, judged.top)
+  claim result.sections.size == @parsed.sections.size
+    and every i, verdict in result.sections { explain.is_faithful(verdict, judged.sections[i]) }
+
   outcomes = sections.judge_script(@parsed, text, max_group_steps)
   explainer = explain.Explainer.new(text, outcomes.headings, @parsed.names)
   Report {

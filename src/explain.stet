@@ -20,11 +20,18 @@ pub fn Explainer.new(text: Str, headings: [Span], names: [Name]) -> Explainer {
   Explainer { text, lines: LineIndex.new(text), headings, names }
 }
 
+// The verdict has the outcome's matches, and blames the same check for the same reason, if any.
+pub spec fn is_faithful(verdict: Verdict, outcome: Outcome) -> Bool {
+  verdict.failure?.problem == outcome.fault?.problem
+    and verdict.failure?.check.number == outcome.fault?.check.line
+    and verdict.matches.size == outcome.matches.size
+    and every i, span in verdict.matches {
+      span.start == outcome.matches[i].start and span.end == outcome.matches[i].end
+    }
+}
+
 pub fn Explainer.verdict(self, section: Section, outcome: Outcome) -> Verdict {
-  claim (result.failure is none) == (outcome.fault is none)
-  claim result.matches.size == outcome.matches.size and every i, span in result.matches {
-    span.start == outcome.matches[i].start and span.end == outcome.matches[i].end
-  }
+  claim is_faithful(result, outcome)
 
   label = section.expected.first_where(check => check.keyword == :section)
   Verdict {

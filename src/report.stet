@@ -12,10 +12,17 @@ pub data Report {
 }
 
 pub fn Report.passed(self) -> Bool {
+  claim result == (@top.failure is none and every section in @sections { section.failure is none })
+
   @top.failure is none and @sections.all(section => section.failure is none)
 }
 
 pub fn Report.failures(self) -> List<Failure> {
+  claim result.is_empty() == @passed()
+  claim every verdict in [@top] + @sections {
+    if verdict.failure is some(failure) { result.has(failure) }
+  }
+
   ([@top] + @sections).filter_map(verdict => verdict.failure)
 }
 
