@@ -1,12 +1,11 @@
 import random { Rng }
-import textcheck { Script, Verdict }
+import textcheck { Script }
 
-import ./model { Kind, Part, Result, Rule }
+import ./comparing { compare, pick, result_of, source_of }
+import ./model { Kind, Part, Rule }
 
 // There are few words, and some contain others, so that checks often compete for the same text.
 const words: List<Text> = ["a", "a", "b", "ab", "1", "2", "12"]
-
-fn pick<T: Copy>(edit rng: Rng, choices: [T]) -> T { choices[rng.below(choices.size)] }
 
 fn draw_text(edit rng: Rng) -> Text {
   var text = ""
@@ -30,7 +29,7 @@ fn draw_parts(edit rng: Rng, edit captured: List<Text>) -> List<Part> {
     choice = rng.below(8)
     if choice < 2 {
       name = Text(pick(edit rng, ["x", "y", "n"]))
-      parts.push(:capture(name, name == "n"))
+      parts.push(:capture(name))
       captured.push(name)
     } else if choice < 5 and not captured.is_empty() {
       name = pick(edit rng, captured)
@@ -59,45 +58,10 @@ fn draw_rules(edit rng: Rng, first_line: Int) -> List<Rule> {
   rules
 }
 
-fn source_of(rules: [Rule]) -> Text {
-  rules
-    .map(rule => {
-      keyword = if rule.kind == :forbid { "not" } else { rule.kind.name }
-      "{keyword}: {rule.parts.map(part => spelling_of(part)).join("")}\n"
-    })
-    .join("")
-}
-
-fn spelling_of(part: Part) -> Text {
-  match part {
-    :text(text) => text
-    :space => " "
-    :gap => "[[..]]"
-    :line_start => "[[^]]"
-    :line_end => "[[$]]"
-    :capture(name, is_number) => "[[{name}:{if is_number { "int" } else { "word" }}]]"
-    :reuse(name, 0) => "[[{name}]]"
-    :reuse(name, offset) => "[[{name}{if offset > 0 { "+" } else { "" }}{offset}]]"
-  }
-}
-
-fn result_of(verdict: Verdict) -> Result {
-  Result {
-    spans: verdict.matches.map(span => (Int(span.start), Int(span.end))),
-    failed_line: verdict.failure?.check.number,
-  }
-}
-
 // Returns whether the text passed.
 fn compare_one(edit rng: Rng) -> Bool {
   rules = draw_rules(edit rng, 1)
-  source = source_of(rules)
-  text = draw_text(edit rng)
-  report = Script.parse(source).check(text)
-  expect (source, text, result_of(report.top))
-    == (source, text, model.judge(rules, text, 0, text.size))
-  expect "{report}".starts_with(if report.passed() { "all checks passed" } else { "script line" })
-  report.passed()
+  compare(rules, draw_text(edit rng))
 }
 
 test "the matches and the failed check are the model's" (seed: u64) {

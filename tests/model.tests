@@ -1,22 +1,34 @@
-// A slow model of what a script means, which tries every possibility. It works on a script's
-// structure, and uses nothing of the package's. Its texts are lower-case letters, digits, commas,
-// spaces and line breaks, and its placeholders always stand apart from other words.
+// A slow model of what a script means, which tries every possibility. It's written from README.md
+// and NOTES.md, works on a script's structure, and uses nothing of the package's. The only letter
+// that it knows outside ASCII is é.
+import big { Integer }
 
 pub type Part =
   | text(Text)
+  | quoted(Text)
   | space
   | gap
   | line_start
   | line_end
-  | capture(name: Text, is_number: Bool)
+  | any_token(Sort)
+  | capture(name: Text)
   | reuse(name: Text, offset: Int)
+
+pub type Sort = word | int | hex
+
+// A name is always used for the same sort of token.
+pub table sort_of(name: Str) -> Sort {
+  "n" or "m" => :int
+  "h"        => :hex
+  else       => :word
+}
 
 pub type Kind = label | check | next | unordered | forbid
 pub data Rule { line: Int, kind: Kind, parts: List<Part> }
 
 pub data Result { spans: List<(Int, Int)> = [], failed_line: Int? = none }
 
-type Names = Map<Text, Text>
+type Names = Map<Text, Text>  // Numbers are kept in decimal.
 data Way { start: Int, end: Int, names: Names }
 
 pub fn judge(rules: [Rule], text: Str, start: Int, end: Int) -> Result {
@@ -101,50 +113,149 @@ fn longest_group(step: [Rule], text: Str, from: Int, to: Int, names: Names) -> L
   placements.sorted_by(placed => placed.map(way => way.end).max() else 0)[0]
 }
 
-fn line_of(text: Str, at: Int) -> Int { text[..at].count("\n") }
+fn line_of(text: [u8], at: Int) -> Int { text[..at].count(byte => byte == '\n') }
 
 fn ways_in(rule: Rule, text: Str, from: Int, to: Int, names: Names) -> List<Way> {
   var ways = List<Way>()
   for start in from..to {
     ways.extend(
-      extend(Way { start, end: start, names }, rule.parts, text).filter(way => way.end <= to)
+      extend(Way { start, end: start, names }, rule.parts, 0, text).filter(way => way.end <= to)
     )
   }
 
   ways
 }
 
-fn extend(way: Way, parts: [Part], text: Str) -> List<Way> {
-  part = parts.first() else return [way]
-  rest = text[way.end..]
-  previous = text.get(way.end - 1) else '\n'
-  word = if previous is ',' | ' ' | '\n' { rest.cut_in(separator).0 } else { "" }
+// Returns each way to match the parts from `index` on, with shorter gaps and words first.
+fn extend(way: Way, parts: [Part], index: Int, text: [u8]) -> List<Way> {
+  part = parts.get(index) else return [way]
+  (before, rest) = (text[..way.end], text[way.end..])
+  (previous, next) = (parts.get(index - 1), parts.get(index + 1))
 
-  var names = copy way.names, sizes = List<Int>()
+  var steps = List<(Int, Names)>()
   match part {
-    :text(wanted) => if rest.starts_with(wanted) { sizes.push(wanted.size) }
-    :space => if rest.starts_with(" ") { sizes.push(rest.skip(0, " ")) }
-    :gap => for size in 0..=rest.cut('\n').0.size { sizes.push(size) }
-    :line_start => if previous == '\n' { sizes.push(0) }
-    :line_end => if rest.is_empty() or rest.starts_with("\n") { sizes.push(min(1, rest.size)) }
-    :capture(name, is_number) => if word != "" and (not is_number or word.to_int() is not none) {
-      names[name] = word
-      sizes.push(word.size)
+    :text(wanted) | :quoted(wanted) => if rest.starts_with(wanted) {
+      steps.push((wanted.size, way.names))
     }
-    :reuse(name, offset) => {
-      wanted = if offset == 0 {
-        names[name]
-      } else {
-        "{(names[name].to_int() else panic("a number")) + offset}"
+    :space => {
+      size = rest.find_where(byte => byte is not ' ' | '\t') else rest.size
+      may_be_empty =
+        before.last() is some(' ' | '\t') or previous == :line_start or next == :line_end
+      if size > 0 or may_be_empty { steps.push((size, way.names)) }
+    }
+    :gap => for size in 0..=rest.cut('\n').0.size { steps.push((size, way.names)) }
+    :line_start => if before.last() is none | some('\n') { steps.push((0, way.names)) }
+    :line_end => if rest.is_empty() or rest.starts_with("\n") or rest.starts_with("\r\n") {
+      steps.push((min(rest.size, rest.cut('\n').0.size + 1), way.names))
+    }
+    :any_token(_) | :capture(_) | :reuse(_, _) => {
+      sort = part.sort() else panic("a placeholder has a sort")
+      for size in token_sizes(sort, before, rest, previous, next) {
+        var names = copy way.names
+        value = value_of(sort, rest[..size])
+        if part is :capture(name) { names[name] = value }
+        if part is :reuse(name, offset) and value != plus(names[name], offset) { continue }
+        steps.push((size, names))
       }
-
-      if word == wanted { sizes.push(word.size) }
     }
   }
 
-  sizes.flat_map(
-    size => extend(Way { start: way.start, end: way.end + size, names }, parts[1..], text)
+  steps.flat_map(
+    ((size, names)) => extend(Way { ..way, end: way.end + size, names }, parts, index + 1, text)
   )
 }
 
-const separator = ascii_set(", \n")
+fn Part.sort(self) -> Sort? {
+  match self {
+    :any_token(sort) => sort
+    :capture(name) | :reuse(name, _) => sort_of(name)
+    else => none
+  }
+}
+
+fn Part.spelling(self) -> Text? {
+  if self is :text(text) | :quoted(text) { text } else { none }
+}
+
+fn is_spelled_out(part: Part?) -> Bool {
+  part is some(neighbor) and (neighbor.spelling() is not none or neighbor.sort() is not none)
+}
+
+// Returns the size of each token that a placeholder can take from the front of `rest`.
+fn token_sizes(sort: Sort, before: [u8], rest: [u8], previous: Part?, next: Part?) -> List<Int> {
+  if not is_spelled_out(previous) {
+    if ends_in_word(before) { return [] }
+
+    is_fraction = before is [.., '0'..='9', '.']
+    has_lost_sign =
+      before.strip_suffix("-") is some(left) and not ends_in_word(left) and rest.first() != '-'
+    if sort == :int and (is_fraction or has_lost_sign) { return [] }
+  }
+
+  var sizes = List<Int>()
+  for size in 1..=rest.size {
+    if size > 1 and not is_word_byte(rest[size - 1]) { break }
+    if is_token(sort, rest[..size]) { sizes.push(size) }
+  }
+
+  // A number always has all of its digits, but spelled-out text can end a word early.
+  if sort == :word and is_spelled_out(next) { return sizes }
+  size = sizes.last() else return []
+  after = rest[size..]
+  goes_on = after.first() is some(byte) and is_word_byte(byte)
+    or sort == :int and after is ['.', '0'..='9', ..]
+  if goes_on and not is_spelled_out(next) { [] } else { [size] }
+}
+
+fn is_word_byte(byte: u8) -> Bool {
+  byte.is_letter() or byte.is_digit() or byte == '_' or "é".bytes.has(byte)
+}
+
+fn ends_in_word(text: [u8]) -> Bool { text.last() is some(byte) and is_word_byte(byte) }
+
+fn is_token(sort: Sort, bytes: [u8]) -> Bool {
+  if sort == :word { return bytes.all(is_word_byte) and bytes.utf8() is not none }
+  digits = digits_of(sort, bytes)
+  not digits.is_empty() and digits.all(digit => digit.to_digit(sort.radix()) is not none)
+}
+
+fn Sort.radix(self) -> Int {
+  if self == :hex { 16 } else { 10 }
+}
+
+fn digits_of(sort: Sort, bytes: [u8]) -> [u8] {
+  if sort == :int { return bytes.strip_prefix("-") else bytes }
+  bytes.strip_prefix("0x") else bytes.strip_prefix("0X") else bytes
+}
+
+fn value_of(sort: Sort, token: [u8]) -> Text {
+  if sort == :word { return token.utf8_lossy() }
+
+  var number = Integer.from_int(0)
+  for digit in digits_of(sort, token) {
+    number = number.mul_int(sort.radix()).add_int(digit.to_digit(16) else panic("a digit"))
+  }
+
+  number.mul_int(if token[0] == '-' { -1 } else { 1 }).decimal()
+}
+
+fn plus(value: Str, offset: Int) -> Text {
+  if offset == 0 { return value }
+  (Integer.parse_decimal(value) else panic("a number")).add_int(offset).decimal()
+}
+
+// Whether there's no telling where one of the parts ends and the next begins.
+pub fn run_together(parts: [Part]) -> Bool {
+  for index, next in parts[1..] {
+    first_byte = next.spelling().map(text => text[0])
+    if parts[index] == :space and first_byte is some(' ' | '\t') { return true }
+
+    sort = parts[index].sort() else continue
+    if next.sort() is some(next_sort) and (sort == :word or next_sort != :word) { return true }
+    if sort != :word and first_byte is some(byte) and byte.to_digit(sort.radix()) is not none {
+      return true
+    }
+  }
+
+  false
+}

@@ -1,0 +1,52 @@
+// Helpers for comparing the package with the model.
+import random { Rng }
+import textcheck { Script, Verdict }
+
+import ./model { Part, Result, Rule, sort_of }
+
+pub fn pick<T: Copy>(edit rng: Rng, choices: [T]) -> T { choices[rng.below(choices.size)] }
+
+pub fn source_of(rules: [Rule]) -> Text {
+  rules
+    .map(rule => {
+      keyword = if rule.kind == :forbid { "not" } else { rule.kind.name }
+      "{keyword}: {rule.parts.map(part => spelling_of(part)).join("")}\n"
+    })
+    .join("")
+}
+
+fn spelling_of(part: Part) -> Text {
+  match part {
+    :text(text) => text
+    :quoted(text) => "[[\"{text}\"]]"
+    :space => " "
+    :gap => "[[..]]"
+    :line_start => "[[^]]"
+    :line_end => "[[$]]"
+    :any_token(sort) => "[[_:{sort.name}]]"
+    :capture(name) => "[[{name}:{sort_of(name).name}]]"
+    :reuse(name, 0) => "[[{name}]]"
+    :reuse(name, offset) => {
+      // Even offsets are written in hex, whichever radix the name has.
+      amount = if offset % 2 == 0 { "0x{offset.abs().to_radix(16)}" } else { "{offset.abs()}" }
+      "[[{name}{if offset > 0 { "+" } else { "-" }}{amount}]]"
+    }
+  }
+}
+
+pub fn result_of(verdict: Verdict) -> Result {
+  Result {
+    spans: verdict.matches.map(span => (Int(span.start), Int(span.end))),
+    failed_line: verdict.failure?.check.number,
+  }
+}
+
+// Expects the model's verdict, and returns whether the text passed.
+pub fn compare(rules: [Rule], text: Str) -> Bool {
+  source = source_of(rules)
+  report = Script.parse(source).check(text)
+  expect (source, text, result_of(report.top))
+    == (source, text, model.judge(rules, text, 0, text.size))
+  expect "{report}".starts_with(if report.passed() { "all checks passed" } else { "script line" })
+  report.passed()
+}

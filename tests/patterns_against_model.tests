@@ -1,0 +1,57 @@
+import random { Rng }
+import textcheck { Script, ScriptError }
+
+import ./comparing { compare, pick, source_of }
+import ./model { Kind, Rule, run_together }
+import ./planting { Planter, draw_any_parts, draw_noise, draw_parts }
+
+// Compares two or three checks that share names, and returns whether the text passed.
+fn compare_one(edit rng: Rng) -> Bool {
+  var rules = List<Rule>(), captured = List<Text>(), planter = Planter {}, text = ""
+  for line in 1..=2 + rng.below(2) {
+    kinds: List<Kind> = if line == 1 {
+      [:check, :unordered]
+    } else {
+      [:check, :next, :unordered, :forbid]
+    }
+
+    kind = pick(edit rng, kinds)
+    count = captured.size
+    parts = draw_parts(edit rng, edit captured)
+    if kind == :forbid { captured.truncate(count) }
+    rules.push(Rule { line, kind, parts })
+
+    for _ in 0..1 + rng.below(2) {
+      text.add(draw_noise(edit rng))
+      text.add(planter.write(edit rng, parts, 6))
+      text.add(pick(edit rng, ["", " ", "\t", ".5", "\n", "\n", "\r\n", "\r\n"]))
+    }
+  }
+
+  compare(rules, text)
+}
+
+test "patterns of every kind match where the model's do" (seed: u64) {
+  var rng = random.new(seed)
+  for _ in 0..20 { _ = compare_one(edit rng) }
+}
+
+test "the planted texts often pass, and often fail" {
+  var rng = random.new(1), passes = 0
+  for _ in 0..500 { passes += Int(compare_one(edit rng)) }
+  expect 100 < passes < 400
+}
+
+test "a pattern is refused just if the model says that its parts run together" (seed: u64) {
+  var rng = random.new(seed)
+  for _ in 0..50 {
+    var captured = List<Text>()
+    parts = draw_any_parts(edit rng, edit captured)
+    source = source_of([Rule { line: 1, kind: :check, parts }])
+    if run_together(parts) {
+      expect Script.parse(source) fails ScriptError { line: 1, .. }
+    } else {
+      expect Script.parse(source) succeeds
+    }
+  }
+}
