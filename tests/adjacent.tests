@@ -29,3 +29,14 @@ test "a match that ends at a line break is still on its own line" {
   expect outcome(script, "a\n\nb") == "ok"
   expect outcome(script, "a\n\n\nb") == "3 not_on_next_line"
 }
+
+test "lines are adjacent however long they are" {
+  long = "~".repeat(100_000)
+  script = each("check: a\nnext: b", "unordered: a\nnext: b")
+  expect outcome(script, "{long}a{long}\n{long}b{long}") == "ok"
+  expect outcome(script, "a{long}b\n{long}\nb") == "2 not_on_next_line"
+}
+
+test "a carriage return by itself doesn't end a line" {
+  expect outcome("check: a\nnext: b", "a\rb") == "2 not_on_next_line"
+}

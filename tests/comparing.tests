@@ -1,6 +1,7 @@
 // Helpers for comparing the package with the model.
+import big { Integer }
 import random { Rng }
-import textcheck { Script, Verdict }
+import textcheck { Capture, Script, Verdict }
 
 import ./model { Part, Result, Rule, sort_of }
 
@@ -37,8 +38,19 @@ fn spelling_of(part: Part) -> Text {
 pub fn result_of(verdict: Verdict) -> Result {
   Result {
     spans: verdict.matches.map(span => (Int(span.start), Int(span.end))),
-    failed_line: verdict.failure?.check.number,
+    failure: verdict.failure.map(failure => "{failure.check.number} {failure.problem.name}"),
+    captures: if verdict.failure is none {
+      Map.of(verdict.captures, capture => (capture.name, in_decimal(capture)))
+    } else {
+      Map()
+    },
   }
+}
+
+fn in_decimal(capture: Capture) -> Text {
+  if sort_of(capture.name) != :hex { return capture.value }
+  digits = capture.value.strip_prefix("0x") else panic("a hex number is shown with 0x")
+  (Integer.parse_radix(digits, 16, digits.size) else panic("it has hex digits")).decimal()
 }
 
 // Expects the model's verdict, and returns whether the text passed.

@@ -41,3 +41,24 @@ test "a ban is judged only if both of its neighbors matched" {
 test "the start of a run that didn't fit isn't a neighbor" {
   expect outcome("not: x\ncheck: a\nnext: b", "x a") == "3 not_on_next_line"
 }
+
+test "a ban covers just its own place, wherever that is in a long script" {
+  count = 30
+  for ban_place in 0..=count {
+    var checks = List.filled_by(count, n => "check: <{n}>\n")
+    checks.insert(ban_place, "not: x\n")
+
+    for place in 0..=count {
+      var lines = List.filled_by(count, n => "<{n}>\n")
+      lines.insert(place, "x\n")
+      expect outcome(checks.join(""), lines.join(""))
+        == if place == ban_place { "{ban_place + 1} forbidden" } else { "ok" }
+    }
+  }
+}
+
+test "a ban reaches across any amount of text" {
+  filler = each("~", "~\n").repeat(100_000)
+  expect outcome("check: a\nnot: x\ncheck: b", "a{filler}x{filler}b") == "2 forbidden"
+  expect outcome("not: [[n:int]][[..]]=[[n]]", "{filler}1{"~".repeat(100_000)}=1") == "1 forbidden"
+}

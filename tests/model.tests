@@ -26,40 +26,54 @@ pub table sort_of(name: Str) -> Sort {
 pub type Kind = label | check | next | unordered | forbid
 pub data Rule { line: Int, kind: Kind, parts: List<Part> }
 
-pub data Result { spans: List<(Int, Int)> = [], failed_line: Int? = none }
+// The failure is a line of the script and a problem's name, as in "2 not_found". The captures are
+// only given if there's none.
+pub data Result { spans: List<(Int, Int)>, failure: Text?, captures: Names = Names() }
 
-type Names = Map<Text, Text>  // Numbers are kept in decimal.
+pub type Names = Map<Text, Text>  // Numbers are kept in decimal.
 data Way { start: Int, end: Int, names: Names }
 
-pub fn judge(rules: [Rule], text: Str, start: Int, end: Int) -> Result {
+pub fn judge(rules: [Rule], text: Str, start: Int, end: Int, inherited: Names = Names()) -> Result {
   expected = rules.filter(rule => rule.kind != :forbid)
-  var ways = List<Way>(), failed_line: Int? = none
-  while ways.size < expected.size and failed_line is none {
+  var ways = List<Way>(), failure: Text? = none
+  while ways.size < expected.size and failure is none {
     step = step_at(rules, expected[ways.size].line)
     from = ways.map(way => way.end).max() else start
-    names = ways.last()?.names else Names()
+    names = ways.last()?.names else inherited
     found = if step[0].kind == :unordered {
       longest_group(step, text, from, end, names)
     } else {
       longest_run(step, text, from, end, names)
     }
 
-    if found.size == step.size { ways.extend(found) } else { failed_line = step[found.size].line }
+    if step.get(found.size) is some(left_out) {
+      appears = not ways_in(left_out, text, from, end, found.last()?.names else names).is_empty()
+      failure = "{left_out.line} {problem_of(left_out.kind, appears)}"
+    } else {
+      ways.extend(found)
+    }
   }
 
   spans = ways.map(way => (way.start, way.end))
   for ban in rules.filter(rule => rule.kind == :forbid) {
     count = expected.count(rule => rule.line < ban.line)
-    if failed_line is not none and count >= ways.size { continue }
+    if failure is not none and count >= ways.size { continue }
 
     from = ways[..count].map(way => way.end).max() else start
     to = ways[count..].map(way => way.start).min() else end
-    if not ways_in(ban, text, from, to, ways[..count].last()?.names else Names()).is_empty() {
-      return Result { spans, failed_line: ban.line }
+    if not ways_in(ban, text, from, to, ways[..count].last()?.names else inherited).is_empty() {
+      return Result { spans, failure: "{ban.line} forbidden" }
     }
   }
 
-  Result { spans, failed_line }
+  if failure is not none { return Result { spans, failure } }
+  Result { spans, failure, captures: ways.last()?.names else inherited }
+}
+
+table problem_of(kind: Kind, appears: Bool) -> Str {
+  :next      | _    => "not_on_next_line"
+  :unordered | true => "already_claimed"
+  _          | _    => "not_found"
 }
 
 // Returns the rule at a line, with the rest of its run or group.

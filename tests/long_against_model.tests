@@ -1,0 +1,112 @@
+// The other drawn scripts and lines are short, and would miss a fault that needs a long one.
+import random { Rng }
+import textcheck { Script }
+
+import ./comparing { compare, pick, result_of, source_of }
+import ./model { Kind, Part, Rule }
+import ./planting { Planter, draw_parts }
+
+// Each pattern begins with a marker, so that the model has few ways to try. Some rules share one.
+fn draw_rules(edit rng: Rng, first_line: Int, count: Int, take captured: List<Text>) -> List<Rule> {
+  var rules = List<Rule>()
+  for line in first_line..first_line + count {
+    var kind = pick<Kind>(edit rng, [:check, :next, :next, :forbid, :unordered, :unordered])
+    if kind == :next and rules.all(rule => rule.kind == :forbid) { kind = :check }
+
+    known = captured.size
+    marker: Part = :text("<{rng.below(count)}>")
+    parts = draw_parts(edit rng, edit captured).filter(part => part != :line_start)
+    rules.push(Rule { line, kind, parts: [marker] + parts })
+    if kind == :forbid { captured.truncate(known) }
+  }
+
+  rules
+}
+
+// Writes a line for each expected check. A forbidden fragment is put anywhere, and so usually
+// isn't between its own neighbors.
+fn draw_text(edit rng: Rng, edit planter: Planter, rules: [Rule]) -> Text {
+  var lines = List<Text>(), banned = List<Text>()
+  for index, rule in rules {
+    padding = if rng.below(12) == 0 { "~".repeat(rng.below(600)) } else { "" }
+    var line = padding + planter.write(edit rng, rule.parts, 8 * rules.size)
+    if not line.ends_with("\n") { line.add(pick(edit rng, ["\n", "\r\n", " {padding}\n"])) }
+
+    if rule.kind == :forbid {
+      banned.push(line)
+      continue
+    }
+
+    is_grouped = rule.kind == :unordered and rules.get(index - 1)?.kind == :unordered
+    lines.insert(lines.size - if is_grouped { rng.below(2) } else { 0 }, line)
+  }
+
+  for line in banned {
+    at = rng.below(lines.size + 1)
+    if edit lines.get(at) is some(other) {
+      other.insert(0, line.trim_end())
+    } else {
+      lines.push(line)
+    }
+  }
+
+  lines.join("")
+}
+
+// Returns whether the text passed.
+fn compare_one(edit rng: Rng) -> Bool {
+  var planter = Planter {}
+  rules = draw_rules(edit rng, 1, 6 + rng.below(14), [])
+  compare(rules, draw_text(edit rng, edit planter, rules))
+}
+
+test "a long script has the model's verdict" (seed: u64) {
+  var rng = random.new(seed)
+  for _ in 0..3 { _ = compare_one(edit rng) }
+}
+
+test "the long texts often pass, and often fail" {
+  var rng = random.new(1), passes = 0
+  for _ in 0..100 { passes += Int(compare_one(edit rng)) }
+  expect 20 < passes < 80
+}
+
+test "many sections, in any order and with names from the top, have the model's verdicts" (
+  seed: u64,
+) {
+  var rng = random.new(seed), planter = Planter {}
+  shared: List<Text> = ["x", "n", "h"]
+  top = List.filled_by(shared.size, index => {
+    Rule { line: 2 + index, kind: :check, parts: [:text("="), :capture(shared[index])] }
+  })
+
+  var source = "heading: [[^]]fn\n{source_of(top)}"
+  var text = top.map(rule => planter.write(edit rng, rule.parts, Int.max_value()) + "\n").join("")
+  inherited = model.judge(top, text, 0, text.size).captures
+
+  var sections = List<List<Rule>>(), bodies = List<(Int, Text)>()
+  for index in 0..8 {
+    label = Rule { line: source.count("\n") + 1, kind: :label, parts: [:text("f{index}(")] }
+    rules = draw_rules(edit rng, label.line + 1, 1 + rng.below(5), shared)
+    source.add("section: f{index}(\n{source_of(rules)}")
+    sections.push([label] + rules)
+
+    var own_planter = copy planter
+    bodies.push((index, "fn f{index}()\n{draw_text(edit rng, edit own_planter, rules)}"))
+  }
+
+  rng.shuffle(edit bodies)
+  var extents = Map<Int, (Int, Int)>()
+  for (index, body) in bodies {
+    extents[index] = (text.size, text.size + body.size)
+    text.add(body)
+  }
+
+  report = Script.parse(source).check(text)
+  expect report.top.failure is none and report.sections.size == sections.size
+  for index, verdict in report.sections {
+    (start, end) = extents[index]
+    expect (source, text, result_of(verdict))
+      == (source, text, model.judge(sections[index], text, start, end, inherited))
+  }
+}
