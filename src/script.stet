@@ -29,11 +29,47 @@ pub data Script {
   shared_slots: Set<Slot> = Set(),  // Those that the top captures for the sections.
 }
 
-pub data Section {
+pub type Section {
   // The checks that have to match, in the script's order.
-  expected: List<Check> = [],
-  forbidden: List<Ban> = [],
+  pub readonly expected: List<Check> = [],
+  pub readonly forbidden: List<Ban> = [],
 }
+  claim every j, check in @expected {
+    every i in 0..j { @expected[i].line < check.line }
+  }
+
+  // A ban comes after just the expected checks that are above it in the script.
+  claim every ban in @forbidden {
+    ban.after <= @expected.size and every i, check in @expected {
+      if i < ban.after { check.line < ban.check.line } else { ban.check.line < check.line }
+    }
+  }
+
+  // An adjacent check has something to be adjacent to, and no other check is put in a run.
+  claim every i, check in @expected {
+    if check.keyword == :next { i > 0 }
+  }
+  claim every i, check in @expected {
+    if check.is_joined {
+      i > 0 and match check.keyword {
+        :next => @expected[i - 1].keyword is :check | :next
+        :unordered => @expected[i - 1].keyword == :unordered
+        else => false
+      }
+    }
+  }
+
+  // Consecutive unordered checks are one group, unless there's a ban between them.
+  claim every i in 1..@expected.size {
+    if @expected[i - 1].keyword == :unordered and @expected[i].keyword == :unordered {
+      @expected[i].is_joined == every ban in @forbidden { ban.after != i }
+    }
+  }
+
+  // The judge stops at the first ban that it can't reach.
+  claim every j, ban in @forbidden {
+    every i in 0..j { @forbidden[i].after <= ban.after }
+  }
 
 // A `not:` check, and how many expected checks come before it.
 pub data Ban { check: Check, after: Size }
@@ -46,9 +82,22 @@ ScriptError is Shown {
 }
 
 pub fn parse(source: Str) -> Script fails ScriptError {
+  // No line is skipped or mistaken for another kind, and each check is in its own section.
+  claim if succeeds {
+    every index, line in source.lines() { result.heeds(line, index + 1) }
+  }
+
+  claim if succeeds {
+    result.headings.size == source.lines().count(line => is_heading(line))
+  }
+
   var script = Script {}, scope = Scope {}
   lines = source.lines()
   for index, line in lines {
+    invariant script.is_above(index + 1)
+    invariant every i in 0..index { script.heeds(lines[i], i + 1) }
+    invariant script.headings.size == lines[..index].count(each => is_heading(each))
+
     if line.is_blank() or line.trim().starts_with("#") { continue }
     script.add(parse_check(line.trim(), index + 1, edit scope))
   }
@@ -70,6 +119,25 @@ fn Script.has_checks(self) -> Bool {
 }
 
 fn Script.add(edit self, take check: Check) fails ScriptError {
+  proved require @is_above(check.line) and not check.is_joined
+
+  claim @is_above((old check).line + 1)
+  claim if succeeds {
+    @headings.size == (old @headings).size + Int((old check).keyword == :heading)
+  }
+
+  claim if succeeds and (old check).keyword != :heading {
+    @has_line((old check).line, (old check).keyword)
+  }
+
+  claim every earlier: Int {
+    every keyword: Keyword {
+      if earlier < (old check).line and (old self).has_line(earlier, keyword) {
+        @has_line(earlier, keyword)
+      }
+    }
+  }
+
   line = check.line
   match check.keyword {
     :heading => {
@@ -96,6 +164,20 @@ fn Script.add(edit self, take check: Check) fails ScriptError {
 }
 
 fn Section.add(edit self, take check: Check) fails ScriptError {
+  proved require @is_above(check.line)
+
+  claim @is_above((old check).line + 1)
+  claim if not (old @expected).is_empty() {
+    not @expected.is_empty() and @label_line() == (old self).label_line()
+  }
+
+  claim if succeeds { @has_line((old check).line, (old check).keyword) }
+  claim every line: Int {
+    every keyword: Keyword {
+      if (old self).has_line(line, keyword) { @has_line(line, keyword) }
+    }
+  }
+
   if check.keyword == :next and @expected.is_empty() {
     fail ScriptError { line: check.line, reason: "`next:` needs a match before it" }
   }
@@ -120,6 +202,10 @@ fn Section.would_join(self, keyword: Keyword) -> Bool {
 }
 
 fn parse_check(source: Str, line: Int, edit scope: Scope) -> Check fails ScriptError {
+  claim if succeeds {
+    result.line == line and keyword_of(source) == result.keyword and not result.is_joined
+  }
+
   (word, rest) = source.cut(':')
 
   // If other lines were ignored, a mistyped keyword would turn its check off.
@@ -140,4 +226,61 @@ fn parse_check(source: Str, line: Int, edit scope: Scope) -> Check fails ScriptE
 
   if outer_names is some(visible) { scope.visible = visible }
   Check { line, source, keyword, pattern }
+}
+
+// Whether the script has what this line of its source asks for. Headings are counted separately.
+spec fn Script.heeds(self, line: Str, number: Int) -> Bool {
+  is_comment_or_blank(line)
+    or keyword_of(line.trim()) is some(keyword)
+      and (keyword == :heading or @has_line(number, keyword))
+}
+
+spec fn is_comment_or_blank(line: Str) -> Bool { line.is_blank() or line.trim().starts_with("#") }
+
+spec fn is_heading(line: Str) -> Bool {
+  not is_comment_or_blank(line) and keyword_of(line.trim()) == :heading
+}
+
+// Returns the keyword that's before the line's first colon.
+spec fn keyword_of(line: [u8]) -> Keyword? {
+  word = line.cut(':').0
+  if word == "check" { return :check }
+  if word == "next" { return :next }
+  if word == "unordered" { return :unordered }
+  if word == "not" { return :forbid }
+  if word == "heading" { return :heading }
+  if word == "section" { return :section }
+  none
+}
+
+// The line is a check of the section whose label is nearest above it, or else of the top.
+spec fn Script.has_line(self, line: Int, keyword: Keyword) -> Bool {
+  (if @sections.is_empty() or line < @sections[0].label_line() { @top.has_line(line, keyword) })
+    and every i, section in @sections {
+      is_last = i + 1 == @sections.size
+      if section.label_line() <= line and (is_last or line < @sections[i + 1].label_line()) {
+        section.has_line(line, keyword)
+      }
+    }
+}
+
+spec fn Section.has_line(self, line: Int, keyword: Keyword) -> Bool {
+  if keyword == :forbid {
+    any ban in @forbidden { ban.check.line == line }
+  } else {
+    any check in @expected { check.line == line and check.keyword == keyword }
+  }
+}
+
+spec fn Section.label_line(self) -> Int { @expected.first()?.line else 0 }
+
+// All of its checks come before this line.
+spec fn Script.is_above(self, line: Int) -> Bool {
+  @top.is_above(line)
+    and every section in @sections { not section.expected.is_empty() and section.is_above(line) }
+}
+
+spec fn Section.is_above(self, line: Int) -> Bool {
+  (every check in @expected { check.line < line })
+    and every ban in @forbidden { ban.check.line < line }
 }
