@@ -4,7 +4,7 @@ import ./group
 import ./names { Values }
 import ./script { Check, Section }
 import ./search { Match, all_inside, first_match }
-import ./span { Span, next_line_start }
+import ./span { Span, line_of, next_line_start }
 
 // Why a check wasn't met.
 pub type Problem =
@@ -51,6 +51,30 @@ spec fn are_in_one_group(checks: [Check], first: Int, last: Int) -> Bool {
   }
 }
 
+// Each adjacent check matches on the line below the one where the matches before it end.
+pub spec fn keeps_adjacency(matches: [Match], checks: [Check], text: [u8]) -> Bool {
+  matches.size <= checks.size and every j, found in matches {
+    if checks[j].keyword == :next {
+      any i in 0..j {
+        is_line_below(text, matches[i].end, found.start)
+          and every k in 0..j { matches[k].end <= matches[i].end }
+      }
+    }
+  }
+}
+
+// Whether `at` is on the line below that of a match which ends at `end`.
+spec fn is_line_below(text: [u8], end: Int, at: Int) -> Bool {
+  line_of(text, at) == line_of(text, end - 1) + 1
+}
+
+// Each match is on the line below the one before it, and the first is below what ends at `start`.
+spec fn go_down(matches: [Match], text: [u8], start: Int) -> Bool {
+  every j, found in matches {
+    is_line_below(text, if j == 0 { start } else { matches[j - 1].end }, found.start)
+  }
+}
+
 spec fn advances(matches: [Match]) -> Bool {
   every j in 0..matches.size {
     every i in 0..j { matches[i].end <= matches[j].start }
@@ -79,6 +103,7 @@ pub fn judge(
   max_group_steps: Size,
 ) -> Outcome {
   claim follows_script(result.matches, section.expected) and all_inside(result.matches, extent)
+  claim keeps_adjacency(result.matches, section.expected, text)
 
   // A section passes only if every check matched, and a search for each ban came up empty.
   claim if result.fault is none {
@@ -136,6 +161,7 @@ fn place_expected(
   max_group_steps: Size,
 ) -> Outcome {
   claim follows_script(result.matches, section.expected) and all_inside(result.matches, extent)
+  claim keeps_adjacency(result.matches, section.expected, text)
   claim (result.fault is none) == (result.matches.size == section.expected.size)
   claim result.fault?.problem != :forbidden
 
@@ -145,6 +171,8 @@ fn place_expected(
       and rest.end == extent.end
       and all_inside(outcome.matches, extent)
     invariant every found in outcome.matches { found.end <= rest.start }
+    invariant outcome.matches.is_empty() or any found in outcome.matches { found.end == rest.start }
+    invariant keeps_adjacency(outcome.matches, section.expected, text)
 
     checks = section.expected[outcome.matches.size..]
     step = place_step(
@@ -158,11 +186,22 @@ fn place_expected(
       break
     }
 
-    for found in step { rest.start = max(rest.start, found.end) }
+    rest.start = last_end(step)
     outcome.matches.extend(step)
   }
 
   outcome
+}
+
+fn last_end(matches: [Match]) -> Size {
+  require not matches.is_empty()
+
+  claim every found in matches { found.end <= result }
+  claim any found in matches { found.end == result }
+
+  var end = matches[0].end
+  for found in matches { end = max(end, found.end) }
+  end
 }
 
 // Returns the checks at the front of the list that are placed together.
@@ -184,6 +223,19 @@ fn place_step(
 
   claim if succeeds {
     result.size == checks.size and all_inside(result, region) and follows_script(result, checks)
+  }
+
+  claim if succeeds {
+    every j, found in result {
+      if checks[j].keyword == :next {
+        advances(result)
+          and is_line_below(
+            text,
+            if j == 0 { region.start } else { result[j - 1].end },
+            found.start,
+          )
+      }
+    }
   }
 
   claim never (fails Fault { problem: :forbidden, .. })
@@ -237,6 +289,10 @@ fn place_run(checks: [Check], text: [u8], region: Span, edit values: Values) -> 
     result.size == checks.size and all_inside(result, region) and advances(result)
   }
 
+  claim if succeeds {
+    every j in 1..result.size { is_line_below(text, result[j - 1].end, result[j].start) }
+  }
+
   var best = List<Match>(), rest = region
   while first_match(checks[0].pattern, text, rest, values) is some(found) {
     invariant rest.start >= region.start and rest.end == region.end
@@ -265,11 +321,14 @@ fn not_adjacent(checks: [Check], matches: [Match], text: [u8], region: Span) -> 
 // where the previous match ended.
 fn place_adjacent(checks: [Check], text: [u8], region: Span, edit values: Values) -> List<Match> {
   claim result.size <= checks.size and all_inside(result, region) and advances(result)
+  claim go_down(result, text, region.start)
 
   var matches = List<Match>(), rest = region
   for check in checks {
     invariant rest.start >= region.start and rest.end == region.end
     invariant every found in matches { found.end <= rest.start }
+    invariant go_down(matches, text, region.start)
+      and rest.start == (matches.last()?.end else region.start)
 
     found = first_match(check.pattern, text, line_below(text, rest), values) else break
     remember(found, edit values)
@@ -282,6 +341,11 @@ fn place_adjacent(checks: [Check], text: [u8], region: Span, edit values: Values
 
 // Returns the line below a match, given the region that follows the match.
 fn line_below(text: [u8], region: Span) -> Span {
+  // It has all of that line that's in the region, and nothing else.
+  claim every at in 0..text.size {
+    (result.start <= at < result.end) == (at < region.end and is_line_below(text, region.start, at))
+  }
+
   start = next_line_start(text, region.start - 1)
   Span { start, end: min(next_line_start(text, start), region.end) }
 }
