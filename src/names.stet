@@ -16,6 +16,14 @@ pub data Scope {
   shared: Map<Text, Slot>? = none,
 }
 
+// Every name that's visible has been declared, so a slot that's declared next is a new one.
+pub spec fn Scope.is_sound(self) -> Bool {
+  (every _, slot in @visible { slot < @names.size })
+    and if @shared is some(shared) {
+      every _, slot in shared { slot < @names.size }
+    }
+}
+
 // Forgets the names that the previous section captured.
 pub fn Scope.begin_section(edit self) {
   if @shared is some(shared) { @visible = shared } else { @shared = @visible }

@@ -26,12 +26,62 @@ pub type Pattern {
   // The slots that it captures or reuses, once for each time that it does.
   pub readonly slots: List<Slot>,
 }
+  claim @slots == @pieces.filter_map(piece => piece.slot())
+  claim captures_come_first(@pieces)
+
+// No slot is captured twice, or reused before it's captured.
+spec fn captures_come_first(pieces: [Piece]) -> Bool {
+  every j, piece in pieces {
+    if piece is :token(_, :capture(slot)) {
+      every i in 0..j { pieces[i].slot() != slot }
+    }
+  }
+}
+
+pub spec fn Pattern.mentions(self, slot: Slot) -> Bool {
+  any piece in @pieces { piece.slot() == slot }
+}
+
+pub spec fn Pattern.captures(self, slot: Slot) -> Bool {
+  any piece in @pieces { piece.captures(slot) }
+}
+
+pub spec fn Piece.captures(self, slot: Slot) -> Bool {
+  self is :token(_, :capture(own)) and own == slot
+}
+
+// It mentions only slots below `end`, and captures none below `first_new`.
+pub spec fn Piece.keeps_to(self, first_new: Int, end: Int) -> Bool {
+  if @slot() is some(slot) { slot < end and (first_new <= slot or not @captures(slot)) }
+}
+
+pub spec fn Pattern.keeps_to(self, first_new: Int, end: Int) -> Bool {
+  every piece in @pieces { piece.keeps_to(first_new, end) }
+}
 
 pub fn Pattern.repeats_a_slot(self) -> Bool {
+  claim if not result {
+    every j, piece in @pieces {
+      every i in 0..j { piece.slot() is none or @pieces[i].slot() != piece.slot() }
+    }
+  }
+
+  prove every j, piece in @pieces {
+    every i in 0..j {
+      if piece.slot() is some(slot) and @pieces[i].slot() == slot {
+        @slots.count(other => other == slot) > 1 and @slots.has(slot)
+      }
+    }
+  } by {
+    prove @pieces == @pieces[..j] + @pieces[j..]
+    prove @slots
+      == @pieces[..j].filter_map(each => each.slot()) + @pieces[j..].filter_map(each => each.slot())
+  }
+
   @slots.any(slot => @slots.count(other => other == slot) > 1)
 }
 
-fn Piece.slot(self) -> Slot? {
+pub fn Piece.slot(self) -> Slot? {
   if self is :token(_, :capture(slot) | :reuse(slot, _)) { slot } else { none }
 }
 
@@ -39,8 +89,17 @@ pub data BadPattern { reason: Text }
 
 // Reads a pattern that's on the given line of a script, and declares the names that it captures.
 pub fn parse(source: Str, line: Int, edit scope: Scope) -> Pattern fails BadPattern {
+  proved require scope.is_sound()
+
+  claim scope.is_sound() and scope.names.size >= (old scope).names.size
+  claim if succeeds { result.keeps_to((old scope).names.size, scope.names.size) }
+
   var pieces = List<Piece>(), input = scan.new(source.trim())
   while not input.is_at_end() {
+    invariant scope.is_sound() and scope.names.size >= (old scope).names.size
+    invariant every piece in pieces { piece.keeps_to((old scope).names.size, scope.names.size) }
+    invariant captures_come_first(pieces)
+
     add_plain_text(edit pieces, input.eat_until_text("[["))
     if input.is_at_end() { break }
 
@@ -58,6 +117,10 @@ pub fn parse(source: Str, line: Int, edit scope: Scope) -> Pattern fails BadPatt
 }
 
 fn add_plain_text(edit pieces: List<Piece>, text: Str) fails BadPattern {
+  claim pieces.size >= (old pieces).size and every i, piece in pieces {
+    piece.slot() is none or (i < (old pieces).size and piece == (old pieces)[i])
+  }
+
   for index, part in text.split_in(blank) {
     if index > 0 and pieces.last() is not some(:blanks) { add(edit pieces, :blanks) }
     if not part.is_empty() { add(edit pieces, :literal(part)) }
@@ -95,6 +158,11 @@ fn clash(first: Piece, second: Piece) -> Str? {
 
 // Reads what follows a `[[`.
 fn parse_placeholder(edit input: Scanner, line: Int, edit scope: Scope) -> Piece fails BadPattern {
+  proved require scope.is_sound()
+
+  claim scope.is_sound() and scope.names.size >= (old scope).names.size
+  claim if succeeds { result.keeps_to((old scope).names.size, scope.names.size) }
+
   if input.eat(`"`) { return parse_quoted(edit input) }
 
   body = input.eat_until_text("]]").trim()

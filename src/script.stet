@@ -21,6 +21,12 @@ pub data Check {
   is_joined: Bool = false,
 }
 
+pub spec fn Check.leaves_alone(self, earlier: Check) -> Bool {
+  every slot: Slot {
+    not (@pattern.captures(slot) and earlier.pattern.mentions(slot))
+  }
+}
+
 pub data Script {
   headings: List<Pattern> = [],
   top: Section = Section {},        // The checks before the first label.
@@ -43,6 +49,11 @@ pub type Section {
     ban.after <= @expected.size and every i, check in @expected {
       if i < ban.after { check.line < ban.check.line } else { ban.check.line < check.line }
     }
+  }
+
+  // A check never captures into a slot that an earlier one relies on.
+  claim every j, check in @expected {
+    every i in 0..j { check.leaves_alone(@expected[i]) }
   }
 
   // An adjacent check has something to be adjacent to, and no other check is put in a run.
@@ -91,10 +102,14 @@ pub fn parse(source: Str) -> Script fails ScriptError {
     result.headings.size == source.lines().count(line => is_heading(line))
   }
 
+  claim if succeeds { result.sections_leave_top_alone() }
+
   var script = Script {}, scope = Scope {}
   lines = source.lines()
   for index, line in lines {
     invariant script.is_above(index + 1)
+    invariant scope.is_sound() and script.has_slots_below(scope.names.size)
+    invariant script.sections_leave_top_alone()
     invariant every i in 0..index { script.heeds(lines[i], i + 1) }
     invariant script.headings.size == lines[..index].count(each => is_heading(each))
 
@@ -120,6 +135,15 @@ fn Script.has_checks(self) -> Bool {
 
 fn Script.add(edit self, take check: Check) fails ScriptError {
   proved require @is_above(check.line) and not check.is_joined
+  proved require @top.is_left_alone_by(check)
+    and every section in @sections { section.is_left_alone_by(check) }
+
+  claim if (old self).sections_leave_top_alone() { @sections_leave_top_alone() }
+  claim every end: Int {
+    if (old self).has_slots_below(end) and (old check).pattern.keeps_to(0, end) {
+      @has_slots_below(end)
+    }
+  }
 
   claim @is_above((old check).line + 1)
   claim if succeeds {
@@ -164,7 +188,12 @@ fn Script.add(edit self, take check: Check) fails ScriptError {
 }
 
 fn Section.add(edit self, take check: Check) fails ScriptError {
-  proved require @is_above(check.line)
+  proved require @is_above(check.line) and @is_left_alone_by(check)
+
+  claim every i, each in @expected {
+    each.pattern
+      == if i < (old @expected).size { (old @expected)[i].pattern } else { (old check).pattern }
+  }
 
   claim @is_above((old check).line + 1)
   claim if not (old @expected).is_empty() {
@@ -202,6 +231,14 @@ fn Section.would_join(self, keyword: Keyword) -> Bool {
 }
 
 fn parse_check(source: Str, line: Int, edit scope: Scope) -> Check fails ScriptError {
+  proved require scope.is_sound()
+
+  claim if succeeds {
+    scope.is_sound()
+      and scope.names.size >= (old scope).names.size
+      and result.pattern.keeps_to((old scope).names.size, scope.names.size)
+  }
+
   claim if succeeds {
     result.line == line and keyword_of(source) == result.keyword and not result.is_joined
   }
@@ -283,4 +320,23 @@ spec fn Script.is_above(self, line: Int) -> Bool {
 spec fn Section.is_above(self, line: Int) -> Bool {
   (every check in @expected { check.line < line })
     and every ban in @forbidden { ban.check.line < line }
+}
+
+// No section captures into a slot that it may have been handed by the top.
+pub spec fn Script.sections_leave_top_alone(self) -> Bool {
+  every section in @sections {
+    every check in section.expected { @top.is_left_alone_by(check) }
+  }
+}
+
+spec fn Section.is_left_alone_by(self, check: Check) -> Bool {
+  every earlier in @expected { check.leaves_alone(earlier) }
+}
+
+spec fn Script.has_slots_below(self, end: Int) -> Bool {
+  @top.has_slots_below(end) and every section in @sections { section.has_slots_below(end) }
+}
+
+spec fn Section.has_slots_below(self, end: Int) -> Bool {
+  every check in @expected { check.pattern.keeps_to(0, end) }
 }
