@@ -1,6 +1,7 @@
 // Decides whether a stretch of text meets a section's checks.
 import ./fitting { Budget, none_overlap }
 import ./group
+import ./meaning { occurs_in }
 import ./names { Values }
 import ./script { Check, Section }
 import ./search { Match, all_inside, first_match }
@@ -105,15 +106,15 @@ pub fn judge(
   claim follows_script(result.matches, section.expected) and all_inside(result.matches, extent)
   claim keeps_adjacency(result.matches, section.expected, text)
 
-  // A section passes only if every check matched, and a search for each ban came up empty.
+  // A section passes only if every check matched, and no ban occurs between its neighbors.
   claim if result.fault is none {
     result.matches.size == section.expected.size and every ban in section.forbidden {
-      first_match(
+      not occurs_in(
         ban.check.pattern,
         text,
         between_neighbors(result.matches, ban.after, extent),
         result.values,
-      ) is none
+      )
     }
   }
 
@@ -322,6 +323,12 @@ fn not_adjacent(checks: [Check], matches: [Match], text: [u8], region: Span) -> 
 fn place_adjacent(checks: [Check], text: [u8], region: Span, edit values: Values) -> List<Match> {
   claim result.size <= checks.size and all_inside(result, region) and advances(result)
   claim go_down(result, text, region.start)
+
+  // It only stops at a check that isn't anywhere on its line.
+  claim if checks.get(result.size) is some(missing) {
+    rest = Span { start: result.last()?.end else region.start, end: region.end }
+    not occurs_in(missing.pattern, text, line_below(text, rest), values)
+  }
 
   var matches = List<Match>(), rest = region
   for check in checks {

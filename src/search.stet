@@ -1,4 +1,7 @@
 // Finds a pattern in a region of the text. A match never continues onto another line.
+part search_proof
+
+import ./meaning { occurs_at, occurs_in, piece_matches, plays, respects, rest_matches, value_of }
 import ./names { Slot, Values }
 import ./pattern { Pattern, Piece, Role, blank }
 import ./span { Span }
@@ -15,11 +18,23 @@ pub spec fn all_inside(matches: [Match], region: Span) -> Bool {
   every found in matches { found.is_inside(region) }
 }
 
+pub spec fn has_bindings(values: Values, bindings: [Binding]) -> Bool {
+  every binding in bindings { values.get(binding.slot) == binding.value }
+}
+
 // Returns the leftmost match that lies wholly inside the region.
 pub fn first_match(pattern: Pattern, text: [u8], region: Span, known: Values) -> Match? {
   require region.end <= text.size
 
   claim if result is some(found) { found.is_inside(region) }
+
+  // It misses nothing, and so what it returns is the leftmost.
+  claim if result is none { not occurs_in(pattern, text, region, known) }
+  claim if result is some(found) {
+    every start in region.start..found.start {
+      not occurs_at(pattern, text, start, region.end, known)
+    }
+  }
 
   all_matches(pattern, text, region, known, 1).first()
 }
@@ -36,11 +51,29 @@ pub fn all_matches(
   require region.end <= text.size
 
   claim all_inside(result, region)
+  claim every start in region.start..region.end {
+    if max_count > 0 and occurs_at(pattern, text, start, region.end, known) {
+      not result.is_empty() and result[0].start <= start
+    }
+  }
 
   var search = Search { pattern, text, region, known, wanted: max_count, start: region.start }
   var from = region.start
   while next_start(pattern, text, from, region.end) is some(start) {
+    invariant region.start <= from and search.bindings.is_empty() and search.wanted == max_count
+    invariant identical(search.pattern, pattern)
+      and search.text == text
+      and search.region == region
+      and identical(search.known, known)
+    invariant every found in search.found { found.start < from }
+    invariant every at in region.start..from {
+      if occurs_at(pattern, text, at, region.end, known) {
+        not search.found.is_empty() and search.found[0].start <= at
+      }
+    }
+
     search.start = start
+    prove if occurs_at(pattern, text, start, region.end, known) { search.can_finish(0, start) }
     if search.match_from(0, start) { break }
     from = start + 1
   }
@@ -50,6 +83,11 @@ pub fn all_matches(
 
 // Skips the positions at which the pattern's first piece can't match.
 fn next_start(pattern: Pattern, text: [u8], from: Size, end: Size) -> Size? {
+  claim if result is some(start) { from <= start <= end }
+  claim every at in from..(result else end) {
+    every known: Values { not occurs_at(pattern, text, at, end, known) }
+  }
+
   if from >= end { return none }
   :literal(literal) = pattern.pieces[0] else return from
   from + try text[from..end].find_bytes(literal)
@@ -73,14 +111,27 @@ type Search {
   // Without this, `a[[..]]b[[..]]c` would take cubic time on a long line.
   dead_ends: Map<Size, Span> = Map(),
 }
-  claim @region.start <= @start and all_inside(@found, @region)
-  claim every method { @region == old @region }
+  claim @region.start <= @start and @region.end <= @text.size and all_inside(@found, @region)
+  claim every index, dead in @dead_ends {
+    every at in dead.start..dead.end {
+      not can_finish(@pattern, @text, @region.end, @known, [], index, at)
+    }
+  }
+  claim every method { @carries_on(old self) }
 
 // Records each way in which the pieces from `first` on match at `start`. This and the methods that
 // it calls return true once enough matches have been found.
 fn Search.match_from(edit self, first: Size, start: Size) -> Bool {
+  proved require @has_reached(first) and start <= @text.size
+
+  claim if result { @found.size >= @wanted }
+  claim if (old self).can_finish(first, start) { result or @found.size > (old @found).size }
+
   var at = start
   for index in first..@pattern.pieces.size {
+    invariant @has_reached(index) and at <= @text.size
+    invariant if @can_finish(first, start) { @can_finish(index, at) }
+
     match @pattern.pieces[index] {
       :literal(literal) => {
         if not @text[at..].starts_with(literal) { return false }
@@ -121,11 +172,21 @@ table line_break_size(rest: [u8]) -> Size? {
 }
 
 fn Search.match_gap(edit self, index: Size, start: Size) -> Bool {
+  proved require @has_reached(index) and @pattern.pieces.get(index) is some(:gap)
+
+  claim if result { @found.size >= @wanted }
+  claim if (old self).can_finish(index, start) { result or @found.size > (old @found).size }
+
   if @dead_ends.get(index) is some(dead) and dead.start <= start < dead.end { return false }
 
   found_before = @found.size
   var at = start
   while at <= @region.end {
+    invariant start <= at and @carries_on(old self)
+    invariant if @found.size == found_before {
+      every cut in start..at { not @can_finish(index + 1, cut) }
+    }
+
     if @match_from(index + 1, at) { return true }
     at += 1
     if @text.get(at - 1) == '\n' { break }
@@ -142,12 +203,22 @@ fn Search.match_gap(edit self, index: Size, start: Size) -> Bool {
 // A token is a whole word or number, except on a side where the pattern spells out what it touches,
 // as `r[[n:int]]` and `[[name]]_exit` do.
 fn Search.match_token(edit self, index: Size, start: Size, kind: Kind, role: Role) -> Bool {
+  proved require @has_reached(index) and @pattern.pieces.get(index) == Piece.token(kind, role)
+
+  claim if result { @found.size >= @wanted }
+  claim if (old self).can_finish(index, start) { result or @found.size > (old @found).size }
+
   if not @is_adjoining(index - 1) and kind.is_tail(@text, start) { return false }
   longest = kind.end_from(@text, start) else return false
   if not @is_adjoining(index + 1) and kind.is_head(@text, longest) { return false }
 
   if kind == :word and @pattern.pieces.get(index + 1) is some(:literal(suffix)) {
     for end in start + 1..longest {
+      invariant @carries_on(old self)
+      invariant if @found.size == (old @found).size {
+        every cut in start + 1..end { not @can_finish_after(index, start, cut) }
+      }
+
       if not @text[end..].starts_with(suffix) { continue }
       if @bind_and_continue(index, Span { start, end }, kind, role) { return true }
     }
@@ -161,13 +232,25 @@ fn Search.is_adjoining(self, index: Int) -> Bool {
 }
 
 fn Search.bind_and_continue(edit self, index: Size, token: Span, kind: Kind, role: Role) -> Bool {
+  proved require @has_reached(index) and @pattern.pieces.get(index) == Piece.token(kind, role)
+
+  claim if result { @found.size >= @wanted }
+  claim if (old self).can_finish_after(index, token.start, token.end) {
+    result or @found.size > (old @found).size
+  }
+
   count = @bindings.size
   spelling = @text[token.start..token.end]
   match role {
     :anything => {}
     :capture(slot) => @bindings.push(Binding { slot, value: kind.value_of(spelling) })
     :reuse(slot, offset) => {
-      value = kind.value_of(spelling).plus(offset.neg())
+      value = kind.value_of(spelling).minus(offset)
+      prove value_of(kind, spelling) == kind.value_of(spelling)
+      prove every values: Values {
+        plays(role, kind, spelling, values) == (values.get(slot) == value)
+      }
+
       match @value_in(slot) {
         some(captured) => if value != captured { return false }
 

@@ -12,6 +12,23 @@ pub fn Value.plus(self, offset: Integer) -> Value {
   if self is :number(number) { :number(number.add(offset)) } else { self }
 }
 
+// Returns the one value that a name can have, if this is what it's reused as with the offset.
+pub fn Value.minus(self, offset: Integer) -> Value {
+  claim every captured: Value { (result == captured) == @is_offset_from(captured, offset) } by {
+    if result is :number(number) and captured is :number(other) { number.equals_by_value(other) }
+  }
+
+  @plus(offset.neg())
+}
+
+pub spec fn Value.is_offset_from(self, captured: Value, offset: Integer) -> Bool {
+  match (self, captured) {
+    (:word(word), :word(other)) => word == other
+    (:number(number), :number(other)) => number.value() == other.value() + offset.value()
+    else => false
+  }
+}
+
 const ascii_word = ascii_set_where(c => c is 'a'..='z' | 'A'..='Z' | '0'..='9' | '_')
 const decimal_digit = ascii_set("0123456789")
 const hex_digit = ascii_set("0123456789abcdefABCDEF")

@@ -1,0 +1,73 @@
+// The terms in which a search's progress is described. Callers don't need them.
+part of search
+
+// It's the same attempt as before, which may have found more matches and dead ends.
+spec fn Search.carries_on(self, before: Search) -> Bool {
+  identical(@pattern, before.pattern)
+    and @text == before.text
+    and @region == before.region
+    and identical(@known, before.known)
+    and @wanted == before.wanted
+    and @start == before.start
+    and @bindings == before.bindings
+    and @found.size >= before.found.size
+    and every i, found in @found {
+      if i < before.found.size { found == before.found[i] } else { found.start == @start }
+    }
+}
+
+// There's a way for the pieces from `index` on to match at `start`, given what's been bound.
+spec fn can_finish(
+  pattern: Pattern,
+  text: [u8],
+  limit: Int,
+  known: Values,
+  bindings: [Binding],
+  index: Int,
+  start: Int,
+) -> Bool {
+  any values: Values {
+    respects(values, known, pattern)
+      and (never_repeats(pattern) or has_bindings(values, bindings))
+      and any end in start..=limit {
+        rest_matches(pattern.pieces, index, text, start, end, values)
+      }
+  }
+}
+
+spec fn Search.can_finish(self, index: Int, start: Int) -> Bool {
+  can_finish(@pattern, @text, @region.end, @known, @bindings, index, start)
+}
+
+// The same, if the piece at `index` takes the text from `start` to `cut`.
+spec fn Search.can_finish_after(self, index: Int, start: Int, cut: Int) -> Bool {
+  any values: Values {
+    respects(values, @known, @pattern)
+      and (never_repeats(@pattern) or has_bindings(values, @bindings))
+      and piece_matches(@pattern.pieces, index, @text, start, cut, values)
+      and any end in cut..=@region.end {
+        rest_matches(@pattern.pieces, index + 1, @text, cut, end, values)
+      }
+  }
+}
+
+spec fn never_repeats(pattern: Pattern) -> Bool {
+  every j, piece in pattern.pieces {
+    every i in 0..j {
+      piece.slot() is none or pattern.pieces[i].slot() != piece.slot()
+    }
+  }
+}
+
+// The bindings are those that the pieces before `index` make.
+spec fn Search.has_reached(self, index: Int) -> Bool {
+  0 <= index <= @pattern.pieces.size
+    and (every binding in @bindings {
+      any i in 0..index { @pattern.pieces[i].slot() == binding.slot }
+    })
+    and every i in 0..index {
+      if @pattern.pieces[i] is :token(_, :capture(slot)) {
+        any binding in @bindings { binding.slot == slot }
+      }
+    }
+}
