@@ -118,14 +118,17 @@ pub fn judge(
     }
   }
 
-  // A fragment that's reported as forbidden begins between its ban's neighbors.
+  // A fragment that's reported as forbidden is really there, wholly between its ban's neighbors.
   claim if result.fault is some(fault) and fault.problem == :forbidden {
-    fault.found_at is some(at)
-      and fault.region.start <= at < fault.region.end
-      and any ban in section.forbidden {
-        ban.check.line == fault.check.line
-          and is_between(fault.region, result.matches, ban.after, extent)
-      }
+    any ban in section.forbidden {
+      ban.check.line == fault.check.line
+        and is_between(fault.region, result.matches, ban.after, extent)
+        and any found: Match {
+          found.start == fault.found_at
+            and found.is_inside(fault.region)
+            and found.is_of(ban.check.pattern, text, result.values)
+        }
+    }
   }
 
   var outcome = place_expected(section, text, extent, known, max_group_steps)

@@ -1,7 +1,10 @@
 // Finds a pattern in a region of the text. A match never continues onto another line.
 part search_proof
 
-import ./meaning { occurs_at, occurs_in, piece_matches, plays, respects, rest_matches, value_of }
+import ./meaning {
+  is_token, matches_at, occurs_at, occurs_in, piece_matches, plays, respects, rest_matches,
+  value_of,
+}
 import ./names { Slot, Values }
 import ./pattern { Pattern, Piece, Role, blank }
 import ./span { Span }
@@ -22,11 +25,44 @@ pub spec fn has_bindings(values: Values, bindings: [Binding]) -> Bool {
   every binding in bindings { values.get(binding.slot) == binding.value }
 }
 
+// No name is given two values.
+pub spec fn agree(some_bindings: [Binding], others: [Binding]) -> Bool {
+  every one in some_bindings {
+    every other in others { one.slot != other.slot or one.value == other.value }
+  }
+}
+
+// The pattern does match here, if its names have the values that were bound or already known. It
+// binds each name that it captures, and no other name that was known.
+pub spec fn Match.is_of(self, pattern: Pattern, text: [u8], known: Values) -> Bool {
+  agree(@bindings, @bindings)
+    and (every binding in @bindings {
+      pattern.mentions(binding.slot)
+        and (pattern.captures(binding.slot) or not known.has(binding.slot))
+    })
+    and (every slot: Slot {
+      if pattern.captures(slot) {
+        any binding in @bindings { binding.slot == slot }
+      }
+    })
+    and every values: Values {
+      if respects(values, known, pattern) and has_bindings(values, @bindings) {
+        matches_at(pattern, text, @start, @end, values)
+      }
+    }
+}
+
+pub spec fn all_of(matches: [Match], pattern: Pattern, text: [u8], known: Values) -> Bool {
+  every found in matches { found.is_of(pattern, text, known) }
+}
+
 // Returns the leftmost match that lies wholly inside the region.
 pub fn first_match(pattern: Pattern, text: [u8], region: Span, known: Values) -> Match? {
   require region.end <= text.size
 
-  claim if result is some(found) { found.is_inside(region) }
+  claim if result is some(found) {
+    found.is_inside(region) and found.is_of(pattern, text, known)
+  }
 
   // It misses nothing, and so what it returns is the leftmost.
   claim if result is none { not occurs_in(pattern, text, region, known) }
@@ -50,7 +86,7 @@ pub fn all_matches(
 ) -> List<Match> {
   require region.end <= text.size
 
-  claim all_inside(result, region)
+  claim all_inside(result, region) and all_of(result, pattern, text, known)
   claim every start in region.start..region.end {
     if max_count > 0 and occurs_at(pattern, text, start, region.end, known) {
       not result.is_empty() and result[0].start <= start
@@ -112,6 +148,7 @@ type Search {
   dead_ends: Map<Size, Span> = Map(),
 }
   claim @region.start <= @start and @region.end <= @text.size and all_inside(@found, @region)
+  claim all_of(@found, @pattern, @text, @known)
   claim every index, dead in @dead_ends {
     every at in dead.start..dead.end {
       not can_finish(@pattern, @text, @region.end, @known, [], index, at)
@@ -122,14 +159,14 @@ type Search {
 // Records each way in which the pieces from `first` on match at `start`. This and the methods that
 // it calls return true once enough matches have been found.
 fn Search.match_from(edit self, first: Size, start: Size) -> Bool {
-  proved require @has_reached(first) and start <= @text.size
+  proved require @has_reached(first, start)
 
   claim if result { @found.size >= @wanted }
   claim if (old self).can_finish(first, start) { result or @found.size > (old @found).size }
 
   var at = start
   for index in first..@pattern.pieces.size {
-    invariant @has_reached(index) and at <= @text.size
+    invariant @has_reached(index, at)
     invariant if @can_finish(first, start) { @can_finish(index, at) }
 
     match @pattern.pieces[index] {
@@ -172,7 +209,7 @@ table line_break_size(rest: [u8]) -> Size? {
 }
 
 fn Search.match_gap(edit self, index: Size, start: Size) -> Bool {
-  proved require @has_reached(index) and @pattern.pieces.get(index) is some(:gap)
+  proved require @has_reached(index, start) and @pattern.pieces.get(index) is some(:gap)
 
   claim if result { @found.size >= @wanted }
   claim if (old self).can_finish(index, start) { result or @found.size > (old @found).size }
@@ -183,6 +220,7 @@ fn Search.match_gap(edit self, index: Size, start: Size) -> Bool {
   var at = start
   while at <= @region.end {
     invariant start <= at and @carries_on(old self)
+    invariant every passed in start..at { @text.get(passed) != '\n' }
     invariant if @found.size == found_before {
       every cut in start..at { not @can_finish(index + 1, cut) }
     }
@@ -203,7 +241,8 @@ fn Search.match_gap(edit self, index: Size, start: Size) -> Bool {
 // A token is a whole word or number, except on a side where the pattern spells out what it touches,
 // as `r[[n:int]]` and `[[name]]_exit` do.
 fn Search.match_token(edit self, index: Size, start: Size, kind: Kind, role: Role) -> Bool {
-  proved require @has_reached(index) and @pattern.pieces.get(index) == Piece.token(kind, role)
+  proved require @has_reached(index, start)
+    and @pattern.pieces.get(index) == Piece.token(kind, role)
 
   claim if result { @found.size >= @wanted }
   claim if (old self).can_finish(index, start) { result or @found.size > (old @found).size }
@@ -232,7 +271,9 @@ fn Search.is_adjoining(self, index: Int) -> Bool {
 }
 
 fn Search.bind_and_continue(edit self, index: Size, token: Span, kind: Kind, role: Role) -> Bool {
-  proved require @has_reached(index) and @pattern.pieces.get(index) == Piece.token(kind, role)
+  proved require @has_reached(index, token.start)
+    and @pattern.pieces.get(index) == Piece.token(kind, role)
+  proved require is_token(kind, @pattern.pieces, index, @text, token.start, token.end)
 
   claim if result { @found.size >= @wanted }
   claim if (old self).can_finish_after(index, token.start, token.end) {

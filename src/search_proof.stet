@@ -59,11 +59,25 @@ spec fn never_repeats(pattern: Pattern) -> Bool {
   }
 }
 
-// The bindings are those that the pieces before `index` make.
-spec fn Search.has_reached(self, index: Int) -> Bool {
+// The pieces before `index` match from where the attempt began to `at`, and made the bindings.
+spec fn Search.has_reached(self, index: Int, at: Int) -> Bool {
+  @has_bound(index) and at <= @text.size and every values: Values {
+    every end in at..=@text.size {
+      if respects(values, @known, @pattern)
+          and has_bindings(values, @bindings)
+          and rest_matches(@pattern.pieces, index, @text, at, end, values) {
+        rest_matches(@pattern.pieces, 0, @text, @start, end, values)
+      }
+    }
+  }
+}
+
+spec fn Search.has_bound(self, index: Int) -> Bool {
   0 <= index <= @pattern.pieces.size
+    and agree(@bindings, @bindings)
     and (every binding in @bindings {
-      any i in 0..index { @pattern.pieces[i].slot() == binding.slot }
+      (any i in 0..index { @pattern.pieces[i].slot() == binding.slot })
+        and (@pattern.captures(binding.slot) or not @known.has(binding.slot))
     })
     and every i in 0..index {
       if @pattern.pieces[i] is :token(_, :capture(slot)) {
