@@ -3,7 +3,7 @@
 import graph { Network }
 
 import ./names { Slot }
-import ./search { Binding, Match, all_inside }
+import ./search { Binding, Match, agree }
 
 pub data Budget { steps_left: Int }
 pub data OutOfSteps {}
@@ -21,6 +21,12 @@ pub spec fn none_overlap(matches: [Match]) -> Bool {
   }
 }
 
+pub spec fn all_agree(matches: [Match]) -> Bool {
+  every j in 0..matches.size {
+    every i in 0..j { agree(matches[i].bindings, matches[j].bindings) }
+  }
+}
+
 // Chooses one match from each list, or returns none if they can't be made to fit. Of the choices
 // that end earliest, it takes the one that comes first in the first list, and then in the second,
 // and so on. So the order of the lists doesn't change how much text is left for later checks.
@@ -28,6 +34,7 @@ pub fn choose(candidates: [List<Match>], edit budget: Budget) -> List<Match>? fa
   claim if succeeds and result is some(chosen) {
     chosen.size == candidates.size
       and none_overlap(chosen)
+      and all_agree(chosen)
       and every i, found in chosen { candidates[i].has(found) }
   }
 
@@ -117,7 +124,10 @@ fn Solver.earliest_end(edit self, candidates: [List<Match>]) -> Size? fails OutO
 
 // The checks have to be known to fit.
 fn Solver.first_fit(edit self, take all: List<Options>) -> List<Match> fails OutOfSteps {
-  claim if succeeds { result.size == (old all).size and none_overlap(result) }
+  claim if succeeds {
+    result.size == (old all).size and none_overlap(result) and all_agree(result)
+  }
+
   claim if succeeds {
     every i, found in result { (old all)[i].matches.has(found) }
   }
@@ -126,8 +136,9 @@ fn Solver.first_fit(edit self, take all: List<Options>) -> List<Match> fails Out
   while not open.is_empty() {
     invariant every i, options in open {
       every found in options.matches {
-        (old all)[chosen.size + i].matches.has(found)
-          and every other in chosen { are_apart(other, found) }
+        (old all)[chosen.size + i].matches.has(found) and every other in chosen {
+          are_apart(other, found) and agree(other.bindings, found.bindings)
+        }
       }
     }
 
@@ -187,6 +198,7 @@ fn Solver.narrowed(
     every i, options in result {
       every found in options.matches {
         are_apart(claimed, found)
+          and agree(claimed.bindings, found.bindings)
           and (old open)[if i < index { i } else { i + 1 }].matches.has(found)
       }
     }

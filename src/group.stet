@@ -1,12 +1,19 @@
 // Places the checks of an unordered group in a region of the text.
-import ./fitting { Budget, OutOfSteps, none_overlap }
+import ./fitting { Budget, OutOfSteps, all_agree, none_overlap }
 import ./names { Values }
 import ./script { Check }
-import ./search { Match, all_inside, all_matches, first_match }
+import ./search { Match, all_inside, all_matches, all_of, first_match }
 import ./span { Span, next_line_start }
 
 // What keeping a match costs from the budget, which therefore limits memory as well as time.
 const steps_to_keep = 50
+
+// Each match is of its own check, and no two give a name different values.
+pub spec fn go_together(matches: [Match], checks: [Check], text: [u8], known: Values) -> Bool {
+  matches.size <= checks.size
+    and all_agree(matches)
+    and every i, found in matches { found.is_of(checks[i].pattern, text, known) }
+}
 
 // Returns a match for each check, or if they can't all be placed, for as many of the first as can.
 pub fn place_most(
@@ -19,6 +26,8 @@ pub fn place_most(
   claim if succeeds {
     result.size <= checks.size and all_inside(result, region) and none_overlap(result)
   }
+
+  claim if succeeds { go_together(result, checks, text, known) }
 
   if place(checks, text, region, known, edit budget) is some(all) { return all }
 
@@ -45,6 +54,8 @@ fn place(
   claim if succeeds and result is some(matches) {
     matches.size == checks.size and all_inside(matches, region) and none_overlap(matches)
   }
+
+  claim if succeeds and result is some(matches) { go_together(matches, checks, text, known) }
 
   // A group usually ends near where it begins, so it's sought in a window that doubles. The best
   // placement is one that ends earliest, so the first window that holds any holds that one.
@@ -77,7 +88,9 @@ fn candidates_for(
   known: Values,
   edit budget: Budget,
 ) -> List<Match> fails OutOfSteps {
-  claim if succeeds { all_inside(result, window) }
+  claim if succeeds {
+    all_inside(result, window) and all_of(result, check.pattern, text, known)
+  }
 
   // If a pattern repeats a name, the first match at a position may not be the shortest.
   matches = if shares_a_new_name(check, group, known) or check.pattern.repeats_a_slot() {
@@ -106,7 +119,7 @@ fn matches_on_first_lines(
   known: Values,
   line_count: Size,
 ) -> List<Match> {
-  claim all_inside(result, window)
+  claim all_inside(result, window) and all_of(result, check.pattern, text, known)
 
   var matches = List<Match>(), rest = window
   for _ in 0..line_count {
@@ -114,6 +127,7 @@ fn matches_on_first_lines(
     var line = Span { start: first.start, end: min(next_line_start(text, first.start), window.end) }
     while first_match(check.pattern, text, line, known) is some(found) {
       invariant all_inside(matches, window)
+        and all_of(matches, check.pattern, text, known)
         and line.start >= window.start
         and line.end <= window.end
 

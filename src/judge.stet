@@ -3,6 +3,7 @@ import ./fitting { Budget, none_overlap }
 import ./group
 import ./meaning { occurs_in }
 import ./names { Values }
+import ./reuse { are_met, are_updated, capture_apart, leaves_room, remember, stay_met }
 import ./script { Check, Section }
 import ./search { Match, all_inside, first_match }
 import ./span { Span, line_of, next_line_start }
@@ -106,6 +107,13 @@ pub fn judge(
   claim follows_script(result.matches, section.expected) and all_inside(result.matches, extent)
   claim keeps_adjacency(result.matches, section.expected, text)
 
+  // In a section that passes, every check matches with the one set of values, which keeps what was
+  // known.
+  claim if result.fault is none and leaves_room(known, section.expected) {
+    are_met(result.matches, section.expected, text, result.values)
+      and are_updated(known, result.values, section.expected)
+  }
+
   // A section passes only if every check matched, and no ban occurs between its neighbors.
   claim if result.fault is none {
     result.matches.size == section.expected.size and every ban in section.forbidden {
@@ -168,6 +176,10 @@ fn place_expected(
   claim keeps_adjacency(result.matches, section.expected, text)
   claim (result.fault is none) == (result.matches.size == section.expected.size)
   claim result.fault?.problem != :forbidden
+  claim if result.fault is none and leaves_room(known, section.expected) {
+    are_met(result.matches, section.expected, text, result.values)
+      and are_updated(known, result.values, section.expected)
+  }
 
   var outcome = Outcome { extent, values: known }, rest = extent
   while outcome.matches.size < section.expected.size {
@@ -177,8 +189,13 @@ fn place_expected(
     invariant every found in outcome.matches { found.end <= rest.start }
     invariant outcome.matches.is_empty() or any found in outcome.matches { found.end == rest.start }
     invariant keeps_adjacency(outcome.matches, section.expected, text)
+    invariant if leaves_room(known, section.expected) {
+      are_met(outcome.matches, section.expected, text, outcome.values)
+        and are_updated(known, outcome.values, section.expected[..outcome.matches.size])
+    }
 
     checks = section.expected[outcome.matches.size..]
+    spec before = outcome.values
     step = place_step(
       first_step(checks),
       text,
@@ -188,6 +205,11 @@ fn place_expected(
     ) catch fault {
       outcome.fault = fault
       break
+    }
+
+    proof if leaves_room(known, section.expected) {
+      prove leaves_room(before, checks[..step.size])
+      stay_met(outcome.matches, section.expected, checks[..step.size], text, before, outcome.values)
     }
 
     rest.start = last_end(step)
@@ -224,6 +246,11 @@ fn place_step(
   max_group_steps: Size,
 ) -> List<Match> fails Fault {
   proved require every k in 1..checks.size { checks[k].is_joined }
+  proved require capture_apart(checks)
+
+  claim if succeeds and leaves_room(old values, checks) {
+    are_met(result, checks, text, values) and are_updated(old values, values, checks)
+  }
 
   claim if succeeds {
     result.size == checks.size and all_inside(result, region) and follows_script(result, checks)
@@ -261,6 +288,10 @@ fn place_group(
 ) -> List<Match> fails Fault {
   require checks.all(check => check.keyword == :unordered)
 
+  claim if succeeds and leaves_room(old values, checks) {
+    are_met(result, checks, text, values) and are_updated(old values, values, checks)
+  }
+
   claim if succeeds {
     result.size == checks.size and all_inside(result, region) and none_overlap(result)
   }
@@ -280,6 +311,8 @@ fn place_group(
 // Places adjacent checks that aren't part of a run, because what they follow can't be moved.
 fn place_below(checks: [Check], text: [u8], region: Span, edit values: Values) -> List<Match>
     fails Fault {
+  proved require capture_apart(checks)
+
   matches = place_adjacent(checks, text, region, edit values)
   if matches.size < checks.size { fail not_adjacent(checks, matches, text, region) }
   matches
@@ -289,6 +322,12 @@ fn place_below(checks: [Check], text: [u8], region: Span, edit values: Values) -
 // there's no such line, the fault is that of the earliest attempt that got furthest.
 fn place_run(checks: [Check], text: [u8], region: Span, edit values: Values) -> List<Match>
     fails Fault {
+  proved require capture_apart(checks)
+
+  claim if succeeds {
+    are_met(result, checks, text, values) and are_updated(old values, values, checks)
+  }
+
   claim if succeeds {
     result.size == checks.size and all_inside(result, region) and advances(result)
   }
@@ -300,10 +339,14 @@ fn place_run(checks: [Check], text: [u8], region: Span, edit values: Values) -> 
   var best = List<Match>(), rest = region
   while first_match(checks[0].pattern, text, rest, values) is some(found) {
     invariant rest.start >= region.start and rest.end == region.end
+    invariant are_updated(old values, values, checks)
 
     remember(found, edit values)
+    spec before = values
+    prove are_met([found], checks, text, values)
     attempt = [found]
       + place_adjacent(checks[1..], text, Span { start: found.end, end: region.end }, edit values)
+    proof stay_met([found], checks, checks[1..], text, before, values)
     if attempt.size == checks.size { return attempt }
     if attempt.size > best.size { best = attempt }
     rest.start = next_line_start(text, found.start)
@@ -324,6 +367,9 @@ fn not_adjacent(checks: [Check], matches: [Match], text: [u8], region: Span) -> 
 // Places checks on consecutive lines, and stops at the first that doesn't match. The region begins
 // where the previous match ended.
 fn place_adjacent(checks: [Check], text: [u8], region: Span, edit values: Values) -> List<Match> {
+  proved require capture_apart(checks)
+
+  claim are_met(result, checks, text, values) and are_updated(old values, values, checks)
   claim result.size <= checks.size and all_inside(result, region) and advances(result)
   claim go_down(result, text, region.start)
 
@@ -339,9 +385,12 @@ fn place_adjacent(checks: [Check], text: [u8], region: Span, edit values: Values
     invariant every found in matches { found.end <= rest.start }
     invariant go_down(matches, text, region.start)
       and rest.start == (matches.last()?.end else region.start)
+    invariant are_met(matches, checks, text, values) and are_updated(old values, values, checks)
 
     found = first_match(check.pattern, text, line_below(text, rest), values) else break
+    spec before = values
     remember(found, edit values)
+    proof stay_met(matches, checks, [check], text, before, values)
     rest.start = found.end
     matches.push(found)
   }
@@ -358,8 +407,4 @@ fn line_below(text: [u8], region: Span) -> Span {
 
   start = next_line_start(text, region.start - 1)
   Span { start, end: min(next_line_start(text, start), region.end) }
-}
-
-pub fn remember(found: Match, edit values: Values) {
-  for binding in found.bindings { values[binding.slot] = binding.value }
 }

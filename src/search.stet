@@ -32,18 +32,24 @@ pub spec fn agree(some_bindings: [Binding], others: [Binding]) -> Bool {
   }
 }
 
-// The pattern does match here, if its names have the values that were bound or already known. It
-// binds each name that it captures, and no other name that was known.
+pub spec fn Match.binds(self, slot: Slot) -> Bool {
+  any binding in @bindings { binding.slot == slot }
+}
+
+// It binds each name that the pattern captures, and none that it doesn't mention.
+pub spec fn Match.binds_for(self, pattern: Pattern) -> Bool {
+  (every binding in @bindings { pattern.mentions(binding.slot) }) and every slot: Slot {
+    if pattern.captures(slot) { @binds(slot) }
+  }
+}
+
+// The pattern does match here, if its names have the values that were bound or already known. A
+// name that was known is only bound by capturing it.
 pub spec fn Match.is_of(self, pattern: Pattern, text: [u8], known: Values) -> Bool {
   agree(@bindings, @bindings)
+    and @binds_for(pattern)
     and (every binding in @bindings {
-      pattern.mentions(binding.slot)
-        and (pattern.captures(binding.slot) or not known.has(binding.slot))
-    })
-    and (every slot: Slot {
-      if pattern.captures(slot) {
-        any binding in @bindings { binding.slot == slot }
-      }
+      pattern.captures(binding.slot) or not known.has(binding.slot)
     })
     and every values: Values {
       if respects(values, known, pattern) and has_bindings(values, @bindings) {

@@ -2,6 +2,7 @@
 import ./judge { Fault, Outcome }
 import ./names { Slot, Values }
 import ./pattern { Pattern }
+import ./reuse { remember }
 import ./script { Check, Script, Section }
 import ./search { first_match }
 import ./span { Span, line_start, next_line_start }
@@ -62,7 +63,7 @@ type Inherited { values: Values, missing: Set<Slot> }
 // A step that didn't fit may have tried some values, but it captured none.
 fn Inherited.new(shared_slots: Set<Slot>, top: Outcome) -> Inherited {
   var values = Values()
-  for found in top.matches { judge.remember(found, edit values) }
+  for found in top.matches { remember(found, edit values) }
   Inherited { values, missing: shared_slots.difference(Set.of(values.keys())) }
 }
 

@@ -1,0 +1,108 @@
+// How names get their values, and why a match stays true as later checks capture more.
+import ./meaning { matches_at, rest_matches }
+import ./names { Slot, Values }
+import ./pattern { Piece }
+import ./script { Check }
+import ./search { Match, agree, has_bindings }
+
+pub fn remember(found: Match, edit values: Values) {
+  claim if agree(found.bindings, found.bindings) { has_bindings(values, found.bindings) }
+  claim every slot: Slot {
+    if found.binds(slot) { values.has(slot) } else { values.get(slot) == (old values).get(slot) }
+  }
+
+  for binding in found.bindings { values[binding.slot] = binding.value }
+}
+
+// Each check's pattern matches its text with this one set of values. So every reuse of a name is
+// of the value that was captured for it, plus its offset.
+pub spec fn are_met(matches: [Match], checks: [Check], text: [u8], values: Values) -> Bool {
+  matches.size <= checks.size
+    and every i, found in matches { is_met(found, checks[i], text, values) }
+}
+
+pub spec fn is_met(found: Match, check: Check, text: [u8], values: Values) -> Bool {
+  matches_at(check.pattern, text, found.start, found.end, values)
+    and has_bindings(values, found.bindings)
+    and found.binds_for(check.pattern)
+}
+
+pub spec fn any_captures(checks: [Check], slot: Slot) -> Bool {
+  any check in checks { check.pattern.captures(slot) }
+}
+
+pub spec fn any_mentions(checks: [Check], slot: Slot) -> Bool {
+  any check in checks { check.pattern.mentions(slot) }
+}
+
+// The values changed only as placing these checks can change them.
+pub spec fn are_updated(before: Values, after: Values, checks: [Check]) -> Bool {
+  every slot: Slot {
+    if before.has(slot) {
+      after.has(slot) and (after.get(slot) == before.get(slot) or any_captures(checks, slot))
+    } else {
+      not after.has(slot) or any_mentions(checks, slot)
+    }
+  }
+}
+
+// None of the values is in a slot that these checks capture.
+pub spec fn leaves_room(values: Values, checks: [Check]) -> Bool {
+  every slot: Slot { not (values.has(slot) and any_captures(checks, slot)) }
+}
+
+pub spec fn capture_apart(checks: [Check]) -> Bool {
+  every j, check in checks {
+    every i in 0..j { check.leaves_alone(checks[i]) }
+  }
+}
+
+pub proof fn stay_met(
+  matches: [Match],
+  checks: [Check],
+  later: [Check],
+  text: [u8],
+  before: Values,
+  after: Values,
+) {
+  require are_met(matches, checks, text, before), are_updated(before, after, later)
+  require every i in 0..matches.size {
+    every check in later { check.leaves_alone(checks[i]) }
+  }
+
+  claim are_met(matches, checks, text, after)
+
+  prove every i, found in matches { is_met(found, checks[i], text, after) } by {
+    still_matches(checks[i].pattern.pieces, 0, text, found.start, found.end, before, after)
+  }
+}
+
+proof fn still_matches(
+  pieces: [Piece],
+  index: Int,
+  text: [u8],
+  start: Int,
+  end: Int,
+  before: Values,
+  after: Values,
+) {
+  require every piece in pieces {
+    if piece.slot() is some(slot) and before.has(slot) { after.get(slot) == before.get(slot) }
+  }
+
+  decreases pieces.size - index
+
+  claim if rest_matches(pieces, index, text, start, end, before) {
+    rest_matches(pieces, index, text, start, end, after)
+  }
+
+  if 0 <= index < pieces.size {
+    prove every cut in start..=end {
+      if rest_matches(pieces, index + 1, text, cut, end, before) {
+        rest_matches(pieces, index + 1, text, cut, end, after)
+      }
+    } by {
+      still_matches(pieces, index + 1, text, cut, end, before, after)
+    }
+  }
+}
