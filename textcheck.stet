@@ -32,6 +32,7 @@ pub fn verify(script: Str, text: Str) fails ScriptError | Report {
 
 // A script that has been read, and can check any number of texts.
 pub type Script { parsed: scripts.Script }
+  claim @parsed.sections_leave_top_alone()
 
 pub fn Script.parse(source: Str) -> Script fails ScriptError {
   Script { parsed: scripts.parse(source) }
@@ -44,6 +45,12 @@ pub fn Script.check(self, text: Str, max_group_steps: Size = default_group_steps
   claim explain.is_faithful(result.top, judged.top)
   claim result.sections.size == @parsed.sections.size
     and every i, verdict in result.sections { explain.is_faithful(verdict, judged.sections[i]) }
+
+  // A text never passes unless the top and every section meet all of their checks.
+  claim if result.passed() {
+    judged.top.meets(@parsed.top, text)
+      and every i, section in @parsed.sections { judged.sections[i].meets(section, text) }
+  }
 
   outcomes = sections.judge_script(@parsed, text, max_group_steps)
   explainer = explain.Explainer.new(text, outcomes.headings, @parsed.names)

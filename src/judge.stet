@@ -3,7 +3,9 @@ import ./fitting { Budget, none_overlap }
 import ./group
 import ./meaning { occurs_in }
 import ./names { Values }
-import ./reuse { are_met, are_updated, capture_apart, leaves_room, remember, stay_met }
+import ./reuse {
+  are_met, are_updated, bind_own_names, capture_apart, leaves_room, remember, stay_met,
+}
 import ./script { Check, Section }
 import ./search { Match, all_inside, first_match }
 import ./span { Span, line_of, next_line_start }
@@ -34,6 +36,28 @@ pub data Outcome {
   matches: List<Match> = [],
   values: Values = Map(),
   fault: Fault? = none,
+}
+
+// All that it takes for a stretch of text to meet a section's checks.
+pub spec fn Outcome.meets(self, section: Section, text: [u8]) -> Bool {
+  @matches.size == section.expected.size
+    and all_inside(@matches, @extent)
+    and are_met(@matches, section.expected, text, @values)
+    and follows_script(@matches, section.expected)
+    and keeps_adjacency(@matches, section.expected, text)
+    and @heeds_bans(section, text)
+}
+
+spec fn Outcome.heeds_bans(self, section: Section, text: [u8]) -> Bool {
+  every ban in section.forbidden {
+    ban.after <= @matches.size
+      and not occurs_in(
+        ban.check.pattern,
+        text,
+        between_neighbors(@matches, ban.after, @extent),
+        @values,
+      )
+  }
 }
 
 // Each match ends before every later check's match begins. Two checks of one unordered group may be
@@ -106,25 +130,20 @@ pub fn judge(
 ) -> Outcome {
   claim follows_script(result.matches, section.expected) and all_inside(result.matches, extent)
   claim keeps_adjacency(result.matches, section.expected, text)
+  claim result.extent == extent
 
-  // In a section that passes, every check matches with the one set of values, which keeps what was
-  // known.
+  // A section passes only if every check matched, and no ban occurs between its neighbors.
+  claim if result.fault is none {
+    result.matches.size == section.expected.size and result.heeds_bans(section, text)
+  }
+
+  // Its checks then all match with the one set of values, which keeps what was known.
   claim if result.fault is none and leaves_room(known, section.expected) {
     are_met(result.matches, section.expected, text, result.values)
       and are_updated(known, result.values, section.expected)
   }
 
-  // A section passes only if every check matched, and no ban occurs between its neighbors.
-  claim if result.fault is none {
-    result.matches.size == section.expected.size and every ban in section.forbidden {
-      not occurs_in(
-        ban.check.pattern,
-        text,
-        between_neighbors(result.matches, ban.after, extent),
-        result.values,
-      )
-    }
-  }
+  claim if leaves_room(known, section.expected) { bind_own_names(result.matches, section.expected) }
 
   // A fragment that's reported as forbidden is really there, wholly between its ban's neighbors.
   claim if result.fault is some(fault) and fault.problem == :forbidden {
@@ -175,7 +194,8 @@ fn place_expected(
   claim follows_script(result.matches, section.expected) and all_inside(result.matches, extent)
   claim keeps_adjacency(result.matches, section.expected, text)
   claim (result.fault is none) == (result.matches.size == section.expected.size)
-  claim result.fault?.problem != :forbidden
+  claim result.fault?.problem != :forbidden and result.extent == extent
+  claim if leaves_room(known, section.expected) { bind_own_names(result.matches, section.expected) }
   claim if result.fault is none and leaves_room(known, section.expected) {
     are_met(result.matches, section.expected, text, result.values)
       and are_updated(known, result.values, section.expected)

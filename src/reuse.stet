@@ -27,6 +27,10 @@ pub spec fn is_met(found: Match, check: Check, text: [u8], values: Values) -> Bo
     and found.binds_for(check.pattern)
 }
 
+pub spec fn bind_own_names(matches: [Match], checks: [Check]) -> Bool {
+  matches.size <= checks.size and every i, found in matches { found.binds_for(checks[i].pattern) }
+}
+
 pub spec fn any_captures(checks: [Check], slot: Slot) -> Bool {
   any check in checks { check.pattern.captures(slot) }
 }

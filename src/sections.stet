@@ -2,9 +2,9 @@
 import ./judge { Fault, Outcome }
 import ./names { Slot, Values }
 import ./pattern { Pattern }
-import ./reuse { remember }
+import ./reuse { any_captures, any_mentions, are_updated, bind_own_names, leaves_room, remember }
 import ./script { Check, Script, Section }
-import ./search { first_match }
+import ./search { first_match, has_bindings }
 import ./span { Span, line_start, next_line_start }
 
 pub data Outcomes { headings: List<Span>, top: Outcome, sections: List<Outcome> }
@@ -26,9 +26,32 @@ pub fn judge_script(script: Script, text: [u8], max_group_steps: Size) -> Outcom
     )
   }
 
+  // Whatever passes does meet its checks.
+  claim if result.top.fault is none { result.top.meets(script.top, text) }
+  claim if script.sections_leave_top_alone() {
+    every index, outcome in result.sections {
+      if outcome.fault is none { outcome.meets(script.sections[index], text) }
+    }
+  }
+
+  // A name that's captured at the top has that same value in each section.
+  claim if script.sections_leave_top_alone() and result.top.fault is none {
+    every outcome in result.sections {
+      every slot: Slot {
+        if outcome.fault is none and any_captures(script.top.expected, slot) {
+          outcome.values.get(slot) == result.top.values.get(slot)
+        }
+      }
+    }
+  }
+
   headings = find_headings(script.headings, text)
   top = judge_top(script.top, text, headings, max_group_steps)
   inherited = Inherited.new(script.shared_slots, top)
+  prove if script.sections_leave_top_alone() {
+    every section in script.sections { leaves_room(inherited.values, section.expected) }
+  }
+
   sections = script.sections.map(
     section => judge_labeled(section, text, headings, inherited, max_group_steps)
   )
@@ -62,6 +85,16 @@ type Inherited { values: Values, missing: Set<Slot> }
 
 // A step that didn't fit may have tried some values, but it captured none.
 fn Inherited.new(shared_slots: Set<Slot>, top: Outcome) -> Inherited {
+  claim every slot: Slot {
+    result.values.has(slot) == any found in top.matches { found.binds(slot) }
+  }
+
+  claim if every found in top.matches { has_bindings(top.values, found.bindings) } {
+    every slot: Slot {
+      if result.values.has(slot) { result.values.get(slot) == top.values.get(slot) }
+    }
+  }
+
   var values = Values()
   for found in top.matches { remember(found, edit values) }
   Inherited { values, missing: shared_slots.difference(Set.of(values.keys())) }
@@ -79,6 +112,10 @@ fn judge_labeled(
   inherited: Inherited,
   max_group_steps: Size,
 ) -> Outcome {
+  claim if result.fault is none and leaves_room(inherited.values, section.expected) {
+    result.meets(section, text) and are_updated(inherited.values, result.values, section.expected)
+  }
+
   extent = locate(section, text, headings, inherited) catch fault {
     return Outcome { extent: fault.region, values: inherited.values, fault }
   }
