@@ -2,7 +2,7 @@
 import ./names { Values }
 import ./pattern { Pattern, Piece, Role }
 import ./span { Span }
-import ./token { Kind, Value }
+import ./token { Kind, Value, is_word_byte_at }
 
 // The pattern matches just this stretch of the text, if each name stands for its entry in `values`.
 pub spec fn matches_at(pattern: Pattern, text: [u8], start: Int, end: Int, values: Values) -> Bool {
@@ -115,4 +115,28 @@ pub spec fn occurs_at(pattern: Pattern, text: [u8], start: Int, limit: Int, know
 
 pub spec fn occurs_in(pattern: Pattern, text: [u8], region: Span, known: Values) -> Bool {
   any start in region.start..region.end { occurs_at(pattern, text, start, region.end, known) }
+}
+
+// Unless the pattern spells out what it touches, a reused word is that word, and isn't part of a
+// longer one. This guards against a slip in `is_token` or in what that calls.
+pub proof fn a_reused_word_is_exact(
+  pieces: [Piece],
+  index: Size,
+  text: [u8],
+  start: Size,
+  end: Size,
+  values: Values,
+) {
+  require piece_matches(pieces, index, text, start, end, values)
+
+  claim if pieces[index] is :token(:word, :reuse(slot, _)) {
+    values.get(slot) is some(:word(word)) and word.bytes == text[start..end]
+  } by {
+    unfold value_of(:word, text[start..end])
+  }
+
+  claim if pieces[index] is :token(_, _) {
+    (is_spelled_out(pieces, index - 1) or not is_word_byte_at(text, start - 1))
+      and (is_spelled_out(pieces, index + 1) or not is_word_byte_at(text, end))
+  }
 }

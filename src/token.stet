@@ -33,9 +33,26 @@ const ascii_word = ascii_set_where(c => c is 'a'..='z' | 'A'..='Z' | '0'..='9' |
 const decimal_digit = ascii_set("0123456789")
 const hex_digit = ascii_set("0123456789abcdefABCDEF")
 
+// An ASCII letter, digit or underscore is at this position.
+pub spec fn is_word_byte_at(text: [u8], at: Int) -> Bool {
+  0 <= at < text.size and text[at] is 'a'..='z' | 'A'..='Z' | '0'..='9' | '_'
+}
+
+spec fn is_space_or_edge_at(text: [u8], at: Int) -> Bool {
+  text.get(at) is none | some(' ' | '\t' | '\r' | '\n')
+}
+
 // Returns where the longest token of this kind that begins at `start` ends.
 pub fn Kind.end_from(self, text: [u8], start: Size) -> Size? {
   require start <= text.size
+
+  claim if self == :word and is_word_byte_at(text, start) {
+    result is some(end) and not is_word_byte_at(text, end)
+  }
+
+  claim if self != :word and text.get(start) is some('0'..='9') {
+    result is some(end) and text.get(end) is not some('0'..='9')
+  }
 
   body = start + @prefix_size(text[start..])
   end = match self {
@@ -50,6 +67,11 @@ pub fn Kind.end_from(self, text: [u8], start: Size) -> Size? {
 // Whether a token that begins here would be the tail of a longer one, like the 5 of r5, 1.5 or -5.
 pub fn Kind.is_tail(self, text: [u8], start: Size) -> Bool {
   require start <= text.size
+
+  claim if is_word_byte_at(text, start - 1) { result }
+  claim if self == :int and text[..start] is [.., '0'..='9', '.'] { result }
+  claim if self == :int and text[..start] is [.., ' ', '-'] and text.get(start) != '-' { result }
+  claim if is_space_or_edge_at(text, start - 1) { not result }
 
   before = text[..start]
   if ends_in_word(before) { return true }
@@ -67,6 +89,10 @@ pub fn Kind.is_tail(self, text: [u8], start: Size) -> Bool {
 // Whether a token that ends here would be the head of a longer one, like the 1 of 1st or 1.5.
 pub fn Kind.is_head(self, text: [u8], end: Size) -> Bool {
   require end <= text.size
+
+  claim if is_word_byte_at(text, end) { result }
+  claim if self == :int and text[end..] is ['.', '0'..='9', ..] { result }
+  claim if is_space_or_edge_at(text, end) { not result }
 
   if text.decode_char(end) is some((next, _)) and is_word_char(next) { return true }
   self == :int and text[end..] is ['.', digit, ..] and digit.is_digit()
@@ -101,6 +127,12 @@ pub fn Kind.spell(self, value: Value) -> Text {
 // Returns the value of a token that `end_from` found.
 pub fn Kind.value_of(self, token: [u8]) -> Value {
   require @end_from(token, 0) == token.size
+
+  claim if self == :word {
+    result is :word(word) and word.bytes == token
+  } else {
+    result is :number(_)
+  }
 
   spelling = token.utf8() else panic("a token is made of whole characters")
   number = match self {
