@@ -145,6 +145,14 @@ pub fn judge(
 
   claim if leaves_room(known, section.expected) { bind_own_names(result.matches, section.expected) }
 
+  // A `check:` that's reported as missing is nowhere after the matches before it.
+  claim if result.fault is some(fault)
+      and fault.problem == :not_found
+      and fault.check.keyword == :check {
+    is_between(fault.region, result.matches, result.matches.size, extent)
+      and not occurs_in(fault.check.pattern, text, fault.region, result.values)
+  }
+
   // A fragment that's reported as forbidden is really there, wholly between its ban's neighbors.
   claim if result.fault is some(fault) and fault.problem == :forbidden {
     any ban in section.forbidden {
@@ -195,6 +203,13 @@ fn place_expected(
   claim keeps_adjacency(result.matches, section.expected, text)
   claim (result.fault is none) == (result.matches.size == section.expected.size)
   claim result.fault?.problem != :forbidden and result.extent == extent
+  claim if result.fault is some(fault)
+      and fault.problem == :not_found
+      and fault.check.keyword == :check {
+    is_between(fault.region, result.matches, result.matches.size, extent)
+      and not occurs_in(fault.check.pattern, text, fault.region, result.values)
+  }
+
   claim if leaves_room(known, section.expected) { bind_own_names(result.matches, section.expected) }
   claim if result.fault is none and leaves_room(known, section.expected) {
     are_met(result.matches, section.expected, text, result.values)
@@ -289,6 +304,10 @@ fn place_step(
     }
   }
 
+  claim if fails fault and fault.problem == :not_found and fault.check.keyword == :check {
+    fault.region == region and not occurs_in(fault.check.pattern, text, region, values)
+  }
+
   claim never (fails Fault { problem: :forbidden, .. })
 
   match checks[0].keyword {
@@ -356,10 +375,15 @@ fn place_run(checks: [Check], text: [u8], region: Span, edit values: Values) -> 
     every j in 1..result.size { is_line_below(text, result[j - 1].end, result[j].start) }
   }
 
+  claim if fails fault and fault.problem == :not_found {
+    fault.region == region and not occurs_in(fault.check.pattern, text, region, values)
+  }
+
   var best = List<Match>(), rest = region
   while first_match(checks[0].pattern, text, rest, values) is some(found) {
     invariant rest.start >= region.start and rest.end == region.end
     invariant are_updated(old values, values, checks)
+    invariant if best.is_empty() { rest == region }
 
     remember(found, edit values)
     spec before = values
