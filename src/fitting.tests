@@ -1,3 +1,5 @@
+import random { Rng }
+
 import ./search { Binding }
 
 fn at(start: Size, end: Size) -> Match { Match { start, end, bindings: [] } }
@@ -47,4 +49,63 @@ test "a pair that can't agree isn't tried for every placement of the other check
 
 test "running out of steps isn't mistaken for an answer" {
   expect chosen_starts([[at(0, 1)], [at(1, 2)]], 0) fails OutOfSteps {}
+}
+
+// Every match of a check binds the same names, as those of a real pattern do.
+fn draw_matches(edit rng: Rng) -> List<Match> {
+  var slots = List<Slot>(), matches = List<Match>()
+  for slot in 0..3 {
+    if rng.below(4) == 0 { slots.push(slot) }
+  }
+
+  for _ in 0..1 + rng.below(6) {
+    var bindings = List<Binding>()
+    for slot in slots {
+      bindings.push(Binding { slot, value: :word("v{rng.below(2)}") })
+    }
+
+    start = rng.below(20)
+    matches.push(Match { start, end: start + 1 + rng.below(3), bindings })
+  }
+
+  matches.sorted_by(found => found.start)
+}
+
+fn clash(a: Match, b: Match) -> Bool {
+  max(a.start, b.start) < min(a.end, b.end)
+    or a.bindings.any(one => b.bindings.any(other => one.slot == other.slot and one != other))
+}
+
+// Lists every choice that fits, and returns the first of those that end earliest.
+fn best_by_brute_force(candidates: [List<Match>]) -> List<Match>? {
+  var choices: List<List<Match>> = [[]]
+  for matches in candidates {
+    choices = choices.flat_map(chosen => {
+      matches
+        .filter(found => not chosen.any(other => clash(found, other)))
+        .map(found => chosen + [found])
+    })
+  }
+
+  choices.sorted_by(chosen => chosen.map(found => found.end).max() else 0).first()
+}
+
+// Returns whether the checks could be placed.
+fn compare_with_brute_force(edit rng: Rng) -> Bool {
+  var candidates = List<List<Match>>(), budget = Budget { steps_left: 100_000_000 }
+  for _ in 0..3 + rng.below(6) { candidates.push(draw_matches(edit rng)) }
+  chosen = choose(candidates, edit budget)
+  expect chosen == best_by_brute_force(candidates)
+  chosen is not none
+}
+
+test "the choice is the best of all that fit, and there's one whenever any fits" (seed: u64) {
+  var rng = random.new(seed)
+  for _ in 0..10 { _ = compare_with_brute_force(edit rng) }
+}
+
+test "the drawn groups often fit, and often don't" {
+  var rng = random.new(1), fits = 0
+  for _ in 0..200 { fits += Int(compare_with_brute_force(edit rng)) }
+  expect 40 < fits < 160
 }

@@ -1,3 +1,4 @@
+import random
 import textcheck { Script }
 
 import ./helpers { outcome, starts }
@@ -79,4 +80,28 @@ test "a value that's used twice among many similar pairs is diagnosed" {
 test "a group that runs out of steps fails, and says so" {
   script = Script.parse("unordered: a\nunordered: b")
   expect script.check("a b", max_group_steps: 10).top.failure?.problem == :gave_up
+}
+
+// Each check is a prefix of the longer lines too, so there's only one way to place them all.
+test "a large group is placed in any order, and not if a line is missing" (seed: u64) {
+  var rng = random.new(seed)
+  var lines = List.filled_by(24, n => "<{"a".repeat(n + 1)}\n")
+  rng.shuffle(edit lines)
+  script = lines.map(line => "unordered: {line}").join("")
+  rng.shuffle(edit lines)
+  filler = "~\n".repeat(rng.below(40))
+  expect outcome(script, lines.join(filler)) == "ok"
+  expect outcome(script, lines[1..].join(filler)) != "ok"
+}
+
+test "a group finds the one pair that agrees, however many matches and lines come first" {
+  separator = each(" ", "\n")
+  decoys = List.filled_by(3_000, n => "def a{n}{separator}").join("")
+  script = "unordered: def [[r:word]]\nunordered: use [[r]]"
+  expect outcome(script, "use z\n{decoys}def z") == "ok"
+}
+
+test "a check gives way to another, however far off its own next match is" {
+  filler = each("~", "~\n").repeat(100_000)
+  expect outcome("unordered: a\nunordered: ab", "ab{filler}a") == "ok"
 }
