@@ -425,7 +425,6 @@ fn place_adjacent(checks: [Check], text: [u8], region: Span, edit values: Values
 
   var matches = List<Match>(), rest = region
   for check in checks {
-    invariant rest.start >= region.start and rest.end == region.end
     invariant every found in matches { found.end <= rest.start }
     invariant go_down(matches, text, region.start)
       and rest.start == (matches.last()?.end else region.start)

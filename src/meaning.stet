@@ -131,8 +131,6 @@ pub proof fn a_reused_word_is_exact(
 
   claim if pieces[index] is :token(:word, :reuse(slot, _)) {
     values.get(slot) is some(:word(word)) and word.bytes == text[start..end]
-  } by {
-    unfold value_of(:word, text[start..end])
   }
 
   claim if pieces[index] is :token(_, _) {

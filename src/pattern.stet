@@ -73,7 +73,6 @@ pub fn Pattern.repeats_a_slot(self) -> Bool {
       }
     }
   } by {
-    prove @pieces == @pieces[..j] + @pieces[j..]
     prove @slots
       == @pieces[..j].filter_map(each => each.slot()) + @pieces[j..].filter_map(each => each.slot())
   }

@@ -109,9 +109,6 @@ pub fn parse(source: Str) -> Script fails ScriptError {
   for index, line in lines {
     invariant script.is_above(index + 1)
     invariant scope.is_sound() and script.has_slots_below(scope.names.size)
-    invariant script.sections_leave_top_alone()
-    invariant every i in 0..index { script.heeds(lines[i], i + 1) }
-    invariant script.headings.size == lines[..index].count(each => is_heading(each))
 
     if line.is_blank() or line.trim().starts_with("#") { continue }
     script.add(parse_check(line.trim(), index + 1, edit scope))

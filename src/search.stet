@@ -115,7 +115,6 @@ pub fn all_matches(
     }
 
     search.start = start
-    prove if occurs_at(pattern, text, start, region.end, known) { search.can_finish(0, start) }
     if search.match_from(0, start) { break }
     from = start + 1
   }
@@ -226,7 +225,6 @@ fn Search.match_gap(edit self, index: Size, start: Size) -> Bool {
   var at = start
   while at <= @region.end {
     invariant start <= at and @carries_on(old self)
-    invariant every passed in start..at { @text.get(passed) != '\n' }
     invariant if @found.size == found_before {
       every cut in start..at { not @can_finish(index + 1, cut) }
     }
@@ -293,7 +291,6 @@ fn Search.bind_and_continue(edit self, index: Size, token: Span, kind: Kind, rol
     :capture(slot) => @bindings.push(Binding { slot, value: kind.value_of(spelling) })
     :reuse(slot, offset) => {
       value = kind.value_of(spelling).minus(offset)
-      prove value_of(kind, spelling) == kind.value_of(spelling)
       prove every values: Values {
         plays(role, kind, spelling, values) == (values.get(slot) == value)
       }

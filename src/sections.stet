@@ -93,7 +93,6 @@ fn find_headings(patterns: [Pattern], text: [u8]) -> List<Span> {
     while first_match(pattern, text, rest, Values()) is some(found) {
       invariant rest.end == text.size and covers(headings, pattern, text, rest.start)
       invariant every i in 0..index { covers(headings, patterns[i], text, text.size) }
-      invariant every heading in headings { is_heading(heading, patterns, text) }
 
       rest.start = next_line_start(text, found.start)
       headings.push(Span { start: line_start(text, found.start), end: rest.start })
