@@ -38,3 +38,12 @@ test "a run that moves on captures afresh" {
   script = "check: load [[r:word]]\nnext: use [[r]]\ncheck: free [[r]]"
   expect starts(script, "load a\nload b\nuse b\nfree a\nfree b") == [7, 14, 27]
 }
+
+test "every character of a long word or number counts" {
+  script = "check: [[v:{each("word", "int", "hex")}]]\nnext: [[v]]"
+  long = "7".repeat(3_000)
+  expect outcome(script, "{long}\n{long}") == "ok"
+  for other in ["{long[1..]}8", "8{long[1..]}", "{long}7", Text(long[1..])] {
+    expect outcome(script, "{long}\n{other}") == "2 not_on_next_line"
+  }
+}

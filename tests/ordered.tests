@@ -17,3 +17,10 @@ test "a check that's repeated needs a new match each time" {
   expect outcome(script, "aaa") == "2 not_found"
   expect starts(script, "aaaa") == [0, 2]
 }
+
+test "all of a long pattern counts, down to its last character" {
+  start = List.filled_by(300, n => "a_long_word_{n} ").join("")
+  script = "check: {start}end"
+  expect outcome(script, "{start}end") == "ok"
+  expect outcome(script, "{start}enx") == "1 not_found"
+}

@@ -81,3 +81,16 @@ test "if the top didn't capture a name, just the sections that need it fail" {
   expect outcome(sharing, "const k\nfn a() use k as j\nfn b()\nfn c()")
     == "3 not_on_next_line, 5 never_captured, 7 never_captured"
 }
+
+test "whichever of the top's names are missing, a section never matches without one" {
+  count = 12
+  top = List.filled_by(count, n => "check: v{n}=[[v{n}:word]]\n").join("")
+  users = List.filled_by(count, n => "section: f{n}(\ncheck: use [[v{n}]]\n").join("")
+  bodies = List.filled_by(count, n => "fn f{n}() use a\n").join("")
+
+  captured = each(0..=count)
+  text = List.filled_by(captured, n => "v{n}=a\n").join("") + bodies
+  for n, verdict in Script.parse("heading: fn\n{top}{users}").check(text).sections {
+    expect verdict.failure?.problem == if n < captured { none } else { some(:never_captured) }
+  }
+}
