@@ -35,6 +35,9 @@ pub type Script { parsed: scripts.Script }
   claim @parsed.sections_leave_top_alone()
 
 pub fn Script.parse(source: Str) -> Script fails ScriptError {
+  claim succeeds == (scripts.parse(source) returns _)
+  claim if succeeds { identical(result.parsed, scripts.parse(source)) }
+
   Script { parsed: scripts.parse(source) }
 }
 

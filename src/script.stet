@@ -102,7 +102,7 @@ pub fn parse(source: Str) -> Script fails ScriptError {
     result.headings.size == source.lines().count(line => is_heading(line))
   }
 
-  claim if succeeds { result.sections_leave_top_alone() }
+  claim if succeeds { result.has_labels() and result.sections_leave_top_alone() }
 
   var script = Script {}, scope = Scope {}
   lines = source.lines()
@@ -135,6 +135,7 @@ fn Script.add(edit self, take check: Check) fails ScriptError {
   proved require @top.is_left_alone_by(check)
     and every section in @sections { section.is_left_alone_by(check) }
 
+  claim if (old self).has_labels() { @has_labels() }
   claim if (old self).sections_leave_top_alone() { @sections_leave_top_alone() }
   claim every end: Int {
     if (old self).has_slots_below(end) and (old check).pattern.keeps_to(0, end) {
@@ -194,7 +195,7 @@ fn Section.add(edit self, take check: Check) fails ScriptError {
 
   claim @is_above((old check).line + 1)
   claim if not (old @expected).is_empty() {
-    not @expected.is_empty() and @label_line() == (old self).label_line()
+    not @expected.is_empty() and identical(@expected[0], (old @expected)[0])
   }
 
   claim if succeeds { @has_line((old check).line, (old check).keyword) }
@@ -287,9 +288,11 @@ spec fn keyword_of(line: [u8]) -> Keyword? {
   none
 }
 
-// The line is a check of the section whose label is nearest above it, or else of the top.
+// The line is a check of the section whose label is nearest above it, or else of the top. A label
+// begins a section.
 spec fn Script.has_line(self, line: Int, keyword: Keyword) -> Bool {
   (if @sections.is_empty() or line < @sections[0].label_line() { @top.has_line(line, keyword) })
+    and (keyword != :section or any section in @sections { section.label_line() == line })
     and every i, section in @sections {
       is_last = i + 1 == @sections.size
       if section.label_line() <= line and (is_last or line < @sections[i + 1].label_line()) {
@@ -304,6 +307,10 @@ spec fn Section.has_line(self, line: Int, keyword: Keyword) -> Bool {
   } else {
     any check in @expected { check.line == line and check.keyword == keyword }
   }
+}
+
+spec fn Script.has_labels(self) -> Bool {
+  every section in @sections { section.expected.first()?.keyword == :section }
 }
 
 spec fn Section.label_line(self) -> Int { @expected.first()?.line else 0 }

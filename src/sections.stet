@@ -27,8 +27,7 @@ pub fn judge_script(script: Script, text: [u8], max_group_steps: Size) -> Outcom
     )
   }
 
-  // The top is judged on all the text above the headings, and a section on all that's under its
-  // own.
+  // The top covers all the text above the headings, and a section all that's under its own.
   claim result.top.extent.start == 0
     and result.top.extent.end == (result.headings.first()?.start else text.size)
   claim every index, outcome in result.sections {
