@@ -4,6 +4,7 @@
 - **Where does a section end?** If it ended at the next label, a label that's missing would make the section above it longer, and could change its verdict. So a script with sections says separately what a heading looks like, and a section runs from its heading to the next one, labeled or not.
 - **Must sections come in the script's order?** No, since one that's out of place would then fail its neighbor.
 - **Are fractions numbers?** No. Placeholders capture whole numbers, in decimal or hex.
+- **Should `total [[n]].` match "total 1.5" when n is 1?** Today it does, since the pattern spells out the dot that the number touches, just as `[[a:int]].[[b:int]]` does. A script that means a full stop has to follow it with `[[$]]` or more text.
 
 ## Rules that must always hold
 1. Each ordered check matches after the one before it, and an adjacent check on the very next line.
@@ -23,7 +24,8 @@
 - Rule 2 has one exception: a group that runs out of steps fails as `gave_up`, and never passes.
 - Capturing a name again replaces it from there on. A name that's captured in a `not:` or a `heading:` ends with that line.
 - If the checks above the first label fail to capture a name, each section that reuses it fails as `never_captured`.
-- A number is reused in the radix that it was captured in, and leading zeros and the case of hex digits don't count. A minus right after a word, as in 3-5, isn't a sign. A comma ends a number.
+- A number is reused in the radix that it was captured in, and leading zeros and the case of hex digits don't count. A minus right after a word, as in 3-5, isn't a sign, unless the pattern spells out that word, as in `sp[[n:int]]`. A comma ends a number.
+- A space in a pattern may stand for nothing if the text already has a space or tab just before it, so `a [[..]] b` matches "a b".
 - Matching is case-sensitive, and lines end with LF or CR LF.
 - A script is refused if it has no checks, or if parts of a pattern would run together, as in `[[n:int]]0`.
 - The closest line is sought in all of the section's unmatched text, so it may be outside the region. A report shows three lines from each end of the region, and 160 bytes of a long line.

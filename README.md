@@ -82,10 +82,27 @@ On a million lines, each of the ten scripts in test/large.stet takes under a sec
 Placing an unordered group is a search, and some groups are too hard, such as twenty interchangeable pairs of checks whose values repeat unevenly. After a few seconds, and at worst about a gigabyte, such a group fails with `gave_up`. To search for longer or less long, pass `max_group_steps` to `check`.
 
 ## What's proved
-These are about a script once it has been read, and the matches and verdicts that are worked out for it.
-- In a section, each match ends before the next check's match begins, except within an unordered group, and no two matches overlap. That no match is empty is checked on every call.
-- A section passes only if each expected check has a match, and the search for each forbidden fragment found nothing.
-- A forbidden fragment is sought in all of the text between its neighboring matches, and one that's reported begins there.
-- A section has the same outcome as it would with the other sections taken out.
+These hold for every script and text, in each call that returns. That no call panics is only tested, and that no match is empty is checked on every call.
 
-The rest is only tested: reading scripts, whether a pattern matches, captures and offsets, adjacency, where sections begin and end, that a group is placed whenever it can be, and what a failure shows. Where checks match, and which one fails, is also compared with a slow model (tests/model.tests) on generated scripts and texts, with words and decimal numbers in ASCII.
+**A pass means what it says.** `verify` succeeds, and `passed()` is true, just when neither the top nor any section has a failure. In a text that passes:
+- Every expected check has a match, and its pattern does match that text, as src/meaning.stet defines it.
+- Each match ends before the next check's match begins, except within an unordered group, and no two of a section's matches overlap.
+- Each `next:` matches on the line below the one where the matches before it end.
+- No forbidden fragment is anywhere between its neighboring matches.
+- Each reuse has the value that was captured, plus its offset, also within a group and for names from the top. A reused word has the same bytes. No placeholder touches an ASCII letter, digit or underscore, unless the pattern spells out what it touches.
+- The top was checked on all the text above the first heading, and each section on all the text from the one heading that matches its label to the next. The headings are just the lines that match a `heading:`.
+
+**No line of a script is skipped.** In a script that's accepted, each line is blank, a comment, or kept as the kind of check that its keyword names. The checks are in the script's order, under their own label, and each `not:` is between the checks that it was written between.
+
+**A failure stays in its section.** Once a script has been read, a section has the same outcome as it would with the other sections taken out.
+
+**Two kinds of failure are never false alarms.** A fragment that's reported as forbidden is there, between its neighbors. A `check:` that's reported as not found is nowhere in its section after the matches before it. Both rest on the search for one pattern, which is proved to return the leftmost match, and to miss none.
+
+## What's only tested
+- Reading the pattern that follows a keyword, which capture a name refers to, and which scripts are refused. The proofs take each pattern as it was read.
+- The value of a number's digits, and the finer points of where a word or a number ends, such as signs, `0x` and letters outside ASCII. The proofs use src/token.stet for those.
+- That the other failures aren't false alarms. In particular, that a group is placed whenever it can be, and that a run of `next:` lines is found wherever it fits.
+- Which of several possible matches a run or a group takes.
+- The captures, regions and closest lines in a report, its wording, and `assert`.
+
+A slow model (tests/model.tests) gives the matches, the failed check and its problem, and a passing section's captures. It's compared with the package on generated scripts that have every kind of line and placeholder, including long scripts, long lines and many sections. The placing of groups is also compared with brute force.

@@ -49,6 +49,13 @@ test "a placeholder can be part of a word whose other parts are spelled out" {
   expect marked("[[f:word]]_end [[f]]", "a_end_end a_end") == "<a_end_end a_end>"
 }
 
+test "punctuation that a pattern spells out can also cut a number, or leave it a sign" {
+  expect marked("is [[_:int]].", "is 1.5") == "<is 1.>5"
+  expect marked("is [[_:int]]. [[$]]", "is 1.5") == "no match"
+  expect marked("-[[_:int]]", "-5") == "<-5>"
+  expect marked("sp[[_:int]]", "sp-8") == "<sp-8>"
+}
+
 test "a name can be reused on the line that captures it" {
   expect marked("[[r:word]], [[r]]", "r1, r10; xr2, r2; r3, r3") == "r1, r10; xr2, r2; <r3, r3>"
 }
@@ -85,6 +92,10 @@ test "anchors tie a pattern to the ends of a line" {
 test "beside an anchor, a space may stand for nothing" {
   line = each("ret", "\tret", "ret ")
   expect marked("[[^]] ret [[$]]", "a ret\n{line}") == "a ret\n<{line}>"
+}
+
+test "after quoted text that ends in a space, another space may stand for nothing" {
+  expect marked(`[["a "]] b`, "a b") == "<a b>"
 }
 
 test "quoted text is matched exactly" {
