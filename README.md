@@ -96,12 +96,12 @@ These hold for every script and text, in each call that returns. That no call pa
 
 **A failure stays in its section.** Once a script has been read, a section has the same outcome as it would with the other sections taken out.
 
-**Two kinds of failure are never false alarms.** A fragment that's reported as forbidden is there, between its neighbors. A `check:` that's reported as not found is nowhere in its section after the matches before it. Both rest on the search for one pattern, which is proved to return the leftmost match, and to miss none.
+**Two kinds of failure are real.** A fragment that's reported as forbidden is there, between its neighbors. A `check:` that's reported as not found is nowhere in its section after the matches before it. Both rest on the search for one pattern, which is proved to return the leftmost match, and to miss none. Both take the values of reused names as given, and in a section that fails it's only tested that those are the captured ones.
 
 ## What's only tested
 - Reading the pattern that follows a keyword, which capture a name refers to, and which scripts are refused. The proofs take each pattern as it was read.
 - The value of a number's digits, and the finer points of where a word or a number ends, such as signs, `0x` and letters outside ASCII. The proofs use src/token.stet for those.
-- That the other failures aren't false alarms. In particular, that a group is placed whenever it can be, and that a run of `next:` lines is found wherever it fits.
+- That the other failures are real. In particular, that a group is placed whenever it can be, and that a run of `next:` lines is found wherever it fits.
 - Which of several possible matches a run or a group takes.
 - The captures, regions and closest lines in a report, its wording, and `assert`.
 
