@@ -47,3 +47,10 @@ test "every character of a long word or number counts" {
     expect outcome(script, "{long}\n{other}") == "2 not_on_next_line"
   }
 }
+
+test "a hex number keeps its sign, and isn't part of a fraction" {
+  script = "check: [[at:hex]](%rbp)\nnext: [[at+4]](%rbp)"
+  expect outcome(script, "mov %edi,-0x14(%rbp)\nmov %esi,0x18(%rbp)") == "2 not_on_next_line"
+  expect outcome(script, "mov %edi,-0x14(%rbp)\nmov %esi,-0x10(%rbp)") == "ok"
+  expect outcome("check: a=[[h:hex]]\nnext: b=[[h]]", "a=1\nb=1.5") == "2 not_on_next_line"
+}
