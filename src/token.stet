@@ -69,8 +69,8 @@ pub fn Kind.is_tail(self, text: [u8], start: Size) -> Bool {
   require start <= text.size
 
   claim if is_word_byte_at(text, start - 1) { result }
-  claim if self == :int and text[..start] is [.., '0'..='9', '.'] { result }
-  claim if self == :int and text[..start] is [.., ' ', '-'] and text.get(start) != '-' { result }
+  claim if self != :word and text[..start] is [.., '0'..='9', '.'] { result }
+  claim if self != :word and text[..start] is [.., ' ', '-'] and text.get(start) != '-' { result }
   claim if is_space_or_edge_at(text, start - 1) { not result }
 
   before = text[..start]
@@ -91,7 +91,7 @@ pub fn Kind.is_head(self, text: [u8], end: Size) -> Bool {
   require end <= text.size
 
   claim if is_word_byte_at(text, end) { result }
-  claim if self == :int and text[end..] is ['.', '0'..='9', ..] { result }
+  claim if self != :word and text[end..] is ['.', '0'..='9', ..] { result }
   claim if is_space_or_edge_at(text, end) { not result }
 
   if text.decode_char(end) is some((next, _)) and is_word_char(next) { return true }

@@ -54,3 +54,23 @@ test "a hex number keeps its sign, and isn't part of a fraction" {
   expect outcome(script, "mov %edi,-0x14(%rbp)\nmov %esi,-0x10(%rbp)") == "ok"
   expect outcome("check: a=[[h:hex]]\nnext: b=[[h]]", "a=1\nb=1.5") == "2 not_on_next_line"
 }
+
+fn written(number: Int, kind: Str) -> Text {
+  if kind == "int" { return "{number}" }
+  "{if number < 0 { "-" } else { "" }}0x{number.abs().to_radix(16)}"
+}
+
+test "in either radix, a number is reused as its value plus the offset, and as nothing else" (
+  captured: i8,
+  offset: u8,
+) {
+  kind = each("int", "hex")
+  script = "check: [[n:{kind}]]\nnext: [[n+{offset}]]"
+  right = Int(captured) + Int(offset)
+  for other in [right, -right, Int(captured).abs() + Int(offset)] {
+    start = "({written(captured, kind)})\n"
+    spelling = written(other, kind)
+    expect (outcome(script, "{start}({spelling})") == "ok") == (other == right)
+    expect outcome(script, "{start}({spelling}.5) (7.{spelling})") != "ok"
+  }
+}

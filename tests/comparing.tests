@@ -49,7 +49,8 @@ pub fn result_of(verdict: Verdict) -> Result {
 
 fn in_decimal(capture: Capture) -> Text {
   if sort_of(capture.name) != :hex { return capture.value }
-  digits = capture.value.strip_prefix("0x") else panic("a hex number is shown with 0x")
+  (sign, unsigned) = capture.value.cut_text("0x")
+  digits = sign + (unsigned else panic("a hex number is shown with 0x"))
   (Integer.parse_radix(digits, 16, digits.size) else panic("it has hex digits")).decimal()
 }
 

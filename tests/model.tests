@@ -203,7 +203,7 @@ fn token_sizes(sort: Sort, before: [u8], rest: [u8], previous: Part?, next: Part
     is_fraction = before is [.., '0'..='9', '.']
     has_lost_sign =
       before.strip_suffix("-") is some(left) and not ends_in_word(left) and rest.first() != '-'
-    if sort == :int and (is_fraction or has_lost_sign) { return [] }
+    if sort != :word and (is_fraction or has_lost_sign) { return [] }
   }
 
   var sizes = List<Int>()
@@ -217,7 +217,7 @@ fn token_sizes(sort: Sort, before: [u8], rest: [u8], previous: Part?, next: Part
   size = sizes.last() else return []
   after = rest[size..]
   goes_on = after.first() is some(byte) and is_word_byte(byte)
-    or sort == :int and after is ['.', '0'..='9', ..]
+    or sort != :word and after is ['.', '0'..='9', ..]
   if goes_on and not is_spelled_out(next) { [] } else { [size] }
 }
 
@@ -238,8 +238,9 @@ fn Sort.radix(self) -> Int {
 }
 
 fn digits_of(sort: Sort, bytes: [u8]) -> [u8] {
-  if sort == :int { return bytes.strip_prefix("-") else bytes }
-  bytes.strip_prefix("0x") else bytes.strip_prefix("0X") else bytes
+  unsigned = bytes.strip_prefix("-") else bytes
+  if sort == :int { return unsigned }
+  unsigned.strip_prefix("0x") else unsigned.strip_prefix("0X") else unsigned
 }
 
 fn value_of(sort: Sort, token: [u8]) -> Text {

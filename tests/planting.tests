@@ -99,7 +99,6 @@ pub fn Planter.write(edit self, edit rng: Rng, parts: [Part], slip_rarity: Int) 
       :any_token(sort) => text.add(spell(edit rng, sort, pick(edit rng, numbers)))
       :capture(name) => {
         @written[name] = pick(edit rng, numbers)
-        if sort_of(name) == :hex { @written[name] = @written[name].abs() }
         text.add(spell(edit rng, sort_of(name), @written[name]))
       }
       :reuse(name, offset) => {
