@@ -66,7 +66,7 @@ A pattern matches a fragment of one line, so `ret 1` is found in `ret 10`, and `
 |-|-|
 | `[[name:word]]` | Letters, digits and underscores, which it captures. |
 | `[[name:int]]` | A whole number of any size, such as `-12`, which it captures. |
-| `[[name:hex]]` | A hex number, with or without `0x`, which it captures. |
+| `[[name:hex]]` | A hex number, with or without `0x`, such as `ff` or `-0x14`, which it captures. |
 | `[[_:word]]` | The same for any of the three kinds, without capturing. |
 | `[[name]]` | The same word, or a number with the same value. |
 | `[[name+4]]`, `[[name-0x10]]` | The number at that offset. |
@@ -74,7 +74,7 @@ A pattern matches a fragment of one line, so `ret 1` is found in `ret 10`, and `
 | `[[^]]`, `[[$]]` | The start and the end of the line. A space beside one may also stand for nothing. |
 | `[["text"]]` | Exactly that text, such as `[["[["]]` or an indent. |
 
-A placeholder takes a whole word or number, so `r1` isn't found in `r10`, nor `5` in `-5` or `1.5`. To take part of one, spell out what it touches, as in `r[[n:int]]` or `[[name]]_exit`.
+A placeholder takes a whole word or number, so `r1` isn't found in `r10`, nor the number `5` in `-5` or `1.5`. To take part of one, spell out what it touches, as in `r[[n:int]]` or `[[name]]_exit`.
 
 ## Speed
 On a million lines, each of the ten scripts in test/large.stet takes under a second. A pattern with placeholders or gaps can take quadratic time or more in the length of one line, which only shows on lines of many kilobytes.

@@ -71,8 +71,10 @@ fn spelled(kind: Kind, value: Value) -> List<Cell> {
   spelling = Text(kind.spell(value).first_bytes(max_compared_bytes))
   if kind != :hex { return exactly(spelling) }
 
-  [Cell(byte => byte is '0' | 'x' | 'X', repeats: true, is_optional: true)]
-    + spelling.trim_prefix("0x").bytes.map(digit => Cell(byte => byte.lower_ascii() == digit))
+  (sign, some(digits)) = spelling.cut_text("0x") else panic("hex is spelled with 0x")
+  exactly(sign)
+    + [Cell(byte => byte is '0' | 'x' | 'X', repeats: true, is_optional: true)]
+    + digits.bytes.map(digit => Cell(byte => byte.lower_ascii() == digit))
 }
 
 // Returns the least edit distance from the cells to any part of the line, and the offset of that

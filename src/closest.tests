@@ -30,6 +30,7 @@ test "placeholders, gaps and spaces cost nothing where they fit" {
 test "a reused name counts as the value that it should have" {
   expect closest_line("push [[r]]", "push ab\npush r8") == "push r8"
   expect closest_line("[[at+2]]: ret", "0xf8: nop\n0x00FA: nop") == "0x00FA: nop"
+  expect closest_line("[[at-0x100]]: ret", "0x8: nop\n-0x8: nop") == "-0x8: nop"
 }
 
 test "a tie goes to the region, and then to the first line" {

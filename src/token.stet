@@ -75,7 +75,7 @@ pub fn Kind.is_tail(self, text: [u8], start: Size) -> Bool {
 
   before = text[..start]
   if ends_in_word(before) { return true }
-  if self != :int { return false }
+  if self == :word { return false }
 
   match before {
     [.., digit, '.'] => digit.is_digit()
@@ -95,7 +95,7 @@ pub fn Kind.is_head(self, text: [u8], end: Size) -> Bool {
   claim if is_space_or_edge_at(text, end) { not result }
 
   if text.decode_char(end) is some((next, _)) and is_word_char(next) { return true }
-  self == :int and text[end..] is ['.', digit, ..] and digit.is_digit()
+  self != :word and text[end..] is ['.', digit, ..] and digit.is_digit()
 }
 
 // Whether this byte would be read as one more digit of a number of this kind.
@@ -112,7 +112,7 @@ pub fn Kind.may_hold(self, byte: u8) -> Bool {
   match self {
     :word => ascii_word.has(byte) or byte >= 0x80
     :int => decimal_digit.has(byte) or byte == '-'
-    :hex => hex_digit.has(byte) or byte == 'x'
+    :hex => hex_digit.has(byte) or byte is 'x' | '-'
   }
 }
 
@@ -120,7 +120,10 @@ pub fn Kind.may_hold(self, byte: u8) -> Bool {
 pub fn Kind.spell(self, value: Value) -> Text {
   match value {
     :word(word) => word
-    :number(number) => if self == :hex { "0x{number.to_radix(16)}" } else { number.decimal() }
+    :number(number) if self == :hex => {
+      "{if number.negative { "-" } else { "" }}0x{number.abs().to_radix(16)}"
+    }
+    :number(number) => number.decimal()
   }
 }
 
@@ -135,20 +138,22 @@ pub fn Kind.value_of(self, token: [u8]) -> Value {
   }
 
   spelling = token.utf8() else panic("a token is made of whole characters")
-  number = match self {
+  radix = match self {
     :word => return :word(spelling)
-    :int => Integer.parse_radix(spelling, 10, spelling.size)
-    :hex => Integer.parse_radix(spelling[@prefix_size(token)..], 16, spelling.size)
+    :int => 10
+    :hex => 16
   }
 
-  :number(number else panic("a number's token is made of digits"))
+  magnitude = big.Nat.parse_radix(spelling[@prefix_size(token)..], radix, spelling.size)
+    else panic("a number's token is made of digits")
+  :number(Integer.from_sign_and_magnitude(token[0] == '-', magnitude))
 }
 
-// Returns the size of a leading - or 0x.
+// Returns the size of a leading -, 0x or -0x.
 fn Kind.prefix_size(self, text: [u8]) -> Size {
-  if self == :int and text is ['-', ..] { return 1 }
-  if self == :hex and text is ['0', 'x' | 'X', digit, ..] and hex_digit.has(digit) { return 2 }
-  0
+  sign = Int(self != :word and text is ['-', ..])
+  has_0x = self == :hex and text[sign..] is ['0', 'x' | 'X', digit, ..] and hex_digit.has(digit)
+  if has_0x { sign + 2 } else { sign }
 }
 
 fn word_end(text: [u8], start: Size) -> Size {

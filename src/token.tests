@@ -25,8 +25,9 @@ test "a minus is a sign unless it follows a word" {
   expect tokens(:int, "-5 (-6) 3-4 x-7 --8 -") == ["-5", "-6", "3", "4", "7", "-8"]
 }
 
-test "a hex number may begin with 0x" {
-  expect tokens(:hex, "0xFF 00ff 0x beefy -a") == ["0xFF", "00ff", "a"]
+test "a hex number may begin with a sign and with 0x" {
+  expect tokens(:hex, "0xFF 00ff 0x beefy -a -0x1c ab-cd 1.5")
+    == ["0xFF", "00ff", "-a", "-0x1c", "ab", "cd"]
 }
 
 test "numbers are compared by value" {

@@ -71,6 +71,6 @@ test "in either radix, a number is reused as its value plus the offset, and as n
     start = "({written(captured, kind)})\n"
     spelling = written(other, kind)
     expect (outcome(script, "{start}({spelling})") == "ok") == (other == right)
-    expect outcome(script, "{start}({spelling}.5) (7.{spelling})") != "ok"
+    expect outcome(script, "{start}({spelling}.5) (1000.{spelling})") != "ok"
   }
 }
