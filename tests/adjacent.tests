@@ -40,3 +40,10 @@ test "lines are adjacent however long they are" {
 test "a carriage return by itself doesn't end a line" {
   expect outcome("check: a\nnext: b", "a\rb") == "2 not_on_next_line"
 }
+
+test "a run tries each value that a line offers, and so can't slip past a ban" {
+  script = "check: [[r:word]] =\nnext: use [[r]]\nnot: spill"
+  expect starts(script, "a = 1; b = 2\nuse b") == [7, 13]
+  expect outcome(script, "a = 1; b = 2\nuse b\nspill\nc = 3\nuse c") == "3 forbidden"
+  expect outcome("check: f\nnext: [[r:word]] =\nnext: use [[r]]", "f\na = 1; b = 2\nuse b") == "ok"
+}
