@@ -75,6 +75,36 @@ test "the drawn texts often pass, and often fail" {
   expect 75 < passes < 425
 }
 
+// Each line of the text offers several values, so a run seldom fits with the first of them.
+test "a run whose checks share names is placed or blamed where the model's is" (seed: u64) {
+  var rng = random.new(seed)
+  for _ in 0..10 {
+    var rules = List<Rule>(), captured = List<Text>(), text = ""
+    for line in 1..=2 + rng.below(3) {
+      var parts = List<Part>()
+      for index in 0..1 + rng.below(2) {
+        if index > 0 { parts.push(pick<Part>(edit rng, [:space, :gap])) }
+        if captured.is_empty() or rng.below(3) == 0 {
+          captured.push(pick(edit rng, ["x", "y", "n"]))
+          parts.push(:capture(captured[captured.size - 1]))
+        } else {
+          parts.push(:reuse(pick(edit rng, captured), 0))
+        }
+      }
+
+      is_first_of_run = line == 1 or rng.below(6) == 0
+      rules.push(Rule { line, kind: if is_first_of_run { :check } else { :next }, parts })
+    }
+
+    for _ in 0..2 + rng.below(5) {
+      for _ in 0..1 + rng.below(4) { text.add("{rng.below(5)} ") }
+      text.add("\n")
+    }
+
+    _ = compare(rules, text)
+  }
+}
+
 test "a section's verdict is the model's for its own text, whatever becomes of the others" (
   seed: u64,
 ) {

@@ -92,17 +92,24 @@ fn step_at(rules: [Rule], line: Int) -> List<Rule> {
 }
 
 fn longest_run(step: [Rule], text: Str, from: Int, to: Int, names: Names) -> List<Way> {
-  var best = List<Way>()
-  for line in 0..=text.count("\n") {
+  var best = List<Way>(), edges: List<Int> = [0]
+  for line in text.split('\n') { edges.push(edges[edges.size - 1] + line.size + 1) }
+
+  for line in 0..edges.size - 1 {
     if step[0].kind == :next and line != line_of(text, from - 1) + 1 { continue }
 
-    var run = List<Way>()
+    var runs: List<List<Way>> = [[]]
     for index, rule in step {
-      ways = ways_in(rule, text, from, to, run.last()?.names else names)
-      run.push(ways.first_where(way => line_of(text, way.start) == line + index) else break)
+      start = max(from, edges[line + index])
+      end = min(to, edges.get(line + index + 1) else break)
+      longer = runs.flat_map(
+        run => ways_in(rule, text, start, end, run.last()?.names else names).map(way => run + [way])
+      )
+      if longer.is_empty() { break }
+      runs = longer
     }
 
-    if run.size > best.size { best = run }
+    if runs[0].size > best.size { best = runs[0] }
   }
 
   best
