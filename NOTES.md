@@ -18,10 +18,10 @@
 - A section reports only its first failure.
 - A label that matches no heading, or several, fails its section. Two labels may pick the same heading, and are judged separately.
 - A check isn't moved to suit a later `check:` or a `not:`. So `check: a`, `not: x`, `check: b` fails on "a x a b".
-- If a `check:` is followed by `next:` lines, only its first match on each line is tried. A label or a group isn't moved to suit a `next:`.
+- A `check:` and the `next:` lines below it are a run, which tries every value that its lines offer. A label or a group isn't moved to suit a `next:`, and each `next:` below one takes its line's first match.
 - A `not:` isn't judged if the check after it didn't match. One that's among `unordered:` lines divides them into two groups.
 - If several placements of a group end equally early, each check in the script's order takes the earliest text that it can.
-- Rule 2 has one exception: a group that runs out of steps fails as `gave_up`, and never passes.
+- Rule 2 has one exception: a group that runs out of steps fails as `gave_up`, and never passes. So does a run.
 - Capturing a name again replaces it from there on. A name that's captured in a `not:` or a `heading:` ends with that line.
 - If the checks above the first label fail to capture a name, each section that reuses it fails as `never_captured`.
 - A number is reused in the radix that it was captured in, and leading zeros and the case of hex digits don't count. A minus right after a word, as in 3-5, isn't a sign, unless the pattern spells out that word, as in `sp[[n:int]]`. A comma ends a number.

@@ -1,4 +1,4 @@
-// Chooses a match for each check of an unordered group, so that no two overlap or disagree about a
+// Chooses a match for each check of a group or a run, so that no two overlap or disagree about a
 // name. That's NP-hard in general, so the search runs on a budget.
 import graph { Network }
 
@@ -46,6 +46,29 @@ pub fn choose(candidates: [List<Match>], edit budget: Budget) -> List<Match>? fa
     none
   }
 
+  budget = solver.budget
+  chosen
+}
+
+// Chooses one match from each of the first lists, for as many of them as can be made to fit. It
+// takes the choice that comes first in the first list, and then in the second, and so on.
+pub fn choose_most(candidates: [List<Match>], edit budget: Budget) -> List<Match> fails OutOfSteps {
+  claim if succeeds {
+    result.size <= candidates.size
+      and none_overlap(result)
+      and all_agree(result)
+      and every i, found in result { candidates[i].has(found) }
+  }
+
+  var solver = Solver { budget, conflicts: List.filled(candidates.size, 0) }
+  var count = 0, too_many = candidates.size + 1
+  while count + 1 < too_many {
+    middle = (count + too_many) / 2
+    fits = solver.can_fit(ending_by(candidates[..middle], Size.largest()))
+    if fits { count = middle } else { too_many = middle }
+  }
+
+  chosen = solver.first_fit(ending_by(candidates[..count], Size.largest()))
   budget = solver.budget
   chosen
 }

@@ -93,18 +93,33 @@ fn candidates_for(
   }
 
   // If a pattern repeats a name, the first match at a position may not be the shortest.
-  matches = if shares_a_new_name(check, group, known) or check.pattern.repeats_a_slot() {
-    all_matches(check.pattern, text, window, known, budget.steps_left / steps_to_keep + 1)
-  } else {
-    // Each of the other checks takes up part of just one line, so they can't block this many.
-    matches_on_first_lines(check, text, window, known, group.size)
+  if shares_a_new_name(check, group, known) or check.pattern.repeats_a_slot() {
+    return every_match(check, text, window, known, edit budget)
   }
 
+  // Each of the other checks takes up part of just one line, so they can't block this many.
+  matches = matches_on_first_lines(check, text, window, known, group.size)
   budget.spend(matches.size * steps_to_keep)
   matches
 }
 
-fn shares_a_new_name(check: Check, group: [Check], known: Values) -> Bool {
+pub fn every_match(
+  check: Check,
+  text: [u8],
+  window: Span,
+  known: Values,
+  edit budget: Budget,
+) -> List<Match> fails OutOfSteps {
+  claim if succeeds {
+    all_inside(result, window) and all_of(result, check.pattern, text, known)
+  }
+
+  matches = all_matches(check.pattern, text, window, known, budget.steps_left / steps_to_keep + 1)
+  budget.spend(matches.size * steps_to_keep)
+  matches
+}
+
+pub fn shares_a_new_name(check: Check, group: [Check], known: Values) -> Bool {
   check.pattern.slots.any(
     slot => not known.has(slot)
       and group.any(other => other.line != check.line and other.pattern.slots.has(slot))

@@ -4,8 +4,10 @@ import ./group
 import ./meaning { occurs_in }
 import ./names { Values }
 import ./reuse {
-  are_met, are_updated, bind_own_names, capture_apart, leaves_room, remember, stay_met,
+  are_met, are_updated, bind_own_names, capture_apart, leaves_room, remember, remember_all,
+  stay_met,
 }
+import ./run
 import ./script { Check, Section }
 import ./search { Match, all_inside, first_match }
 import ./span { Span, line_of, next_line_start }
@@ -16,7 +18,7 @@ pub type Problem =
   | not_on_next_line
   | forbidden
   | already_claimed  // It's there, but the rest of its unordered group needs that text.
-  | gave_up  // Its unordered group ran out of steps, so it isn't known whether that can be placed.
+  | gave_up  // Its group or run ran out of steps, so it isn't known whether that can be placed.
   | no_such_heading
   | several_headings
   | never_captured  // It reuses a name from above the first label, whose check didn't match.
@@ -311,8 +313,9 @@ fn place_step(
   claim never (fails Fault { problem: :forbidden, .. })
 
   match checks[0].keyword {
-    :check | :section => place_run(checks, text, region, edit values)
+    :check | :section => place_run(checks, text, region, edit values, max_group_steps)
     :next => place_below(checks, text, region, edit values)
+    // allow(slow-guard): it's one pass over the checks, which is nothing beside placing them.
     :unordered => place_group(checks, text, region, edit values, max_group_steps)
     :forbid | :heading => panic("bans and headings aren't expected checks")
   }
@@ -340,7 +343,7 @@ fn place_group(
     fail Fault { check: checks[0], problem: :gave_up, region }
   }
 
-  for found in matches { remember(found, edit values) }
+  remember_all(matches, edit values)
   left_out = checks.get(matches.size) else return matches
   found_at = first_match(left_out.pattern, text, region, values)?.start
   problem: Problem = if found_at is none { :not_found } else { :already_claimed }
@@ -359,11 +362,16 @@ fn place_below(checks: [Check], text: [u8], region: Span, edit values: Values) -
 
 // Places a check and the adjacent checks that follow it, at the first line where they all fit. If
 // there's no such line, the fault is that of the earliest attempt that got furthest.
-fn place_run(checks: [Check], text: [u8], region: Span, edit values: Values) -> List<Match>
-    fails Fault {
+fn place_run(
+  checks: [Check],
+  text: [u8],
+  region: Span,
+  edit values: Values,
+  max_steps: Size,
+) -> List<Match> fails Fault {
   proved require capture_apart(checks)
 
-  claim if succeeds {
+  claim if succeeds and leaves_room(old values, checks) {
     are_met(result, checks, text, values) and are_updated(old values, values, checks)
   }
 
@@ -379,7 +387,8 @@ fn place_run(checks: [Check], text: [u8], region: Span, edit values: Values) -> 
     fault.region == region and not occurs_in(fault.check.pattern, text, region, values)
   }
 
-  var best = List<Match>(), rest = region
+  known = copy values
+  var best = List<Match>(), rest = region, budget = Budget { steps_left: max_steps }
   while first_match(checks[0].pattern, text, rest, values) is some(found) {
     invariant rest.start >= region.start and rest.end == region.end
     invariant are_updated(old values, values, checks)
@@ -393,13 +402,53 @@ fn place_run(checks: [Check], text: [u8], region: Span, edit values: Values) -> 
     proof stay_met([found], checks, checks[1..], text, before, values)
     if attempt.size == checks.size { return attempt }
     if attempt.size > best.size { best = attempt }
+
+    // The check that's missing may yet match, if the lines above can give its names other values.
+    if group.shares_a_new_name(checks[attempt.size], checks[..attempt.size], known) {
+      other = run.place_most(
+        checks,
+        text,
+        Span { ..rest, start: found.start },
+        known,
+        edit budget,
+      ) catch _ {
+        fail Fault { check: checks[0], problem: :gave_up, region }
+      }
+
+      if other.size == checks.size {
+        values = known
+        remember_all(other, edit values)
+        proof if leaves_room(old values, checks) {
+          go_together_and_are_met(other, checks, text, old values, values)
+        }
+
+        return other
+      }
+
+      if other.size > best.size { best = other }
+    }
+
     rest.start = next_line_start(text, found.start)
   }
 
   // The values are those of the last attempt, but it's the best one that's reported.
-  for found in best { remember(found, edit values) }
+  remember_all(best, edit values)
   if best.is_empty() { fail Fault { check: checks[0], problem: :not_found, region } }
   fail not_adjacent(checks, best, text, region)
+}
+
+// Matches that go together are all met once their values have been remembered.
+proof fn go_together_and_are_met(
+  matches: [Match],
+  checks: [Check],
+  text: [u8],
+  before: Values,
+  after: Values,
+) {
+  require group.go_together(matches, checks, text, before), leaves_room(before, checks)
+  require reuse.are_remembered(matches, before, after)
+
+  claim are_met(matches, checks, text, after) and are_updated(before, after, checks)
 }
 
 // Blames the first check that has no match.

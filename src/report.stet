@@ -112,7 +112,7 @@ table describe(problem: Problem) -> Str {
   :not_on_next_line => "this isn't on the line after the previous match"
   :forbidden        => "this is forbidden here, but was found"
   :already_claimed  => "this is only found in text that the rest of its group needs"
-  :gave_up          => "gave up placing this group, after max_group_steps steps"
+  :gave_up          => "gave up placing this group or run, after max_group_steps steps"
   :no_such_heading  => "no heading matches this label"
   :several_headings => "more than one heading matches this label"
   :never_captured   => "this reuses a name whose own check didn't match"

@@ -1,4 +1,5 @@
 // How names get their values, and why a match stays true as later checks capture more.
+import ./fitting { all_agree }
 import ./meaning { matches_at, rest_matches }
 import ./names { Slot, Values }
 import ./pattern { Piece }
@@ -12,6 +13,25 @@ pub fn remember(found: Match, edit values: Values) {
   }
 
   for binding in found.bindings { values[binding.slot] = binding.value }
+}
+
+pub fn remember_all(matches: [Match], edit values: Values) {
+  claim are_remembered(matches, old values, values)
+
+  for found in matches { remember(found, edit values) }
+}
+
+pub spec fn are_remembered(matches: [Match], before: Values, after: Values) -> Bool {
+  (if all_agree(matches) and every found in matches { agree(found.bindings, found.bindings) } {
+    every found in matches { has_bindings(after, found.bindings) }
+  })
+    and every slot: Slot {
+      if any found in matches { found.binds(slot) } {
+        after.has(slot)
+      } else {
+        after.get(slot) == before.get(slot)
+      }
+    }
 }
 
 // Each check's pattern matches its text with this one set of values. So every reuse of a name is

@@ -43,6 +43,12 @@ fn main() {
   run("ordered", "check: ret 5\nnot: call\ncheck: ret 999\nnext: end", text, none)
   run("a ban that begins with a placeholder", "not: [[r:word]], [[r]]", text, none)
   run("a run that fits late", "check: load [[r:word]]\nnext: push [[r]]\nnext: ret 999", text, none)
+  run(
+    "a run that never agrees",
+    "check: load [[r:word]]\nnext: [[_:word]] [[r]]_",
+    text,
+    :not_on_next_line,
+  )
   run("a thousand sections", every_section(), text, none)
   run("a missing line", "check: store [[r:word]], [sp+8]", text, :not_found)
   run("a group that spans it all", "{"unordered: push\n".repeat(50)}unordered: end", text, none)

@@ -47,3 +47,19 @@ test "a run tries each value that a line offers, and so can't slip past a ban" {
   expect outcome(script, "a = 1; b = 2\nuse b\nspill\nc = 3\nuse c") == "3 forbidden"
   expect outcome("check: f\nnext: [[r:word]] =\nnext: use [[r]]", "f\na = 1; b = 2\nuse b") == "ok"
 }
+
+test "a run doesn't try every mix of values before it blames a line that none of them suits" {
+  count = 40
+  captures = List.filled_by(count, n => "next: [[v{n}:int]]\n").join("")
+  reuses = List.filled_by(count, n => "[[v{n}]]").join(" ")
+  script = "check: begin\n{captures}next: {reuses}"
+  rows = "begin\n{"1 2 3 4 5\n".repeat(count)}"
+  expect outcome(script, rows + "5 ".repeat(count)) == "ok"
+  expect outcome(script, rows + "5 ".repeat(count - 1) + "6") == "{count + 2} not_on_next_line"
+}
+
+test "a run that runs out of steps fails, and isn't moved on to a later place" {
+  script = Script.parse("check: [[r:word]] =\nnext: use [[r]]")
+  text = "a = 1; b = 2\nuse b\nc = 3\nuse c"
+  expect script.check(text, max_group_steps: 10).top.failure?.problem == :gave_up
+}
