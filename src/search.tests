@@ -102,3 +102,9 @@ test "quoted text is matched exactly" {
   expect marked(`[["[[nodiscard]]"]] int`, "[[nodiscard]] int f") == "<[[nodiscard]] int> f"
   expect marked(`[[^]][["  "]]x`, " x\n   x\n  x") == " x\n   x\n<  x>"
 }
+
+test "gaps and split words don't make a short line slow, even if a name is reused" {
+  row = List.filled_by(60, n => "{n}").join(",")
+  expect marked("[[^]][[id:int]],{"[[..]],".repeat(12)}[[id]][[$]]", row) == "no match"
+  expect marked("{"[[_:word]]_".repeat(12)}x", "_".repeat(80)) == "no match"
+}

@@ -105,3 +105,9 @@ test "a check gives way to another, however far off its own next match is" {
   filler = each("~", "~\n").repeat(100_000)
   expect outcome("unordered: a\nunordered: ab", "ab{filler}a") == "ok"
 }
+
+test "a group doesn't give up because its gaps can skip columns in many ways" {
+  script = "unordered: [[^]][[id:int]],{"[[..]],".repeat(6)}\nunordered: seen [[id]]"
+  rows = List.filled_by(200, id => "{id},{"a,".repeat(24)}\n").join("")
+  expect Script.parse(script).check("{rows}seen 199", max_group_steps: 1_000_000).passed()
+}
