@@ -59,17 +59,19 @@ pub spec fn Pattern.keeps_to(self, first_new: Int, end: Int) -> Bool {
   every piece in @pieces { piece.keeps_to(first_new, end) }
 }
 
-pub fn Pattern.repeats_a_slot(self) -> Bool {
-  claim if not result {
-    every j, piece in @pieces {
-      every i in 0..j { piece.slot() is none or @pieces[i].slot() != piece.slot() }
-    }
+pub spec fn Pattern.has_twice(self, slot: Slot) -> Bool {
+  any j, piece in @pieces {
+    piece.slot() == slot and any i in 0..j { @pieces[i].slot() == slot }
   }
+}
+
+pub fn Pattern.repeats(self, slot: Slot) -> Bool {
+  claim if @has_twice(slot) { result }
 
   prove every j, piece in @pieces {
     every i in 0..j {
-      if piece.slot() is some(slot) and @pieces[i].slot() == slot {
-        @slots.count(other => other == slot) > 1 and @slots.has(slot)
+      if piece.slot() == slot and @pieces[i].slot() == slot {
+        @slots.count(other => other == slot) > 1
       }
     }
   } by {
@@ -77,8 +79,10 @@ pub fn Pattern.repeats_a_slot(self) -> Bool {
       == @pieces[..j].filter_map(each => each.slot()) + @pieces[j..].filter_map(each => each.slot())
   }
 
-  @slots.any(slot => @slots.count(other => other == slot) > 1)
+  @slots.count(other => other == slot) > 1
 }
+
+pub fn Pattern.repeats_a_slot(self) -> Bool { @slots.any(slot => @repeats(slot)) }
 
 pub fn Piece.slot(self) -> Slot? {
   if self is :token(_, :capture(slot) | :reuse(slot, _)) { slot } else { none }

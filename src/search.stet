@@ -108,6 +108,7 @@ pub fn all_matches(
       and search.region == region
       and identical(search.known, known)
     invariant every found in search.found { found.start < from }
+    invariant search.are_dead_ends([])
     invariant every at in region.start..from {
       if occurs_at(pattern, text, at, region.end, known) {
         not search.found.is_empty() and search.found[0].start <= at
@@ -115,7 +116,9 @@ pub fn all_matches(
     }
 
     search.start = start
+    found_before = search.found.size
     if search.match_from(0, start) { break }
+    if search.found.size > found_before { search.tried.clear() }
     from = start + 1
   }
 
@@ -148,17 +151,13 @@ type Search {
   start: Size,
   bindings: List<Binding> = [],
 
-  // For each gap, by its index, the last positions from which the rest was found not to match.
-  // Without this, `a[[..]]b[[..]]c` would take cubic time on a long line.
-  dead_ends: Map<Size, Span> = Map(),
+  // For a piece, by its index, the last positions from which it and the rest were tried, and would
+  // find nothing new. Without this, each gap or split word would multiply the work on a line.
+  tried: Map<Size, Span> = Map(),
 }
   claim @region.start <= @start and @region.end <= @text.size and all_inside(@found, @region)
   claim all_of(@found, @pattern, @text, @known)
-  claim every index, dead in @dead_ends {
-    every at in dead.start..dead.end {
-      not can_finish(@pattern, @text, @region.end, @known, [], index, at)
-    }
-  }
+  claim @has_found() or @are_dead_ends(@bindings)
   claim every method { @carries_on(old self) }
 
 // Records each way in which the pieces from `first` on match at `start`. This and the methods that
@@ -167,7 +166,7 @@ fn Search.match_from(edit self, first: Size, start: Size) -> Bool {
   proved require @has_reached(first, start)
 
   claim if result { @found.size >= @wanted }
-  claim if (old self).can_finish(first, start) { result or @found.size > (old @found).size }
+  claim if (old self).can_finish(first, start) { result or @has_found() }
 
   var at = start
   for index in first..@pattern.pieces.size {
@@ -217,15 +216,14 @@ fn Search.match_gap(edit self, index: Size, start: Size) -> Bool {
   proved require @has_reached(index, start) and @pattern.pieces.get(index) is some(:gap)
 
   claim if result { @found.size >= @wanted }
-  claim if (old self).can_finish(index, start) { result or @found.size > (old @found).size }
+  claim if (old self).can_finish(index, start) { result or @has_found() }
 
-  if @dead_ends.get(index) is some(dead) and dead.start <= start < dead.end { return false }
+  if @has_tried(index, Span { start, end: start + 1 }) { return false }
 
-  found_before = @found.size
   var at = start
   while at <= @region.end {
     invariant start <= at and @carries_on(old self)
-    invariant if @found.size == found_before {
+    invariant if not @has_found() {
       every cut in start..at { not @can_finish(index + 1, cut) }
     }
 
@@ -234,12 +232,12 @@ fn Search.match_gap(edit self, index: Size, start: Size) -> Bool {
     if @text.get(at - 1) == '\n' { break }
   }
 
-  // If the rest reuses what this attempt captured, it may yet match for another attempt.
-  if @found.size == found_before and not @pattern.repeats_a_slot() {
-    @dead_ends[index] = Span { start, end: at }
-  }
-
+  @tried[index] = Span { start, end: at }
   false
+}
+
+fn Search.has_tried(self, index: Size, starts: Span) -> Bool {
+  @tried.get(index) is some(tried) and tried.start <= starts.start and starts.end <= tried.end
 }
 
 // A token is a whole word or number, except on a side where the pattern spells out what it touches,
@@ -249,25 +247,55 @@ fn Search.match_token(edit self, index: Size, start: Size, kind: Kind, role: Rol
     and @pattern.pieces.get(index) == Piece.token(kind, role)
 
   claim if result { @found.size >= @wanted }
-  claim if (old self).can_finish(index, start) { result or @found.size > (old @found).size }
+  claim if (old self).can_finish(index, start) { result or @has_found() }
 
   if not @is_adjoining(index - 1) and kind.is_tail(@text, start) { return false }
   longest = kind.end_from(@text, start) else return false
   if not @is_adjoining(index + 1) and kind.is_head(@text, longest) { return false }
 
-  if kind == :word and @pattern.pieces.get(index + 1) is some(:literal(suffix)) {
-    for end in start + 1..longest {
-      invariant @carries_on(old self)
-      invariant if @found.size == (old @found).size {
-        every cut in start + 1..end { not @can_finish_after(index, start, cut) }
-      }
+  word = Span { start, end: longest }
+  kind == :word and @match_part_of_word(index, word, role)
+    or @bind_and_continue(index, word, kind, role)
+}
 
-      if not @text[end..].starts_with(suffix) { continue }
-      if @bind_and_continue(index, Span { start, end }, kind, role) { return true }
-    }
+// Tries each place inside the word where the pattern's next piece could cut it short.
+fn Search.match_part_of_word(edit self, index: Size, word: Span, role: Role) -> Bool {
+  proved require @has_reached(index, word.start)
+    and @pattern.pieces.get(index) == Piece.token(:word, role)
+  proved require is_token(:word, @pattern.pieces, index, @text, word.start, word.end)
+    and Kind.word.end_from(@text, word.start) == word.end
+
+  claim if result { @found.size >= @wanted }
+  claim every cut in word.start + 1..word.end {
+    if (old self).can_finish_after(index, word.start, cut) { result or @has_found() }
   }
 
-  @bind_and_continue(index, Span { start, end: longest }, kind, role)
+  some(:literal(suffix)) = @pattern.pieces.get(index + 1) else return false
+  cuts = Span { start: word.start + 1, end: word.end }
+  if not @text[cuts.start..cuts.end].has(suffix[0]) or @has_tried(index + 1, cuts) { return false }
+
+  found_before = @found.size
+  for end in cuts.start..cuts.end {
+    invariant @carries_on(old self)
+    invariant if not @has_found() {
+      every cut in cuts.start..end {
+        not @can_finish_after(index, word.start, cut)
+          and (is_tied(@pattern, role) or not @can_finish(index + 1, cut))
+      }
+    }
+
+    if not @text[end..].starts_with(suffix) { continue }
+    if @bind_and_continue(index, Span { ..word, end }, :word, role) { return true }
+  }
+
+  is_same_for_any_word = match role {
+    :anything => true
+    :capture(slot) => not @depends_on(slot, found_before)
+    :reuse(_, _) => false
+  }
+
+  if is_same_for_any_word { @tried[index + 1] = cuts }
+  false
 }
 
 fn Search.is_adjoining(self, index: Int) -> Bool {
@@ -280,8 +308,10 @@ fn Search.bind_and_continue(edit self, index: Size, token: Span, kind: Kind, rol
   proved require is_token(kind, @pattern.pieces, index, @text, token.start, token.end)
 
   claim if result { @found.size >= @wanted }
-  claim if (old self).can_finish_after(index, token.start, token.end) {
-    result or @found.size > (old @found).size
+  claim if (old self).can_finish_after(index, token.start, token.end) { result or @has_found() }
+
+  claim if not is_tied(@pattern, role) and (old self).can_finish(index + 1, token.end) {
+    result or @has_found()
   }
 
   count = @bindings.size
@@ -304,9 +334,17 @@ fn Search.bind_and_continue(edit self, index: Size, token: Span, kind: Kind, rol
     }
   }
 
+  found_before = @found.size
   is_done = @match_from(index + 1, token.end)
+  if @bindings.get(count) is some(own) and @depends_on(own.slot, found_before) { @tried.clear() }
   @bindings.truncate(count)
   is_done
+}
+
+// Whether what was just tried could find something new if this name had another value. It could if
+// the pattern reuses the name, or if it did find matches, since each of those holds the value.
+fn Search.depends_on(self, slot: Slot, found_before: Size) -> Bool {
+  @found.size > found_before or @pattern.repeats(slot)
 }
 
 fn Search.value_in(self, slot: Slot) -> read Value? {

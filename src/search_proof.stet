@@ -1,7 +1,7 @@
 // The terms in which a search's progress is described. Callers don't need them.
 part of search
 
-// It's the same attempt as before, which may have found more matches and dead ends.
+// It's the same attempt as before, which may have found more matches and tried more places.
 spec fn Search.carries_on(self, before: Search) -> Bool {
   identical(@pattern, before.pattern)
     and @text == before.text
@@ -28,7 +28,7 @@ spec fn can_finish(
 ) -> Bool {
   any values: Values {
     respects(values, known, pattern)
-      and (never_repeats(pattern) or has_bindings(values, bindings))
+      and has_repeated(values, bindings, pattern)
       and any end in start..=limit {
         rest_matches(pattern.pieces, index, text, start, end, values)
       }
@@ -43,7 +43,7 @@ spec fn Search.can_finish(self, index: Int, start: Int) -> Bool {
 spec fn Search.can_finish_after(self, index: Int, start: Int, cut: Int) -> Bool {
   any values: Values {
     respects(values, @known, @pattern)
-      and (never_repeats(@pattern) or has_bindings(values, @bindings))
+      and has_repeated(values, @bindings, @pattern)
       and piece_matches(@pattern.pieces, index, @text, start, cut, values)
       and any end in cut..=@region.end {
         rest_matches(@pattern.pieces, index + 1, @text, cut, end, values)
@@ -51,10 +51,26 @@ spec fn Search.can_finish_after(self, index: Int, start: Int, cut: Int) -> Bool 
   }
 }
 
-spec fn never_repeats(pattern: Pattern) -> Bool {
-  every j, piece in pattern.pieces {
-    every i in 0..j {
-      piece.slot() is none or pattern.pieces[i].slot() != piece.slot()
+// Only the bindings of names that the pattern repeats have a say in whether the rest matches.
+spec fn has_repeated(values: Values, bindings: [Binding], pattern: Pattern) -> Bool {
+  every binding in bindings {
+    not pattern.has_twice(binding.slot) or values.get(binding.slot) == binding.value
+  }
+}
+
+// The value of a token in this role has to agree with another.
+spec fn is_tied(pattern: Pattern, role: Role) -> Bool {
+  role is :reuse(_, _) or role is :capture(slot) and pattern.has_twice(slot)
+}
+
+// The current attempt has found a match.
+spec fn Search.has_found(self) -> Bool { @found.last()?.start == @start }
+
+// Nothing matches from any of the places that have been tried.
+spec fn Search.are_dead_ends(self, bindings: [Binding]) -> Bool {
+  every index, starts in @tried {
+    every at in starts.start..starts.end {
+      not can_finish(@pattern, @text, @region.end, @known, bindings, index, at)
     }
   }
 }
