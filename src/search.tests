@@ -106,5 +106,5 @@ test "quoted text is matched exactly" {
 test "gaps and split words don't make a short line slow, even if a name is reused" {
   row = List.filled_by(60, n => "{n}").join(",")
   expect marked("[[^]][[id:int]],{"[[..]],".repeat(12)}[[id]][[$]]", row) == "no match"
-  expect marked("{"[[_:word]]_".repeat(12)}x", "_".repeat(80)) == "no match"
+  expect marked("{"[[{each("_", "w")}:word]]_".repeat(12)}x", "_".repeat(80)) == "no match"
 }

@@ -48,6 +48,13 @@ test "a run tries each value that a line offers, and so can't slip past a ban" {
   expect outcome("check: f\nnext: [[r:word]] =\nnext: use [[r]]", "f\na = 1; b = 2\nuse b") == "ok"
 }
 
+test "a run that shares names is also blamed where it first got furthest" {
+  script = Script.parse("check: [[r:word]] =\nnext: use [[r]]\nnext: ret")
+  top = script.check("a = 1; b = 2\nuse b\nnop\nc = 3; d = 4\nuse d\nnop").top
+  expect top.failure?.check.number == 3 and top.failure?.region.start.line == 3
+  expect top.captures.map(capture => capture.value) == ["b"]
+}
+
 test "a run doesn't try every mix of values before it blames a line that none of them suits" {
   count = 40
   captures = List.filled_by(count, n => "next: [[v{n}:int]]\n").join("")
