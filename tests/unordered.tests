@@ -111,3 +111,12 @@ test "a group doesn't give up because its gaps can skip columns in many ways" {
   rows = List.filled_by(200, id => "{id},{"a,".repeat(24)}\n").join("")
   expect Script.parse(script).check("{rows}seen 199", max_group_steps: 1_000_000).passed()
 }
+
+test "a pair that agrees on two names is found without comparing every pair of lines" {
+  script = "unordered: load [[r:word]] [[at:int]]\nunordered: store [[r]] [[at+4]]"
+
+  // Each register and each address is both loaded and stored, but never the two together.
+  lines = List.filled_by(2_000, n => "load r{n % 8} {8 * n}\nstore r{(n + 1) % 8} {8 * n + 4}\n")
+  text = lines.join("") + "load r1 -8\nstore r1 -4"
+  expect Script.parse(script).check(text, max_group_steps: 10_000_000).passed()
+}
