@@ -109,3 +109,47 @@ test "the drawn groups often fit, and often don't" {
   for _ in 0..200 { fits += Int(compare_with_brute_force(edit rng)) }
   expect 40 < fits < 160
 }
+
+fn with_values(start: Size, slots: [Slot], values: [Int]) -> Match {
+  bindings = slots.map(slot => Binding { slot, value: :word("v{values[slot]}") })
+  Match { start, end: start + 1, bindings }
+}
+
+// Every check has a match for each value of name 0. Those don't fit, because they disagree about
+// name 1 or because two checks need the same text, until the last one.
+test "the steps grow with the matches and not with their square, if a name tells them apart" (
+  seed: u64,
+) {
+  var rng = random.new(seed), candidates = List<List<Match>>()
+  (count, checks, is_by_overlap) = (1_000, 2 + rng.below(3), rng.below(2) == 0)
+  for check in 0..checks {
+    var slots: List<Slot> = if is_by_overlap { [0] } else { [0, 1] }
+    rng.shuffle(edit slots)
+    lane = if is_by_overlap { min(check, checks - 2) } else { check }
+    candidates.push(
+      List.filled_by(count, n => with_values(n * checks + lane, slots, [n, (n + check) % 8]))
+        + [with_values(count * checks + check, slots, [count, 0])]
+    )
+  }
+
+  rng.shuffle(edit candidates)
+  expect chosen_starts(candidates, 1_000 * count * checks)?.min() == count * checks
+}
+
+test "the choice is also the best when each check has many matches" (seed: u64) {
+  var rng = random.new(seed), candidates = List<List<Match>>()
+  var budget = Budget { steps_left: 100_000_000 }
+  for _ in 0..2 + rng.below(2) {
+    var slots: List<Slot> = [0, 1, 2], matches = List<Match>()
+    rng.shuffle(edit slots)
+    slots.truncate(1 + rng.below(3))
+    for _ in 0..40 {
+      values = [rng.below(12), rng.below(12), rng.below(12)]
+      matches.push(with_values(rng.below(4), slots, values))
+    }
+
+    candidates.push(matches.sorted_by(found => found.start))
+  }
+
+  expect choose(candidates, edit budget) == best_by_brute_force(candidates)
+}
