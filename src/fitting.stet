@@ -177,8 +177,10 @@ fn Solver.first_fit(edit self, take all: List<Options>) -> List<Match> fails Out
 // Returns the index of the first check's first match that lets the other checks fit.
 fn Solver.first_that_leaves_room(edit self, open: [Options]) -> Size fails OutOfSteps {
   last = open[0].matches.size - 1
+  var lookup: Lookup? = none
   for index, found in open[0].matches[..last] {
-    if @can_fit(@narrowed(open, 0, found)) { return index }
+    if index == 1 { lookup = @lookup_for(open, 0) }
+    if @can_fit(@narrowed(lookup?.agreeing_with(found) else open, 0, found)) { return index }
   }
 
   last
@@ -189,11 +191,15 @@ fn Solver.can_fit(edit self, open: [Options]) -> Bool fails OutOfSteps {
   next =
     open.find_min_by(options => (-@conflicts[options.check], options.matches.size)) else return true
 
+  var lookup: Lookup? = none
   for attempt, found in open[next].matches {
-    // The first attempt usually works, so this costlier test waits until it hasn't.
-    if attempt == 1 and not @has_enough_places(open) { return false }
+    // The first attempt usually works, so this costlier work waits until it hasn't.
+    if attempt == 1 {
+      if not @has_enough_places(open) { return false }
+      lookup = @lookup_for(open, next)
+    }
 
-    rest = @narrowed(open, next, found)
+    rest = @narrowed(lookup?.agreeing_with(found) else open, next, found)
     if rest.first_where(options => options.matches.is_empty()) is some(starved) {
       @conflicts[starved.check] += 1
       @conflicts[open[next].check] += 1
@@ -234,6 +240,51 @@ fn Solver.narrowed(
   }
 
   open
+}
+
+// Each check's matches, filed under the values that they give to one other check's names. Without
+// this, each of that check's matches would be compared with all of them.
+type Lookup { files: List<File> }
+type File { check: Size, slots: List<Slot>, matches: Map<List<Binding>, List<read Match>> }
+
+// Filing a match costs about this many steps, so it doesn't pay if there are fewer to look up.
+const steps_to_file = 32
+
+fn Solver.lookup_for(edit self, open: [Options], index: Size) -> Lookup? fails OutOfSteps {
+  from open
+
+  own_slots = open[index].slots()
+  if own_slots.is_empty() or open[index].matches.size <= steps_to_file { return none }
+
+  var files = List<File>()
+  for options in open {
+    @budget.spend(options.matches.size * steps_to_file)
+    slots = options.slots().filter(slot => own_slots.has(slot))
+    var file = File { check: options.check, slots, matches: Map() }
+    if options.check != open[index].check {
+      for found in options.matches {
+        file.matches.get_or_insert(key_of(found, slots), []).push(found)
+      }
+    }
+
+    files.push(file)
+  }
+
+  Lookup { files }
+}
+
+fn Lookup.agreeing_with(self, claimed: Match) -> List<Options> {
+  @files.map(file => Options {
+    check: file.check,
+    matches: file.matches.get(key_of(claimed, file.slots)) else [],
+  })
+}
+
+// All of a check's matches bind the same names.
+fn Options.slots(self) -> List<Slot> { @matches[0].bindings.map(binding => binding.slot) }
+
+fn key_of(found: Match, slots: [Slot]) -> List<Binding> {
+  found.bindings.filter(binding => slots.has(binding.slot)).sorted_by(binding => binding.slot)
 }
 
 fn are_compatible(a: Match, b: Match) -> Bool {

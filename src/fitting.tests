@@ -117,11 +117,9 @@ fn with_values(start: Size, slots: [Slot], values: [Int]) -> Match {
 
 // Every check has a match for each value of name 0. Those don't fit, because they disagree about
 // name 1 or because two checks need the same text, until the last one.
-test "the steps grow with the matches and not with their square, if a name tells them apart" (
-  seed: u64,
-) {
-  var rng = random.new(seed), candidates = List<List<Match>>()
-  (count, checks, is_by_overlap) = (1_000, 2 + rng.below(3), rng.below(2) == 0)
+test "the steps grow with the matches and not with their square, if a name tells them apart" {
+  var rng = random.new(each(1, 2, 3)), candidates = List<List<Match>>()
+  (count, checks, is_by_overlap) = (1_000, each(2..=4), each(true, false))
   for check in 0..checks {
     var slots: List<Slot> = if is_by_overlap { [0] } else { [0, 1] }
     rng.shuffle(edit slots)
