@@ -108,7 +108,6 @@ pub fn all_matches(
       and search.region == region
       and identical(search.known, known)
     invariant every found in search.found { found.start < from }
-    invariant search.are_dead_ends([])
     invariant every at in region.start..from {
       if occurs_at(pattern, text, at, region.end, known) {
         not search.found.is_empty() and search.found[0].start <= at
