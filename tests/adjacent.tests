@@ -70,3 +70,9 @@ test "a run that runs out of steps fails, and isn't moved on to a later place" {
   text = "a = 1; b = 2\nuse b\nc = 3\nuse c"
   expect script.check(text, max_group_steps: 10).top.failure?.problem == :gave_up
 }
+
+test "a run doesn't run out of steps on the places that it passes over, however many there are" {
+  script = Script.parse("check: [[a:int]],[[..]],[[b:int]]\nnext: [[a]]")
+  rows = List.filled_by(each(1, 30, 1_000), n => "{n}1,{n}2,{n}3,{n}4\n").join("")
+  expect script.check("{rows}7,8,9\n7", max_group_steps: 10_000).passed()
+}
