@@ -19,7 +19,8 @@ pub type Line = report.Line
 pub type Region = report.Region
 pub type Span = span.Span
 
-// How hard to look for a way to place one unordered group. This is a few seconds' work.
+// How hard to look for a way to place one unordered group, or to fit a run at one place. This is a
+// few seconds' work.
 pub const default_group_steps = 500_000_000
 
 // Checks a text against a script, and fails with the report unless every check is met.

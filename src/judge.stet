@@ -388,7 +388,7 @@ fn place_run(
   }
 
   known = copy values
-  var best = List<Match>(), rest = region, budget = Budget { steps_left: max_steps }
+  var best = List<Match>(), rest = region
   while first_match(checks[0].pattern, text, rest, values) is some(found) {
     invariant rest.start >= region.start and rest.end == region.end
     invariant are_updated(old values, values, checks)
@@ -405,13 +405,8 @@ fn place_run(
 
     // The check that's missing may yet match, if the lines above can give its names other values.
     if group.shares_a_new_name(checks[attempt.size], checks[..attempt.size], known) {
-      other = run.place_most(
-        checks,
-        text,
-        Span { ..rest, start: found.start },
-        known,
-        edit budget,
-      ) catch _ {
+      from_here = Span { ..rest, start: found.start }
+      other = run.place_most(checks, text, from_here, known, max_steps) catch _ {
         fail Fault { check: checks[0], problem: :gave_up, region }
       }
 

@@ -14,7 +14,7 @@ pub fn place_most(
   text: [u8],
   region: Span,
   known: Values,
-  edit budget: Budget,
+  max_steps: Size,
 ) -> List<Match> fails OutOfSteps {
   require region.end <= text.size
 
@@ -26,6 +26,8 @@ pub fn place_most(
     every j, found in result { is_on_line(found, text, line_of(text, region.start) + j) }
   }
 
+  // Each place has a budget of its own, or a long text would use it up before the run was reached.
+  var budget = Budget { steps_left: max_steps }
   var candidates = List<List<Match>>(), start = region.start
   for index, check in checks {
     invariant candidates.size == index and region.start <= start

@@ -327,7 +327,7 @@ fn Search.bind_and_continue(edit self, index: Size, token: Span, kind: Kind, rol
       match @value_in(slot) {
         some(captured) => if value != captured { return false }
 
-        // The capture is in the same unordered group, and will have to agree with this.
+        // The capture is in the same group or run, and will have to agree with this.
         none => @bindings.push(Binding { slot, value })
       }
     }
