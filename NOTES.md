@@ -1,9 +1,12 @@
 # Notes
 
 ## Open questions about the spec
-- **Where does a section end?** If it ended at the next label, a label that's missing would make the section above it longer, and could change its verdict. So a script with sections says separately what a heading looks like, and a section runs from its heading to the next one, labeled or not.
+- **Is 1,200 one number?** Today a comma ends a number, as CSV and `add 1,200` need. So `subtotal [[n:int]]` and then `total [[n]]` pass on "subtotal 1,200" and "total 1,999". Likewise 5 is found in .05, 1e-5, -$5 and −5 with a Unicode minus. A kind of placeholder for a report's amounts would close this. Until then, a script has to spell out what's on both sides.
+- **Should a `#` after a check begin a comment?** Today it's part of the pattern, as `mov r0, #1` needs. So `not: call  # no calls` forbids just that whole text, and passes on "call f".
+- **Should a label have to match whole words?** Today it's a fragment like any other, so if the function sum is missing, `section: fn sum` judges "fn sum2" in its place, and can pass. `section: fn sum(` doesn't. Refusing two labels that pick one heading would catch some of these.
+- **Where does a section end?** If it ended at the next label, a label that's missing would make the section above it longer, and could change its verdict. So a script with sections says separately what a heading looks like, and a section runs from its heading to the next one, labeled or not. A heading that's so garbled that it matches no `heading:` still lends its text to the section above, and can change that one's verdict.
 - **Must sections come in the script's order?** No, since one that's out of place would then fail its neighbor.
-- **Are fractions numbers?** No. Placeholders capture whole numbers, in decimal or hex.
+- **Are fractions numbers?** No. Placeholders capture whole numbers, in decimal or hex, and either may be negative.
 - **Should `total [[n]].` match "total 1.5" when n is 1?** Today it does, since the pattern spells out the dot that the number touches, just as `[[a:int]].[[b:int]]` does. A script that means a full stop has to follow it with `[[$]]` or more text.
 
 ## Rules that must always hold
@@ -18,7 +21,7 @@
 - A section reports only its first failure.
 - A label that matches no heading, or several, fails its section. Two labels may pick the same heading, and are judged separately.
 - A check isn't moved to suit a later `check:` or a `not:`. So `check: a`, `not: x`, `check: b` fails on "a x a b".
-- A `check:` and the `next:` lines below it are a run, which tries every value that its lines offer. A label or a group isn't moved to suit a `next:`, and each `next:` below one takes its line's first match.
+- A run tries every value that its lines offer, and takes the first that fit. A label or a group isn't moved to suit a `next:`, and each `next:` below one takes its line's first match.
 - A `not:` isn't judged if the check after it didn't match. One that's among `unordered:` lines divides them into two groups.
 - If several placements of a group end equally early, each check in the script's order takes the earliest text that it can.
 - Rule 2 has one exception: a group that runs out of steps fails as `gave_up`, and never passes. So does a run.
@@ -28,4 +31,4 @@
 - A space in a pattern may stand for nothing if the text already has a space or tab just before it, so `a [[..]] b` matches "a b".
 - Matching is case-sensitive, and lines end with LF or CR LF.
 - A script is refused if it has no checks, or if parts of a pattern would run together, as in `[[n:int]]0`.
-- The closest line is sought in all of the section's unmatched text, so it may be outside the region. A report shows three lines from each end of the region, and 160 bytes of a long line.
+- The closest line is sought in all of the section's unmatched text, so it may be outside the region. It's chosen without regard to `[[^]]`, `[[$]]` or where a word ends. A report shows three lines from each end of the region, and 160 bytes of a long line.

@@ -50,7 +50,7 @@ Each line is blank, a `#` comment or one of these. Anything else is refused.
 
 | Line | What it asks |
 |-|-|
-| `check: P` | P appears after the previous match. It takes the first place where it and the `next:` lines below it all fit. |
+| `check: P` | P appears after the previous match. It and the `next:` lines below it are a run, which takes the first place where they all fit. |
 | `next: P` | P is on the line after the previous match. |
 | `unordered: P` | Consecutive ones form a group, and match in any order without sharing any text. Of the ways to place them, the one that ends earliest is taken. |
 | `not: P` | P isn't between the matches before and after it, or the edge of the section if there's none. |
@@ -77,9 +77,11 @@ A pattern matches a fragment of one line, so `ret 1` is found in `ret 10`, and `
 A placeholder takes a whole word or number, so `r1` isn't found in `r10`, nor the number `5` in `-5` or `1.5`. To take part of one, spell out what it touches, as in `r[[n:int]]` or `[[name]]_exit`.
 
 ## Speed
-On a million lines, each of the ten scripts in test/large.stet takes under a second. A pattern with placeholders or gaps can take quadratic time or more in the length of one line, which only shows on lines of many kilobytes.
+On a million lines, each of the eleven scripts in test/large.stet takes about a second or less. A pattern with placeholders or gaps can take quadratic time in the length of one line, which only shows on lines of many kilobytes.
 
-Placing an unordered group is a search, and some groups are too hard, such as twenty interchangeable pairs of checks whose values repeat unevenly. After a few seconds, and at worst about a gigabyte, such a group fails with `gave_up`. To search for longer or less long, pass `max_group_steps` to `check`.
+A capture that follows a gap can take any value on its line, and several of them multiply the work, if the pattern itself or its group or run reuses one. A run that begins with three captures and gaps between them takes about 7 s to pass over 10,000 rows of 24 numbers. Spell out more of the line to avoid that.
+
+Placing an unordered group is a search, and some groups are too hard, such as ten interchangeable pairs of checks whose values repeat unevenly, or 300 identical checks. After a few seconds, and up to about a gigabyte, such a group fails with `gave_up`. So does a run that's as hard at any one place. To search for longer or less long, pass `max_group_steps` to `check`. A group of thousands of checks can take more memory than that: 8,000 take 1.5 GB.
 
 ## What's proved
 These hold for every script and text, in each call that returns. That no call panics is only tested, and that no match is empty is checked on every call.
@@ -100,9 +102,9 @@ These hold for every script and text, in each call that returns. That no call pa
 
 ## What's only tested
 - Reading the pattern that follows a keyword, which capture a name refers to, and which scripts are refused. The proofs take each pattern as it was read.
-- The value of a number's digits, and the finer points of where a word or a number ends, such as signs, `0x` and letters outside ASCII. The proofs use src/token.stet for those.
+- The value of a number's digits, and the finer points of where a word or a number ends, such as signs, fractions, `0x` and letters outside ASCII. The proofs use src/token.stet for those.
 - That the other failures are real. In particular, that a group is placed whenever it can be, and that a run of `next:` lines is found wherever it fits.
-- Which of several possible matches a run or a group takes.
+- Which of several possible matches a check takes, alone or in a run or a group. That decides how far a `not:` beside it reaches.
 - The captures, regions and closest lines in a report, its wording, and `assert`.
 
 A slow model (tests/model.tests) gives the matches, the failed check and its problem, and a passing section's captures. It's compared with the package on generated scripts that have every kind of line and placeholder, including long scripts, long lines and many sections. The placing of groups is also compared with brute force.

@@ -55,6 +55,11 @@ test "a hex number keeps its sign, and isn't part of a fraction" {
   expect outcome("check: a=[[h:hex]]\nnext: b=[[h]]", "a=1\nb=1.5") == "2 not_on_next_line"
 }
 
+test "a comma ends a number, even if it separates thousands" {
+  script = "check: subtotal [[n:int]]\nnext: total [[n]]"
+  expect outcome(script, "subtotal 1,200\ntotal 1,999") == "ok"
+}
+
 fn written(number: Int, kind: Str) -> Text {
   if kind == "int" { return "{number}" }
   "{if number < 0 { "-" } else { "" }}0x{number.abs().to_radix(16)}"

@@ -19,6 +19,11 @@ test "where it has no neighbor, a ban reaches the edge of the text" {
   expect outcome("not: x", "") == "ok"
 }
 
+test "a # after a check is part of its pattern, and not a comment" {
+  expect outcome("not: mov #1", "mov #2") == "ok"
+  expect outcome("not: mov #1", "mov #1") == "1 forbidden"
+}
+
 test "every one of several bans counts" {
   expect outcome("check: a\nnot: x\nnot: y\ncheck: b", "a y b") == "3 forbidden"
 }

@@ -31,6 +31,11 @@ test "a label is sought only in headings, and has to pick out one" {
   expect outcome(script, "fn first()\nfn first()\n one\nfn second()\n two") == "2 several_headings"
 }
 
+test "a label is a fragment, so it can pick a heading with a longer name" {
+  expect outcome("heading: fn\nsection: fn sum", "fn sum2()") == "ok"
+  expect outcome("heading: fn\nsection: fn sum(", "fn sum2()") == "2 no_such_heading"
+}
+
 test "a label can capture, and be followed by an adjacent check" {
   labeled = "heading: fn\nsection: id([[x:word]])\nnext: ret [[x]]"
   expect outcome(labeled, "fn id(a)\n ret a") == "ok"
