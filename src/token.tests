@@ -30,6 +30,10 @@ test "a hex number may begin with a sign and with 0x" {
     == ["0xFF", "00ff", "-a", "-0x1c", "ab", "cd"]
 }
 
+test "the fraction of a hex number isn't a number by itself, whatever digit is before the dot" {
+  expect tokens(each(Kind.int, Kind.hex), "0xff.5 -0X1A.8 0x19.5 file.7") == ["7"]
+}
+
 test "numbers are compared by value" {
   expect Kind.int.value_of("-007") == number(-7) and Kind.int.value_of("-0") == number(0)
   expect Kind.hex.value_of(each("0xff", "0XFF", "00fF")) == number(255)
