@@ -27,7 +27,7 @@
 - Rule 2 has one exception: a group that runs out of steps fails as `gave_up`, and never passes. So does a run.
 - Capturing a name again replaces it from there on. A name that's captured in a `not:` or a `heading:` ends with that line.
 - If the checks above the first label fail to capture a name, each section that reuses it fails as `never_captured`.
-- A number is reused in the radix that it was captured in, and leading zeros and the case of hex digits don't count. A minus right after a word, as in 3-5, isn't a sign, unless the pattern spells out that word, as in `sp[[n:int]]`. A comma ends a number.
+- A number is reused in the radix that it was captured in, and leading zeros and the case of hex digits don't count. A minus right after a word, as in 3-5, isn't a sign, unless the pattern spells out that word, as in `sp[[n:int]]`. A comma ends a number. A fraction is a dot between digits, and a letter before the dot counts only in a number with `0x`, so 7 is found in file.7 but not in 0xff.7.
 - A space in a pattern may stand for nothing if the text already has a space or tab just before it, so `a [[..]] b` matches "a b".
 - Matching is case-sensitive, and lines end with LF or CR LF.
 - A script is refused if it has no checks, or if parts of a pattern would run together, as in `[[n:int]]0`.

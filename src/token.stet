@@ -78,7 +78,7 @@ pub fn Kind.is_tail(self, text: [u8], start: Size) -> Bool {
   if self == :word { return false }
 
   match before {
-    [.., digit, '.'] => digit.is_digit()
+    [.., digit, '.'] => digit.is_digit() or ends_in_0x_number(before[..start - 1])
 
     // After a word, as in 3-5, it's a dash and not a sign.
     [.., '-'] => text.get(start) != '-' and not ends_in_word(before[..start - 1])
@@ -166,6 +166,12 @@ fn ends_in_word(text: [u8]) -> Bool {
   // Bytes from 0x80 to 0xbf continue a character.
   start = text.find_last_where(byte => byte is not 0x80..=0xbf) else return false
   text.decode_char(start) is some((last, _)) and is_word_char(last)
+}
+
+// Without its 0x, a hex number can't be told from the end of a word such as file.
+fn ends_in_0x_number(text: [u8]) -> Bool {
+  x = text.find_last_where(byte => not hex_digit.has(byte)) else return false
+  x + 1 < text.size and text[..x + 1] is [.., '0', 'x' | 'X']
 }
 
 fn is_word_char(c: Char) -> Bool {

@@ -207,7 +207,7 @@ fn token_sizes(sort: Sort, before: [u8], rest: [u8], previous: Part?, next: Part
   if not is_spelled_out(previous) {
     if ends_in_word(before) { return [] }
 
-    is_fraction = before is [.., '0'..='9', '.']
+    is_fraction = before.strip_suffix(".") is some(whole) and ends_in_number(whole)
     has_lost_sign =
       before.strip_suffix("-") is some(left) and not ends_in_word(left) and rest.first() != '-'
     if sort != :word and (is_fraction or has_lost_sign) { return [] }
@@ -233,6 +233,14 @@ fn is_word_byte(byte: u8) -> Bool {
 }
 
 fn ends_in_word(text: [u8]) -> Bool { text.last() is some(byte) and is_word_byte(byte) }
+
+fn ends_in_number(text: [u8]) -> Bool {
+  for at in 0..text.size {
+    if text[at..] is ['0', 'x' | 'X', ..] and is_token(:hex, text[at..]) { return true }
+  }
+
+  text.last() is some('0'..='9')
+}
 
 fn is_token(sort: Sort, bytes: [u8]) -> Bool {
   if sort == :word { return bytes.all(is_word_byte) and bytes.utf8() is not none }
