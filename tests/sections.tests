@@ -31,9 +31,27 @@ test "a label is sought only in headings, and has to pick out one" {
   expect outcome(script, "fn first()\nfn first()\n one\nfn second()\n two") == "2 several_headings"
 }
 
-test "a label is a fragment, so it can pick a heading with a longer name" {
-  expect outcome("heading: fn\nsection: fn sum", "fn sum2()") == "ok"
+test "a label doesn't pick a heading by the end of a word, unless it begins with a gap" {
+  labeled = "heading: [[^]][[_:word]]:\nsection: sum:\nnot: call"
+  expect outcome(labeled, "checksum:\nret") == "2 no_such_heading"
+  expect outcome(labeled, "checksum:\ncall f\nsum:\nret") == "ok"
+  expect outcome(labeled.replace("sum:", "[[..]]sum:"), "checksum:\nret") == "ok"
+}
+
+test "a label doesn't pick a heading by the front of a word, unless it ends with a gap" {
+  labeled = "heading: [[^]]fn\nsection: fn sum\nnext: ret 0"
+  expect outcome(labeled, "fn sum2\nret 0") == "2 no_such_heading"
+  expect outcome(labeled, "fn sum2\nret 1\nfn sum(x)\nret 0") == "ok"
+  expect outcome(labeled, "fn sum2, fn sum\nret 0") == "ok"
+  expect outcome(labeled.replace("sum", "sum[[..]]"), "fn sum2\nret 0") == "ok"
   expect outcome("heading: fn\nsection: fn sum(", "fn sum2()") == "2 no_such_heading"
+}
+
+test "every kind of line but a label matches part of a word" {
+  expect outcome("{each("check", "unordered")}: fn sum", "fn sum2") == "ok"
+  expect outcome("check: a\nnext: sum", "a\nchecksums") == "ok"
+  expect outcome("not: sum", "checksums") == "1 forbidden"
+  expect outcome("heading: sum\nsection: checksums", "checksums") == "ok"
 }
 
 test "a label can capture, and be followed by an adjacent check" {
