@@ -10,7 +10,12 @@ pub fn pick<T: Copy>(edit rng: Rng, choices: [T]) -> T { choices[rng.below(choic
 pub fn source_of(rules: [Rule]) -> Text {
   rules
     .map(rule => {
-      keyword = if rule.kind == :forbid { "not" } else { rule.kind.name }
+      keyword = match rule.kind {
+        :label => "section"
+        :forbid => "not"
+        else => rule.kind.name
+      }
+
       "{keyword}: {rule.parts.map(part => spelling_of(part)).join("")}\n"
     })
     .join("")

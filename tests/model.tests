@@ -144,7 +144,15 @@ fn ways_in(rule: Rule, text: Str, from: Int, to: Int, names: Names) -> List<Way>
     )
   }
 
+  if rule.kind == :label { ways.retain(way => has_whole_words(rule.parts, way, text)) }
   ways
+}
+
+// Where a label begins or ends with part of a word, and not with a gap, that word ends there too.
+fn has_whole_words(parts: [Part], way: Way, text: [u8]) -> Bool {
+  (before, matched, after) = (text[..way.start], text[way.start..way.end], text[way.end..])
+  (parts.first() == :gap or not (begins_in_word(matched) and ends_in_word(before)))
+    and (parts.last() == :gap or not (ends_in_word(matched) and begins_in_word(after)))
 }
 
 // Returns each way to match the parts from `index` on, with shorter gaps and words first.
@@ -223,14 +231,15 @@ fn token_sizes(sort: Sort, before: [u8], rest: [u8], previous: Part?, next: Part
   if sort == :word and is_spelled_out(next) { return sizes }
   size = sizes.last() else return []
   after = rest[size..]
-  goes_on = after.first() is some(byte) and is_word_byte(byte)
-    or sort != :word and after is ['.', '0'..='9', ..]
+  goes_on = begins_in_word(after) or sort != :word and after is ['.', '0'..='9', ..]
   if goes_on and not is_spelled_out(next) { [] } else { [size] }
 }
 
 fn is_word_byte(byte: u8) -> Bool {
   byte.is_letter() or byte.is_digit() or byte == '_' or "é".bytes.has(byte)
 }
+
+fn begins_in_word(text: [u8]) -> Bool { text.first() is some(byte) and is_word_byte(byte) }
 
 fn ends_in_word(text: [u8]) -> Bool { text.last() is some(byte) and is_word_byte(byte) }
 
