@@ -3,7 +3,6 @@
 ## Open questions about the spec
 - **Is 1,200 one number?** Today a comma ends a number, as CSV and `add 1,200` need. So `subtotal [[n:int]]` and then `total [[n]]` pass on "subtotal 1,200" and "total 1,999". Likewise 5 is found in .05, 1e-5, -$5 and −5 with a Unicode minus. A kind of placeholder for a report's amounts would close this. Until then, a script has to spell out what's on both sides.
 - **Should a `#` after a check begin a comment?** Today it's part of the pattern, as `mov r0, #1` needs. So `not: call  # no calls` forbids just that whole text, and passes on "call f".
-- **Should a label have to match whole words?** Today it's a fragment like any other, so if the function sum is missing, `section: fn sum` judges "fn sum2" in its place, and can pass. `section: fn sum(` doesn't. Refusing two labels that pick one heading would catch some of these.
 - **Where does a section end?** If it ended at the next label, a label that's missing would make the section above it longer, and could change its verdict. So a script with sections says separately what a heading looks like, and a section runs from its heading to the next one, labeled or not. A heading that's so garbled that it matches no `heading:` still lends its text to the section above, and can change that one's verdict.
 - **Must sections come in the script's order?** No, since one that's out of place would then fail its neighbor.
 - **Are fractions numbers?** No. Placeholders capture whole numbers, in decimal or hex, and either may be negative.
@@ -16,9 +15,11 @@
 4. A failure in one labeled section never changes the verdict on another.
 5. A reused capture matches the same value, plus its offset, and nothing else: `r1` isn't `r10`.
 6. No check is skipped silently. A mistyped script is refused, and a text passes only if every check was met.
+7. A label never picks a heading by part of a word, unless it asks to with `[[..]]`.
 
 ## Other rules
 - A section reports only its first failure.
+- A label's words are those of `[[_:word]]`, and any place in a heading where they're whole will do.
 - A label that matches no heading, or several, fails its section. Two labels may pick the same heading, and are judged separately.
 - A check isn't moved to suit a later `check:` or a `not:`. So `check: a`, `not: x`, `check: b` fails on "a x a b".
 - A run tries every value that its lines offer, and takes the first that fit. A label or a group isn't moved to suit a `next:`, and each `next:` below one takes its line's first match.

@@ -54,7 +54,7 @@ fn cells_for(piece: Piece, known: Values) -> List<Cell> {
     :literal(text) => exactly(text)
     :blanks => [Cell(byte => blank.has(byte), repeats: true)]
     :gap => [Cell(_ => true, repeats: true, is_optional: true)]
-    :line_start | :line_end => []
+    :line_start | :line_end | :word_edge => []
     :token(kind, :reuse(slot, offset)) if known.get(slot) is some(value) => {
       spelled(kind, value.plus(offset))
     }

@@ -2,7 +2,7 @@
 import ./names { Values }
 import ./pattern { Pattern, Piece, Role }
 import ./span { Span }
-import ./token { Kind, Value, is_word_byte_at }
+import ./token { Kind, Value, is_inside_word, is_word_byte_at }
 
 // The pattern matches just this stretch of the text, if each name stands for its entry in `values`.
 pub spec fn matches_at(pattern: Pattern, text: [u8], start: Int, end: Int, values: Values) -> Bool {
@@ -42,6 +42,7 @@ pub spec fn piece_matches(
     :gap => every at in start..end { text[at] != '\n' }
     :line_start => start == end and (start == 0 or text[start - 1] == '\n')
     :line_end => start == text.size or text[start..end] == "\n" or text[start..end] == "\r\n"
+    :word_edge => start == end and not is_inside_word(text, start)
     :blanks => (every at in start..end { is_blank_at(text, at) })
       and not is_blank_at(text, end)
       and (is_blank_at(text, end - 1)

@@ -3,7 +3,7 @@ import big { Integer }
 import scan { Scanner }
 
 import ./names { Name, Scope, Slot }
-import ./token { Kind }
+import ./token { Kind, begins_in_word, ends_in_word }
 
 pub const blank = ascii_set(" \t")
 
@@ -15,7 +15,8 @@ pub type Piece =
   | token(Kind, Role)
   | gap  // Any text within the line, and as little as will do.
   | line_start
-  | line_end  // This takes the line break too, so that even an empty line has text to claim.
+  | line_end   // This takes the line break too, so that even an empty line has text to claim.
+  | word_edge  // Anywhere but inside a word. It takes no text.
 
 pub type Role = anything | capture(Slot) | reuse(Slot, offset: Integer)
 
@@ -91,13 +92,14 @@ pub fn Piece.slot(self) -> Slot? {
 pub data BadPattern { reason: Text }
 
 // Reads a pattern that's on the given line of a script, and declares the names that it captures.
-pub fn parse(source: Str, line: Int, edit scope: Scope) -> Pattern fails BadPattern {
+pub fn parse(source: Str, line: Int, edit scope: Scope, has_whole_words: Bool = false) -> Pattern
+    fails BadPattern {
   proved require scope.is_sound()
 
   claim scope.is_sound() and scope.names.size >= (old scope).names.size
   claim if succeeds { result.keeps_to((old scope).names.size, scope.names.size) }
 
-  var pieces = List<Piece>(), input = scan.new(source.trim())
+  var pieces = List<Piece>(), input = scan.new(source.trim()), begins_with_gap = false
   while not input.is_at_end() {
     invariant scope.is_sound() and scope.names.size >= (old scope).names.size
     invariant every piece in pieces { piece.keeps_to((old scope).names.size, scope.names.size) }
@@ -108,12 +110,22 @@ pub fn parse(source: Str, line: Int, edit scope: Scope) -> Pattern fails BadPatt
 
     // In `[[[base]], 8]`, it's the last two brackets that open the placeholder.
     add_plain_text(edit pieces, input.eat_while("[")[2..])
-    add(edit pieces, parse_placeholder(edit input, line, edit scope))
+    placeholder = parse_placeholder(edit input, line, edit scope)
+    if placeholder is :gap and pieces.is_empty() { begins_with_gap = true }
+    add(edit pieces, placeholder)
   }
 
   has_content = pieces.any(piece => piece is :literal(_) | :token(_, _))
   if not has_content and not (pieces.has(:line_start) and pieces.has(:line_end)) {
     fail BadPattern { reason: "there's nothing to look for" }
+  }
+
+  // A placeholder at either end already takes a whole word.
+  if has_whole_words {
+    if pieces.last() is some(:literal(text)) and ends_in_word(text) { pieces.push(:word_edge) }
+    if pieces.first() is some(:literal(text)) and begins_in_word(text) and not begins_with_gap {
+      pieces.insert(0, :word_edge)
+    }
   }
 
   Pattern { pieces, slots: pieces.filter_map(piece => piece.slot()) }

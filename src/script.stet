@@ -255,7 +255,8 @@ fn parse_check(source: Str, line: Int, edit scope: Scope) -> Check fails ScriptE
 
   // A ban or a heading has no one match to capture from, so its names end with its line.
   outer_names = if keyword is :forbid | :heading { some(scope.visible) } else { none }
-  pattern = patterns.parse(pattern_source, line, edit scope) catch e {
+  has_whole_words = keyword == :section
+  pattern = patterns.parse(pattern_source, line, edit scope, has_whole_words) catch e {
     fail ScriptError { line, reason: e.reason }
   }
 

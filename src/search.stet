@@ -8,7 +8,7 @@ import ./meaning {
 import ./names { Slot, Values }
 import ./pattern { Pattern, Piece, Role, blank }
 import ./span { Span }
-import ./token { Kind, Value }
+import ./token { Kind, Value, is_inside_word }
 
 pub data Match { start: Size, end: Size, bindings: List<Binding> } where start < end
 pub data Binding { slot: Slot, value: Value }
@@ -124,7 +124,7 @@ pub fn all_matches(
   search.found
 }
 
-// Skips the positions at which the pattern's first piece can't match.
+// Skips the positions at which the text that the pattern begins with can't match.
 fn next_start(pattern: Pattern, text: [u8], from: Size, end: Size) -> Size? {
   claim if result is some(start) { from <= start <= end }
   claim every at in from..(result else end) {
@@ -132,7 +132,8 @@ fn next_start(pattern: Pattern, text: [u8], from: Size, end: Size) -> Size? {
   }
 
   if from >= end { return none }
-  :literal(literal) = pattern.pieces[0] else return from
+  first = Int(pattern.pieces[0] is :word_edge)
+  :literal(literal) = pattern.pieces[first] else return from
   from + try text[from..end].find_bytes(literal)
 }
 
@@ -189,6 +190,7 @@ fn Search.match_from(edit self, first: Size, start: Size) -> Bool {
       :gap => return @match_gap(index, at)
       :line_start => if at > 0 and @text[at - 1] != '\n' { return false }
       :line_end => at += (line_break_size(@text[at..]) else return false)
+      :word_edge => if is_inside_word(@text, at) { return false }
     }
   }
 

@@ -94,8 +94,18 @@ pub fn Kind.is_head(self, text: [u8], end: Size) -> Bool {
   claim if self != :word and text[end..] is ['.', '0'..='9', ..] { result }
   claim if is_space_or_edge_at(text, end) { not result }
 
-  if text.decode_char(end) is some((next, _)) and is_word_char(next) { return true }
+  if begins_in_word(text[end..]) { return true }
   self != :word and text[end..] is ['.', digit, ..] and digit.is_digit()
+}
+
+// Whether there's part of a word on both sides of this position.
+pub fn is_inside_word(text: [u8], at: Size) -> Bool {
+  require at <= text.size
+
+  claim if is_word_byte_at(text, at - 1) and is_word_byte_at(text, at) { result }
+  claim if is_space_or_edge_at(text, at - 1) or is_space_or_edge_at(text, at) { not result }
+
+  ends_in_word(text[..at]) and begins_in_word(text[at..])
 }
 
 // Whether this byte would be read as one more digit of a number of this kind.
@@ -162,7 +172,11 @@ fn word_end(text: [u8], start: Size) -> Size {
   at
 }
 
-fn ends_in_word(text: [u8]) -> Bool {
+pub fn begins_in_word(text: [u8]) -> Bool {
+  text.decode_char(0) is some((first, _)) and is_word_char(first)
+}
+
+pub fn ends_in_word(text: [u8]) -> Bool {
   // Bytes from 0x80 to 0xbf continue a character.
   start = text.find_last_where(byte => byte is not 0x80..=0xbf) else return false
   text.decode_char(start) is some((last, _)) and is_word_char(last)

@@ -172,6 +172,7 @@ fn extend(way: Way, parts: [Part], index: Int, text: [u8]) -> List<Way> {
         before.last() is some(' ' | '\t') or previous == :line_start or next == :line_end
       if size > 0 or may_be_empty { steps.push((size, way.names)) }
     }
+    :gap if index == 0 => steps.push((0, way.names))  // As little as will do is none, at the front.
     :gap => for size in 0..=rest.cut('\n').0.size { steps.push((size, way.names)) }
     :line_start => if before.last() is none | some('\n') { steps.push((0, way.names)) }
     :line_end => if rest.is_empty() or rest.starts_with("\n") or rest.starts_with("\r\n") {
