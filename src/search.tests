@@ -50,7 +50,7 @@ test "a placeholder can be part of a word whose other parts are spelled out" {
 }
 
 test "punctuation that a pattern spells out can also cut a number, or leave it a sign" {
-  expect marked("is [[_:int]].", "is 1.5") == "<is 1.>5"
+  expect marked("is [[_:int]].5", "is 1.50") == "<is 1.5>0"
   expect marked("is [[_:int]]. [[$]]", "is 1.5") == "no match"
   expect marked("-[[_:int]]", "-5") == "<-5>"
   expect marked("sp[[_:int]]", "sp-8") == "<sp-8>"

@@ -55,6 +55,26 @@ test "a hex number keeps its sign, and isn't part of a fraction" {
   expect outcome("check: a=[[h:hex]]\nnext: b=[[h]]", "a=1\nb=1.5") == "2 not_on_next_line"
 }
 
+test "a full stop after a number doesn't match a decimal point" {
+  script = "check: Paid [[n:int]].\ncheck: Due [[n]]."
+  expect outcome(script, "Paid 12.50\nDue 12.99") == "1 not_found"
+  expect outcome(script, "Paid 12.\nDue 12.99") == "2 not_found"
+
+  text = "Paid 12.\nDue 12.99\nDue 12. Thanks"
+  expect outcome(script, text) == "ok" and starts(script, text) == [0, 19]
+}
+
+test "nor does a full stop that comes just before a gap" {
+  script = "check: n=[[n:int]]\nnot: total [[n]].[[..]]"
+  expect outcome(script, "n=1\ntotal 1.5") == "ok"
+  expect outcome(script, "n=1\ntotal 1. Done") == "2 forbidden"
+}
+
+test "a pattern can match a fraction by spelling out what follows the dot" {
+  expect outcome("check: v[[a:int]].[[b:int]]\ncheck: v[[a]].[[b+1]]", "v1.5\nv1.6") == "ok"
+  expect outcome("check: [[n:int]]\ncheck: [[n]].50", "12\n12.50") == "ok"
+}
+
 test "a comma ends a number, even if it separates thousands" {
   script = "check: subtotal [[n:int]]\nnext: total [[n]]"
   expect outcome(script, "subtotal 1,200\ntotal 1,999") == "ok"
