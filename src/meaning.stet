@@ -139,3 +139,24 @@ pub proof fn a_reused_word_is_exact(
       and (is_spelled_out(pieces, index + 1) or not is_word_byte_at(text, end))
   }
 }
+
+// If a number's placeholder takes the front of a fraction, the pattern goes on to spell out the dot
+// and something after it.
+pub proof fn a_fraction_has_to_be_spelled_out(
+  pieces: [Piece],
+  index: Size,
+  text: [u8],
+  start: Size,
+  end: Size,
+  match_end: Size,
+  values: Values,
+) {
+  require piece_matches(pieces, index, text, start, end, values)
+  require rest_matches(pieces, index + 1, text, end, match_end, values)
+
+  claim if pieces[index] is :token(:int | :hex, _) and text[end..] is ['.', '0'..='9', ..] {
+    pieces.get(index + 1) is some(:literal(spelled))
+      and appears_at(text, spelled, end)
+      and (spelled.size != 1 or pieces.get(index + 2) is some(:literal(_) | :token(_, _)))
+  }
+}

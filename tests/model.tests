@@ -163,8 +163,12 @@ fn extend(way: Way, parts: [Part], index: Int, text: [u8]) -> List<Way> {
 
   var steps = List<(Int, Names)>()
   match part {
-    :text(wanted) | :quoted(wanted) => if rest.starts_with(wanted) {
-      steps.push((wanted.size, way.names))
+    :text(wanted) | :quoted(wanted) => {
+      is_full_stop =
+        wanted == "." and previous?.sort() is some(:int | :hex) and next is none | some(:gap)
+      if rest.starts_with(wanted) and not (is_full_stop and rest is ['.', '0'..='9', ..]) {
+        steps.push((wanted.size, way.names))
+      }
     }
     :space => {
       size = rest.find_where(byte => byte is not ' ' | '\t') else rest.size

@@ -2,7 +2,7 @@ import random { Rng }
 import textcheck { Script, ScriptError }
 
 import ./comparing { compare, pick, source_of }
-import ./model { Kind, Rule, run_together }
+import ./model { Kind, Part, Rule, run_together }
 import ./planting { Planter, draw_any_parts, draw_noise, draw_parts }
 
 // Compares two or three checks that share names, and returns whether the text passed.
@@ -54,4 +54,34 @@ test "a pattern is refused just if the model says that its parts run together" (
       expect Script.parse(source) succeeds
     }
   }
+}
+
+const placeholders: List<Part> = [
+  :any_token(:int),
+  :any_token(:hex),
+  :any_token(:word),
+  :capture("m"),
+  :reuse("n", 0),
+  :reuse("h", 1),
+]
+
+const after_dot: List<List<Part>> = [
+  [],
+  [:gap],
+  [:gap, :text("5")],
+  [:gap, :line_end],
+  [:space, :line_end],
+  [:text("5")],
+  [:text(".")],
+  [:any_token(:int)],
+]
+
+test "a placeholder and a dot match where the model's do, whatever follows them" {
+  parts = [each(placeholders), each(Part.text("."), Part.quoted("."))] + each(after_dot)
+  rules: List<Rule> = [
+    Rule { line: 1, kind: :check, parts: [:capture("n"), :space, :capture("h")] },
+    Rule { line: 2, kind: each(Kind.check, Kind.next, Kind.unordered, Kind.forbid), parts },
+  ]
+
+  for tail in ["", "5", "05 12. 5", " 5", "a", ".5"] { _ = compare(rules, "12 11\n12.{tail}") }
 }
