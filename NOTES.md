@@ -6,7 +6,6 @@
 - **Where does a section end?** If it ended at the next label, a label that's missing would make the section above it longer, and could change its verdict. So a script with sections says separately what a heading looks like, and a section runs from its heading to the next one, labeled or not. A heading that's so garbled that it matches no `heading:` still lends its text to the section above, and can change that one's verdict.
 - **Must sections come in the script's order?** No, since one that's out of place would then fail its neighbor.
 - **Are fractions numbers?** No. Placeholders capture whole numbers, in decimal or hex, and either may be negative.
-- **Should `total [[n]].` match "total 1.5" when n is 1?** Today it does, since the pattern spells out the dot that the number touches, just as `[[a:int]].[[b:int]]` does. A script that means a full stop has to follow it with `[[$]]` or more text.
 
 ## Rules that must always hold
 1. Each ordered check matches after the one before it, and an adjacent check on the very next line.
@@ -16,6 +15,7 @@
 5. A reused capture matches the same value, plus its offset, and nothing else: `r1` isn't `r10`.
 6. No check is skipped silently. A mistyped script is refused, and a text passes only if every check was met.
 7. A label never picks a heading by part of a word, unless it asks to with `[[..]]`.
+8. A number is never matched by the front of a fraction, unless the pattern spells out what follows the dot.
 
 ## Other rules
 - A section reports only its first failure.

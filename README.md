@@ -78,6 +78,8 @@ A pattern matches a fragment of one line, so `ret 1` is found in `ret 10`, and `
 
 A placeholder takes a whole word or number, so `r1` isn't found in `r10`, nor the number `5` in `-5` or `1.5`. To take part of one, spell out what it touches, as in `r[[n:int]]` or `[[name]]_exit`.
 
+After a number's placeholder, a dot that ends the pattern or comes just before `[[..]]` is a full stop, and can't have a digit from 0 to 9 after it. So `Paid [[n:int]].` isn't found in "Paid 12.50". To match a fraction, spell out what follows the dot, as in `[[a:int]].[[b:int]]` or `[[n]].50`.
+
 ## Speed
 On a million lines, each of the eleven scripts in test/large.stet takes about a second or less. A pattern with placeholders or gaps can take quadratic time in the length of one line, which only shows on lines of many kilobytes.
 
@@ -94,6 +96,7 @@ These hold for every script and text, in each call that returns. That no call pa
 - Each `next:` matches on the line below the one where the matches before it end.
 - No forbidden fragment is anywhere between its neighboring matches.
 - Each reuse has the value that was captured, plus its offset, also within a group and for names from the top. A reused word has the same bytes. No placeholder touches an ASCII letter, digit or underscore, unless the pattern spells out what it touches.
+- No number's placeholder has a dot and a digit after it, unless the pattern spells out that dot and more.
 - The top was checked on all the text above the first heading, and each section on all the text from the one heading that matches its label to the next. The headings are just the lines that match a `heading:`.
 
 **No line of a script is skipped.** In a script that's accepted, each line is blank, a comment, or kept as the kind of check that its keyword names. The checks are in the script's order, under their own label, and each `not:` is between the checks that it was written between.

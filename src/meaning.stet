@@ -69,13 +69,19 @@ pub spec fn is_token(
     and (is_spelled_out(pieces, index - 1) or not kind.is_tail(text, start))
     and kind.end_from(text, start) is some(longest)
     and longest <= text.size
-    and (is_spelled_out(pieces, index + 1) or not kind.is_head(text, longest))
+    and (goes_on(pieces, index + 1) or not kind.is_head(text, longest))
     and (end == longest
       or end < longest and kind == :word and pieces.get(index + 1) is some(:literal(_)))
 }
 
 spec fn is_spelled_out(pieces: [Piece], index: Int) -> Bool {
   pieces.get(index) is some(:literal(_) | :token(_, _))
+}
+
+// A dot with nothing spelled out after it is a full stop, and doesn't carry a number on.
+spec fn goes_on(pieces: [Piece], index: Int) -> Bool {
+  is_spelled_out(pieces, index)
+    and (pieces[index] is not :literal(".") or is_spelled_out(pieces, index + 1))
 }
 
 // A capture has its name's value, and a reuse has that value plus its offset.

@@ -252,7 +252,8 @@ fn Search.match_token(edit self, index: Size, start: Size, kind: Kind, role: Rol
 
   if not @is_adjoining(index - 1) and kind.is_tail(@text, start) { return false }
   longest = kind.end_from(@text, start) else return false
-  if not @is_adjoining(index + 1) and kind.is_head(@text, longest) { return false }
+  stands_alone = not @is_adjoining(index + 1) or @is_full_stop(index + 1)
+  if stands_alone and kind.is_head(@text, longest) { return false }
 
   word = Span { start, end: longest }
   kind == :word and @match_part_of_word(index, word, role)
@@ -301,6 +302,11 @@ fn Search.match_part_of_word(edit self, index: Size, word: Span, role: Role) -> 
 
 fn Search.is_adjoining(self, index: Int) -> Bool {
   @pattern.pieces.get(index) is some(:literal(_) | :token(_, _))
+}
+
+// A dot only stands for a decimal point if the pattern spells out what follows it.
+fn Search.is_full_stop(self, index: Int) -> Bool {
+  @pattern.pieces.get(index) is some(:literal(".")) and not @is_adjoining(index + 1)
 }
 
 fn Search.bind_and_continue(edit self, index: Size, token: Span, kind: Kind, role: Role) -> Bool {
