@@ -1,3 +1,5 @@
+import textcheck { Script, ScriptError }
+
 import ./helpers { outcome }
 
 test "a forbidden fragment counts only between its neighbors" {
@@ -22,6 +24,25 @@ test "where it has no neighbor, a ban reaches the edge of the text" {
 test "a # after a check is part of its pattern, and not a comment" {
   expect outcome("not: mov #1", "mov #2") == "ok"
   expect outcome("not: mov #1", "mov #1") == "1 forbidden"
+}
+
+test "a comment after a ban or a heading is refused, since it would turn that off" {
+  reason = `a comment can't follow a pattern: move it to its own line, or write [["#"]] for a #`
+  expect Script.parse("check: push\nnot: call  # no calls") fails ScriptError { line: 2, reason: r }
+    and r == reason
+  expect Script.parse("heading: fn # functions\nsection: fn f") fails ScriptError { line: 1, .. }
+}
+
+test "a # that's first, quoted or without a space on each side is part of a ban" {
+  expect outcome("not: mov r0, #1", "mov r0, #1") == "1 forbidden"
+  expect outcome("not: # TODO", "# TODO") == "1 forbidden"
+  expect outcome(`not: call [["#"]] x`, "call # x") == "1 forbidden"
+  expect outcome("not: call #no calls", "call f") == "ok"
+}
+
+test "a # between spaces is part of any other kind of line" {
+  expect outcome("check: ret # done", "ret # done") == "ok"
+  expect outcome("check: ret # done", "ret") == "1 not_found"
 }
 
 test "every one of several bans counts" {
