@@ -2,7 +2,6 @@
 
 ## Open questions about the spec
 - **Is 1,200 one number?** Today a comma ends a number, as CSV and `add 1,200` need. So `subtotal [[n:int]]` and then `total [[n]]` pass on "subtotal 1,200" and "total 1,999". Likewise 5 is found in .05, 1e-5, -$5 and −5 with a Unicode minus. A kind of placeholder for a report's amounts would close this. Until then, a script has to spell out what's on both sides.
-- **Should a `#` after a check begin a comment?** Today it's part of the pattern, as `mov r0, #1` needs. So `not: call  # no calls` forbids just that whole text, and passes on "call f".
 - **Where does a section end?** If it ended at the next label, a label that's missing would make the section above it longer, and could change its verdict. So a script with sections says separately what a heading looks like, and a section runs from its heading to the next one, labeled or not. A heading that's so garbled that it matches no `heading:` still lends its text to the section above, and can change that one's verdict.
 - **Must sections come in the script's order?** No, since one that's out of place would then fail its neighbor.
 - **Are fractions numbers?** No. Placeholders capture whole numbers, in decimal or hex, and either may be negative.
@@ -32,4 +31,5 @@
 - A space in a pattern may stand for nothing if the text already has a space or tab just before it, so `a [[..]] b` matches "a b".
 - Matching is case-sensitive, and lines end with LF or CR LF.
 - A script is refused if it has no checks, or if parts of a pattern would run together, as in `[[n:int]]0`.
+- In deciding whether a `#` in a `not:` or a `heading:` begins a comment, a placeholder or an anchor before it counts as other text, and spaces at the end of the line don't count. So `not: [[^]] # x` is refused, and `not: call #` isn't.
 - The closest line is sought in all of the section's unmatched text, so it may be outside the region. It's chosen without regard to `[[^]]`, `[[$]]` or where a word ends. A report shows three lines from each end of the region, and 160 bytes of a long line.

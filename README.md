@@ -57,6 +57,8 @@ Each line is blank, a `#` comment or one of these. Anything else is refused.
 | `heading: P` | Every line that matches P begins a section. These come first, and a script with sections needs at least one. |
 | `section: P` | The checks below apply to the one section whose heading matches the label P, up to the next heading. |
 
+A comment needs a line of its own, since a `#` in a pattern is part of it. That would turn a ban off, so a `not:` or a `heading:` is refused if it has a `#` after other text, with a space or tab on both sides. Write `[["#"]]` if you mean one. Only that form is caught: in `not: call #no calls`, the `#no calls` is still part of the pattern.
+
 A label matches whole words, so `section: sum:` doesn't pick "checksum:", and `section: fn sum` doesn't pick "fn sum2". A `[[..]]` at either end of the label lifts that rule for that end. Every other kind of line matches fragments.
 
 Sections may come in any order in the text, and each gets its own verdict. The checks before the first `section:` apply to the text above the first heading. Every section can reuse what those capture, but not what another section does.

@@ -131,6 +131,20 @@ pub fn parse(source: Str, line: Int, edit scope: Scope, has_whole_words: Bool = 
   Pattern { pieces, slots: pieces.filter_map(piece => piece.slot()) }
 }
 
+// Returns the stretches of a pattern's source that are outside `[["…"]]`.
+pub fn outside_quotes(source: Str) -> List<Str> {
+  var stretches = List<Str>(), input = scan.new(source)
+  while not input.is_at_end() {
+    stretches.push(input.eat_until_text(`[["`))
+    if input.eat(`[["`) {
+      _ = input.eat_until_text(`"]]`)
+      _ = input.eat(`"]]`)
+    }
+  }
+
+  stretches
+}
+
 fn add_plain_text(edit pieces: List<Piece>, text: Str) fails BadPattern {
   claim pieces.size >= (old pieces).size and every i, piece in pieces {
     piece.slot() is none or (i < (old pieces).size and piece == (old pieces)[i])

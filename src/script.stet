@@ -251,6 +251,14 @@ fn parse_check(source: Str, line: Int, edit scope: Scope) -> Check fails ScriptE
 
   pattern_source = rest else fail ScriptError { line, reason: "`{word}` needs a colon after it" }
 
+  // As part of the pattern, a comment would keep these from matching, and nobody would notice.
+  if keyword is :forbid | :heading and has_comment(pattern_source) {
+    fail ScriptError {
+      line,
+      reason: `a comment can't follow a pattern: move it to its own line, or write [["#"]] for a #`,
+    }
+  }
+
   if keyword == :section { scope.begin_section() }
 
   // A ban or a heading has no one match to capture from, so its names end with its line.
@@ -262,6 +270,11 @@ fn parse_check(source: Str, line: Int, edit scope: Scope) -> Check fails ScriptE
 
   if outer_names is some(visible) { scope.visible = visible }
   Check { line, source, keyword, pattern }
+}
+
+fn has_comment(pattern_source: Str) -> Bool {
+  patterns.outside_quotes(pattern_source.trim())
+    .any(text => text.replace("\t", " ").contains(" # "))
 }
 
 // Whether the script has what this line of its source asks for. Headings are counted separately.
