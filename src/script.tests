@@ -14,6 +14,14 @@ test "a line that isn't a check is refused, and not skipped" {
   expect refusal("\ncheck:") == "script line 2: there's nothing to look for"
 }
 
+test "a carriage return without a line feed is refused, since it would hide the checks after it" {
+  reason = "there's a carriage return with no line feed after it: end each line with LF or CR LF"
+  expect refusal("not: call\rcheck: ret") == "script line 1: {reason}"
+  expect refusal("check: a\n# note\rcheck: ret") == "script line 2: {reason}"
+  expect refusal("check: a\n{each("\r", "\r\r\n", "not: b\r", "# [[\"\r\"]]")}")
+    == "script line 2: {reason}"
+}
+
 test "a script with no checks is refused, since any text would pass" {
   expect refusal(each("", "# check: a")) == "script line 1: there are no checks"
 }

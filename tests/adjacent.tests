@@ -41,6 +41,11 @@ test "a carriage return by itself doesn't end a line" {
   expect outcome("check: a\nnext: b", "a\rb") == "2 not_on_next_line"
 }
 
+test "a script can end its lines with CR LF, and can look for a carriage return in quotes" {
+  expect outcome("check: a\r\nnot: b\r\n", "a") == "ok"
+  expect outcome("check: a\r\nnot: [[\"\r\"]]b\r\n", "a\rb") == "2 forbidden"
+}
+
 test "a run tries each value that a line offers, and so can't slip past a ban" {
   script = "check: [[r:word]] =\nnext: use [[r]]\nnot: spill"
   expect starts(script, "a = 1; b = 2\nuse b") == [7, 13]
