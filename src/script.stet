@@ -98,6 +98,13 @@ pub fn parse(source: Str) -> Script fails ScriptError {
     every index, line in source.lines() { result.heeds(line, index + 1) }
   }
 
+  // No check hides behind a carriage return, in a comment or in a line that has no quotes.
+  claim if succeeds {
+    every line in source.lines() {
+      if line.has('\r') { not is_comment_or_blank(line) and line.contains(`[["`) }
+    }
+  }
+
   claim if succeeds {
     result.headings.size == source.lines().count(line => is_heading(line))
   }

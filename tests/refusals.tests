@@ -1,6 +1,6 @@
-// Draws lines with marks that could turn a check off, both inside quotes and outside them.
+// Tries lines with marks that could turn a check off, both inside quotes and outside them.
 import random { Rng }
-import textcheck { Script }
+import textcheck { Script, ScriptError }
 
 import ./comparing { pick }
 
@@ -57,6 +57,30 @@ test "a ban or a heading is refused just if it has a comment, or would be as any
       expect (line, refusal(line)?.contains("its own line")) == (line, some(true))
     } else {
       expect (line, refusal(line)) == (line, as_check)
+    }
+  }
+}
+
+test "a carriage return is refused at its line, anywhere but in quotes or before a line feed" {
+  // The quotes that count have angle brackets just inside them.
+  source = `
+    # a [["comment"]]
+    heading: [[^]]fn [["<a>"]] b
+
+      check: [[ n : int ]] "]] [[[["<]] [["b>"]]] [["<c>"]]
+    not: [[n + 1]] [[..]]
+    section: f
+    # the end
+    `
+  for at in 0..=source.size {
+    (before, after) = (source[..at], source[at..])
+    changed = "{before}\r{after}"
+    is_quoted = before.count(`"<`) + Int(before.ends_with(`"`) and after.starts_with("<"))
+      > before.count(`>"`)
+    if is_quoted or after.starts_with("\n") {
+      expect Script.parse(changed) succeeds
+    } else {
+      expect Script.parse(changed) fails ScriptError { line, .. } and line == before.count("\n") + 1
     }
   }
 }
