@@ -12,7 +12,7 @@
 3. A forbidden fragment fails the check if it's between its neighboring matches, and nowhere else.
 4. A failure in one labeled section never changes the verdict on another.
 5. A reused capture matches the same value, plus its offset, and nothing else: `r1` isn't `r10`.
-6. No check is skipped silently. A mistyped script is refused, and a text passes only if every check was met.
+6. No line of a script is skipped silently. A mistyped script is refused, and a text passes only if every check was met.
 7. A label never picks a heading by part of a word, unless it asks to with `[[..]]`.
 8. A number is never matched by the front of a fraction, unless the pattern spells out what follows the dot.
 
@@ -29,7 +29,7 @@
 - If the checks above the first label fail to capture a name, each section that reuses it fails as `never_captured`.
 - A number is reused in the radix that it was captured in, and leading zeros and the case of hex digits don't count. A minus right after a word, as in 3-5, isn't a sign, unless the pattern spells out that word, as in `sp[[n:int]]`. A comma ends a number. A fraction is a dot between digits, and a letter before the dot counts only in a number with `0x`, so 7 is found in file.7 but not in 0xff.7.
 - A space in a pattern may stand for nothing if the text already has a space or tab just before it, so `a [[..]] b` matches "a b".
-- Matching is case-sensitive, and lines end with LF or CR LF.
+- Matching is case-sensitive, and the text's lines end with LF or CR LF. Any other CR in it is an ordinary character.
 - A script is refused if it has no checks, or if parts of a pattern would run together, as in `[[n:int]]0`.
 - In deciding whether a `#` in a `not:` or a `heading:` begins a comment, a placeholder or an anchor before it counts as other text, and spaces at the end of the line don't count. So `not: [[^]] # x` is refused, and `not: call #` isn't.
 - The closest line is sought in all of the section's unmatched text, so it may be outside the region. It's chosen without regard to `[[^]]`, `[[$]]` or where a word ends. A report shows three lines from each end of the region, and 160 bytes of a long line.

@@ -46,7 +46,7 @@ closest line:
 demo/main.stet is a whole program, with sections and an unordered group.
 
 ## Scripts
-Each line is blank, a `#` comment or one of these. Anything else is refused.
+Each line is blank, a `#` comment or one of these. Anything else is refused. Lines end with LF or CR LF, and a script with any other CR is refused, unless that's within a pattern's `[["…"]]`.
 
 | Line | What it asks |
 |-|-|
@@ -101,7 +101,7 @@ These hold for every script and text, in each call that returns. That no call pa
 - No number's placeholder has a dot and a digit after it, unless the pattern spells out that dot and more.
 - The top was checked on all the text above the first heading, and each section on all the text from the one heading that matches its label to the next. The headings are just the lines that match a `heading:`.
 
-**No line of a script is skipped.** In a script that's accepted, each line is blank, a comment, or kept as the kind of check that its keyword names. The checks are in the script's order, under their own label, and each `not:` is between the checks that it was written between.
+**No line of a script is skipped.** In a script that's accepted, each line is blank, a comment, or kept as the kind of check that its keyword names. The checks are in the script's order, under their own label, and each `not:` is between the checks that it was written between. No comment has a CR within it, nor does a line without a `[["`. On a line that has one, finding a CR outside the quotes is only tested.
 
 **A failure stays in its section.** Once a script has been read, a section has the same outcome as it would with the other sections taken out.
 

@@ -133,16 +133,14 @@ pub fn parse(source: Str, line: Int, edit scope: Scope, has_whole_words: Bool = 
 
 // Returns the stretches of a pattern's source that are outside `[["…"]]`.
 pub fn outside_quotes(source: Str) -> List<Str> {
-  var stretches = List<Str>(), input = scan.new(source)
-  while not input.is_at_end() {
-    stretches.push(input.eat_until_text(`[["`))
-    if input.eat(`[["`) {
-      _ = input.eat_until_text(`"]]`)
-      _ = input.eat(`"]]`)
-    }
-  }
+  claim if not source.contains(`[["`) { result == [source] }
 
-  stretches
+  var stretches = List<Str>(), rest = source
+  loop {
+    (before, quoted) = rest.cut_text(`[["`)
+    stretches.push(before)
+    rest = quoted?.cut_text(`"]]`).1 else return stretches
+  }
 }
 
 fn add_plain_text(edit pieces: List<Piece>, text: Str) fails BadPattern {

@@ -117,6 +117,13 @@ pub fn parse(source: Str) -> Script fails ScriptError {
     invariant script.is_above(index + 1)
     invariant scope.is_sound() and script.has_slots_below(scope.names.size)
 
+    if has_stray_return(line) {
+      fail ScriptError {
+        line: index + 1,
+        reason: "there's a carriage return with no line feed after it: end each line with LF or CR LF",
+      }
+    }
+
     if line.is_blank() or line.trim().starts_with("#") { continue }
     script.add(parse_check(line.trim(), index + 1, edit scope))
   }
@@ -131,6 +138,14 @@ pub fn parse(source: Str) -> Script fails ScriptError {
   if scope.shared is some(shared) { script.shared_slots = Set.of(shared.values()) }
   script.names = scope.names
   script
+}
+
+// Such a CR may have been meant to end the line, and whatever follows it would go unchecked.
+fn has_stray_return(line: Str) -> Bool {
+  claim if line.has('\r') and (is_comment_or_blank(line) or not line.contains(`[["`)) { result }
+
+  if line.is_blank() or line.trim().starts_with("#") { return line.has('\r') }
+  patterns.outside_quotes(line).any(text => text.has('\r'))
 }
 
 fn Script.has_checks(self) -> Bool {

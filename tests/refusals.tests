@@ -77,7 +77,10 @@ test "a carriage return is refused at its line, anywhere but in quotes or before
     changed = "{before}\r{after}"
     is_quoted = before.count(`"<`) + Int(before.ends_with(`"`) and after.starts_with("<"))
       > before.count(`>"`)
-    if is_quoted or after.starts_with("\n") {
+
+    // Quotes whose end is broken run on to the next end on their line.
+    runs_on = before.ends_with(`b>"`) or before.ends_with(`b>"]`)
+    if is_quoted or runs_on or after.starts_with("\n") {
       expect Script.parse(changed) succeeds
     } else {
       expect Script.parse(changed) fails ScriptError { line, .. } and line == before.count("\n") + 1
