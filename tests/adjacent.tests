@@ -1,4 +1,4 @@
-import textcheck { Script }
+import textcheck { Capture, Script }
 
 import ./helpers { outcome, starts }
 
@@ -80,4 +80,41 @@ test "a run doesn't run out of steps on the places that it passes over, however 
   script = Script.parse("check: [[a:int]],[[..]],[[b:int]]\nnext: [[a]]")
   rows = List.filled_by(each(1, 30, 1_000), n => "{n}1,{n}2,{n}3,{n}4\n").join("")
   expect script.check("{rows}7,8,9\n7", max_group_steps: 10_000).passed()
+}
+
+const def_and_use = "next: [[r:word]] =\nnext: use [[r]]"
+
+test "adjacent checks below a label try each value that a line offers" {
+  script = "heading: [[^]]fn\nsection: fn f\n{def_and_use}"
+  verdict = Script.parse(script).check("fn f\na = 1; b = 2\nuse b").sections[0]
+  expect verdict.failure is none
+  expect verdict.captures == [Capture { name: "r", value: "b", line: 3 }]
+  expect outcome(script, "fn f\na = 1; b = 2\nuse c") == "4 not_on_next_line"
+}
+
+test "so do those below a group" {
+  expect starts("unordered: x\nunordered: y\n{def_and_use}", "y\nx\na = 1; b = 2\nuse b")
+    == [2, 0, 11, 17]
+}
+
+test "a label or a group keeps its match and its captures, whatever the checks below it need" {
+  above = each("heading: fn\nsection: [[f:word]](", "\nunordered: [[f:word]](")
+  expect outcome("{above}\nnext: call [[f]]", "fn a( b(\ncall b") == "3 not_on_next_line"
+  expect outcome("{above}\n{def_and_use}", "fn a(\nnop b(\nc = 1\nuse c") == "3 not_on_next_line"
+}
+
+test "adjacent checks below a group are blamed where they got furthest, as a run is" {
+  script = Script.parse("{each("check", "unordered")}: x\n{def_and_use}\nnext: ret")
+  top = script.check("x\na = 1; b = 2\nuse b\nnop").top
+  expect top.failure?.check.number == 4 and top.failure?.region.start.line == 4
+  expect top.captures.map(capture => capture.value) == ["b"]
+}
+
+test "adjacent checks below a label that run out of steps fail at the first of them" {
+  script = Script.parse("heading: fn\nsection: f\n{def_and_use}")
+  [failure] = script.check("fn f\na = 1; b = 2\nuse b", max_group_steps: 10).failures() else {
+    panic("the section fails")
+  }
+
+  expect failure.problem == :gave_up and failure.check.number == 3
 }
