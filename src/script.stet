@@ -70,6 +70,13 @@ pub type Section {
     }
   }
 
+  // An adjacent check is placed together with a `check:` or a `next:` just before it.
+  claim every i in 1..@expected.size {
+    if @expected[i].keyword == :next and @expected[i - 1].keyword is :check | :next {
+      @expected[i].is_joined
+    }
+  }
+
   // Consecutive unordered checks are one group, unless there's a ban between them.
   claim every i in 1..@expected.size {
     if @expected[i - 1].keyword == :unordered and @expected[i].keyword == :unordered {

@@ -75,33 +75,61 @@ test "the drawn texts often pass, and often fail" {
   expect 75 < passes < 425
 }
 
-// Each line of the text offers several values, so a run seldom fits with the first of them.
+// Draws checks that share names, and that are mostly adjacent.
+fn draw_linked_rules(edit rng: Rng, first_line: Int, first_kind: Kind) -> List<Rule> {
+  var rules = List<Rule>(), captured = List<Text>()
+  for line in first_line..first_line + 2 + rng.below(3) + Int(first_kind != :check) {
+    var parts = List<Part>()
+    for index in 0..1 + rng.below(2) {
+      if index > 0 { parts.push(pick<Part>(edit rng, [:space, :gap])) }
+      if captured.is_empty() or rng.below(3) == 0 {
+        captured.push(pick(edit rng, ["x", "y", "n"]))
+        parts.push(:capture(captured[captured.size - 1]))
+      } else {
+        parts.push(:reuse(pick(edit rng, captured), 0))
+      }
+    }
+
+    later_kind: Kind = if rng.below(6) == 0 { :check } else { :next }
+    rules.push(Rule { line, kind: if line == first_line { first_kind } else { later_kind }, parts })
+  }
+
+  rules
+}
+
+// Each line offers several values, so a run seldom fits with the first of them.
+fn draw_rows(edit rng: Rng) -> Text {
+  var text = ""
+  for _ in 0..2 + rng.below(5) {
+    for _ in 0..1 + rng.below(4) { text.add("{rng.below(5)} ") }
+    text.add("\n")
+  }
+
+  text
+}
+
 test "a run whose checks share names is placed or blamed where the model's is" (seed: u64) {
   var rng = random.new(seed)
   for _ in 0..10 {
-    var rules = List<Rule>(), captured = List<Text>(), text = ""
-    for line in 1..=2 + rng.below(3) {
-      var parts = List<Part>()
-      for index in 0..1 + rng.below(2) {
-        if index > 0 { parts.push(pick<Part>(edit rng, [:space, :gap])) }
-        if captured.is_empty() or rng.below(3) == 0 {
-          captured.push(pick(edit rng, ["x", "y", "n"]))
-          parts.push(:capture(captured[captured.size - 1]))
-        } else {
-          parts.push(:reuse(pick(edit rng, captured), 0))
-        }
-      }
+    _ = compare(draw_linked_rules(edit rng, 1, :check), draw_rows(edit rng))
+  }
+}
 
-      is_first_of_run = line == 1 or rng.below(6) == 0
-      rules.push(Rule { line, kind: if is_first_of_run { :check } else { :next }, parts })
-    }
+test "so are adjacent checks below a group" (seed: u64) {
+  var rng = random.new(seed)
+  for _ in 0..10 {
+    _ = compare(draw_linked_rules(edit rng, 1, :unordered), draw_rows(edit rng))
+  }
+}
 
-    for _ in 0..2 + rng.below(5) {
-      for _ in 0..1 + rng.below(4) { text.add("{rng.below(5)} ") }
-      text.add("\n")
-    }
-
-    _ = compare(rules, text)
+test "so are adjacent checks below a label" (seed: u64) {
+  var rng = random.new(seed)
+  for _ in 0..10 {
+    var rules = draw_linked_rules(edit rng, 2, :label)
+    rules[0].parts = [:text("h"), :gap] + rules[0].parts
+    (source, text) = ("heading: h\n{source_of(rules)}", "h 1 1 2 2 {draw_rows(edit rng)}")
+    expect (source, text, result_of(Script.parse(source).check(text).sections[0]))
+      == (source, text, model.judge(rules, text, 0, text.size))
   }
 }
 

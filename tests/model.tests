@@ -82,8 +82,8 @@ fn step_at(rules: [Rule], line: Int) -> List<Rule> {
   var step = [later[0]] + List<Rule>()
   for rule in later[1..] {
     match (step[0].kind, rule.kind) {
-      (:check, :next) | (:unordered, :unordered) => step.push(rule)
-      (:check, :forbid) => {}
+      (:check | :next, :next) | (:unordered, :unordered) => step.push(rule)
+      (:check | :next, :forbid) => {}
       else => break
     }
   }
