@@ -21,7 +21,8 @@
 - A label's words are those of `[[_:word]]`, and any place in a heading where they're whole will do.
 - A label that matches no heading, or several, fails its section. Two labels may pick the same heading, and are judged separately.
 - A check isn't moved to suit a later `check:` or a `not:`. So `check: a`, `not: x`, `check: b` fails on "a x a b".
-- A run tries every value that its lines offer, and takes the first that fit. A label or a group isn't moved to suit a `next:`, and each `next:` below one takes its line's first match.
+- A run tries every value that its lines offer, and takes the first that fit. A label or a group keeps its match and its captures, whatever the run below it needs.
+- A run that fits nowhere is blamed where it first got furthest, and none of its checks counts as having matched. One that gives up is blamed on its first check, which below a label or a group is a `next:`.
 - A `not:` isn't judged if the check after it didn't match. One that's among `unordered:` lines divides them into two groups.
 - If several placements of a group end equally early, each check in the script's order takes the earliest text that it can.
 - Rule 2 has one exception: a group that runs out of steps fails as `gave_up`, and never passes. So does a run.

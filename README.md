@@ -51,7 +51,7 @@ Each line is blank, a `#` comment or one of these. Anything else is refused. Lin
 | Line | What it asks |
 |-|-|
 | `check: P` | P appears after the previous match. It and the `next:` lines below it are a run, which takes the first place where they all fit. |
-| `next: P` | P is on the line after the previous match. |
+| `next: P` | P is on the line after the previous match. Consecutive ones below a label or a group are a run too, which has just that one place to fit. |
 | `unordered: P` | Consecutive ones form a group, and match in any order without sharing any text. Of the ways to place them, the one that ends earliest is taken. |
 | `not: P` | P isn't between the matches before and after it, or the edge of the section if there's none. |
 | `heading: P` | Every line that matches P begins a section. These come first, and a script with sections needs at least one. |

@@ -313,8 +313,7 @@ fn place_step(
   claim never (fails Fault { problem: :forbidden, .. })
 
   match checks[0].keyword {
-    :check | :section => place_run(checks, text, region, edit values, max_group_steps)
-    :next => place_below(checks, text, region, edit values)
+    :check | :section | :next => place_run(checks, text, region, edit values, max_group_steps)
     // allow(slow-guard): it's one pass over the checks, which is nothing beside placing them.
     :unordered => place_group(checks, text, region, edit values, max_group_steps)
     :forbid | :heading => panic("bans and headings aren't expected checks")
@@ -350,18 +349,9 @@ fn place_group(
   fail Fault { check: left_out, problem, region, found_at, partners: matches }
 }
 
-// Places adjacent checks that aren't part of a run, because what they follow can't be moved.
-fn place_below(checks: [Check], text: [u8], region: Span, edit values: Values) -> List<Match>
-    fails Fault {
-  proved require capture_apart(checks)
-
-  matches = place_adjacent(checks, text, region, edit values)
-  if matches.size < checks.size { fail not_adjacent(checks, matches, text, region) }
-  matches
-}
-
 // Places a check and the adjacent checks that follow it, at the first line where they all fit. If
-// there's no such line, the fault is that of the earliest attempt that got furthest.
+// there's no such line, the fault is that of the earliest attempt that got furthest. A run
+// that begins with an adjacent check is below a label or a group, and has just one line to try.
 fn place_run(
   checks: [Check],
   text: [u8],
@@ -383,16 +373,22 @@ fn place_run(
     every j in 1..result.size { is_line_below(text, result[j - 1].end, result[j].start) }
   }
 
+  claim if succeeds and checks[0].keyword == :next {
+    is_line_below(text, region.start, result[0].start)
+  }
+
   claim if fails fault and fault.problem == :not_found {
     fault.region == region and not occurs_in(fault.check.pattern, text, region, values)
   }
 
   known = copy values
-  var best = List<Match>(), rest = region
+  is_anchored = checks[0].keyword == :next
+  starts = if is_anchored { line_below(text, region) } else { region }
+  var best = List<Match>(), rest = starts
   while first_match(checks[0].pattern, text, rest, values) is some(found) {
-    invariant rest.start >= region.start and rest.end == region.end
+    invariant rest.start >= starts.start and rest.end == starts.end
     invariant are_updated(old values, values, checks)
-    invariant if best.is_empty() { rest == region }
+    invariant if best.is_empty() { rest == starts }
 
     remember(found, edit values)
     spec before = values
@@ -405,7 +401,7 @@ fn place_run(
 
     // The check that's missing may yet match, if the lines above can give its names other values.
     if group.shares_a_new_name(checks[attempt.size], checks[..attempt.size], known) {
-      from_here = Span { ..rest, start: found.start }
+      from_here = Span { ..region, start: found.start }
       other = run.place_most(checks, text, from_here, known, max_steps) catch _ {
         fail Fault { check: checks[0], problem: :gave_up, region }
       }
@@ -428,7 +424,10 @@ fn place_run(
 
   // The values are those of the last attempt, but it's the best one that's reported.
   remember_all(best, edit values)
-  if best.is_empty() { fail Fault { check: checks[0], problem: :not_found, region } }
+  if best.is_empty() and not is_anchored {
+    fail Fault { check: checks[0], problem: :not_found, region }
+  }
+
   fail not_adjacent(checks, best, text, region)
 }
 

@@ -248,8 +248,7 @@ fn Section.add(edit self, take check: Check) fails ScriptError {
 fn Section.would_join(self, keyword: Keyword) -> Bool {
   previous = @expected.last() else return false
   match (previous.keyword, keyword) {
-    (:check, :next) => true
-    (:next, :next) => previous.is_joined
+    (:check | :next, :next) => true
 
     // A ban needs a neighbor on each side, so it divides a group in two.
     (:unordered, :unordered) => @forbidden.last()?.after != @expected.size
