@@ -5,6 +5,7 @@ const functions = 1_000
 const loads_per_function = 500
 
 data WrongVerdict { case: Text, report: Text }
+data TooSlow { case: Text }
 
 fn listing() -> Text {
   var text = ""
@@ -28,10 +29,17 @@ fn every_section() -> Text {
   script
 }
 
-fn run(case: Str, script: Str, text: Str, problem: Problem?) {
+// The numbers from 0 up, 24 to a row.
+fn table_of(rows: Size) -> Text {
+  List.filled_by(rows, row => List.filled_by(24, n => "{24 * row + n}").join(" ") + "\n").join("")
+}
+
+fn run(case: Str, script: Str, text: Str, problem: Problem?, limit: Duration? = none) {
   start = Clock.monotonic()
   report = Script.parse(script).check(text)
-  Console.print("{case}: {(Clock.monotonic() - start).ms()} ms")
+  took = Clock.monotonic() - start
+  Console.print("{case}: {took.ms()} ms")
+  if limit is some(most) and took > most { fail TooSlow { case } }
   if report.failures().first()?.problem != problem {
     fail WrongVerdict { case, report: "{report}" }
   }
@@ -63,4 +71,11 @@ fn main() {
     :not_found,
   )
   run("one long line", "check: load [[..]] push [[..]] call", text.replace("\n", ";"), :not_found)
+  run(
+    "a run that passes over 10,000 rows of numbers",
+    "check: [[a:int]] [[..]] [[b:int]] [[..]] [[c:int]]\nnext: sum [[a]] [[b]] [[c]]",
+    table_of(10_000) + "1 2 3\nsum 1 2 3",
+    none,
+    limit: 1s,
+  )
 }
