@@ -3,7 +3,7 @@
 import random { Rng }
 import textcheck { Script }
 
-import ./comparing { compare, pick, source_of }
+import ./comparing { compare, pick, result_of, source_of }
 import ./model { Kind, Part, Rule }
 
 // Each of these can take any amount of a line that's made of `a_`.
@@ -77,5 +77,59 @@ test "no match is lost by skipping the places that have been tried" (seed: u64) 
       ],
       text,
     )
+  }
+}
+
+// Returns a run with a line that captures several numbers between gaps, and a last line that reuses
+// some of them after a mark. Any other lines match every row of numbers.
+fn draw_run_over_rows(edit rng: Rng) -> List<Rule> {
+  names = ["n", "m", "h"][..1 + rng.below(3)]
+  var wide = List<Part>(), last: List<Part> = [:text("=")]
+  for name in names {
+    if not wide.is_empty() { wide.extend([:space, :gap]) }
+    wide.push(:capture(name))
+    if last.size == 1 or rng.below(2) == 0 { last.extend([:space, :reuse(name, 0)]) }
+  }
+
+  any_row: List<Part> = [:any_token(:int)]
+  lines = List.filled(rng.below(2), any_row) + [wide] + List.filled(rng.below(2), any_row) + [last]
+  List.filled_by(lines.size, index => {
+    Rule { line: index + 1, kind: if index == 0 { :check } else { :next }, parts: lines[index] }
+  })
+}
+
+fn draw_rows(edit rng: Rng, count: Size) -> Text {
+  var text = ""
+  for _ in 0..count {
+    for _ in 0..3 + rng.below(2) { text.add("{rng.below(3)} ") }
+    text.add("\n")
+  }
+
+  text
+}
+
+test "a run spends no steps where a line couldn't match with any values" (seed: u64) {
+  var rng = random.new(seed)
+  for _ in 0..3 {
+    rules = draw_run_over_rows(edit rng)
+    source = source_of(rules)
+
+    // The only line with the mark fits the first values above it, so it needs no steps either.
+    ending = pick(edit rng, ["", "{"7 7 7\n".repeat(3)}= 7 7 7"])
+    text = draw_rows(edit rng, 2 + rng.below(4)) + ending
+    expect (source, text, result_of(Script.parse(source).check(text, max_group_steps: 0).top))
+      == (source, text, model.judge(rules, text, 0, text.size))
+  }
+}
+
+test "no place is passed over where a run would fit, or get further" (seed: u64) {
+  var rng = random.new(seed)
+  for _ in 0..3 {
+    var text = ""
+    for _ in 0..1 + rng.below(3) {
+      text.add("{draw_rows(edit rng, 1 + rng.below(3))}= {draw_rows(edit rng, 1)}")
+    }
+
+    _ = compare(draw_run_over_rows(edit rng), text)
   }
 }
