@@ -25,7 +25,7 @@
 - A run that fits nowhere is blamed where it first got furthest, and none of its checks counts as having matched. One that gives up is blamed on its first check, which below a label or a group is a `next:`.
 - A `not:` isn't judged if the check after it didn't match. One that's among `unordered:` lines divides them into two groups.
 - If several placements of a group end equally early, each check in the script's order takes the earliest text that it can.
-- Rule 2 has one exception: a group that runs out of steps fails as `gave_up`, and never passes. So does a run.
+- Rule 2 has one exception: a group that runs out of steps fails as `gave_up`, and never passes. So does a run, which spends no steps at a place where no values could take it further than it has already got.
 - Capturing a name again replaces it from there on. A name that's captured in a `not:` or a `heading:` ends with that line.
 - If the checks above the first label fail to capture a name, each section that reuses it fails as `never_captured`.
 - A number is reused in the radix that it was captured in, and leading zeros and the case of hex digits don't count. A minus right after a word, as in 3-5, isn't a sign, unless the pattern spells out that word, as in `sp[[n:int]]`. A comma ends a number. A fraction is a dot between digits, and a letter before the dot counts only in a number with `0x`, so 7 is found in file.7 but not in 0xff.7.

@@ -83,9 +83,9 @@ A placeholder takes a whole word or number, so `r1` isn't found in `r10`, nor th
 After a number's placeholder, a dot that ends the pattern or comes just before `[[..]]` is a full stop, and can't have a digit from 0 to 9 after it. So `Paid [[n:int]].` isn't found in "Paid 12.50". To match a fraction, spell out what follows the dot, as in `[[a:int]].[[b:int]]` or `[[n]].50`.
 
 ## Speed
-On a million lines, each of the eleven scripts in test/large.stet takes about a second or less. A pattern with placeholders or gaps can take quadratic time in the length of one line, which only shows on lines of many kilobytes.
+On a million lines, each of the first eleven scripts in test/large.stet takes about a second or less. A pattern with placeholders or gaps can take quadratic time in the length of one line, which only shows on lines of many kilobytes.
 
-A capture that follows a gap can take any value on its line, and several of them multiply the work, if the pattern itself or its group or run reuses one. A run that begins with three captures and gaps between them takes about 7 s to pass over 10,000 rows of 24 numbers. Spell out more of the line to avoid that.
+A capture that follows a gap can take any value on its line, and several of them multiply the work, if the pattern itself or its group or run reuses one. A run avoids that work where the line below couldn't match its `next:` with any values. So `check: [[a:int]] [[..]] [[b:int]] [[..]] [[c:int]]` and `next: sum [[a]] [[b]] [[c]]` pass over 10,000 rows of 24 numbers in about 0.01 s. It stays slow where the line below could match with other values, even if a later `next:` couldn't. Without the `sum`, those rows take 30 to 50 s, or 2 to 3 s with two captures and one gap. Spell out more of either line to avoid that.
 
 Placing an unordered group is a search, and some groups are too hard, such as ten interchangeable pairs of checks whose values repeat unevenly, or 300 identical checks. After a few seconds, and up to about a gigabyte, such a group fails with `gave_up`. So does a run that's as hard at any one place. To search for longer or less long, pass `max_group_steps` to `check`. A group of thousands of checks can take more memory than that: 8,000 take 1.5 GB.
 

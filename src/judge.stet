@@ -400,7 +400,9 @@ fn place_run(
     if attempt.size > best.size { best = attempt }
 
     // The check that's missing may yet match, if the lines above can give its names other values.
-    if group.shares_a_new_name(checks[attempt.size], checks[..attempt.size], known) {
+    // Trying those is slow, so it's only done if the run could get further here than it has yet.
+    if group.shares_a_new_name(checks[attempt.size], checks[..attempt.size], known)
+        and furthest_reach(checks, attempt, text, region, known) > best.size {
       from_here = Span { ..region, start: found.start }
       other = run.place_most(checks, text, from_here, known, max_steps) catch _ {
         fail Fault { check: checks[0], problem: :gave_up, region }
@@ -429,6 +431,25 @@ fn place_run(
   }
 
   fail not_adjacent(checks, best, text, region)
+}
+
+// Counts the checks of a run that could match where an attempt began, if each line were free to
+// give the run's own names any values.
+fn furthest_reach(
+  checks: [Check],
+  attempt: [Match],
+  text: [u8],
+  region: Span,
+  known: Values,
+) -> Size {
+  var rest = Span { ..region, start: last_end(attempt) }
+  for index in attempt.size..checks.size {
+    found =
+      first_match(checks[index].pattern, text, line_below(text, rest), known) else return index
+    rest.start = found.end
+  }
+
+  checks.size
 }
 
 // Matches that go together are all met once their values have been remembered.
