@@ -1,10 +1,7 @@
 # Notes
 
 ## Open questions about the spec
-- **Is 1,200 one number?** Today a comma ends a number, as CSV and `add 1,200` need. So `subtotal [[n:int]]` and then `total [[n]]` pass on "subtotal 1,200" and "total 1,999". Likewise 5 is found in .05, 1e-5, -$5 and −5 with a Unicode minus. A kind of placeholder for a report's amounts would close this. Until then, a script has to spell out what's on both sides.
-- **Where does a section end?** If it ended at the next label, a label that's missing would make the section above it longer, and could change its verdict. So a script with sections says separately what a heading looks like, and a section runs from its heading to the next one, labeled or not. A heading that's so garbled that it matches no `heading:` still lends its text to the section above, and can change that one's verdict.
-- **Must sections come in the script's order?** No, since one that's out of place would then fail its neighbor.
-- **Are fractions numbers?** No. Placeholders capture whole numbers, in decimal or hex, and either may be negative.
+None.
 
 ## Rules that must always hold
 1. Each ordered check matches after the one before it, and an adjacent check on the very next line.
@@ -18,6 +15,7 @@
 
 ## Other rules
 - A section reports only its first failure.
+- A section runs from its heading to the next one, labeled or not, so a label that's missing can't make the section above it longer.
 - A label's words are those of `[[_:word]]`, and any place in a heading where they're whole will do.
 - A label that matches no heading, or several, fails its section. Two labels may pick the same heading, and are judged separately.
 - A check isn't moved to suit a later `check:` or a `not:`. So `check: a`, `not: x`, `check: b` fails on "a x a b".
@@ -28,7 +26,8 @@
 - Rule 2 has one exception: a group that runs out of steps fails as `gave_up`, and never passes. So does a run, which spends no steps at a place where no values could take it further than it has already got.
 - Capturing a name again replaces it from there on. A name that's captured in a `not:` or a `heading:` ends with that line.
 - If the checks above the first label fail to capture a name, each section that reuses it fails as `never_captured`.
-- A number is reused in the radix that it was captured in, and leading zeros and the case of hex digits don't count. A minus right after a word, as in 3-5, isn't a sign, unless the pattern spells out that word, as in `sp[[n:int]]`. A comma ends a number. A fraction is a dot between digits, and a letter before the dot counts only in a number with `0x`, so 7 is found in file.7 but not in 0xff.7.
+- `int` and `hex` are whole numbers, and either may be negative. Only a `-` just before the digits is a sign, and a fraction needs a digit before its dot, so 5 is found in .05, 1e-5, -$5 and −5 with a Unicode minus.
+- A number is reused in the radix that it was captured in, and leading zeros and the case of hex digits don't count. A minus right after a word, as in 3-5, isn't a sign, unless the pattern spells out that word, as in `sp[[n:int]]`. A fraction is a dot between digits. A letter before the dot counts only in a number with `0x`, so 7 is found in file.7 but not in 0xff.7. A letter after it never does, so 0x1 is found in 0x1.f.
 - A space in a pattern may stand for nothing if the text already has a space or tab just before it, so `a [[..]] b` matches "a b".
 - Matching is case-sensitive, and the text's lines end with LF or CR LF. Any other CR in it is an ordinary character.
 - A script is refused if it has no checks, or if parts of a pattern would run together, as in `[[n:int]]0`.

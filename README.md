@@ -63,6 +63,8 @@ A label matches whole words, so `section: sum:` doesn't pick "checksum:", and `s
 
 Sections may come in any order in the text, and each gets its own verdict. The checks before the first `section:` apply to the text above the first heading. Every section can reuse what those capture, but not what another section does.
 
+**A heading that matches no `heading:` joins the section above it,** along with its text, and can change that section's verdict. So make `heading:` loose enough to match a heading that's been garbled.
+
 ## Patterns
 A pattern matches a fragment of one line, so `ret 1` is found in `ret 10`, and `ret 1[[$]]` isn't. A space stands for any run of spaces and tabs.
 
@@ -81,6 +83,8 @@ A pattern matches a fragment of one line, so `ret 1` is found in `ret 10`, and `
 A placeholder takes a whole word or number, so `r1` isn't found in `r10`, nor the number `5` in `-5` or `1.5`. To take part of one, spell out what it touches, as in `r[[n:int]]` or `[[name]]_exit`.
 
 After a number's placeholder, a dot that ends the pattern or comes just before `[[..]]` is a full stop, and can't have a digit from 0 to 9 after it. So `Paid [[n:int]].` isn't found in "Paid 12.50". To match a fraction, spell out what follows the dot, as in `[[a:int]].[[b:int]]` or `[[n]].50`.
+
+**A comma ends a number,** even between thousands. So `subtotal [[n:int]]` and then `total [[n]]` pass on "subtotal 1,200" and "total 1,999". Spell out what follows the number, as in `[[n]][[$]]` or `[[n]],[[m]]`.
 
 ## Speed
 On a million lines, each of the first eleven scripts in test/large.stet takes about a second or less. A pattern with placeholders or gaps can take quadratic time in the length of one line, which only shows on lines of many kilobytes.
@@ -108,10 +112,10 @@ These hold for every script and text, in each call that returns. That no call pa
 **Two kinds of failure are real.** A fragment that's reported as forbidden is there, between its neighbors. A `check:` that's reported as not found is nowhere in its section after the matches before it. Both rest on the search for one pattern, which is proved to return the leftmost match, and to miss none. Both take the values of reused names as given, and in a section that fails it's only tested that those are the captured ones.
 
 ## What's only tested
-- Reading the pattern that follows a keyword, which capture a name refers to, and which scripts are refused. The proofs take each pattern as it was read.
+- Reading the pattern that follows a keyword, which capture a name refers to, and which scripts are refused, apart from what's said above. The proofs take each pattern as it was read. So that a label keeps to whole words, and that a comment after a ban is refused, are only tested.
 - The value of a number's digits, and the finer points of where a word or a number ends, such as signs, fractions, `0x` and letters outside ASCII. The proofs use src/token.stet for those.
 - That the other failures are real. In particular, that a group is placed whenever it can be, and that a run of `next:` lines is found wherever it fits.
 - Which of several possible matches a check takes, alone or in a run or a group. That decides how far a `not:` beside it reaches.
 - The captures, regions and closest lines in a report, its wording, and `assert`.
 
-A slow model (tests/model.tests) gives the matches, the failed check and its problem, and a passing section's captures. It's compared with the package on generated scripts that have every kind of line and placeholder, including long scripts, long lines and many sections. The placing of groups is also compared with brute force.
+A slow model (tests/model.tests) gives the matches, the failed check and its problem, and a passing section's captures. It's compared with the package on generated scripts that have every kind of line, label and placeholder, including long scripts, long lines and many sections. The placing of groups is also compared with brute force.

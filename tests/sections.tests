@@ -26,6 +26,10 @@ test "a missing label doesn't lend its text to the section above" {
   expect outcome(script, "fn first()\nfn renamed()\n one") == "3 not_found, 5 no_such_heading"
 }
 
+test "a heading that matches no `heading:` joins the section above it" {
+  expect outcome(script, "fn first()\n one\nfun second()\n two") == "4 forbidden, 5 no_such_heading"
+}
+
 test "a label is sought only in headings, and has to pick out one" {
   expect outcome(script, "fn first()\n one = fn second(\nfn second()\n two") == "ok"
   expect outcome(script, "fn first()\nfn first()\n one\nfn second()\n two") == "2 several_headings"
