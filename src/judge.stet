@@ -350,8 +350,8 @@ fn place_group(
 }
 
 // Places a check and the adjacent checks that follow it, at the first line where they all fit. If
-// there's no such line, the fault is that of the earliest attempt that got furthest. A run
-// that begins with an adjacent check is below a label or a group, and has just one line to try.
+// there's no such line, the fault is that of the earliest attempt that got furthest. A run that
+// begins with an adjacent check is below a label or a group, and has just one line to try.
 fn place_run(
   checks: [Check],
   text: [u8],

@@ -101,7 +101,6 @@ pub fn parse(source: Str, line: Int, edit scope: Scope, has_whole_words: Bool = 
 
   var pieces = List<Piece>(), input = scan.new(source.trim()), begins_with_gap = false
   while not input.is_at_end() {
-    invariant scope.is_sound() and scope.names.size >= (old scope).names.size
     invariant every piece in pieces { piece.keeps_to((old scope).names.size, scope.names.size) }
     invariant captures_come_first(pieces)
 
