@@ -1,7 +1,7 @@
 # Notes
 
 ## Open questions about the spec
-None.
+- Should `[[a:amount]]` find 5 in "US$5"? For now it doesn't, since the placeholder has to take the `$`, and then touches a word. So a `not:` misses it too. `US[[a:amount]]` and `$[[a:amount]]` find it.
 
 ## Rules that must always hold
 1. Each ordered check matches after the one before it, and an adjacent check on the very next line.
@@ -12,6 +12,9 @@ None.
 6. No line of a script is skipped silently. A mistyped script is refused, and a text passes only if every check was met.
 7. A label never picks a heading by part of a word, unless it asks to with `[[..]]`.
 8. A number is never matched by the front of a fraction, unless the pattern spells out what follows the dot.
+9. An amount is never matched by part of its digits, nor without its minus unless the pattern spells that minus out.
+10. A formula matches its exact value and nothing else, wherever it's used.
+11. A new kind of placeholder never changes the verdicts or the matches of a script that was accepted before.
 
 ## Other rules
 - A section reports only its first failure.
@@ -23,11 +26,16 @@ None.
 - A run that fits nowhere is blamed where it first got furthest, and none of its checks counts as having matched. One that gives up is blamed on its first check, which below a label or a group is a `next:`.
 - A `not:` isn't judged if the check after it didn't match. One that's among `unordered:` lines divides them into two groups.
 - If several placements of a group end equally early, each check in the script's order takes the earliest text that it can.
-- Rule 2 has one exception: a group that runs out of steps fails as `gave_up`, and never passes. So does a run, which spends no steps at a place where no values could take it further than it has already got.
+- Rule 2 has one exception: a group that runs out of steps fails as `gave_up`, and never passes. So does a run, which spends no steps at a place where no values could take it further than it has already got. In deciding that, a formula that has one of the run's names from a line above counts as matching any number.
 - Capturing a name again replaces it from there on. A name that's captured in a `not:` or a `heading:` ends with that line.
 - If the checks above the first label fail to capture a name, each section that reuses it fails as `never_captured`.
 - `int` and `hex` are whole numbers, and either may be negative. Only a `-` just before the digits is a sign, and a fraction needs a digit before its dot, so 5 is found in .05, 1e-5, -$5 and −5 with a Unicode minus.
 - A number is reused in the radix that it was captured in, and leading zeros and the case of hex digits don't count. A minus right after a word, as in 3-5, isn't a sign, unless the pattern spells out that word, as in `sp[[n:int]]`. A fraction is a dot between digits. A letter before the dot counts only in a number with `0x`, so 7 is found in file.7 but not in 0xff.7. A letter after it never does, so 0x1 is found in 0x1.f.
+- An amount's first group has one to three digits if it has commas, and its fraction has none. Two marks in a row join nothing, so "1..5" is 1 and 5, and "1,.5" is 1 and 0.5. A dot that begins an amount is part of the number, so `.[[a:amount]]` isn't found in " .05".
+- An amount has at most one minus and one currency sign, which are those nearest to its digits. So "--5" and "-$-5" are both -5. A minus after a word is its sign only if the pattern spells out that word, as for `int`.
+- A minus or a currency sign is spelled out only by text that's right beside the placeholder, and not by an earlier check or across a `[[..]]`. A pattern that spells out the minus needn't have the currency sign before it, so `-[[a:amount]]` captures 5 in "$-5".
+- A constant's fraction needs a digit on both sides of its dot, and can't be in hex. So `[[a+.5]]` is refused, and so is `[[n+1.0]]` if `n` is an `int`. A constant has no sign of its own.
+- A report gives a formula or an offset as it was written, once, and spells its value as the kind that it matches. A name has no value there if the failed check itself captures it.
 - A space in a pattern may stand for nothing if the text already has a space or tab just before it, so `a [[..]] b` matches "a b".
 - Matching is case-sensitive, and the text's lines end with LF or CR LF. Any other CR in it is an ordinary character.
 - A script is refused if it has no checks, or if parts of a pattern would run together, as in `[[n:int]]0`.
