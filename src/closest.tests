@@ -1,6 +1,5 @@
-import big { Integer }
-
 import ./names { Name, Scope }
+import ./number { Number }
 import ./pattern as patterns
 import ./span { line_start }
 
@@ -8,7 +7,7 @@ import ./span { line_start }
 fn closest_line(source: Str, text: Str, region_start: Size = 0) -> Text? {
   var scope = Scope {}, known = Values()
   known[scope.declare(Name { text: "r", kind: :word, line: 1 })] = :word("r7")
-  known[scope.declare(Name { text: "at", kind: :hex, line: 1 })] = :number(Integer.from_int(0xf8))
+  known[scope.declare(Name { text: "at", kind: :hex, line: 1 })] = :number(Number.from_int(0xf8))
 
   pattern = patterns.parse(source, 2, edit scope)
   whole = Span { start: 0, end: text.size }

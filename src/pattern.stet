@@ -3,6 +3,7 @@ import big { Integer }
 import scan { Scanner }
 
 import ./names { Name, Scope, Slot }
+import ./number { Number }
 import ./token { Kind, begins_in_word, ends_in_word }
 
 pub const blank = ascii_set(" \t")
@@ -18,7 +19,7 @@ pub type Piece =
   | line_end   // This takes the line break too, so that even an empty line has text to claim.
   | word_edge  // Anywhere but inside a word. It takes no text.
 
-pub type Role = anything | capture(Slot) | reuse(Slot, offset: Integer)
+pub type Role = anything | capture(Slot) | reuse(Slot, offset: Number)
 
 // A pattern has at least one piece that takes some text, so none of its matches is empty.
 pub type Pattern {
@@ -231,7 +232,7 @@ fn parse_token(body: Str, line: Int, edit scope: Scope) -> Piece fails BadPatter
 fn parse_reuse(name: Str, suffix: Str, scope: Scope) -> Piece fails BadPattern {
   slot = scope.visible.get(name) else fail BadPattern { reason: "`{name}` hasn't been captured" }
   kind = scope.names[slot].kind
-  if suffix.is_empty() { return :token(kind, :reuse(slot, Integer.from_int(0))) }
+  if suffix.is_empty() { return :token(kind, :reuse(slot, Number.from_int(0))) }
 
   offset = parse_offset(suffix)
     else fail BadPattern { reason: "`{suffix}` isn't an offset, such as +4 or -0x10" }
@@ -240,7 +241,7 @@ fn parse_reuse(name: Str, suffix: Str, scope: Scope) -> Piece fails BadPattern {
     fail BadPattern { reason: "`{name}` is a word, so it can't have an offset" }
   }
 
-  :token(kind, :reuse(slot, offset))
+  :token(kind, :reuse(slot, Number.whole(offset)))
 }
 
 fn parse_offset(text: Str) -> Integer? {

@@ -2,18 +2,20 @@
 import big { Integer }
 import unicode
 
+import ./number { Number }
+
 pub type Kind = word | int | hex
 
 // Numbers are compared by value, and can be of any size.
-pub type Value = word(Text) | number(Integer)
+pub type Value = word(Text) | number(Number)
 
 // A script can't give a word an offset, so a word is returned as it is.
-pub fn Value.plus(self, offset: Integer) -> Value {
+pub fn Value.plus(self, offset: Number) -> Value {
   if self is :number(number) { :number(number.add(offset)) } else { self }
 }
 
 // Returns the one value that a name can have, if this is what it's reused as with the offset.
-pub fn Value.minus(self, offset: Integer) -> Value {
+pub fn Value.minus(self, offset: Number) -> Value {
   claim every captured: Value { (result == captured) == @is_offset_from(captured, offset) } by {
     if result is :number(number) and captured is :number(other) { number.equals_by_value(other) }
   }
@@ -21,10 +23,11 @@ pub fn Value.minus(self, offset: Integer) -> Value {
   @plus(offset.neg())
 }
 
-pub spec fn Value.is_offset_from(self, captured: Value, offset: Integer) -> Bool {
+pub spec fn Value.is_offset_from(self, captured: Value, offset: Number) -> Bool {
   match (self, captured) {
     (:word(word), :word(other)) => word == other
-    (:number(number), :number(other)) => number.value() == other.value() + offset.value()
+    (:number(number), :number(other)) =>
+      number.fraction().equals(other.fraction().plus(offset.fraction()))
     else => false
   }
 }
@@ -131,7 +134,7 @@ pub fn Kind.spell(self, value: Value) -> Text {
   match value {
     :word(word) => word
     :number(number) if self == :hex => {
-      "{if number.negative { "-" } else { "" }}0x{number.abs().to_radix(16)}"
+      "{if number.units.negative { "-" } else { "" }}0x{number.units.abs().to_radix(16)}"
     }
     :number(number) => number.decimal()
   }
@@ -156,7 +159,7 @@ pub fn Kind.value_of(self, token: [u8]) -> Value {
 
   magnitude = big.Nat.parse_radix(spelling[@prefix_size(token)..], radix, spelling.size)
     else panic("a number's token is made of digits")
-  :number(Integer.from_sign_and_magnitude(token[0] == '-', magnitude))
+  :number(Number.whole(Integer.from_sign_and_magnitude(token[0] == '-', magnitude)))
 }
 
 // Returns the size of a leading -, 0x or -0x.

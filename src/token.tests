@@ -11,7 +11,7 @@ fn tokens(kind: Kind, text: Str) -> List<Text> {
   found
 }
 
-fn number(n: Int) -> Value { :number(Integer.from_int(n)) }
+fn number(n: Int) -> Value { :number(Number.from_int(n)) }
 
 test "a word is letters, digits and underscores, in any script" {
   expect tokens(:word, "%r_1, 42 “Zoë”→東京 e\u{301}t") == ["r_1", "42", "Zoë", "東京", "e\u{301}t"]

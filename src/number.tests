@@ -1,0 +1,23 @@
+fn number(units: Int, places: Size) -> Number { Number.new(Integer.from_int(units), places) }
+
+type Places = Size where it <= 6
+
+test "needless zeros don't count" (units: i32, places: Places, zeros: Places) {
+  expect number(Int(units) * 10.pow(zeros), places + zeros) == number(units, places)
+  expect number(0, places) == Number.from_int(0)
+}
+
+test "a number is spelled without needless zeros, and with a digit before its dot" {
+  expect number(-120_050, 2).decimal() == "-1200.5" and number(1_200, 0).decimal() == "1200"
+  expect number(5, 2).decimal() == "0.05" and number(-500, 3).decimal() == "-0.5"
+}
+
+test "a sum is exact" (a: i32, a_places: Places, b: i32, b_places: Places) {
+  expect number(a, a_places).add(number(b, b_places).neg())
+    == number(Int(a) * 10.pow(b_places) - Int(b) * 10.pow(a_places), a_places + b_places)
+}
+
+test "a long number loses all of its needless zeros" {
+  zeros = each(1, 63, 64, 2_000)
+  expect Number.new(power_of_ten(zeros).mul_int(-12), zeros + 3_000) == number(-12, 3_000)
+}
