@@ -1,4 +1,5 @@
 // Finds the line that comes closest to matching a pattern, by edit distance.
+import ./amount { currency_bytes, minus_bytes }
 import ./names { Values }
 import ./pattern { Pattern, Piece, blank }
 import ./span { Span, next_line_start }
@@ -69,12 +70,34 @@ const max_compared_bytes = 64
 
 fn spelled(kind: Kind, value: Value) -> List<Cell> {
   spelling = Text(kind.spell(value).first_bytes(max_compared_bytes))
+  if kind == :amount { return spelled_amount(spelling) }
   if kind != :hex { return exactly(spelling) }
 
   (sign, some(digits)) = spelling.cut_text("0x") else panic("hex is spelled with 0x")
   exactly(sign)
     + [Cell(byte => byte is '0' | 'x' | 'X', repeats: true, is_optional: true)]
     + digits.bytes.map(digit => Cell(byte => byte.lower_ascii() == digit))
+}
+
+// A currency sign, commas and zeros at the end cost nothing.
+fn spelled_amount(spelling: [u8]) -> List<Cell> {
+  currency = Cell(byte => currency_bytes.has(byte), repeats: true, is_optional: true)
+  var cells: List<Cell> = [currency]
+  if spelling[0] == '-' {
+    cells.extend([Cell(byte => minus_bytes.has(byte), repeats: true), currency])
+  }
+
+  digits = spelling.strip_prefix("-") else spelling
+  dot = digits.find_or_end('.')
+  for index, wanted in digits {
+    if 0 < index < dot and (dot - index) % 3 == 0 {
+      cells.push(Cell(byte => byte == ',', is_optional: true))
+    }
+
+    cells.push(Cell(byte => byte == wanted))
+  }
+
+  cells + [Cell(byte => byte is '.' | '0', repeats: true, is_optional: true)]
 }
 
 // Returns the least edit distance from the cells to any part of the line, and the offset of that

@@ -1,4 +1,5 @@
 // What it means for a pattern to match. Only claims use this, and the search is proved against it.
+import ./amount
 import ./names { Values }
 import ./pattern { Pattern, Piece, Role }
 import ./span { Span }
@@ -56,7 +57,8 @@ pub spec fn piece_matches(
 spec fn is_blank_at(text: [u8], at: Int) -> Bool { 0 <= at < text.size and text[at] is ' ' | '\t' }
 
 // The stretch is a whole word or number, except on a side where the pattern spells out what it
-// touches. Even there, only a word can end early.
+// touches. Even there, only a word can end early, and an amount keeps a minus that isn't spelled
+// out.
 pub spec fn is_token(
   kind: Kind,
   pieces: [Piece],
@@ -67,6 +69,9 @@ pub spec fn is_token(
 ) -> Bool {
   0 <= start < end <= text.size
     and (is_spelled_out(pieces, index - 1) or not kind.is_tail(text, start))
+    and not (kind == :amount
+      and pieces.get(index - 1) is some(:literal(spelled))
+      and amount.skips_minus(text, start, spelled.size))
     and kind.end_from(text, start) is some(longest)
     and longest <= text.size
     and (goes_on(pieces, index + 1) or not kind.is_head(text, longest))

@@ -120,6 +120,10 @@ pub fn parse(source: Str, line: Int, edit scope: Scope, has_whole_words: Bool = 
     fail BadPattern { reason: "there's nothing to look for" }
   }
 
+  if spells_out_more_of_an_amount(pieces) {
+    fail BadPattern { reason: "an amount takes all of its digits, so no more can follow it" }
+  }
+
   // A placeholder at either end already takes a whole word.
   if has_whole_words {
     if pieces.last() is some(:literal(text)) and ends_in_word(text) { pieces.push(:word_edge) }
@@ -183,6 +187,19 @@ fn clash(first: Piece, second: Piece) -> Str? {
   }
 }
 
+// This isn't a `clash`, since the mark and the digit may only have been joined up later.
+fn spells_out_more_of_an_amount(pieces: [Piece]) -> Bool {
+  for index, piece in pieces {
+    if piece is :token(:amount, _)
+        and pieces.get(index + 1) is some(:literal(text))
+        and text.bytes is [',' | '.', '0'..='9', ..] {
+      return true
+    }
+  }
+
+  false
+}
+
 // Reads what follows a `[[`.
 fn parse_placeholder(edit input: Scanner, line: Int, edit scope: Scope) -> Piece fails BadPattern {
   proved require scope.is_sound()
@@ -223,7 +240,7 @@ fn parse_token(body: Str, line: Int, edit scope: Scope) -> Piece fails BadPatter
   rest = body[name.size..].trim()
   kind_name = rest.strip_prefix(":") else return parse_reuse(name, rest, scope)
   kind = Kind.from_name(kind_name.trim())
-    else fail BadPattern { reason: "in [[{body}]], the kind has to be word, int or hex" }
+    else fail BadPattern { reason: "in [[{body}]], the kind has to be word, int, hex or amount" }
 
   if name == "_" { return :token(kind, :anything) }
   :token(kind, :capture(scope.declare(Name { text: name, kind, line })))

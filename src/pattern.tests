@@ -14,7 +14,7 @@ test "a placeholder that makes no sense is refused, and not taken as plain text"
   expect refusal("[[1]]") == `[[1]] isn't a placeholder (for a plain [[, write [["[["]])`
   expect refusal(`[["a]]`) == `a [[" isn't closed`
   expect refusal(`a[[""]]`) == "there's nothing between the quotes"
-  expect refusal("[[a:float]]") == "in [[a:float]], the kind has to be word, int or hex"
+  expect refusal("[[a:float]]") == "in [[a:float]], the kind has to be word, int, hex or amount"
   expect refusal("[[a]] [[a:word]]") == "`a` hasn't been captured"
   expect refusal("[[a:word]] [[a+1]]") == "`a` is a word, so it can't have an offset"
 

@@ -1,6 +1,7 @@
 // Finds a pattern in a region of the text. A match never continues onto another line.
 part search_proof
 
+import ./amount
 import ./meaning {
   is_token, matches_at, occurs_at, occurs_in, piece_matches, plays, respects, rest_matches,
   value_of,
@@ -252,6 +253,12 @@ fn Search.match_token(edit self, index: Size, start: Size, kind: Kind, role: Rol
 
   if not @is_adjoining(index - 1) and kind.is_tail(@text, start) { return false }
   longest = kind.end_from(@text, start) else return false
+  if kind == :amount
+      and @pattern.pieces.get(index - 1) is some(:literal(spelled))
+      and amount.skips_minus(@text, start, spelled.size) {
+    return false
+  }
+
   stands_alone = not @is_adjoining(index + 1) or @is_full_stop(index + 1)
   if stands_alone and kind.is_head(@text, longest) { return false }
 

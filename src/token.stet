@@ -2,9 +2,10 @@
 import big { Integer }
 import unicode
 
+import ./amount
 import ./number { Number }
 
-pub type Kind = word | int | hex
+pub type Kind = word | int | hex | amount
 
 // Numbers are compared by value, and can be of any size.
 pub type Value = word(Text) | number(Number)
@@ -33,7 +34,7 @@ pub spec fn Value.is_offset_from(self, captured: Value, offset: Number) -> Bool 
 }
 
 const ascii_word = ascii_set_where(c => c is 'a'..='z' | 'A'..='Z' | '0'..='9' | '_')
-const decimal_digit = ascii_set("0123456789")
+pub const decimal_digit = ascii_set("0123456789")
 const hex_digit = ascii_set("0123456789abcdefABCDEF")
 
 // An ASCII letter, digit or underscore is at this position.
@@ -53,7 +54,7 @@ pub fn Kind.end_from(self, text: [u8], start: Size) -> Size? {
     result is some(end) and not is_word_byte_at(text, end)
   }
 
-  claim if self != :word and text.get(start) is some('0'..='9') {
+  claim if self is :int | :hex and text.get(start) is some('0'..='9') {
     result is some(end) and text.get(end) is not some('0'..='9')
   }
 
@@ -62,6 +63,7 @@ pub fn Kind.end_from(self, text: [u8], start: Size) -> Size? {
     :word => word_end(text, body)
     :int => text.skip(body, decimal_digit)
     :hex => text.skip(body, hex_digit)
+    :amount => return amount.end_from(text, start)
   }
 
   if end > body { end } else { none }
@@ -72,13 +74,19 @@ pub fn Kind.is_tail(self, text: [u8], start: Size) -> Bool {
   require start <= text.size
 
   claim if is_word_byte_at(text, start - 1) { result }
-  claim if self != :word and text[..start] is [.., '0'..='9', '.'] { result }
-  claim if self != :word and text[..start] is [.., ' ', '-'] and text.get(start) != '-' { result }
+  claim if self is :int | :hex and text[..start] is [.., '0'..='9', '.'] { result }
+  claim if self is :int | :hex and text[..start] is [.., ' ', '-'] and text.get(start) != '-' {
+    result
+  }
+
   claim if is_space_or_edge_at(text, start - 1) { not result }
 
   before = text[..start]
   if ends_in_word(before) { return true }
   if self == :word { return false }
+  if self == :amount {
+    return amount.skips_currency(text, start) or amount.skips_minus(text, start, 0)
+  }
 
   match before {
     [.., digit, '.'] => digit.is_digit() or ends_in_0x_number(before[..start - 1])
@@ -115,7 +123,7 @@ pub fn is_inside_word(text: [u8], at: Size) -> Bool {
 pub fn Kind.has_digit(self, byte: u8) -> Bool {
   match self {
     :word => false
-    :int => decimal_digit.has(byte)
+    :int | :amount => decimal_digit.has(byte)
     :hex => hex_digit.has(byte)
   }
 }
@@ -126,6 +134,7 @@ pub fn Kind.may_hold(self, byte: u8) -> Bool {
     :word => ascii_word.has(byte) or byte >= 0x80
     :int => decimal_digit.has(byte) or byte == '-'
     :hex => hex_digit.has(byte) or byte is 'x' | '-'
+    :amount => decimal_digit.has(byte) or byte is ',' | '.' | '-' | '$' | 0x80..=0xff
   }
 }
 
@@ -155,6 +164,7 @@ pub fn Kind.value_of(self, token: [u8]) -> Value {
     :word => return :word(spelling)
     :int => 10
     :hex => 16
+    :amount => return :number(amount.value_of(spelling))
   }
 
   magnitude = big.Nat.parse_radix(spelling[@prefix_size(token)..], radix, spelling.size)
