@@ -3,6 +3,8 @@
 // that it knows outside ASCII is é.
 import big { Integer }
 
+import ./model_amounts { amount_size, parts_of, shown }
+
 pub type Part =
   | text(Text)
   | quoted(Text)
@@ -14,12 +16,13 @@ pub type Part =
   | capture(name: Text)
   | reuse(name: Text, offset: Int)
 
-pub type Sort = word | int | hex
+pub type Sort = word | int | hex | amount
 
 // A name is always used for the same sort of token.
 pub table sort_of(name: Str) -> Sort {
   "n" or "m" => :int
   "h"        => :hex
+  "a" or "b" => :amount
   else       => :word
 }
 
@@ -176,7 +179,8 @@ fn extend(way: Way, parts: [Part], index: Int, text: [u8]) -> List<Way> {
         before.last() is some(' ' | '\t') or previous == :line_start or next == :line_end
       if size > 0 or may_be_empty { steps.push((size, way.names)) }
     }
-    :gap if index == 0 => steps.push((0, way.names))  // As little as will do is none, at the front.
+    // As little as will do is none, at the front.
+    :gap if parts[..index].all(earlier => earlier == :gap) => steps.push((0, way.names))
     :gap => for size in 0..=rest.cut('\n').0.size { steps.push((size, way.names)) }
     :line_start => if before.last() is none | some('\n') { steps.push((0, way.names)) }
     :line_end => if rest.is_empty() or rest.starts_with("\n") or rest.starts_with("\r\n") {
@@ -184,7 +188,14 @@ fn extend(way: Way, parts: [Part], index: Int, text: [u8]) -> List<Way> {
     }
     :any_token(_) | :capture(_) | :reuse(_, _) => {
       sort = part.sort() else panic("a placeholder has a sort")
-      for size in token_sizes(sort, before, rest, previous, next) {
+      sizes: List<Int> = if sort == :amount {
+        size = amount_size(text, way.end, spelled_at_end(parts[..index]), is_spelled_out(next))
+        if size is some(only) { [only] } else { [] }
+      } else {
+        token_sizes(sort, before, rest, previous, next)
+      }
+
+      for size in sizes {
         var names = copy way.names
         value = value_of(sort, rest[..size])
         if part is :capture(name) { names[name] = value }
@@ -209,6 +220,11 @@ fn Part.sort(self) -> Sort? {
 
 fn Part.spelling(self) -> Text? {
   if self is :text(text) | :quoted(text) { text } else { none }
+}
+
+fn spelled_at_end(parts: [Part]) -> Text {
+  start = (parts.find_last_where(part => part.spelling() is none) else -1) + 1
+  parts[start..].filter_map(part => part.spelling()).join("")
 }
 
 fn is_spelled_out(part: Part?) -> Bool {
@@ -244,9 +260,9 @@ fn is_word_byte(byte: u8) -> Bool {
   byte.is_letter() or byte.is_digit() or byte == '_' or "é".bytes.has(byte)
 }
 
-fn begins_in_word(text: [u8]) -> Bool { text.first() is some(byte) and is_word_byte(byte) }
+pub fn begins_in_word(text: [u8]) -> Bool { text.first() is some(byte) and is_word_byte(byte) }
 
-fn ends_in_word(text: [u8]) -> Bool { text.last() is some(byte) and is_word_byte(byte) }
+pub fn ends_in_word(text: [u8]) -> Bool { text.last() is some(byte) and is_word_byte(byte) }
 
 fn ends_in_number(text: [u8]) -> Bool {
   for at in 0..text.size {
@@ -274,6 +290,7 @@ fn digits_of(sort: Sort, bytes: [u8]) -> [u8] {
 
 fn value_of(sort: Sort, token: [u8]) -> Text {
   if sort == :word { return token.utf8_lossy() }
+  if sort == :amount { return shown(parts_of(token.utf8_lossy())) }
 
   var number = Integer.from_int(0)
   for digit in digits_of(sort, token) {
@@ -285,7 +302,7 @@ fn value_of(sort: Sort, token: [u8]) -> Text {
 
 fn plus(value: Str, offset: Int) -> Text {
   if offset == 0 { return value }
-  (Integer.parse_decimal(value) else panic("a number")).add_int(offset).decimal()
+  shown(parts_of(value).add(parts_of("{offset}")))
 }
 
 // Whether there's no telling where one of the parts ends and the next begins.
@@ -299,6 +316,9 @@ pub fn run_together(parts: [Part]) -> Bool {
     if sort != :word and first_byte is some(byte) and byte.to_digit(sort.radix()) is not none {
       return true
     }
+
+    after = parts[index + 1..].map(part => part.spelling() else " ").join("")
+    if sort == :amount and after.bytes is [',' | '.', '0'..='9', ..] { return true }
   }
 
   false

@@ -58,7 +58,7 @@ fn draw_content(edit rng: Rng, edit captured: List<Text>) -> Part {
     0 => :quoted(pick(edit rng, quotable))
     1 => :any_token(pick(edit rng, Sort.all))
     2..=4 => {
-      name = Text(pick(edit rng, ["x", "y", "n", "m", "h", "h"]))
+      name = Text(pick(edit rng, ["x", "y", "n", "m", "h", "h", "a"]))
       captured.push(name)
       :capture(name)
     }
@@ -118,6 +118,10 @@ fn spell(edit rng: Rng, sort: Sort, number: Int) -> Text {
   match sort {
     :word => words[number.floor_mod(words.size)]
     :int => "{sign}{zeros}{number.abs()}"
+    :amount => {
+      front = pick<Text>(edit rng, [sign, "{sign}$", "€{sign.replace("-", "−")}"])
+      "{front}{zeros}{number.abs().with_commas()}{pick(edit rng, ["", ".00"])}"
+    }
     :hex => {
       spelling = "{sign}{pick(edit rng, ["", "0x"])}{zeros}{number.abs().to_radix(16)}"
       if rng.below(3) == 0 { spelling.upper_ascii() } else { spelling }
