@@ -56,9 +56,7 @@ fn cells_for(piece: Piece, known: Values) -> List<Cell> {
     :blanks => [Cell(byte => blank.has(byte), repeats: true)]
     :gap => [Cell(_ => true, repeats: true, is_optional: true)]
     :line_start | :line_end | :word_edge => []
-    :token(kind, :reuse(slot, offset)) if known.get(slot) is some(value) => {
-      spelled(kind, value.plus(offset))
-    }
+    :token(kind, role) if role.wanted(known) is some(value) => spelled(kind, value)
     :token(kind, _) => [Cell(byte => kind.may_hold(byte), repeats: true)]
   }
 }

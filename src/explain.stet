@@ -49,7 +49,7 @@ fn Explainer.captures(self, values: Values, line: Int) -> List<Capture> {
   var latest = Map<Text, Capture>()
   for slot in values.keys().sorted() {
     name = @names[slot]
-    if name.line >= line { continue }
+    if name.line >= line or name.is_formula { continue }
     latest[name.text] = Capture {
       name: name.text,
       value: name.kind.spell(values[slot]),

@@ -1,9 +1,10 @@
 // Chooses a match for each check of a group or a run, so that no two overlap or disagree about a
-// name. That's NP-hard in general, so the search runs on a budget.
+// name, and each formula holds. That's NP-hard in general, so the search runs on a budget.
 import graph { Network }
 
-import ./names { Slot }
-import ./search { Binding, Match, agree }
+import ./equations { Equations }
+import ./names { Binding, Slot }
+import ./search { Match, agree }
 
 pub data Budget { steps_left: Int }
 pub data OutOfSteps {}
@@ -30,7 +31,11 @@ pub spec fn all_agree(matches: [Match]) -> Bool {
 // Chooses one match from each list, or returns none if they can't be made to fit. Of the choices
 // that end earliest, it takes the one that comes first in the first list, and then in the second,
 // and so on. So the order of the lists doesn't change how much text is left for later checks.
-pub fn choose(candidates: [List<Match>], edit budget: Budget) -> List<Match>? fails OutOfSteps {
+pub fn choose(
+  candidates: [List<Match>],
+  edit budget: Budget,
+  take equations: Equations = Equations.empty(),
+) -> List<Match>? fails OutOfSteps {
   claim if succeeds and result is some(chosen) {
     chosen.size == candidates.size
       and none_overlap(chosen)
@@ -38,7 +43,7 @@ pub fn choose(candidates: [List<Match>], edit budget: Budget) -> List<Match>? fa
       and every i, found in chosen { candidates[i].has(found) }
   }
 
-  var solver = Solver { budget, conflicts: List.filled(candidates.size, 0) }
+  var solver = Solver { budget, equations, conflicts: List.filled(candidates.size, 0) }
   end = solver.earliest_end(candidates)
   chosen = if end is some(limit) {
     some(solver.first_fit(ending_by(candidates, limit)))
@@ -52,7 +57,11 @@ pub fn choose(candidates: [List<Match>], edit budget: Budget) -> List<Match>? fa
 
 // Chooses one match from each of the first lists, for as many of them as can be made to fit. It
 // takes the choice that comes first in the first list, and then in the second, and so on.
-pub fn choose_most(candidates: [List<Match>], edit budget: Budget) -> List<Match> fails OutOfSteps {
+pub fn choose_most(
+  candidates: [List<Match>],
+  edit budget: Budget,
+  take equations: Equations = Equations.empty(),
+) -> List<Match> fails OutOfSteps {
   claim if succeeds {
     result.size <= candidates.size
       and none_overlap(result)
@@ -60,7 +69,7 @@ pub fn choose_most(candidates: [List<Match>], edit budget: Budget) -> List<Match
       and every i, found in result { candidates[i].has(found) }
   }
 
-  var solver = Solver { budget, conflicts: List.filled(candidates.size, 0) }
+  var solver = Solver { budget, equations, conflicts: List.filled(candidates.size, 0) }
   var count = 0, too_many = candidates.size + 1
   while count + 1 < too_many {
     middle = (count + too_many) / 2
@@ -78,6 +87,7 @@ type Options { check: Size, matches: List<read Match> }
 
 type Solver {
   budget: Budget,
+  equations: Equations,
 
   // How often each check has been part of a dead end. Those with the most are tried first, or else
   // one pair that can't fit would be tried again for every placement of the unrelated checks.
@@ -167,6 +177,7 @@ fn Solver.first_fit(edit self, take all: List<Options>) -> List<Match> fails Out
 
     index = @first_that_leaves_room(open)
     found = copy open[0].matches[index]
+    if not @equations.assume(found.bindings, edit @budget) { panic("the match was known to fit") }
     open = @narrowed(open, 0, found)
     chosen.push(found)
   }
@@ -177,10 +188,14 @@ fn Solver.first_fit(edit self, take all: List<Options>) -> List<Match> fails Out
 // Returns the index of the first check's first match that lets the other checks fit.
 fn Solver.first_that_leaves_room(edit self, open: [Options]) -> Size fails OutOfSteps {
   last = open[0].matches.size - 1
+  mark = @equations.mark()
   var lookup: Lookup? = none
   for index, found in open[0].matches[..last] {
     if index == 1 { lookup = @lookup_for(open, 0) }
-    if @can_fit(@narrowed(lookup?.agreeing_with(found) else open, 0, found)) { return index }
+    fits = @equations.assume(found.bindings, edit @budget)
+      and @can_fit(@narrowed(lookup?.agreeing_with(found) else open, 0, found))
+    @equations.undo(mark)
+    if fits { return index }
   }
 
   last
@@ -191,6 +206,7 @@ fn Solver.can_fit(edit self, open: [Options]) -> Bool fails OutOfSteps {
   next =
     open.find_min_by(options => (-@conflicts[options.check], options.matches.size)) else return true
 
+  mark = @equations.mark()
   var lookup: Lookup? = none
   for attempt, found in open[next].matches {
     // The first attempt usually works, so this costlier work waits until it hasn't.
@@ -199,18 +215,36 @@ fn Solver.can_fit(edit self, open: [Options]) -> Bool fails OutOfSteps {
       lookup = @lookup_for(open, next)
     }
 
-    rest = @narrowed(lookup?.agreeing_with(found) else open, next, found)
-    if rest.first_where(options => options.matches.is_empty()) is some(starved) {
-      @conflicts[starved.check] += 1
-      @conflicts[open[next].check] += 1
-      continue
-    }
-
     // allow(may-not-terminate): each level of the recursion has one check fewer.
-    if @can_fit(rest) { return true }
+    fits = @can_fit_with(open, next, found, lookup)
+    @equations.undo(mark)
+    if fits { return true }
   }
 
   false
+}
+
+// Whether the other checks can fit, once the one at `index` has claimed a match.
+fn Solver.can_fit_with(
+  edit self,
+  open: [Options],
+  index: Size,
+  found: Match,
+  lookup: Lookup?,
+) -> Bool fails OutOfSteps {
+  if not @equations.assume(found.bindings, edit @budget) {
+    @conflicts[open[index].check] += 1
+    return false
+  }
+
+  rest = @narrowed(lookup?.agreeing_with(found) else open, index, found)
+  if rest.first_where(options => options.matches.is_empty()) is some(starved) {
+    @conflicts[starved.check] += 1
+    @conflicts[open[index].check] += 1
+    return false
+  }
+
+  @can_fit(rest)
 }
 
 // Returns what's open to the other checks, once the one at `index` has claimed a match.

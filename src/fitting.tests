@@ -1,7 +1,5 @@
 import random { Rng }
 
-import ./search { Binding }
-
 fn at(start: Size, end: Size) -> Match { Match { start, end, bindings: [] } }
 
 fn naming(start: Size, word: Str) -> Match {

@@ -1,4 +1,5 @@
 // Places the checks of an unordered group in a region of the text.
+import ./equations { Equations }
 import ./fitting { Budget, OutOfSteps, all_agree, none_overlap }
 import ./names { Values }
 import ./script { Check }
@@ -64,6 +65,7 @@ fn place(
     window.end = max(window.end, (try first_match(check.pattern, text, region, known)).end)
   }
 
+  equations = Equations.of(checks, known)
   loop {
     invariant window.start == region.start and (window.end <= region.end or checks.is_empty())
 
@@ -72,7 +74,7 @@ fn place(
       candidates.push(candidates_for(check, checks, text, window, known, edit budget))
     }
 
-    if fitting.choose(candidates, edit budget) is some(chosen) { return chosen }
+    if fitting.choose(candidates, edit budget, equations) is some(chosen) { return chosen }
     if window.end == region.end { return none }
     window.end = min(region.end, window.end + (window.end - window.start))
   }

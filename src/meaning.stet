@@ -89,14 +89,18 @@ spec fn goes_on(pieces: [Piece], index: Int) -> Bool {
     and (pieces[index] is not :literal(".") or is_spelled_out(pieces, index + 1))
 }
 
-// A capture has its name's value, and a reuse has that value plus its offset.
+// A capture has its name's value, a reuse has that value plus its offset, and a formula has the
+// value that it comes to.
 pub spec fn plays(role: Role, kind: Kind, token: [u8], values: Values) -> Bool {
   match role {
     :anything => true
     :capture(slot) => values.has(slot) and values.get(slot) == value_of(kind, token)
-    :reuse(slot, offset) => value_of(kind, token) is some(value)
+    :reuse(slot, offset, _) => value_of(kind, token) is some(value)
       and values.get(slot) is some(captured)
       and value.is_offset_from(captured, offset)
+    :formula(slot, formula, _) => value_of(kind, token) is some(:number(number))
+      and formula.comes_to(number, values)
+      and values.get(slot) == value_of(kind, token)
   }
 }
 
@@ -141,7 +145,7 @@ pub proof fn a_reused_word_is_exact(
 ) {
   require piece_matches(pieces, index, text, start, end, values)
 
-  claim if pieces[index] is :token(:word, :reuse(slot, _)) {
+  claim if pieces[index] is :token(:word, :reuse(slot, ..)) {
     values.get(slot) is some(:word(word)) and word.bytes == text[start..end]
   }
 

@@ -6,7 +6,15 @@ import ./token { Kind, Value }
 pub type Slot = Size
 pub type Values = Map<Slot, Value>
 
-pub data Name { text: Text, kind: Kind, line: Int }
+pub data Binding { slot: Slot, value: Value }
+
+pub fn look_up(slot: Slot, bindings: [Binding], known: Values) -> read Value? {
+  if bindings.first_where(binding => binding.slot == slot) is some(own) { return own.value }
+  known.get(slot)
+}
+
+// A formula has a slot too, for the number that it matched, but no script or report can see it.
+pub data Name { text: Text, kind: Kind, line: Int, is_formula: Bool = false }
 
 pub data Scope {
   names: List<Name> = [],  // Indexed by slot.
@@ -31,7 +39,7 @@ pub fn Scope.begin_section(edit self) {
 
 pub fn Scope.declare(edit self, take name: Name) -> Slot {
   slot = @names.size
-  @visible[name.text] = slot
+  if not name.is_formula { @visible[name.text] = slot }
   @names.push(name)
   slot
 }

@@ -17,6 +17,10 @@ pub spec fn Fraction.plus(self, other: Fraction) -> Fraction {
   Fraction { top: @top * other.bottom + other.top * @bottom, bottom: @bottom * other.bottom }
 }
 
+pub spec fn Fraction.times(self, other: Fraction) -> Fraction {
+  Fraction { top: @top * other.top, bottom: @bottom * other.bottom }
+}
+
 pub spec fn Number.fraction(self) -> Fraction {
   Fraction { top: @units.value(), bottom: 10.power(@places) }
 }
@@ -58,6 +62,13 @@ pub fn Number.add(self, other: Number) -> Number {
 }
 
 fn Number.units_at(self, places: Size) -> Integer { @units.mul(power_of_ten(places - @places)) }
+
+pub fn Number.mul(self, other: Number) -> Number {
+  Number.new(@units.mul(other.units), @places + other.places)
+}
+
+// Roughly how many 64-bit words arithmetic on it has to handle.
+pub fn Number.size_in_words(self) -> Size { 1 + @units.magnitude.limbs.size + @places / 19 }
 
 // Returns its shortest spelling that has a digit before the dot, such as -1200.5 or 0.05.
 pub fn Number.decimal(self) -> Text {

@@ -21,3 +21,7 @@ test "a long number loses all of its needless zeros" {
   zeros = each(1, 63, 64, 2_000)
   expect Number.new(power_of_ten(zeros).mul_int(-12), zeros + 3_000) == number(-12, 3_000)
 }
+
+test "a product is exact" (a: i32, a_places: Places, b: i32, b_places: Places) {
+  expect number(a, a_places).mul(number(b, b_places)) == number(Int(a) * b, a_places + b_places)
+}

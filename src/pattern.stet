@@ -1,10 +1,11 @@
 // What a check looks for, and how that's read from a line of a script.
-import big { Integer }
+import big
 import scan { Scanner }
 
-import ./names { Name, Scope, Slot }
+import ./formula { Formula, Term }
+import ./names { Name, Scope, Slot, Values }
 import ./number { Number }
-import ./token { Kind, begins_in_word, ends_in_word }
+import ./token { Kind, Value, begins_in_word, ends_in_word }
 
 pub const blank = ascii_set(" \t")
 
@@ -19,7 +20,21 @@ pub type Piece =
   | line_end   // This takes the line break too, so that even an empty line has text to claim.
   | word_edge  // Anywhere but inside a word. It takes no text.
 
-pub type Role = anything | capture(Slot) | reuse(Slot, offset: Number)
+// `source` is how an offset or a formula was written, for reports.
+pub type Role =
+  | anything
+  | capture(Slot)
+  | reuse(Slot, offset: Number, source: Text?)
+  | formula(Slot, Formula, source: Text)  // It captures what it matches, in a slot of its own.
+
+// Returns the value that a reuse or a formula has to match, if its names are known.
+pub fn Role.wanted(self, known: Values) -> Value? {
+  match self {
+    :anything | :capture(_) => none
+    :reuse(slot, offset, _) => known.get(slot)?.plus(offset)
+    :formula(_, formula, _) => :number(try formula.value_in([], known))
+  }
+}
 
 // A pattern has at least one piece that takes some text, so none of its matches is empty.
 pub type Pattern {
@@ -28,7 +43,7 @@ pub type Pattern {
   // The slots that it captures or reuses, once for each time that it does.
   pub readonly slots: List<Slot>,
 }
-  claim @slots == @pieces.filter_map(piece => piece.slot())
+  claim @slots == @pieces.flat_map(piece => piece.slots())
   claim captures_come_first(@pieces)
 
 // No slot is captured twice, or reused before it's captured.
@@ -49,7 +64,7 @@ pub spec fn Pattern.captures(self, slot: Slot) -> Bool {
 }
 
 pub spec fn Piece.captures(self, slot: Slot) -> Bool {
-  self is :token(_, :capture(own)) and own == slot
+  self is :token(_, :capture(own) | :formula(own, ..)) and own == slot
 }
 
 // It mentions only slots below `end`, and captures none below `first_new`.
@@ -87,7 +102,25 @@ pub fn Pattern.repeats(self, slot: Slot) -> Bool {
 pub fn Pattern.repeats_a_slot(self) -> Bool { @slots.any(slot => @repeats(slot)) }
 
 pub fn Piece.slot(self) -> Slot? {
-  if self is :token(_, :capture(slot) | :reuse(slot, _)) { slot } else { none }
+  if self is :token(_, :capture(slot) | :reuse(slot, ..) | :formula(slot, ..)) {
+    slot
+  } else {
+    none
+  }
+}
+
+fn Piece.slots(self) -> List<Slot> {
+  if self is :token(_, :formula(slot, formula, _)) { return formula.slots() + [slot] }
+  if @slot() is some(slot) { [slot] } else { [] }
+}
+
+// Whether a search for the pattern may have no value for one of the formula's names.
+pub fn Pattern.leaves_open(self, formula: Formula, known: Values) -> Bool {
+  formula.terms.any(term => term.slots.any(slot => not known.has(slot) and not @has_capture(slot)))
+}
+
+fn Pattern.has_capture(self, slot: Slot) -> Bool {
+  @pieces.any(piece => piece is :token(_, :capture(own)) and own == slot)
 }
 
 pub data BadPattern { reason: Text }
@@ -132,7 +165,7 @@ pub fn parse(source: Str, line: Int, edit scope: Scope, has_whole_words: Bool = 
     }
   }
 
-  Pattern { pieces, slots: pieces.filter_map(piece => piece.slot()) }
+  Pattern { pieces, slots: pieces.flat_map(piece => piece.slots()) }
 }
 
 // Returns the stretches of a pattern's source that are outside `[["…"]]`.
@@ -238,7 +271,7 @@ fn parse_token(body: Str, line: Int, edit scope: Scope) -> Piece fails BadPatter
   }
 
   rest = body[name.size..].trim()
-  kind_name = rest.strip_prefix(":") else return parse_reuse(name, rest, scope)
+  kind_name = rest.strip_prefix(":") else return parse_reuse(body, line, edit scope)
   kind = Kind.from_name(kind_name.trim())
     else fail BadPattern { reason: "in [[{body}]], the kind has to be word, int, hex or amount" }
 
@@ -246,28 +279,76 @@ fn parse_token(body: Str, line: Int, edit scope: Scope) -> Piece fails BadPatter
   :token(kind, :capture(scope.declare(Name { text: name, kind, line })))
 }
 
-fn parse_reuse(name: Str, suffix: Str, scope: Scope) -> Piece fails BadPattern {
-  slot = scope.visible.get(name) else fail BadPattern { reason: "`{name}` hasn't been captured" }
-  kind = scope.names[slot].kind
-  if suffix.is_empty() { return :token(kind, :reuse(slot, Number.from_int(0))) }
+const operators = ascii_set("+-*")
 
-  offset = parse_offset(suffix)
-    else fail BadPattern { reason: "`{suffix}` isn't an offset, such as +4 or -0x10" }
-
-  if kind == :word {
-    fail BadPattern { reason: "`{name}` is a word, so it can't have an offset" }
+// Reads a name by itself, or a formula that begins with one.
+fn parse_reuse(body: Str, line: Int, edit scope: Scope) -> Piece fails BadPattern {
+  formula = parse_formula(body, scope)
+  slots = formula.slots()
+  first = scope.names[slots[0]]
+  if body == first.text {
+    return :token(first.kind, :reuse(slots[0], Number.from_int(0), none))
   }
 
-  :token(kind, :reuse(slot, Number.whole(offset)))
+  offset = formula.offset()
+  if slots.first_where(slot => scope.names[slot].kind == :word) is some(word) {
+    use = if offset is none { "be in a formula" } else { "have an offset" }
+    fail BadPattern { reason: "`{scope.names[word].text}` is a word, so it can't {use}" }
+  }
+
+  kind: Kind = if slots.any(slot => scope.names[slot].kind == :amount) {
+    :amount
+  } else {
+    first.kind
+  }
+
+  if kind != :amount and body.has('.') {
+    fail BadPattern { reason: "[[{body}]] can't have a fraction, since it names no amount" }
+  }
+
+  if offset is some(constant) { return :token(kind, :reuse(slots[0], constant, body)) }
+  slot = scope.declare(Name { text: body, kind, line, is_formula: true })
+  :token(kind, :formula(slot, formula, body))
 }
 
-fn parse_offset(text: Str) -> Integer? {
-  if text[0] is not '+' | '-' { return none }
+fn parse_formula(body: Str, scope: Scope) -> Formula fails BadPattern {
+  var terms = List<Term>(), input = scan.new(body), operator: Char? = '+'
+  while operator is some(mark) {
+    if mark != '*' {
+      terms.push(Term { coefficient: Number.from_int(if mark == '-' { -1 } else { 1 }) })
+    }
 
-  amount = text[1..].trim()
-  (digits, radix) = if amount.strip_prefix("0x") is some(hex) { (hex, 16) } else { (amount, 10) }
-  Integer.from_sign_and_magnitude(
-    text[0] == '-',
-    try big.Nat.parse_radix(digits, radix, digits.size),
-  )
+    edit term = terms[terms.size - 1]
+    operand = input.eat_until_one_of(operators).trim()
+    if is_name(operand) {
+      slot = scope.visible.get(operand)
+        else fail BadPattern { reason: "`{operand}` hasn't been captured" }
+      term.slots.push(slot)
+    } else {
+      constant = parse_constant(operand) else fail BadPattern {
+        reason: "[[{body}]] isn't a formula, such as [[at+4]], [[at-0x10]] or [[qty*price-0.50]]",
+      }
+
+      term.coefficient = term.coefficient.mul(constant)
+    }
+
+    operator = input.next()
+  }
+
+  Formula { terms }
+}
+
+fn is_name(text: Str) -> Bool {
+  not text.is_empty() and not text[0].is_digit() and text.skip(0, name_byte) == text.size
+}
+
+fn parse_constant(text: Str) -> Number? {
+  if text.strip_prefix("0x") is some(hex) {
+    return Number.whole((try big.Nat.parse_radix(hex, 16, hex.size)).to_integer())
+  }
+
+  (whole, fraction) = text.cut('.')
+  if whole.is_empty() or fraction == "" { return none }
+  digits = whole + (fraction else "")
+  Number.new((try big.Nat.parse_decimal(digits, digits.size)).to_integer(), fraction?.size else 0)
 }

@@ -17,9 +17,14 @@ test "a placeholder that makes no sense is refused, and not taken as plain text"
   expect refusal("[[a:float]]") == "in [[a:float]], the kind has to be word, int, hex or amount"
   expect refusal("[[a]] [[a:word]]") == "`a` hasn't been captured"
   expect refusal("[[a:word]] [[a+1]]") == "`a` is a word, so it can't have an offset"
+  expect refusal("[[a:word]] [[n:int]] [[n*a]]") == "`a` is a word, so it can't be in a formula"
+  expect refusal("[[a:int]] [[a+b]]") == "`b` hasn't been captured"
+  expect refusal("[[a:int]] [[a+0.5]]")
+    == "[[a+0.5]] can't have a fraction, since it names no amount"
 
-  suffix = each("*2", "+", "+-1", "+b", "é")
-  expect refusal("[[a:int]] [[a{suffix}]]") == "`{suffix}` isn't an offset, such as +4 or -0x10"
+  suffix = each("/2", "+", "+-1", "é")
+  expect refusal("[[a:int]] [[a{suffix}]]")
+    == "[[a{suffix}]] isn't a formula, such as [[at+4]], [[at-0x10]] or [[qty*price-0.50]]"
 }
 
 test "parts that would run into each other are refused" {

@@ -1,5 +1,6 @@
 // Places a run of adjacent checks that share names, where a line's first match may not be the one
 // that the lines below it need.
+import ./equations { Equations }
 import ./fitting { Budget, OutOfSteps, none_overlap }
 import ./group { every_match, go_together, shares_a_new_name }
 import ./names { Values }
@@ -50,7 +51,7 @@ pub fn place_most(
     start = line.end
   }
 
-  fitting.choose_most(candidates, edit budget)
+  fitting.choose_most(candidates, edit budget, Equations.of(checks, known))
 }
 
 pub spec fn is_on_line(found: Match, text: [u8], line: Int) -> Bool {

@@ -6,13 +6,12 @@ import ./meaning {
   is_token, matches_at, occurs_at, occurs_in, piece_matches, plays, respects, rest_matches,
   value_of,
 }
-import ./names { Slot, Values }
+import ./names { Binding, Slot, Values, look_up }
 import ./pattern { Pattern, Piece, Role, blank }
 import ./span { Span }
-import ./token { Kind, Value, is_inside_word }
+import ./token { Kind, is_inside_word }
 
 pub data Match { start: Size, end: Size, bindings: List<Binding> } where start < end
-pub data Binding { slot: Slot, value: Value }
 
 pub spec fn Match.is_inside(self, region: Span) -> Bool {
   region.start <= @start and @end <= region.end
@@ -300,7 +299,7 @@ fn Search.match_part_of_word(edit self, index: Size, word: Span, role: Role) -> 
   is_same_for_any_word = match role {
     :anything => true
     :capture(slot) => not @depends_on(slot, found_before)
-    :reuse(_, _) => false
+    :reuse(..) | :formula(..) => false
   }
 
   if is_same_for_any_word { @tried[index + 1] = cuts }
@@ -333,18 +332,27 @@ fn Search.bind_and_continue(edit self, index: Size, token: Span, kind: Kind, rol
   match role {
     :anything => {}
     :capture(slot) => @bindings.push(Binding { slot, value: kind.value_of(spelling) })
-    :reuse(slot, offset) => {
+    :reuse(slot, offset, _) => {
       value = kind.value_of(spelling).minus(offset)
       prove every values: Values {
         plays(role, kind, spelling, values) == (values.get(slot) == value)
       }
 
-      match @value_in(slot) {
+      match look_up(slot, @bindings, @known) {
         some(captured) => if value != captured { return false }
 
         // The capture is in the same group or run, and will have to agree with this.
         none => @bindings.push(Binding { slot, value })
       }
+    }
+    :formula(slot, formula, _) => {
+      // If one of its names has no value yet, the group or run will have to make it come to this.
+      value = kind.value_of(spelling)
+      if formula.value_in(@bindings, @known) is some(wanted) and value.as_number() != wanted {
+        return false
+      }
+
+      @bindings.push(Binding { slot, value })
     }
   }
 
@@ -359,9 +367,4 @@ fn Search.bind_and_continue(edit self, index: Size, token: Span, kind: Kind, rol
 // the pattern reuses the name, or if it did find matches, since each of those holds the value.
 fn Search.depends_on(self, slot: Slot, found_before: Size) -> Bool {
   @found.size > found_before or @pattern.repeats(slot)
-}
-
-fn Search.value_in(self, slot: Slot) -> read Value? {
-  if @bindings.first_where(binding => binding.slot == slot) is some(own) { return own.value }
-  @known.get(slot)
 }

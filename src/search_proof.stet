@@ -60,7 +60,7 @@ spec fn has_repeated(values: Values, bindings: [Binding], pattern: Pattern) -> B
 
 // The value of a token in this role has to agree with another.
 spec fn is_tied(pattern: Pattern, role: Role) -> Bool {
-  role is :reuse(_, _) or role is :capture(slot) and pattern.has_twice(slot)
+  role is :reuse(..) | :formula(..) or role is :capture(slot) and pattern.has_twice(slot)
 }
 
 // The current attempt has found a match.

@@ -15,6 +15,11 @@ pub fn Value.plus(self, offset: Number) -> Value {
   if self is :number(number) { :number(number.add(offset)) } else { self }
 }
 
+pub fn Value.as_number(self) -> read Number {
+  :number(number) = self else panic("a script can't put a word in a formula")
+  number
+}
+
 // Returns the one value that a name can have, if this is what it's reused as with the offset.
 pub fn Value.minus(self, offset: Number) -> Value {
   claim every captured: Value { (result == captured) == @is_offset_from(captured, offset) } by {
