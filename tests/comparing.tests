@@ -31,6 +31,7 @@ fn spelling_of(part: Part) -> Text {
     :line_end => "[[$]]"
     :any_token(sort) => "[[_:{sort.name}]]"
     :capture(name) => "[[{name}:{sort_of(name).name}]]"
+    :formula(words) => "[[{words.join(if words.size > 3 { " " } else { "" })}]]"
     :reuse(name, 0) => "[[{name}]]"
     :reuse(name, offset) => {
       // Even offsets are written in hex, whichever radix the name has.

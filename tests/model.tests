@@ -3,7 +3,7 @@
 // that it knows outside ASCII is é.
 import big { Integer }
 
-import ./model_amounts { amount_size, parts_of, shown }
+import ./model_amounts { amount_size, parts_of, shown, work_out }
 
 pub type Part =
   | text(Text)
@@ -15,6 +15,7 @@ pub type Part =
   | any_token(Sort)
   | capture(name: Text)
   | reuse(name: Text, offset: Int)
+  | formula(List<Text>)  // Names or constants, with an operator between each two.
 
 pub type Sort = word | int | hex | amount
 
@@ -186,7 +187,7 @@ fn extend(way: Way, parts: [Part], index: Int, text: [u8]) -> List<Way> {
     :line_end => if rest.is_empty() or rest.starts_with("\n") or rest.starts_with("\r\n") {
       steps.push((min(rest.size, rest.cut('\n').0.size + 1), way.names))
     }
-    :any_token(_) | :capture(_) | :reuse(_, _) => {
+    :any_token(_) | :capture(_) | :reuse(_, _) | :formula(_) => {
       sort = part.sort() else panic("a placeholder has a sort")
       sizes: List<Int> = if sort == :amount {
         size = amount_size(text, way.end, spelled_at_end(parts[..index]), is_spelled_out(next))
@@ -200,6 +201,7 @@ fn extend(way: Way, parts: [Part], index: Int, text: [u8]) -> List<Way> {
         value = value_of(sort, rest[..size])
         if part is :capture(name) { names[name] = value }
         if part is :reuse(name, offset) and value != plus(names[name], offset) { continue }
+        if part is :formula(words) and value != shown(work_out(words, names)) { continue }
         steps.push((size, names))
       }
     }
@@ -214,6 +216,8 @@ fn Part.sort(self) -> Sort? {
   match self {
     :any_token(sort) => sort
     :capture(name) | :reuse(name, _) => sort_of(name)
+    :formula(words) if words.any(word => sort_of(word) == :amount) => :amount
+    :formula(words) => sort_of(words[0])
     else => none
   }
 }

@@ -1,8 +1,8 @@
-// The model's amounts, written from the rules in README.md and NOTES.md. It reads a text's numbers
-// from left to right, where the package looks back from a position.
+// The model's amounts and formulas, written from the rules in README.md and NOTES.md. It reads a
+// text's numbers from left to right, where the package looks back from a position.
 import big { Integer }
 
-import ./model { begins_in_word, ends_in_word }
+import ./model { Names, begins_in_word, ends_in_word }
 
 const currencies: List<Text> = ["", "$", "€", "£", "¥"]
 const minuses: List<Text> = ["", "-", "−"]
@@ -79,4 +79,23 @@ pub fn shown(parts: Integer) -> Text {
   digits.insert(digits.size - places, ".")
   while digits.ends_with("0") { _ = digits.pop() }
   "{if parts.negative { "-" } else { "" }}{digits.trim_suffix(".")}"
+}
+
+// The operator that's applied last is the last + or -, or else the last *.
+pub fn work_out(words: [Text], names: Names) -> Integer {
+  at = words.find_last_where(word => word is "+" | "-") else words.find_last("*") else {
+    if words[0].strip_prefix("0x") is some(hex) {
+      return parts_of("{hex.parse_digits(16) else panic("a constant has hex digits")}")
+    }
+
+    return parts_of(names.get(words[0]) else words[0])
+  }
+
+  (left, right) = (work_out(words[..at], names), work_out(words[at + 1..], names))
+  if words[at] == "+" { return left.add(right) }
+  if words[at] == "-" { return left.sub(right) }
+
+  product = left.mul(right).div_rem_floor(parts_of("1")) else panic("one isn't zero")
+  expect product.remainder.is_zero()
+  product.quotient
 }

@@ -106,6 +106,7 @@ pub fn Planter.write(edit self, edit rng: Rng, parts: [Part], slip_rarity: Int) 
         wrong = pick(edit rng, [right + 1, -right, right * 10, right - 2 * offset])
         text.add(spell(edit rng, sort_of(name), if slips { wrong } else { right }))
       }
+      :formula(_) => panic("formulas are only drawn over rows of numbers")
     }
   }
 

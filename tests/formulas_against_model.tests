@@ -1,0 +1,94 @@
+import random { Rng }
+import textcheck { Script }
+
+import ./comparing { compare, pick, result_of, source_of }
+import ./model { Kind, Part, Rule, sort_of }
+
+// There are few numbers, so that a formula often comes to one of them, in several ways.
+const numbers: List<Text> = ["0", "1", "1", "2", "2", "3", "4", "6", "-1", "-2", "0.5", "$1.50"]
+
+fn draw_rows(edit rng: Rng) -> Text {
+  var text = ""
+  for _ in 0..2 + rng.below(3) {
+    for _ in 0..1 + rng.below(4) { text.add("{pick(edit rng, numbers)} ") }
+    text.add("\n")
+  }
+
+  text
+}
+
+fn draw_formula(edit rng: Rng, captured: [Text]) -> Part {
+  var words: List<Text> = [pick(edit rng, captured)]
+  for _ in 0..1 + rng.below(2) {
+    words.push(pick(edit rng, ["+", "-", "*"]))
+    has_amount = words.any(word => sort_of(word) == :amount)
+    constants: List<Text> = ["0", "1", "2", "0x2", if has_amount { "0.50" } else { "3" }]
+    words.push(if rng.below(3) == 0 { pick(edit rng, constants) } else { pick(edit rng, captured) })
+  }
+
+  :formula(words)
+}
+
+// Most of the checks are of one kind, so that they make a run or a group.
+fn draw_rules(edit rng: Rng, first_line: Int, take captured: List<Text>) -> List<Rule> {
+  var rules = List<Rule>()
+  usual = pick<Kind>(edit rng, [:next, :unordered])
+  for line in first_line..first_line + 2 + rng.below(3) {
+    var kind = pick<Kind>(edit rng, [usual, usual, usual, usual, usual, :check, :forbid])
+    if kind == :next and rules.all(rule => rule.kind == :forbid) { kind = :check }
+
+    count = captured.size
+    var parts = List<Part>()
+    for index in 0..pick(edit rng, [1, 1, 1, 2, 2, 3]) {
+      if index > 0 {
+        parts.extend(pick<List<Part>>(edit rng, [[:space], [:space, :gap]]))
+      }
+
+      if rng.below(captured.size + 1) == 0 {
+        captured.push(pick(edit rng, ["a", "b", "n", "m", "h"]))
+        parts.push(:capture(captured[captured.size - 1]))
+      } else if rng.below(5) == 0 {
+        parts.push(:reuse(pick(edit rng, captured), rng.below(2)))
+      } else {
+        parts.push(draw_formula(edit rng, captured))
+      }
+    }
+
+    if kind == :forbid { captured.truncate(count) }
+    rules.push(Rule { line, kind, parts })
+  }
+
+  rules
+}
+
+// Returns whether the text passed.
+fn compare_one(edit rng: Rng) -> Bool {
+  rules = draw_rules(edit rng, 1, [])
+  compare(rules, draw_rows(edit rng))
+}
+
+test "formulas in runs, groups and bans have the model's verdicts" (seed: u64) {
+  var rng = random.new(seed)
+  for _ in 0..10 { _ = compare_one(edit rng) }
+}
+
+test "the texts for formulas often pass, and often fail" {
+  var rng = random.new(1), passes = 0
+  for _ in 0..300 { passes += Int(compare_one(edit rng)) }
+  expect 40 < passes < 260
+}
+
+test "so do formulas in a section, with names from the top and from its label" (seed: u64) {
+  var rng = random.new(seed)
+  for _ in 0..5 {
+    top: List<Rule> = [Rule { line: 2, kind: :check, parts: [:capture("a")] }]
+    label = Rule { line: 3, kind: :label, parts: [:text("="), :capture("n")] }
+    rules = [label] + draw_rules(edit rng, 4, ["a", "n"])
+    source = "heading: =\n{source_of(top + rules)}"
+    above = "{pick(edit rng, numbers)}\n"
+    text = "{above}={rng.below(3)} {draw_rows(edit rng)}"
+    inherited = model.judge(top, text, 0, above.size).captures
+    expect (source, text, result_of(Script.parse(source).check(text).sections[0]))
+      == (source, text, model.judge(rules, text, above.size, text.size, inherited))
+  }
+}
