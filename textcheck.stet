@@ -14,6 +14,7 @@ pub type Report = report.Report
 pub type Verdict = report.Verdict
 pub type Capture = report.Capture
 pub type Failure = report.Failure
+pub type FormulaValue = report.FormulaValue
 pub type Problem = judge.Problem
 pub type Line = report.Line
 pub type Region = report.Region

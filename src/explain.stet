@@ -4,7 +4,7 @@ import scan { LineIndex }
 import ./closest { closest }
 import ./judge { Fault, Outcome }
 import ./names { Name, Values }
-import ./report { Capture, Failure, Line, Region, Verdict }
+import ./report { Capture, Failure, FormulaValue, Line, Region, Verdict }
 import ./script { Check, Section }
 import ./search { Match }
 import ./span { Span, line_start, next_line_start }
@@ -70,7 +70,25 @@ fn Explainer.failure(self, fault: Fault, outcome: Outcome) -> Failure {
       preview: @preview(fault.region),
     },
     closest: @closest_place(fault, outcome).map(at => @excerpt(at)),
+    formulas: @formulas(fault.check, outcome.values),
   }
+}
+
+fn Explainer.formulas(self, check: Check, values: Values) -> List<FormulaValue> {
+  // A run that gave up has left the values that it was trying.
+  var known = copy values
+  known.retain((slot, _) => @names[slot].line < check.line)
+
+  var formulas = List<FormulaValue>()
+  for piece in check.pattern.pieces {
+    if piece is :token(kind, role)
+        and role is :reuse(_, _, some(source)) | :formula(_, _, source)
+        and role.wanted(known) is some(value) {
+      formulas.push_unique(FormulaValue { formula: source, value: kind.spell(value) })
+    }
+  }
+
+  formulas
 }
 
 fn Explainer.closest_place(self, fault: Fault, outcome: Outcome) -> Size? {

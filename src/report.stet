@@ -49,7 +49,13 @@ pub data Failure {
 
   // The line that comes closest to matching, or that matches where it shouldn't.
   closest: Line?,
+
+  // The check's formulas and offsets, apart from any whose names don't all have values.
+  formulas: List<FormulaValue> = [],
 }
+
+// A formula or an offset as it was written, and what it came to, in a capture's spelling.
+pub data FormulaValue { formula: Text, value: Text }
 
 // A line of the script or of the text. Lines and columns are counted from 1. A long line of the
 // text is cut down, with … where something was left out.
@@ -90,6 +96,9 @@ fn Verdict.explanation(self) -> Text? {
     lines.push("  {capture.name} = {capture.value} (script line {capture.line})")
   }
 
+  if not failure.formulas.is_empty() { lines.push("formulas:") }
+  for each in failure.formulas { lines.push("  {printable(each.formula)} = {each.value}") }
+
   if failure.closest is some(closest) {
     is_inside = preview.first() is some(first)
       and preview.last() is some(last)
@@ -101,11 +110,12 @@ fn Verdict.explanation(self) -> Text? {
   lines.join("\n")
 }
 
-// The text is another program's output, so it mustn't be able to control the reader's terminal.
 fn numbered(line: Line) -> Text {
-  text = printf.replace_control_chars(line.text.replace("\t", "    "))
-  "{line.number.text().pad_start(8)} | {text}".trim_end()
+  "{line.number.text().pad_start(8)} | {printable(line.text)}".trim_end()
 }
+
+// The text is another program's output, so it mustn't be able to control the reader's terminal.
+fn printable(text: Str) -> Text { printf.replace_control_chars(text.replace("\t", "    ")) }
 
 table describe(problem: Problem) -> Str {
   :not_found        => "this wasn't found"

@@ -29,6 +29,8 @@ test "a failure shows the check, the region, the captures and the closest line" 
     captures:
       r = r1 (script line 3)
       at = 0x10 (script line 3)
+    formulas:
+      at+8 = 0x18
     closest line:
            6 |     store r1, 0x14
     `
@@ -70,6 +72,54 @@ test "the captures are those that the failed check saw" {
 
   run = Script.parse("check: [[r:word]]=\nnext: b\nnext: c").check("p=\nb\nq=\nz")
   expect run.top.captures.map(capture => capture.value) == ["p"]
+}
+
+fn formulas(script: Str, text: Str) -> List<Text> {
+  failure(script, text).formulas.map(each => "{each.formula} = {each.value}")
+}
+
+test "a wrong total is shown what it should have been" {
+  script = "check: Net [[net:amount]]\nnext: Tax [[tax:amount]]\ncheck: Total [[net+tax]]"
+  total = each("$1,333.27", "$1,333.265", "-$1,333.26")
+  expect shown(script, "Net $1,234.50\nTax $98.76\nTotal {total}").ends_with("""
+    captures:
+      net = 1234.5 (script line 1)
+      tax = 98.76 (script line 2)
+    formulas:
+      net+tax = 1333.26
+    closest line:
+           3 | Total {total}
+    """)
+}
+
+test "each formula and offset is given once, as it was written, in the kind that it matches" {
+  above = "check: base [[b:hex]], slot [[i:int]]"
+  expect formulas("{above}\nnext: at [[b+i*8]]", "base 0x10, slot 3\nat 40") == ["b+i*8 = 0x28"]
+  expect formulas("{above}\nnext: [[ i - b ]] [[b]] [[i+0]] [[i+0]]", "base 0x10, slot 3")
+    == ["i - b = -13", "i+0 = 3"]
+}
+
+test "a ban's formula is given, and a group's has the values that were placed" {
+  expect formulas("check: [[a:amount]]\nnot: [[a*2]]\ncheck: [[a:amount]];", "0.25 .5 7;")
+    == ["a*2 = 0.5"]
+  expect formulas(
+    "unordered: i [[a:int]]\nunordered: i [[b:int]]\nunordered: s [[a+b]]",
+    "s 2 i 1 i 3",
+  ) == ["a+b = 4"]
+}
+
+test "a formula is left out unless all of its names have values" {
+  expect formulas("check: [[a:int]]\ncheck: [[a*2]] [[a:int]] [[a*3]] [[a+1]]", "4") == ["a*2 = 8"]
+  expect formulas("not: [[a:int]] [[a*2]]", "4 8").is_empty()
+
+  script = "heading: h\ncheck: a [[a:int]]\ncheck: b [[b:int]]\nsection: h\ncheck: [[a+b]] [[a*2]]"
+  expect Script.parse(script)
+      .check("a 4\nh").sections[0].failure?.formulas
+      .map(each => each.formula)
+    == ["a*2"]
+
+  run = Script.parse("check: [[a:int]] [[a*2]]\nnext: [[a*3]]").check("1 2\n4", max_group_steps: 0)
+  expect run.top.failure is some(Failure { problem: :gave_up, formulas: [], .. })
 }
 
 test "a text that passes gives its captures too" {
