@@ -7,12 +7,12 @@ import ./number { Number }
 import ./script { Check }
 
 // The formula has to come to zero.
-type Equation { formula: Formula, slots: List<Slot> }
+pub type Equation { formula: Formula, pub readonly slots: List<Slot> }
 
 pub type Equations {
-  all: List<Equation> = [],
+  pub readonly all: List<Equation> = [],
 
-  // The values of their slots in the matches that have been chosen so far.
+  // The values of their slots in the matches that have been chosen so far, and those that follow.
   assumed: List<Binding> = [],
 }
 
@@ -39,22 +39,47 @@ pub fn Equations.mark(self) -> Size { @assumed.size }
 
 pub fn Equations.undo(edit self, mark: Size) { @assumed.truncate(mark) }
 
-// Takes on a match's values, and returns whether the equations that now have all of theirs hold.
-pub fn Equations.assume(edit self, bindings: [Binding], edit budget: Budget) -> Bool
+// Takes on a match's values. Returns those that other slots then have to have, or none if an
+// equation can't hold.
+pub fn Equations.assume(edit self, bindings: [Binding], edit budget: Budget) -> List<Binding>?
     fails OutOfSteps {
-  var touched = List<Size>()
+  var touched = List<Size>(), implied = List<Binding>()
   for binding in bindings { @add(binding, edit touched) }
 
-  for index in touched {
-    equation = @all[index]
-    budget.spend(equation.cost(@assumed))
-    if equation.formula.value_in(@assumed, Values()) is some(sum) and not sum.units.is_zero() {
-      return false
+  while touched.last() is some(index) {
+    match @all[index].solve(@assumed, edit budget) {
+      :may_hold => {}
+      :cannot_hold => return none
+      :needs(binding) => {
+        @add(binding, edit touched)
+        implied.push(binding)
+      }
     }
+
+    touched.retain(other => other != index)
   }
 
-  true
+  implied
 }
+
+// Returns these slots, and those whose values usually follow once theirs are assumed.
+pub fn Equations.with_implied(self, take slots: List<Slot>) -> List<Slot> {
+  loop {
+    count = slots.size
+    for equation in @all {
+      unknown = equation.unknown(@assumed).filter(slot => not slots.has(slot))
+      if not unknown.is_empty() and are_one_slot(unknown) { slots.push(unknown[0]) }
+    }
+
+    if slots.size == count { return slots }
+  }
+}
+
+fn Equation.unknown(self, assumed: [Binding]) -> List<Slot> {
+  @slots.filter(slot => not assumed.any(binding => binding.slot == slot))
+}
+
+fn are_one_slot(slots: [Slot]) -> Bool { slots.all(slot => slot == slots[0]) }
 
 // Adds to `touched` the index of each equation that learns something from the binding.
 fn Equations.add(edit self, binding: Binding, edit touched: List<Size>) {
@@ -70,11 +95,40 @@ fn Equations.add(edit self, binding: Binding, edit touched: List<Size>) {
   if is_needed { @assumed.push(binding) }
 }
 
-// Working out an equation costs about this many steps for each 64 bits of its numbers.
-const steps_per_word = 8
+type Solution = may_hold | cannot_hold | needs(Binding)
 
-fn Equation.cost(self, assumed: [Binding]) -> Size {
-  constants = @formula.terms.sum(term => term.coefficient.size_in_words())
-  names = @slots.sum(slot => look_up(slot, assumed, Values())?.as_number().size_in_words() else 1)
-  (constants + names) * steps_per_word
+// Solving for the last slot lets the fitting look its value up, and not try each one in turn.
+fn Equation.solve(self, assumed: [Binding], edit budget: Budget) -> Solution fails OutOfSteps {
+  budget.spend(@slots.size * steps_to_look_up)
+  unknown = @unknown(assumed)
+  if not are_one_slot(unknown) { return :may_hold }
+
+  // What's left is `factor * unknown + constant`, unless the unknown is multiplied by itself.
+  words = @size_in_words(assumed)
+  budget.spend(words * steps_per_word + words * words / products_per_step)
+  var factor = Number.from_int(0), constant = Number.from_int(0)
+  for term in @formula.with_values(assumed, Values()).terms {
+    match term.slots {
+      [] => constant = constant.add(term.coefficient)
+      [_] => factor = factor.add(term.coefficient)
+      else => return :may_hold
+    }
+  }
+
+  if factor.units.is_zero() {
+    return if constant.units.is_zero() { :may_hold } else { :cannot_hold }
+  }
+
+  value = constant.neg().div(factor) else return :cannot_hold
+  :needs(Binding { slot: unknown[0], value: :number(value) })
+}
+
+// These keep a step about as long as one comparison of two matches, however large the numbers are.
+const steps_to_look_up = 4
+const steps_per_word = 12
+const products_per_step = 16
+
+fn Equation.size_in_words(self, assumed: [Binding]) -> Size {
+  @formula.terms.sum(term => term.coefficient.size_in_words())
+    + @slots.sum(slot => look_up(slot, assumed, Values())?.as_number().size_in_words() else 0)
 }

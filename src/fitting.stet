@@ -43,7 +43,7 @@ pub fn choose(
       and every i, found in chosen { candidates[i].has(found) }
   }
 
-  var solver = Solver { budget, equations, conflicts: List.filled(candidates.size, 0) }
+  var solver = Solver.new(candidates, budget, equations)
   end = solver.earliest_end(candidates)
   chosen = if end is some(limit) {
     some(solver.first_fit(ending_by(candidates, limit)))
@@ -69,7 +69,7 @@ pub fn choose_most(
       and every i, found in result { candidates[i].has(found) }
   }
 
-  var solver = Solver { budget, equations, conflicts: List.filled(candidates.size, 0) }
+  var solver = Solver.new(candidates, budget, equations)
   var count = 0, too_many = candidates.size + 1
   while count + 1 < too_many {
     middle = (count + too_many) / 2
@@ -92,6 +92,28 @@ type Solver {
   // How often each check has been part of a dead end. Those with the most are tried first, or else
   // one pair that can't fit would be tried again for every placement of the unrelated checks.
   conflicts: List<Int>,
+
+  // Where each check's conflicts are counted. Those that equations link share a count, or else a
+  // total with one match would be tried after every pair of the items that failed to add up to it.
+  teams: List<Size>,
+}
+
+fn Solver.new(candidates: [List<Match>], budget: Budget, take equations: Equations) -> Solver {
+  var teams = List.filled_by(candidates.size, check => Size(check))
+  for equation in equations.all {
+    var linked = List<Size>()
+    for check, matches in candidates {
+      if matches.first()?.bindings.any(binding => equation.slots.has(binding.slot)) == true {
+        linked.push(teams[check])
+      }
+    }
+
+    for edit team in teams {
+      if linked.has(team) { team = linked[0] }
+    }
+  }
+
+  Solver { budget, equations, conflicts: List.filled(candidates.size, 0), teams }
 }
 
 fn ending_by(candidates: [List<Match>], limit: Size) -> List<Options> {
@@ -177,8 +199,8 @@ fn Solver.first_fit(edit self, take all: List<Options>) -> List<Match> fails Out
 
     index = @first_that_leaves_room(open)
     found = copy open[0].matches[index]
-    if not @equations.assume(found.bindings, edit @budget) { panic("the match was known to fit") }
-    open = @narrowed(open, 0, found)
+    implied = @equations.assume(found.bindings, edit @budget) else panic("it was known to fit")
+    open = @narrowed(open, 0, found, implied)
     chosen.push(found)
   }
 
@@ -192,8 +214,7 @@ fn Solver.first_that_leaves_room(edit self, open: [Options]) -> Size fails OutOf
   var lookup: Lookup? = none
   for index, found in open[0].matches[..last] {
     if index == 1 { lookup = @lookup_for(open, 0) }
-    fits = @equations.assume(found.bindings, edit @budget)
-      and @can_fit(@narrowed(lookup?.agreeing_with(found) else open, 0, found))
+    fits = @left_by(open, 0, found, lookup) is some(rest) and @can_fit(rest)
     @equations.undo(mark)
     if fits { return index }
   }
@@ -203,8 +224,8 @@ fn Solver.first_that_leaves_room(edit self, open: [Options]) -> Size fails OutOf
 
 fn Solver.can_fit(edit self, open: [Options]) -> Bool fails OutOfSteps {
   if open.any(options => options.matches.is_empty()) { return false }
-  next =
-    open.find_min_by(options => (-@conflicts[options.check], options.matches.size)) else return true
+  next = open.find_min_by(options => (-@conflicts[@teams[options.check]], options.matches.size))
+    else return true
 
   mark = @equations.mark()
   var lookup: Lookup? = none
@@ -232,19 +253,34 @@ fn Solver.can_fit_with(
   found: Match,
   lookup: Lookup?,
 ) -> Bool fails OutOfSteps {
-  if not @equations.assume(found.bindings, edit @budget) {
-    @conflicts[open[index].check] += 1
+  rest = @left_by(open, index, found, lookup) else {
+    @conflicts[@teams[open[index].check]] += 1
     return false
   }
 
-  rest = @narrowed(lookup?.agreeing_with(found) else open, index, found)
   if rest.first_where(options => options.matches.is_empty()) is some(starved) {
-    @conflicts[starved.check] += 1
-    @conflicts[open[index].check] += 1
+    @conflicts[@teams[starved.check]] += 1
+    @conflicts[@teams[open[index].check]] += 1
     return false
   }
 
   @can_fit(rest)
+}
+
+// Assumes a match's values, and returns what's then open to the other checks, unless those values
+// break an equation.
+fn Solver.left_by(
+  edit self,
+  open: [Options],
+  index: Size,
+  claimed: Match,
+  lookup: Lookup?,
+) -> List<Options>? fails OutOfSteps {
+  from open, lookup
+
+  implied = try @equations.assume(claimed.bindings, edit @budget)
+  agreeing = lookup?.agreeing_with(claimed.bindings + implied, open)
+  @narrowed(agreeing else open, index, claimed, implied)
 }
 
 // Returns what's open to the other checks, once the one at `index` has claimed a match.
@@ -253,6 +289,7 @@ fn Solver.narrowed(
   take open: List<Options>,
   index: Size,
   claimed: Match,
+  implied: [Binding],
 ) -> List<Options> fails OutOfSteps {
   from open
 
@@ -271,13 +308,17 @@ fn Solver.narrowed(
   for edit options in open {
     @budget.spend(options.matches.size)
     options.matches.retain(found => are_compatible(found, claimed))
+    if not implied.is_empty() {
+      options.matches.retain(found => have_same_values(found.bindings, implied))
+    }
   }
 
   open
 }
 
-// Each check's matches, filed under the values that they give to one other check's names. Without
-// this, each of that check's matches would be compared with all of them.
+// Each check's matches, filed under the values that they give to one other check's names, and to
+// the slots that follow from those. Without this, each of that check's matches would be compared
+// with all of them.
 type Lookup { files: List<File> }
 type File { check: Size, slots: List<Slot>, matches: Map<List<Binding>, List<read Match>> }
 
@@ -290,14 +331,15 @@ fn Solver.lookup_for(edit self, open: [Options], index: Size) -> Lookup? fails O
   own_slots = open[index].slots()
   if own_slots.is_empty() or open[index].matches.size <= steps_to_file { return none }
 
+  settled = @equations.with_implied(own_slots)
   var files = List<File>()
   for options in open {
     @budget.spend(options.matches.size * steps_to_file)
-    slots = options.slots().filter(slot => own_slots.has(slot))
+    slots = options.slots().filter(slot => settled.has(slot))
     var file = File { check: options.check, slots, matches: Map() }
     if options.check != open[index].check {
       for found in options.matches {
-        file.matches.get_or_insert(key_of(found, slots), []).push(found)
+        file.matches.get_or_insert(key_of(found.bindings, slots), []).push(found)
       }
     }
 
@@ -307,25 +349,36 @@ fn Solver.lookup_for(edit self, open: [Options], index: Size) -> Lookup? fails O
   Lookup { files }
 }
 
-fn Lookup.agreeing_with(self, claimed: Match) -> List<Options> {
-  @files.map(file => Options {
-    check: file.check,
-    matches: file.matches.get(key_of(claimed, file.slots)) else [],
-  })
+fn Lookup.agreeing_with(self, values: [Binding], open: [Options]) -> List<Options> {
+  from self, open
+
+  var agreeing = List<Options>()
+  for index, file in @files {
+    // The key is short if a name is multiplied by zero or by itself, since no value follows for it.
+    key = key_of(values, file.slots)
+    if key.size < file.slots.size {
+      agreeing.push(open[index])
+    } else {
+      agreeing.push(Options { check: file.check, matches: file.matches.get(key) else [] })
+    }
+  }
+
+  agreeing
 }
 
 // All of a check's matches bind the same names.
 fn Options.slots(self) -> List<Slot> { @matches[0].bindings.map(binding => binding.slot) }
 
-fn key_of(found: Match, slots: [Slot]) -> List<Binding> {
-  found.bindings.filter(binding => slots.has(binding.slot)).sorted_by(binding => binding.slot)
+fn key_of(bindings: [Binding], slots: [Slot]) -> List<Binding> {
+  bindings.filter(binding => slots.has(binding.slot)).sorted_by(binding => binding.slot)
 }
 
 fn are_compatible(a: Match, b: Match) -> Bool {
-  (a.end <= b.start or b.end <= a.start)
-    and a.bindings.all(
-      mine => b.bindings.all(theirs => mine.slot != theirs.slot or mine.value == theirs.value)
-    )
+  (a.end <= b.start or b.end <= a.start) and have_same_values(a.bindings, b.bindings)
+}
+
+fn have_same_values(a: [Binding], b: [Binding]) -> Bool {
+  a.all(mine => b.all(theirs => mine.slot != theirs.slot or mine.value == theirs.value))
 }
 
 // Sorts the matches into places, such that all of a place's matches share a byte, and asks whether

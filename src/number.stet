@@ -67,6 +67,14 @@ pub fn Number.mul(self, other: Number) -> Number {
   Number.new(@units.mul(other.units), @places + other.places)
 }
 
+// Returns none if the divisor is zero, or if the quotient's digits never end.
+pub fn Number.div(self, divisor: Number) -> Number? {
+  // Each extra place is for a factor of 2 or 5, and the divisor has fewer of those than bits.
+  extra = divisor.units.magnitude.bit_length()
+  division = try @units_at(@places + extra + divisor.places).div_rem_floor(divisor.units)
+  if division.remainder.is_zero() { Number.new(division.quotient, @places + extra) } else { none }
+}
+
 // Roughly how many 64-bit words arithmetic on it has to handle.
 pub fn Number.size_in_words(self) -> Size { 1 + @units.magnitude.limbs.size + @places / 19 }
 

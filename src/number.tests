@@ -25,3 +25,13 @@ test "a long number loses all of its needless zeros" {
 test "a product is exact" (a: i32, a_places: Places, b: i32, b_places: Places) {
   expect number(a, a_places).mul(number(b, b_places)) == number(Int(a) * b, a_places + b_places)
 }
+
+test "dividing undoes multiplying" (a: i32, a_places: Places, b: i32, b_places: Places) {
+  (quotient, divisor) = (number(a, a_places), number(b, b_places))
+  expect quotient.mul(divisor).div(divisor) == if b == 0 { none } else { some(quotient) }
+}
+
+test "a quotient has as many places as it needs, unless they never end" {
+  expect number(1, 0).div(number(-1_024, 0)) == number(-9_765_625, 10)
+  expect number(1, 0).div(number(3, 1)) is none
+}

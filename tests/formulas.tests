@@ -62,6 +62,15 @@ test "a group with a formula gives up if it runs out of steps" {
   expect script.check(text).top.failure?.problem == :not_found
 }
 
+test "a group finds the values that fit a formula without trying every pair" {
+  (formula, sum) = each(("a+b", "2,999.25"), ("a*0.5-b", "-1,499.25"), ("a*b", "0"))
+  script = "unordered: x [[a:amount]]\nunordered: y [[b:amount]]\nunordered: sum [[{formula}]]"
+  text = List.filled_by(1_500, n => "x {n + 1}\ny {n + 1}\n").join("")
+  last = if sum == "0" { "x 0" } else { "y 1499.75\nx 1499.5\nx 1" }
+  report = Script.parse(script).check("sum {sum}\n{text}{last}", max_group_steps: 30_000_000)
+  expect report.passed()
+}
+
 test "a formula can be forbidden" {
   script = "check: limit [[a:amount]]\nnot: [[a*2]]"
   expect outcome(script, "limit 100\n1,200 and 200.5 and -$200") == "ok"

@@ -92,3 +92,20 @@ test "so do formulas in a section, with names from the top and from its label" (
       == (source, text, model.judge(rules, text, above.size, text.size, inherited))
   }
 }
+
+// A check's matches are only filed by value if another has more than 32.
+test "so do formulas in a group whose checks have many matches" {
+  var rng = random.new(each(1, 2, 3, 4)), text = ""
+  for _ in 0..34 { text.add("x {rng.below(12) - 2} y {rng.below(12) - 2} ") }
+  text = "z {rng.below(40)} {text}z {rng.below(4)}"
+
+  words = each("a + n", "a * n", "a * a - n", "a * n + n", "n * n", "a * 0.5 * n").split(' ')
+  formula: Part = :formula(words.map(word => Text(word)))
+  rules: List<Rule> = [
+    Rule { line: 1, kind: :unordered, parts: [:text("x"), :space, :capture("a")] },
+    Rule { line: 2, kind: :unordered, parts: [:text("y"), :space, :capture("n")] },
+    Rule { line: 3, kind: :unordered, parts: [:text("z"), :space, formula] },
+  ]
+
+  _ = compare(rules, text)
+}
