@@ -49,6 +49,9 @@ fn signs_of(text: [u8]) -> Signs {
 pub fn end_from(text: [u8], start: Size) -> Size? {
   require start <= text.size
 
+  // A search tries nearly every byte of the text, so most have to be ruled out quickly.
+  if text.get(start) is not some('0'..='9' | '.' | '-' | '$' | 0xc2 | 0xe2) { return none }
+
   body = start + signs_of(text[start..]).size
   if not begins_number(text, body) { return none }
 

@@ -34,9 +34,13 @@ pub fn Number.whole(take units: Integer) -> Number { Number { units, places: 0 }
 pub fn Number.from_int(n: Int) -> Number { Number.whole(Integer.from_int(n)) }
 
 pub fn Number.new(take units: Integer, places: Size) -> Number {
+  if places == 0 or units.to_int() is some(small) and small % 10 != 0 {
+    return Number { units, places }
+  }
+
   // Dropping one zero at a time would take quadratic time on a long number.
   var kept = units, kept_places = places, stride = places
-  while stride > 0 and not kept.magnitude.is_odd() {
+  while stride > 0 {
     division = kept.div_rem_floor(power_of_ten(stride)) else panic("a power of ten isn't zero")
     if division.remainder.is_zero() {
       kept = division.quotient
@@ -50,15 +54,30 @@ pub fn Number.new(take units: Integer, places: Size) -> Number {
   Number { units: kept, places: kept_places }
 }
 
-fn power_of_ten(exponent: Size) -> Integer { Integer.from_int(10).pow(exponent) }
+fn power_of_ten(exponent: Size) -> Integer {
+  if exponent <= 18 {
+    Integer.from_int(10.pow(exponent))
+  } else {
+    Integer.from_int(10).pow(exponent)
+  }
+}
 
 pub fn Number.neg(self) -> Number { Number { units: @units.neg(), places: @places } }
 
 pub fn Number.add(self, other: Number) -> Number {
-  if @places == other.places { return Number.new(@units.add(other.units), @places) }
+  if other.units.is_zero() { return self }
+  if @units.is_zero() { return other }
 
   places = max(@places, other.places)
-  Number.new(@units_at(places).add(other.units_at(places)), places)
+  units = if @places == other.places {
+    @units.add(other.units)
+  } else if @places < other.places {
+    @units_at(places).add(other.units)
+  } else {
+    @units.add(other.units_at(places))
+  }
+
+  Number.new(units, places)
 }
 
 fn Number.units_at(self, places: Size) -> Integer { @units.mul(power_of_ten(places - @places)) }

@@ -34,6 +34,33 @@ fn table_of(rows: Size) -> Text {
   List.filled_by(rows, row => List.filled_by(24, n => "{24 * row + n}").join(" ") + "\n").join("")
 }
 
+fn dollars(cents: Int) -> Text { "${(cents / 100).with_commas()}.{(cents % 100).zero_pad(2)}" }
+
+// Only the last of these invoices adds up.
+fn invoices(count: Size) -> Text {
+  var text = ""
+  for n in 1..=count {
+    (net, tax) = (100_000 + 7 * n, n)
+    text.add(
+      "Net {dollars(net)}\nTax {dollars(tax)}\nTotal {dollars(net + tax + Int(n < count))}\n"
+    )
+  }
+
+  text
+}
+
+fn run_amounts() {
+  text = invoices(333_334)
+  first = "check: Net [[net:amount]]\nnext: Tax [[tax:amount]]"
+  run("a missing amount", "check: [[_:amount]] EUR", text, :not_found)
+  run("a total that's found late", "{first}\ncheck: Total [[tax*2766672]]", text, none)
+  run("a ban on a formula", "{first}\nnot: [[net*tax-0.50]]", text, none)
+  run("a run that adds up late", "{first}\nnext: Total [[net+tax]]", text, none)
+
+  items = "unordered: Net [[net:amount]]\nunordered: Tax [[tax:amount]]"
+  run("a group that's too hard", "{items}\nunordered: Total [[net+tax+0.001]]", text, :gave_up)
+}
+
 fn run(case: Str, script: Str, text: Str, problem: Problem?, limit: Duration? = none) {
   start = Clock.monotonic()
   report = Script.parse(script).check(text)
@@ -78,4 +105,5 @@ fn main() {
     none,
     limit: 1s,
   )
+  run_amounts()
 }
