@@ -1,6 +1,10 @@
 // Sums and products of captured numbers, as in [[qty*price-0.50]].
+part formula_proof
+
+import ./fraction { Fraction, equals_in_turn, products_of_equals, sums_of_equals }
 import ./names { Binding, Slot, Values, look_up }
-import ./number { Fraction, Number }
+import ./number { Number }
+import ./token { Value }
 
 // It's the sum of its terms.
 pub data Formula { terms: List<Term> }
@@ -10,17 +14,88 @@ pub data Term { coefficient: Number, slots: List<Slot> = [] }
 
 pub fn Formula.slots(self) -> List<Slot> { @terms.flat_map(term => term.slots) }
 
+pub spec fn Formula.is_below(self, end: Int) -> Bool {
+  every term in @terms {
+    every slot in term.slots { slot < end }
+  }
+}
+
+pub spec fn Formula.mentions(self, slot: Slot) -> Bool {
+  any term in @terms { term.slots.has(slot) }
+}
+
 // Returns none unless each of its names is bound or known.
 pub fn Formula.value_in(self, bindings: [Binding], known: Values) -> Number? {
+  claim if result is none {
+    any slot: Slot { @mentions(slot) and look_up(slot, bindings, known) is none }
+  }
+
+  // It's the exact value, and no other number is.
+  claim every values: Values {
+    if result is some(value)
+        and every term in @terms { agrees_on(term.slots, values, bindings, known) } {
+      every number: Number { @comes_to(number, values) == (number == value) }
+    }
+  } by {
+    if result is some(value) { is_only_value(self, value, values) }
+  }
+
   var sum = Number.from_int(0)
-  for term in @terms { sum = sum.add(try term.value_in(bindings, known)) }
+  for index, term in @terms {
+    invariant every values: Values {
+      if every done in @terms[..index] { agrees_on(done.slots, values, bindings, known) } {
+        is_exactly(sum, sum_of(@terms[..index], values))
+      }
+    }
+
+    product = try term.value_in(bindings, known)
+    next = sum.add(product)
+    prove every values: Values {
+      if is_exactly(sum, sum_of(@terms[..index], values))
+          and is_exactly(product, product_of(term.coefficient, term.slots, values)) {
+        is_exactly(next, sum_of(@terms[..index + 1], values))
+      }
+    } by {
+      add_a_term(@terms[..index + 1], values, sum, product, next)
+    }
+
+    sum = next
+  }
+
   sum
 }
 
 fn Term.value_in(self, bindings: [Binding], known: Values) -> Number? {
+  claim if result is none {
+    any slot in @slots { look_up(slot, bindings, known) is none }
+  }
+
+  claim every values: Values {
+    if result is some(value) and agrees_on(@slots, values, bindings, known) {
+      is_exactly(value, product_of(@coefficient, @slots, values))
+    }
+  }
+
   var product = copy @coefficient
-  for slot in @slots {
-    product = product.mul((try look_up(slot, bindings, known)).as_number())
+  for index, slot in @slots {
+    invariant every values: Values {
+      if agrees_on(@slots[..index], values, bindings, known) {
+        is_exactly(product, product_of(@coefficient, @slots[..index], values))
+      }
+    }
+
+    factor = (try look_up(slot, bindings, known)).as_number()
+    next = product.mul(factor)
+    prove every values: Values {
+      if is_exactly(product, product_of(@coefficient, @slots[..index], values))
+          and values.get(slot) == Value.number(factor) {
+        is_exactly(next, product_of(@coefficient, @slots[..index + 1], values))
+      }
+    } by {
+      add_a_factor(@coefficient, @slots[..index + 1], values, product, factor, next)
+    }
+
+    product = next
   }
 
   product
@@ -54,7 +129,13 @@ pub fn Formula.offset(self) -> Number? {
 
 // Each of its names stands for a number, and its exact value is this one.
 pub spec fn Formula.comes_to(self, number: Number, values: Values) -> Bool {
-  sum_of(@terms, values) is some(sum) and number.fraction().equals(sum)
+  is_exactly(number, sum_of(@terms, values))
+}
+
+spec fn is_exactly(number: Number, exact: Fraction?) -> Bool {
+  opaque
+
+  exact is some(fraction) and number.fraction().equals(fraction)
 }
 
 spec fn sum_of(terms: [Term], values: Values) -> Fraction? {

@@ -1,11 +1,11 @@
 // Decides whether a stretch of text meets a section's checks.
 import ./fitting { Budget, none_overlap }
 import ./group
-import ./meaning { occurs_in }
+import ./meaning { balances, occurs_in }
 import ./names { Values }
 import ./reuse {
-  are_met, are_updated, bind_own_names, capture_apart, leaves_room, remember, remember_all,
-  stay_met,
+  are_met, are_updated, bind_own_names, capture_apart, confirm_formulas, confirm_names, leaves_room,
+  remember, remember_all, stay_met,
 }
 import ./run
 import ./script { Check, Section }
@@ -343,6 +343,7 @@ fn place_group(
   }
 
   remember_all(matches, edit values)
+  confirm_formulas(checks[..matches.size], values)
   left_out = checks.get(matches.size) else return matches
   found_at = first_match(left_out.pattern, text, region, values)?.start
   problem: Problem = if found_at is none { :not_found } else { :already_claimed }
@@ -381,6 +382,7 @@ fn place_run(
     fault.region == region and not occurs_in(fault.check.pattern, text, region, values)
   }
 
+  confirm_names(checks[0].pattern, values)
   known = copy values
   is_anchored = checks[0].keyword == :next
   starts = if is_anchored { line_below(text, region) } else { region }
@@ -411,6 +413,7 @@ fn place_run(
       if other.size == checks.size {
         values = known
         remember_all(other, edit values)
+        confirm_formulas(checks, values)
         proof if leaves_room(old values, checks) {
           go_together_and_are_met(other, checks, text, old values, values)
         }
@@ -462,6 +465,7 @@ proof fn go_together_and_are_met(
 ) {
   require group.go_together(matches, checks, text, before), leaves_room(before, checks)
   require reuse.are_remembered(matches, before, after)
+  require every check in checks { balances(after, before, check.pattern) }
 
   claim are_met(matches, checks, text, after) and are_updated(before, after, checks)
 }
@@ -494,6 +498,7 @@ fn place_adjacent(checks: [Check], text: [u8], region: Span, edit values: Values
       and rest.start == (matches.last()?.end else region.start)
     invariant are_met(matches, checks, text, values) and are_updated(old values, values, checks)
 
+    confirm_names(check.pattern, values)
     found = first_match(check.pattern, text, line_below(text, rest), values) else break
     spec before = values
     remember(found, edit values)

@@ -1,9 +1,9 @@
 // What it means for a pattern to match. Only claims use this, and the search is proved against it.
 import ./amount
-import ./names { Values }
+import ./names { Slot, Values }
 import ./pattern { Pattern, Piece, Role }
 import ./span { Span }
-import ./token { Kind, Value, is_inside_word, is_word_byte_at }
+import ./token { Kind, Value, ends_in_word, is_inside_word, is_word_byte_at }
 
 // The pattern matches just this stretch of the text, if each name stands for its entry in `values`.
 pub spec fn matches_at(pattern: Pattern, text: [u8], start: Int, end: Int, values: Values) -> Bool {
@@ -113,9 +113,18 @@ pub spec fn value_of(kind: Kind, token: [u8]) -> Value? {
 
 // `values` has what's known about each name that the pattern takes from earlier checks.
 pub spec fn respects(values: Values, known: Values, pattern: Pattern) -> Bool {
-  every piece in pattern.pieces {
-    if piece.slot() is some(slot) and known.has(slot) and not pattern.captures(slot) {
+  every slot: Slot {
+    if pattern.mentions(slot) and known.has(slot) and not pattern.captures(slot) {
       values.get(slot) == known.get(slot)
+    }
+  }
+}
+
+// Each formula that a search can't work out from what's known comes to the number that it matched.
+pub spec fn balances(values: Values, known: Values, pattern: Pattern) -> Bool {
+  every piece in pattern.pieces {
+    if piece is :token(_, :formula(slot, formula, _)) and pattern.is_open(formula, known) {
+      values.get(slot) is some(:number(number)) and formula.comes_to(number, values)
     }
   }
 }
@@ -152,6 +161,62 @@ pub proof fn a_reused_word_is_exact(
   claim if pieces[index] is :token(_, _) {
     (is_spelled_out(pieces, index - 1) or not is_word_byte_at(text, start - 1))
       and (is_spelled_out(pieces, index + 1) or not is_word_byte_at(text, end))
+  }
+}
+
+// An amount has all of its digits, whatever the pattern spells out beside it.
+pub proof fn an_amount_is_never_part_of_a_number(
+  pieces: [Piece],
+  index: Size,
+  text: [u8],
+  start: Size,
+  end: Size,
+  values: Values,
+) {
+  require piece_matches(pieces, index, text, start, end, values)
+  require pieces[index] is :token(:amount, _)
+
+  claim is_digit_at(text, end - 1) and not is_digit_at(text, end)
+  claim not (text.get(end) is some(',' | '.') and is_digit_at(text, end + 1))
+  claim if text[start] is '0'..='9' | '.' { not is_digit_at(text, start - 1) }
+  claim if is_digit_at(text, start) and text.get(start - 1) is some(',' | '.') {
+    not is_digit_at(text, start - 2)
+  }
+
+  // Nor is it the 05 of .05.
+  claim if is_digit_at(text, start) and text.get(start - 1) == '.' {
+    text.get(start - 2) is not none | some(' ' | '\t' | '\n' | '-' | '$' | '(')
+  }
+}
+
+spec fn is_digit_at(text: [u8], at: Int) -> Bool { text.get(at) is some('0'..='9') }
+
+// If an amount begins after its minus, the pattern spells out all the text from that minus on.
+pub proof fn an_amount_keeps_its_minus(
+  pieces: [Piece],
+  index: Size,
+  text: [u8],
+  minus_at: Size,
+  minus: [u8],
+  currency: [u8],
+  start: Size,
+  end: Size,
+  values: Values,
+) {
+  require piece_matches(pieces, index, text, start, end, values)
+  require pieces[index] is :token(:amount, _)
+  require minus == "-" or minus == "−"
+  require currency == "" or currency == "$" or currency == "€" or currency == "£" or currency == "¥"
+
+  // The minus isn't a dash, and has the number after it, or a currency sign and then the number.
+  spec body = minus_at + minus.size + currency.size
+
+  require appears_at(text, minus, minus_at) and appears_at(text, currency, minus_at + minus.size)
+  require text.get(body) is some('0'..='9' | '.') and not ends_in_word(text[..minus_at])
+
+  claim if start == minus_at + minus.size or start == body {
+    is_spelled_out(pieces, index - 1)
+      and if pieces[index - 1] is :literal(spelled) { start - spelled.size < minus_at + minus.size }
   }
 }
 

@@ -1,25 +1,12 @@
 // Exact decimal numbers of any size.
 import big { Integer }
 
+import ./fraction { Fraction, equals_in_turn, sums_of_equals }
+
 // It stands for `units` divided by ten to the power `places`. It has no needless zeros, so `==`
 // compares values.
 pub type Number { pub readonly units: Integer, pub readonly places: Size }
   claim @places == 0 or @units.value() % 10 != 0
-
-// What claims take a number to mean.
-pub spec data Fraction { top: Int, bottom: Int } where bottom > 0
-
-pub spec fn Fraction.equals(self, other: Fraction) -> Bool {
-  @top * other.bottom == other.top * @bottom
-}
-
-pub spec fn Fraction.plus(self, other: Fraction) -> Fraction {
-  Fraction { top: @top * other.bottom + other.top * @bottom, bottom: @bottom * other.bottom }
-}
-
-pub spec fn Fraction.times(self, other: Fraction) -> Fraction {
-  Fraction { top: @top * other.top, bottom: @bottom * other.bottom }
-}
 
 pub spec fn Number.fraction(self) -> Fraction {
   Fraction { top: @units.value(), bottom: 10.power(@places) }
@@ -27,6 +14,23 @@ pub spec fn Number.fraction(self) -> Fraction {
 
 pub proof fn Number.equals_by_value(self, other: Number) {
   claim (self == other) == @fraction().equals(other.fraction())
+
+  @units.equals_by_value(other.units)
+  differs_if_longer(self, other)
+  differs_if_longer(other, self)
+}
+
+proof fn differs_if_longer(short: Number, long: Number) {
+  claim if short.places < long.places { not short.fraction().equals(long.fraction()) }
+
+  if short.places < long.places {
+    spec extra = 10.power(long.places - short.places - 1)
+    power_of_sum(10, long.places - short.places - 1, short.places + 1)
+    prove 10.power(long.places) == 10 * extra * 10.power(short.places)
+    prove long.units.value() != 10 * (short.units.value() * extra)
+    prove long.units.value() * 10.power(short.places)
+      != 10 * (short.units.value() * extra) * 10.power(short.places)
+  }
 }
 
 pub fn Number.whole(take units: Integer) -> Number { Number { units, places: 0 } }
@@ -34,6 +38,8 @@ pub fn Number.whole(take units: Integer) -> Number { Number { units, places: 0 }
 pub fn Number.from_int(n: Int) -> Number { Number.whole(Integer.from_int(n)) }
 
 pub fn Number.new(take units: Integer, places: Size) -> Number {
+  claim result.fraction().equals(Fraction { top: (old units).value(), bottom: 10.power(places) })
+
   if places == 0 or units.to_int() is some(small) and small % 10 != 0 {
     return Number { units, places }
   }
@@ -41,8 +47,14 @@ pub fn Number.new(take units: Integer, places: Size) -> Number {
   // Dropping one zero at a time would take quadratic time on a long number.
   var kept = units, kept_places = places, stride = places
   while stride > 0 {
+    invariant stride <= kept_places <= places
+    invariant kept.value() * 10.power(places - kept_places) == (old units).value()
+    invariant stride > 0 or kept_places == 0 or kept.value() % 10 != 0
+
     division = kept.div_rem_floor(power_of_ten(stride)) else panic("a power of ten isn't zero")
     if division.remainder.is_zero() {
+      proof power_of_sum(10, places - kept_places, stride)
+      prove kept.value() == division.quotient.value() * 10.power(stride)
       kept = division.quotient
       kept_places -= stride
       stride = min(stride, kept_places)
@@ -51,10 +63,13 @@ pub fn Number.new(take units: Integer, places: Size) -> Number {
     }
   }
 
+  proof power_of_sum(10, places - kept_places, kept_places)
   Number { units: kept, places: kept_places }
 }
 
 fn power_of_ten(exponent: Size) -> Integer {
+  claim result.value() == 10.power(exponent) by { powers_agree(exponent) }
+
   if exponent <= 18 {
     Integer.from_int(10.pow(exponent))
   } else {
@@ -62,9 +77,23 @@ fn power_of_ten(exponent: Size) -> Integer {
   }
 }
 
-pub fn Number.neg(self) -> Number { Number { units: @units.neg(), places: @places } }
+proof fn powers_agree(exponent: Int) {
+  decreases exponent
+
+  claim big.power(10, exponent) == 10.power(exponent)
+
+  if exponent > 0 { powers_agree(exponent - 1) }
+}
+
+pub fn Number.neg(self) -> Number {
+  claim result.units.value() == -@units.value() and result.places == @places
+
+  Number { units: @units.neg(), places: @places }
+}
 
 pub fn Number.add(self, other: Number) -> Number {
+  claim result.fraction().equals(@fraction().plus(other.fraction()))
+
   if other.units.is_zero() { return self }
   if @units.is_zero() { return other }
 
@@ -77,12 +106,49 @@ pub fn Number.add(self, other: Number) -> Number {
     @units.add(other.units_at(places))
   }
 
-  Number.new(units, places)
+  spec (one, mine, theirs) = (
+    10.power(places),
+    @units.value() * 10.power(places - @places),
+    other.units.value() * 10.power(places - other.places),
+  )
+  spec total = Fraction { top: units.value(), bottom: one }
+  prove units.value() == mine + theirs
+  sum = Number.new(units, places)
+  proof {
+    power_of_sum(10, places - @places, @places)
+    power_of_sum(10, places - other.places, other.places)
+    spec a = Fraction { top: mine, bottom: one }
+    spec b = Fraction { top: theirs, bottom: one }
+    sums_of_equals(a, @fraction(), b, other.fraction())
+    equals_in_turn(total, a.plus(b), @fraction().plus(other.fraction()))
+    equals_in_turn(sum.fraction(), total, @fraction().plus(other.fraction()))
+  }
+
+  sum
 }
 
 fn Number.units_at(self, places: Size) -> Integer { @units.mul(power_of_ten(places - @places)) }
 
+pub fn Number.sub(self, other: Number) -> Number {
+  claim every rest: Number {
+    (result == rest) == @fraction().equals(rest.fraction().plus(other.fraction()))
+  } by {
+    spec exact =
+      @fraction().plus(Fraction { top: -other.units.value(), bottom: 10.power(other.places) })
+    result.equals_by_value(rest)
+    prove exact.equals(rest.fraction())
+      == @fraction().equals(rest.fraction().plus(other.fraction()))
+    if result == rest { equals_in_turn(exact, result.fraction(), rest.fraction()) }
+    if exact.equals(rest.fraction()) { equals_in_turn(result.fraction(), exact, rest.fraction()) }
+  }
+
+  @add(other.neg())
+}
+
 pub fn Number.mul(self, other: Number) -> Number {
+  claim result.fraction().equals(@fraction().times(other.fraction()))
+
+  proof power_of_sum(10, @places, other.places)
   Number.new(@units.mul(other.units), @places + other.places)
 }
 

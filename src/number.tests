@@ -13,7 +13,7 @@ test "a number is spelled without needless zeros, and with a digit before its do
 }
 
 test "a sum is exact" (a: i32, a_places: Places, b: i32, b_places: Places) {
-  expect number(a, a_places).add(number(b, b_places).neg())
+  expect number(a, a_places).sub(number(b, b_places))
     == number(Int(a) * 10.pow(b_places) - Int(b) * 10.pow(a_places), a_places + b_places)
 }
 

@@ -43,20 +43,24 @@ pub type Pattern {
   // The slots that it captures or reuses, once for each time that it does.
   pub readonly slots: List<Slot>,
 }
-  claim @slots == @pieces.flat_map(piece => piece.slots())
+  claim @slots == @pieces.flat_map(piece => piece.slot_list())
   claim captures_come_first(@pieces)
 
 // No slot is captured twice, or reused before it's captured.
 spec fn captures_come_first(pieces: [Piece]) -> Bool {
   every j, piece in pieces {
-    if piece is :token(_, :capture(slot)) {
-      every i in 0..j { pieces[i].slot() != slot }
-    }
+    (if piece is :token(_, :capture(slot) | :formula(slot, ..)) {
+      every i in 0..j { not pieces[i].mentions(slot) }
+    }) and if piece is :token(_, :formula(slot, formula, _)) { not formula.mentions(slot) }
   }
 }
 
 pub spec fn Pattern.mentions(self, slot: Slot) -> Bool {
-  any piece in @pieces { piece.slot() == slot }
+  any piece in @pieces { piece.mentions(slot) }
+}
+
+pub spec fn Piece.mentions(self, slot: Slot) -> Bool {
+  @slot() == slot or self is :token(_, :formula(_, formula, _)) and formula.mentions(slot)
 }
 
 pub spec fn Pattern.captures(self, slot: Slot) -> Bool {
@@ -69,7 +73,8 @@ pub spec fn Piece.captures(self, slot: Slot) -> Bool {
 
 // It mentions only slots below `end`, and captures none below `first_new`.
 pub spec fn Piece.keeps_to(self, first_new: Int, end: Int) -> Bool {
-  if @slot() is some(slot) { slot < end and (first_new <= slot or not @captures(slot)) }
+  (if @slot() is some(slot) { slot < end and (first_new <= slot or not @captures(slot)) })
+    and if self is :token(_, :formula(own, formula, _)) { formula.is_below(own) }
 }
 
 pub spec fn Pattern.keeps_to(self, first_new: Int, end: Int) -> Bool {
@@ -78,7 +83,7 @@ pub spec fn Pattern.keeps_to(self, first_new: Int, end: Int) -> Bool {
 
 pub spec fn Pattern.has_twice(self, slot: Slot) -> Bool {
   any j, piece in @pieces {
-    piece.slot() == slot and any i in 0..j { @pieces[i].slot() == slot }
+    piece.mentions(slot) and any i in 0..j { @pieces[i].mentions(slot) }
   }
 }
 
@@ -87,16 +92,27 @@ pub fn Pattern.repeats(self, slot: Slot) -> Bool {
 
   prove every j, piece in @pieces {
     every i in 0..j {
-      if piece.slot() == slot and @pieces[i].slot() == slot {
+      if piece.mentions(slot) and @pieces[i].mentions(slot) {
         @slots.count(other => other == slot) > 1
       }
     }
   } by {
     prove @slots
-      == @pieces[..j].filter_map(each => each.slot()) + @pieces[j..].filter_map(each => each.slot())
+      == @pieces[..j].flat_map(each => each.slot_list())
+        + @pieces[j..].flat_map(each => each.slot_list())
+    has_mentioned_slot(@pieces[j..], 0, slot)
+    has_mentioned_slot(@pieces[..j], i, slot)
   }
 
   @slots.count(other => other == slot) > 1
+}
+
+proof fn has_mentioned_slot(pieces: [Piece], index: Size, slot: Slot) {
+  require index < pieces.size
+
+  claim if pieces[index].mentions(slot) {
+    pieces.flat_map(each => each.slot_list()).count(other => other == slot) > 0
+  }
 }
 
 pub fn Pattern.repeats_a_slot(self) -> Bool { @slots.any(slot => @repeats(slot)) }
@@ -109,18 +125,38 @@ pub fn Piece.slot(self) -> Slot? {
   }
 }
 
+spec fn Piece.slot_list(self) -> [Slot] {
+  claim every slot: Slot { result.has(slot) == @mentions(slot) }
+
+  if self is :token(_, :formula(slot, formula, _)) {
+    return formula.terms.flat_map(term => term.slots) + [slot]
+  }
+
+  if @slot() is some(slot) { [slot] } else { [] }
+}
+
 fn Piece.slots(self) -> List<Slot> {
+  claim result == @slot_list()
+
   if self is :token(_, :formula(slot, formula, _)) { return formula.slots() + [slot] }
   if @slot() is some(slot) { [slot] } else { [] }
 }
 
-// Whether a search for the pattern may have no value for one of the formula's names.
+// A search for the pattern may have no value for one of the formula's names.
+pub spec fn Pattern.is_open(self, formula: Formula, known: Values) -> Bool {
+  any slot: Slot {
+    formula.mentions(slot) and not known.has(slot) and not @captures(slot)
+  }
+}
+
 pub fn Pattern.leaves_open(self, formula: Formula, known: Values) -> Bool {
+  claim result == @is_open(formula, known)
+
   formula.terms.any(term => term.slots.any(slot => not known.has(slot) and not @has_capture(slot)))
 }
 
 fn Pattern.has_capture(self, slot: Slot) -> Bool {
-  @pieces.any(piece => piece is :token(_, :capture(own)) and own == slot)
+  @pieces.any(piece => piece is :token(_, :capture(own) | :formula(own, ..)) and own == slot)
 }
 
 pub data BadPattern { reason: Text }
@@ -312,6 +348,8 @@ fn parse_reuse(body: Str, line: Int, edit scope: Scope) -> Piece fails BadPatter
 }
 
 fn parse_formula(body: Str, scope: Scope) -> Formula fails BadPattern {
+  claim if succeeds and scope.is_sound() { result.is_below(scope.names.size) }
+
   var terms = List<Term>(), input = scan.new(body), operator: Char? = '+'
   while operator is some(mark) {
     if mark != '*' {

@@ -1,8 +1,9 @@
 // How names get their values, and why a match stays true as later checks capture more.
 import ./fitting { all_agree }
-import ./meaning { matches_at, rest_matches }
+import ./formula { keeps_its_value }
+import ./meaning { balances, matches_at, rest_matches }
 import ./names { Slot, Values }
-import ./pattern { Piece }
+import ./pattern { Pattern, Piece }
 import ./script { Check }
 import ./search { Match, agree, has_bindings }
 
@@ -21,6 +22,35 @@ pub fn remember_all(matches: [Match], edit values: Values) {
   for found in matches { remember(found, edit values) }
 }
 
+// A check that's placed by itself comes after all of those that capture its formulas' names.
+pub fn confirm_names(pattern: Pattern, known: Values) {
+  claim every piece in pattern.pieces {
+    if piece is :token(_, :formula(_, formula, _)) { not pattern.is_open(formula, known) }
+  }
+
+  for piece in pattern.pieces {
+    if piece is :token(_, :formula(_, formula, _)) and pattern.leaves_open(formula, known) {
+      panic("a formula's names are captured before it's sought")
+    }
+  }
+}
+
+// The fitting isn't proved to solve its equations, so its answer is checked.
+pub fn confirm_formulas(checks: [Check], values: Values) {
+  claim every check in checks {
+    every known: Values { balances(values, known, check.pattern) }
+  }
+
+  for check in checks {
+    for piece in check.pattern.pieces {
+      if piece is :token(_, :formula(slot, formula, _)) {
+        value = formula.value_in([], values) else panic("a formula's names have been captured")
+        if values[slot].as_number() != value { panic("a formula comes to what it matched") }
+      }
+    }
+  }
+}
+
 pub spec fn are_remembered(matches: [Match], before: Values, after: Values) -> Bool {
   (if all_agree(matches) and every found in matches { agree(found.bindings, found.bindings) } {
     every found in matches { has_bindings(after, found.bindings) }
@@ -35,7 +65,7 @@ pub spec fn are_remembered(matches: [Match], before: Values, after: Values) -> B
 }
 
 // Each check's pattern matches its text with this one set of values. So every reuse of a name is
-// of the value that was captured for it, plus its offset.
+// of the value that was captured for it, plus its offset, and every formula is exact.
 pub spec fn are_met(matches: [Match], checks: [Check], text: [u8], values: Values) -> Bool {
   matches.size <= checks.size
     and every i, found in matches { is_met(found, checks[i], text, values) }
@@ -111,7 +141,9 @@ proof fn still_matches(
   after: Values,
 ) {
   require every piece in pieces {
-    if piece.slot() is some(slot) and before.has(slot) { after.get(slot) == before.get(slot) }
+    every slot: Slot {
+      if piece.mentions(slot) and before.has(slot) { after.get(slot) == before.get(slot) }
+    }
   }
 
   decreases pieces.size - index
@@ -121,6 +153,10 @@ proof fn still_matches(
   }
 
   if 0 <= index < pieces.size {
+    if pieces[index] is :token(_, :formula(_, formula, _)) {
+      keeps_its_value(formula, before, after)
+    }
+
     prove every cut in start..=end {
       if rest_matches(pieces, index + 1, text, cut, end, before) {
         rest_matches(pieces, index + 1, text, cut, end, after)

@@ -2,11 +2,13 @@
 part search_proof
 
 import ./amount
+import ./formula { Formula, agrees_on }
 import ./meaning {
-  is_token, matches_at, occurs_at, occurs_in, piece_matches, plays, respects, rest_matches,
-  value_of,
+  balances, is_token, matches_at, occurs_at, occurs_in, piece_matches, plays, respects,
+  rest_matches, value_of,
 }
 import ./names { Binding, Slot, Values, look_up }
+import ./number { Number }
 import ./pattern { Pattern, Piece, Role, blank }
 import ./span { Span }
 import ./token { Kind, is_inside_word }
@@ -44,7 +46,8 @@ pub spec fn Match.binds_for(self, pattern: Pattern) -> Bool {
 }
 
 // The pattern does match here, if its names have the values that were bound or already known. A
-// name that was known is only bound by capturing it.
+// name that was known is only bound by capturing it. A formula with a name that's neither known nor
+// captured here is left to the caller.
 pub spec fn Match.is_of(self, pattern: Pattern, text: [u8], known: Values) -> Bool {
   agree(@bindings, @bindings)
     and @binds_for(pattern)
@@ -52,7 +55,9 @@ pub spec fn Match.is_of(self, pattern: Pattern, text: [u8], known: Values) -> Bo
       pattern.captures(binding.slot) or not known.has(binding.slot)
     })
     and every values: Values {
-      if respects(values, known, pattern) and has_bindings(values, @bindings) {
+      if respects(values, known, pattern)
+          and has_bindings(values, @bindings)
+          and balances(values, known, pattern) {
         matches_at(pattern, text, @start, @end, values)
       }
     }
@@ -328,32 +333,10 @@ fn Search.bind_and_continue(edit self, index: Size, token: Span, kind: Kind, rol
   }
 
   count = @bindings.size
-  spelling = @text[token.start..token.end]
-  match role {
-    :anything => {}
-    :capture(slot) => @bindings.push(Binding { slot, value: kind.value_of(spelling) })
-    :reuse(slot, offset, _) => {
-      value = kind.value_of(spelling).minus(offset)
-      prove every values: Values {
-        plays(role, kind, spelling, values) == (values.get(slot) == value)
-      }
-
-      match look_up(slot, @bindings, @known) {
-        some(captured) => if value != captured { return false }
-
-        // The capture is in the same group or run, and will have to agree with this.
-        none => @bindings.push(Binding { slot, value })
-      }
-    }
-    :formula(slot, formula, _) => {
-      // If one of its names has no value yet, the group or run will have to make it come to this.
-      value = kind.value_of(spelling)
-      if formula.value_in(@bindings, @known) is some(wanted) and value.as_number() != wanted {
-        return false
-      }
-
-      @bindings.push(Binding { slot, value })
-    }
+  match @effect_of(index, @text[token.start..token.end], kind, role) {
+    :mismatch => return false
+    :nothing => {}
+    :binds(binding) => @bindings.push(binding)
   }
 
   found_before = @found.size
@@ -361,6 +344,110 @@ fn Search.bind_and_continue(edit self, index: Size, token: Span, kind: Kind, rol
   if @bindings.get(count) is some(own) and @depends_on(own.slot, found_before) { @tried.clear() }
   @bindings.truncate(count)
   is_done
+}
+
+type Effect = mismatch | nothing | binds(Binding)
+
+// Says what comes of giving a token this role, after what's been bound.
+fn Search.effect_of(self, index: Size, token: [u8], kind: Kind, role: Role) -> Effect {
+  proved require @has_bound(index) and @pattern.pieces.get(index) == Piece.token(kind, role)
+
+  claim if not is_tied(@pattern, role) { result is not :mismatch }
+  claim if role is :capture(_) | :formula(..) { result is not :nothing }
+  claim if result is :binds(binding) {
+    @pattern.pieces[index].slot() == binding.slot
+      and (@pattern.captures(binding.slot) or not @known.has(binding.slot))
+      and every other in @bindings { other.slot != binding.slot }
+  }
+
+  // It refuses no token that could play the role.
+  claim every values: Values {
+    if respects(values, @known, @pattern)
+        and has_repeated(values, @bindings, @pattern)
+        and plays(role, kind, token, values) {
+      result is not :mismatch
+        and if result is :binds(binding) { values.get(binding.slot) == binding.value }
+    }
+  }
+
+  // A token that it accepts does play the role.
+  claim every values: Values {
+    if respects(values, @known, @pattern)
+        and has_bindings(values, @bindings)
+        and balances(values, @known, @pattern)
+        and (result is :nothing
+          or result is :binds(binding) and values.get(binding.slot) == binding.value) {
+      plays(role, kind, token, values)
+    }
+  }
+
+  match role {
+    :anything => :nothing
+    :capture(slot) => :binds(Binding { slot, value: kind.value_of(token) })
+    :reuse(slot, offset, _) => {
+      value = kind.value_of(token).minus(offset)
+      prove every values: Values {
+        plays(role, kind, token, values) == (values.get(slot) == value)
+      }
+
+      // If it has no value, the capture is in the same group or run, and will have to agree with
+      // this.
+      captured = look_up(slot, @bindings, @known) else return :binds(Binding { slot, value })
+      if value == captured { :nothing } else { :mismatch }
+    }
+    :formula(slot, formula, _) => {
+      value = kind.value_of(token)
+      prove value_of(kind, token) == value
+      if @may_come_to(index, formula, value.as_number()) {
+        :binds(Binding { slot, value })
+      } else {
+        :mismatch
+      }
+    }
+  }
+}
+
+// If one of the formula's names has no value yet, its group or run will have to settle this.
+fn Search.may_come_to(self, index: Size, formula: Formula, number: Number) -> Bool {
+  proved require @has_bound(index)
+    and @pattern.pieces.get(index) is some(:token(_, :formula(_, own, _)))
+    and own == formula
+
+  claim every values: Values {
+    if respects(values, @known, @pattern)
+        and has_repeated(values, @bindings, @pattern)
+        and formula.comes_to(number, values) {
+      result
+    }
+  }
+
+  claim every values: Values {
+    if result
+        and not @pattern.is_open(formula, @known)
+        and respects(values, @known, @pattern)
+        and has_bindings(values, @bindings) {
+      formula.comes_to(number, values)
+    }
+  }
+
+  prove every slot: Slot {
+    if formula.mentions(slot) and @pattern.captures(slot) {
+      any binding in @bindings { binding.slot == slot }
+    }
+  }
+
+  prove every binding in @bindings {
+    if formula.mentions(binding.slot) { @pattern.has_twice(binding.slot) }
+  }
+
+  prove every values: Values {
+    if respects(values, @known, @pattern) and has_repeated(values, @bindings, @pattern) {
+      every term in formula.terms { agrees_on(term.slots, values, @bindings, @known) }
+    }
+  }
+
+  wanted = formula.value_in(@bindings, @known) else return true
+  number == wanted
 }
 
 // Whether what was just tried could find something new if this name had another value. It could if

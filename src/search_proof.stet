@@ -81,6 +81,7 @@ spec fn Search.has_reached(self, index: Int, at: Int) -> Bool {
     every end in at..=@text.size {
       if respects(values, @known, @pattern)
           and has_bindings(values, @bindings)
+          and balances(values, @known, @pattern)
           and rest_matches(@pattern.pieces, index, @text, at, end, values) {
         rest_matches(@pattern.pieces, 0, @text, @start, end, values)
       }
@@ -96,7 +97,7 @@ spec fn Search.has_bound(self, index: Int) -> Bool {
         and (@pattern.captures(binding.slot) or not @known.has(binding.slot))
     })
     and every i in 0..index {
-      if @pattern.pieces[i] is :token(_, :capture(slot)) {
+      if @pattern.pieces[i] is :token(_, :capture(slot) | :formula(slot, ..)) {
         any binding in @bindings { binding.slot == slot }
       }
     }

@@ -22,11 +22,9 @@ pub fn Value.as_number(self) -> read Number {
 
 // Returns the one value that a name can have, if this is what it's reused as with the offset.
 pub fn Value.minus(self, offset: Number) -> Value {
-  claim every captured: Value { (result == captured) == @is_offset_from(captured, offset) } by {
-    if result is :number(number) and captured is :number(other) { number.equals_by_value(other) }
-  }
+  claim every captured: Value { (result == captured) == @is_offset_from(captured, offset) }
 
-  @plus(offset.neg())
+  if self is :number(number) { :number(number.sub(offset)) } else { self }
 }
 
 pub spec fn Value.is_offset_from(self, captured: Value, offset: Number) -> Bool {
