@@ -78,6 +78,7 @@ fn Term.value_in(self, bindings: [Binding], known: Values) -> Number? {
 
   var product = copy @coefficient
   for index, slot in @slots {
+    // The product so far is exact.
     invariant every values: Values {
       if agrees_on(@slots[..index], values, bindings, known) {
         is_exactly(product, product_of(@coefficient, @slots[..index], values))

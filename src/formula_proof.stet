@@ -12,10 +12,7 @@ proof fn is_only_value(formula: Formula, value: Number, values: Values) {
   claim every number: Number {
     if formula.comes_to(value, values) and formula.comes_to(number, values) { number == value }
   } by {
-    if sum_of(formula.terms, values) is some(sum) {
-      equals_in_turn(number.fraction(), sum, value.fraction())
-      number.equals_by_value(value)
-    }
+    if sum_of(formula.terms, values) is some(sum) { number.equals_by_value(value) }
   }
 }
 
@@ -32,7 +29,6 @@ proof fn add_a_term(terms: [Term], values: Values, sum: Number, product: Number,
   if sum_of(terms[..terms.size - 1], values) is some(a)
       and product_of(last.coefficient, last.slots, values) is some(b) {
     sums_of_equals(sum.fraction(), a, product.fraction(), b)
-    equals_in_turn(next.fraction(), sum.fraction().plus(product.fraction()), a.plus(b))
   }
 }
 
@@ -53,11 +49,6 @@ proof fn add_a_factor(
 
   if product_of(coefficient, slots[..slots.size - 1], values) is some(a) {
     products_of_equals(product.fraction(), a, factor.fraction(), factor.fraction())
-    equals_in_turn(
-      next.fraction(),
-      product.fraction().times(factor.fraction()),
-      a.times(factor.fraction()),
-    )
   }
 }
 

@@ -18,26 +18,16 @@ pub proof fn equals_in_turn(a: Fraction, b: Fraction, c: Fraction) {
   require a.equals(b), b.equals(c)
 
   claim a.equals(c)
-
-  prove a.top * c.bottom * b.bottom == c.top * a.bottom * b.bottom
 }
 
 pub proof fn sums_of_equals(a: Fraction, same_a: Fraction, b: Fraction, same_b: Fraction) {
   require a.equals(same_a), b.equals(same_b)
 
   claim a.plus(b).equals(same_a.plus(same_b))
-
-  prove a.top * same_a.bottom * b.bottom * same_b.bottom
-    == same_a.top * a.bottom * b.bottom * same_b.bottom
-  prove b.top * same_b.bottom * a.bottom * same_a.bottom
-    == same_b.top * b.bottom * a.bottom * same_a.bottom
 }
 
 pub proof fn products_of_equals(a: Fraction, same_a: Fraction, b: Fraction, same_b: Fraction) {
   require a.equals(same_a), b.equals(same_b)
 
   claim a.times(b).equals(same_a.times(same_b))
-
-  prove (a.top * same_a.bottom) * (b.top * same_b.bottom)
-    == (same_a.top * a.bottom) * (same_b.top * b.bottom)
 }

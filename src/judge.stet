@@ -496,6 +496,8 @@ fn place_adjacent(checks: [Check], text: [u8], region: Span, edit values: Values
     invariant every found in matches { found.end <= rest.start }
     invariant go_down(matches, text, region.start)
       and rest.start == (matches.last()?.end else region.start)
+
+    // The matches so far stay true as later lines capture more.
     invariant are_met(matches, checks, text, values) and are_updated(old values, values, checks)
 
     confirm_names(check.pattern, values)

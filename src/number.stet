@@ -16,6 +16,8 @@ pub proof fn Number.equals_by_value(self, other: Number) {
   claim (self == other) == @fraction().equals(other.fraction())
 
   @units.equals_by_value(other.units)
+
+  // Whichever has more places ends in a digit that the other lacks.
   differs_if_longer(self, other)
   differs_if_longer(other, self)
 }
@@ -26,10 +28,7 @@ proof fn differs_if_longer(short: Number, long: Number) {
   if short.places < long.places {
     spec extra = 10.power(long.places - short.places - 1)
     power_of_sum(10, long.places - short.places - 1, short.places + 1)
-    prove 10.power(long.places) == 10 * extra * 10.power(short.places)
     prove long.units.value() != 10 * (short.units.value() * extra)
-    prove long.units.value() * 10.power(short.places)
-      != 10 * (short.units.value() * extra) * 10.power(short.places)
   }
 }
 
@@ -47,14 +46,14 @@ pub fn Number.new(take units: Integer, places: Size) -> Number {
   // Dropping one zero at a time would take quadratic time on a long number.
   var kept = units, kept_places = places, stride = places
   while stride > 0 {
-    invariant stride <= kept_places <= places
     invariant kept.value() * 10.power(places - kept_places) == (old units).value()
+
+    // The stride only runs out once there's no zero left to drop.
     invariant stride > 0 or kept_places == 0 or kept.value() % 10 != 0
 
     division = kept.div_rem_floor(power_of_ten(stride)) else panic("a power of ten isn't zero")
     if division.remainder.is_zero() {
       proof power_of_sum(10, places - kept_places, stride)
-      prove kept.value() == division.quotient.value() * 10.power(stride)
       kept = division.quotient
       kept_places -= stride
       stride = min(stride, kept_places)
@@ -119,9 +118,7 @@ pub fn Number.add(self, other: Number) -> Number {
     power_of_sum(10, places - other.places, other.places)
     spec a = Fraction { top: mine, bottom: one }
     spec b = Fraction { top: theirs, bottom: one }
-    sums_of_equals(a, @fraction(), b, other.fraction())
     equals_in_turn(total, a.plus(b), @fraction().plus(other.fraction()))
-    equals_in_turn(sum.fraction(), total, @fraction().plus(other.fraction()))
   }
 
   sum
@@ -138,8 +135,6 @@ pub fn Number.sub(self, other: Number) -> Number {
     result.equals_by_value(rest)
     prove exact.equals(rest.fraction())
       == @fraction().equals(rest.fraction().plus(other.fraction()))
-    if result == rest { equals_in_turn(exact, result.fraction(), rest.fraction()) }
-    if exact.equals(rest.fraction()) { equals_in_turn(result.fraction(), exact, rest.fraction()) }
   }
 
   @add(other.neg())

@@ -97,9 +97,6 @@ pub fn Pattern.repeats(self, slot: Slot) -> Bool {
       }
     }
   } by {
-    prove @slots
-      == @pieces[..j].flat_map(each => each.slot_list())
-        + @pieces[j..].flat_map(each => each.slot_list())
     has_mentioned_slot(@pieces[j..], 0, slot)
     has_mentioned_slot(@pieces[..j], i, slot)
   }

@@ -430,12 +430,6 @@ fn Search.may_come_to(self, index: Size, formula: Formula, number: Number) -> Bo
     }
   }
 
-  prove every slot: Slot {
-    if formula.mentions(slot) and @pattern.captures(slot) {
-      any binding in @bindings { binding.slot == slot }
-    }
-  }
-
   prove every binding in @bindings {
     if formula.mentions(binding.slot) { @pattern.has_twice(binding.slot) }
   }
