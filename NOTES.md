@@ -31,7 +31,7 @@
 - If the checks above the first label fail to capture a name, each section that reuses it fails as `never_captured`.
 - `int` and `hex` are whole numbers, and either may be negative. Only a `-` just before the digits is a sign, and a fraction needs a digit before its dot, so 5 is found in .05, 1e-5, -$5 and −5 with a Unicode minus.
 - A number is reused in the radix that it was captured in, and leading zeros and the case of hex digits don't count. A minus right after a word, as in 3-5, isn't a sign, unless the pattern spells out that word, as in `sp[[n:int]]`. A fraction is a dot between digits. A letter before the dot counts only in a number with `0x`, so 7 is found in file.7 but not in 0xff.7. A letter after it never does, so 0x1 is found in 0x1.f.
-- An amount's first group has one to three digits if it has commas, and its fraction has none. Two marks in a row join nothing, so "1..5" is 1 and 5, and "1,.5" is 1 and 0.5. A dot that begins an amount is part of the number, so `.[[a:amount]]` isn't found in " .05".
+- An amount's first group has one to three digits if it has commas, and its fraction has no commas. Two marks in a row join nothing, so "1..5" is 1 and 5, and "1,.5" is 1 and 0.5. A dot that begins an amount is part of the number, so `.[[a:amount]]` isn't found in " .05".
 - An amount has at most one minus and one currency sign, which are those nearest to its digits. So "--5" and "-$-5" are both -5. A minus after a word is its sign only if the pattern spells out that word, as for `int`.
 - A minus or a currency sign is spelled out only by text that's right beside the placeholder, and not by an earlier check or across a `[[..]]`. A pattern that spells out the minus needn't have the currency sign before it, so `-[[a:amount]]` captures 5 in "$-5".
 - A constant's fraction needs a digit on both sides of its dot, and can't be in hex. So `[[a+.5]]` is refused, and so is `[[n+1.0]]` if `n` is an `int`. A constant has no sign of its own.

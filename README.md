@@ -32,6 +32,8 @@ searched from 1:17 to 5:1:
 captures:
   r = r1 (script line 1)
   at = 16 (script line 1)
+formulas:
+  at+8 = 24
 closest line:
        3 | store r1, [sp+20]
 ```
@@ -41,7 +43,7 @@ closest line:
 | `assert(script, text)` | Stops a test, and prints the report, unless every check is met. It's only for tests. |
 | `verify(script, text)` | Fails with a `Report` unless every check is met, or with a `ScriptError`. |
 | `Script.parse(script)` | Reads a script, or fails with a `ScriptError`. |
-| `script.check(text)` | Returns a `Report`, which has `passed()`, `failures()` and a verdict on each section, with its matches and captures. `"{report}"` is the text above. |
+| `script.check(text)` | Returns a `Report`, which has `passed()`, `failures()` and a verdict on each section, with its matches and captures. A failure has the values of its check's `formulas`. `"{report}"` is the text above. |
 
 demo/main.stet is a whole program, with sections and an unordered group.
 
@@ -73,28 +75,71 @@ A pattern matches a fragment of one line, so `ret 1` is found in `ret 10`, and `
 | `[[name:word]]` | Letters, digits and underscores, which it captures. |
 | `[[name:int]]` | A whole number of any size, such as `-12`, which it captures. |
 | `[[name:hex]]` | A hex number, with or without `0x`, such as `ff` or `-0x14`, which it captures. |
-| `[[_:word]]` | The same for any of the three kinds, without capturing. |
+| `[[name:amount]]` | An amount of any size, such as `-$1,200.50` or `.05`, which it captures. |
+| `[[_:word]]` | The same for any of the four kinds, without capturing. |
 | `[[name]]` | The same word, or a number with the same value. |
 | `[[name+4]]`, `[[name-0x10]]` | The number at that offset. |
+| `[[net+tax]]`, `[[base+i*8]]` | The number that the formula comes to. |
 | `[[..]]` | Any text within the line, and as little as will do. |
 | `[[^]]`, `[[$]]` | The start and the end of the line. A space beside one may also stand for nothing. |
 | `[["text"]]` | Exactly that text, such as `[["[["]]` or an indent. |
 
 A placeholder takes a whole word or number, so `r1` isn't found in `r10`, nor the number `5` in `-5` or `1.5`. To take part of one, spell out what it touches, as in `r[[n:int]]` or `[[name]]_exit`.
 
-After a number's placeholder, a dot that ends the pattern or comes just before `[[..]]` is a full stop, and can't have a digit from 0 to 9 after it. So `Paid [[n:int]].` isn't found in "Paid 12.50". To match a fraction, spell out what follows the dot, as in `[[a:int]].[[b:int]]` or `[[n]].50`.
+After an `int` or a `hex`, a dot that ends the pattern or comes just before `[[..]]` is a full stop, and can't have a digit from 0 to 9 after it. So `Paid [[n:int]].` isn't found in "Paid 12.50". To match a fraction, spell out what follows the dot, as in `[[a:int]].[[b:int]]` or `[[n]].50`.
 
-**A comma ends a number,** even between thousands. So `subtotal [[n:int]]` and then `total [[n]]` pass on "subtotal 1,200" and "total 1,999". Spell out what follows the number, as in `[[n]][[$]]` or `[[n]],[[m]]`.
+**A comma ends an `int`,** even between thousands. So `subtotal [[n:int]]` and then `total [[n]]` pass on "subtotal 1,200" and "total 1,999". Use an `amount`, or spell out what follows the number, as in `[[n]][[$]]` or `[[n]],[[m]]`.
+
+## Amounts and formulas
+```stet
+const invoice = `
+  check: [[qty:int]] x [[price:amount]] = [[qty*price]]
+  check: Net [[net:amount]]
+  next: Tax [[tax:amount]]
+  next: Total [[net+tax]]
+  `
+
+test "the invoice adds up" {
+  text = "Chairs 3 x $411.50 = $1,234.50\nNet $1,234.50\nTax $98.76\nTotal $1,333.26\n"
+  textcheck.assert(invoice, text)
+}
+```
+
+If the total is a cent too high, the report ends with:
+
+```
+captures:
+  qty = 3 (script line 1)
+  price = 411.5 (script line 1)
+  net = 1234.5 (script line 2)
+  tax = 98.76 (script line 3)
+formulas:
+  net+tax = 1333.26
+closest line:
+       4 | Total $1,333.27
+```
+
+**An amount** has digits, either plain or with commas between groups of three, and may have a dot and more digits. It may begin at the dot, unless a word or another dot comes just before that. It may have one of `$ € £ ¥` in front, and a minus (`-` or `−`) on either side of that sign or just before the number. A minus right after a word is a dash. Amounts are compared by exact value, so commas, needless zeros and the currency sign don't count.
+
+All the digits that single commas or dots join are one number, and the placeholder takes all of it or none, whatever the pattern spells out. So there's no amount in 1,23 or 1.2.3, and a pattern such as `[[a]].50` is refused. A pattern may spell out the currency sign or the minus, which then isn't part of the value, but a minus is never passed over. In "-$5", `[[a:amount]]` captures -5, `-$[[a:amount]]` captures 5, and `$[[a:amount]]` isn't found.
+
+**A formula** begins with a name, and joins captured numbers and constants with `+`, `-` and `*`. Multiplying comes first, and there are no brackets. If any of its names is an amount, it matches an amount, and its constants may have fractions, as in `[[qty*price-0.50]]`. Otherwise it matches the kind of its first name. It works wherever a reuse does.
+
+These are the limits:
+- Brackets and a trailing minus aren't signs, so "(7)" and "7-" are both 7.
+- Decimal commas aren't understood. There's no amount in "1.234,56", and "1,234" is over a thousand.
+- Nor are numbers that are parted only by commas. There's no amount in "10,20,30", and "100,200" is one.
+- Nothing is rounded, so a rounded product won't match. For 19.99, `[[net*0.075]]` is 1.49925 and not 1.50.
 
 ## Speed
-On a million lines, each of the first eleven scripts in test/large.stet takes about a second or less. A pattern with placeholders or gaps can take quadratic time in the length of one line, which only shows on lines of many kilobytes.
+On a million lines, each of the first eleven scripts in test/large.stet takes about a second or less, and so does a check for an amount or a formula. A run whose formula is wrong on every third line takes 2 to 3 s. A formula is worked out for each number that it's tried on, which is slow if its values have thousands of digits. A pattern with placeholders or gaps can take quadratic time in the length of one line, which only shows on lines of many kilobytes.
 
 A capture that follows a gap can take any value on its line, and several of them multiply the work, if the pattern itself or its group or run reuses one. A run avoids that work where the line below couldn't match its `next:` with any values. So `check: [[a:int]] [[..]] [[b:int]] [[..]] [[c:int]]` and `next: sum [[a]] [[b]] [[c]]` pass over 10,000 rows of 24 numbers in about 0.01 s. It stays slow where the line below could match with other values, even if a later `next:` couldn't. Without the `sum`, those rows take 30 to 50 s, or 2 to 3 s with two captures and one gap. Spell out more of either line to avoid that.
 
-Placing an unordered group is a search, and some groups are too hard, such as ten interchangeable pairs of checks whose values repeat unevenly, or 300 identical checks. After a few seconds, and up to about a gigabyte, such a group fails with `gave_up`. So does a run that's as hard at any one place. To search for longer or less long, pass `max_group_steps` to `check`. A group of thousands of checks can take more memory than that: 8,000 take 1.5 GB.
+Placing an unordered group is a search, and some groups are too hard, such as ten interchangeable pairs of checks whose values repeat unevenly, or 300 identical checks. With formulas, so are ten interchangeable sums of which one is wrong, or thousands of items and thousands of totals that seldom agree. After a few seconds, and up to about a gigabyte, such a group fails with `gave_up`. So does a run that's as hard at any one place. To search for longer or less long, pass `max_group_steps` to `check`. A group of thousands of checks can take more memory than that: 8,000 take 1.5 GB.
 
 ## What's proved
-These hold for every script and text, in each call that returns. That no call panics is only tested, and that no match is empty is checked on every call.
+These hold for every script and text, in each call that returns. That no call panics is only tested. That no match is empty, and that a formula's names have values when its check is placed, are checked on every call.
 
 **A pass means what it says.** `verify` succeeds, and `passed()` is true, just when neither the top nor any section has a failure. In a text that passes:
 - Every expected check has a match, and its pattern does match that text, as src/meaning.stet defines it.
@@ -102,7 +147,9 @@ These hold for every script and text, in each call that returns. That no call pa
 - Each `next:` matches on the line below the one where the matches before it end.
 - No forbidden fragment is anywhere between its neighboring matches.
 - Each reuse has the value that was captured, plus its offset, also within a group and for names from the top. A reused word has the same bytes. No placeholder touches an ASCII letter, digit or underscore, unless the pattern spells out what it touches.
-- No number's placeholder has a dot and a digit after it, unless the pattern spells out that dot and more.
+- Each formula matches a number with exactly the value that it comes to. If one of its names comes from another line of its group, or of a run whose first values didn't fit, that's checked on every call.
+- No `int` or `hex` has a dot and a digit after it, unless the pattern spells out that dot and more.
+- No amount begins or ends among digits that single commas or dots join. None begins after its minus, unless the pattern spells that minus out.
 - The top was checked on all the text above the first heading, and each section on all the text from the one heading that matches its label to the next. The headings are just the lines that match a `heading:`.
 
 **No line of a script is skipped.** In a script that's accepted, each line is blank, a comment, or kept as the kind of check that its keyword names. The checks are in the script's order, under their own label, and each `not:` is between the checks that it was written between. No comment has a CR within it, nor does a line without a `[["`. On a line that has one, finding a CR outside the quotes is only tested.
@@ -112,10 +159,10 @@ These hold for every script and text, in each call that returns. That no call pa
 **Two kinds of failure are real.** A fragment that's reported as forbidden is there, between its neighbors. A `check:` that's reported as not found is nowhere in its section after the matches before it. Both rest on the search for one pattern, which is proved to return the leftmost match, and to miss none. Both take the values of reused names as given, and in a section that fails it's only tested that those are the captured ones.
 
 ## What's only tested
-- Reading the pattern that follows a keyword, which capture a name refers to, and which scripts are refused, apart from what's said above. The proofs take each pattern as it was read. So that a label keeps to whole words, and that a comment after a ban is refused, are only tested.
-- The value of a number's digits, and the finer points of where a word or a number ends, such as signs, fractions, `0x` and letters outside ASCII. The proofs use src/token.stet for those.
+- Reading the pattern that follows a keyword, including a formula's order of operations and the kind that it matches, which capture a name refers to, and which scripts are refused, apart from what's said above. The proofs take each pattern as it was read. So that a label keeps to whole words, and that a comment after a ban is refused, are only tested.
+- The value of a number's digits and its minus, and the finer points of where a word or a number ends, such as signs, fractions, `0x`, letters outside ASCII and which amounts are well formed. The proofs use src/token.stet and src/amount.stet for those.
 - That the other failures are real. In particular, that a group is placed whenever it can be, and that a run of `next:` lines is found wherever it fits.
 - Which of several possible matches a check takes, alone or in a run or a group. That decides how far a `not:` beside it reaches.
-- The captures, regions and closest lines in a report, its wording, and `assert`.
+- The captures, formulas, regions and closest lines in a report, its wording, and `assert`.
 
-A slow model (tests/model.tests) gives the matches, the failed check and its problem, and a passing section's captures. It's compared with the package on generated scripts that have every kind of line, label and placeholder, including long scripts, long lines and many sections. The placing of groups is also compared with brute force.
+A slow model (tests/model.tests) gives the matches, the failed check and its problem, and a passing section's captures. It's compared with the package on generated scripts that have every kind of line, label and placeholder, including long scripts, long lines and many sections. Formulas are compared on short scripts of their own. The placing of groups is also compared with brute force.

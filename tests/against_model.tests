@@ -160,6 +160,7 @@ test "a section's verdict is the model's for its own text, whatever becomes of t
 const fragments = `[[ ]] [ " .. ^ $ x :word :int :hex + - 0x 1 . é`.split(' ')
     .map(part => Text(part))
   + `[[x:hex]] [[x:word]] [[x]] [[x-1]] [[..]] [[^]] [[$]]`.split(' ').map(part => Text(part))
+  + `:amount [[x:amount]] [[x:amount]] [[x*x-0.5]] * , € −`.split(' ').map(part => Text(part))
   + [" ", "\t", "\r", "\n", "\ncheck:", "\nnext:", "\nnot:", "\nunordered:", "\nsection:"]
 
 fn jumble(edit rng: Rng, size: Int) -> Text {

@@ -92,6 +92,28 @@ test "a wrong total is shown what it should have been" {
     """)
 }
 
+test "the invoice in README.md passes, and is reported as it shows" {
+  invoice = `
+    check: [[qty:int]] x [[price:amount]] = [[qty*price]]
+    check: Net [[net:amount]]
+    next: Tax [[tax:amount]]
+    next: Total [[net+tax]]
+    `
+  text = "Chairs 3 x $411.50 = $1,234.50\nNet $1,234.50\nTax $98.76\nTotal $1,333.26\n"
+  textcheck.assert(invoice, text)
+  expect shown(invoice, text.replace("333.26", "333.27")).ends_with(`
+    captures:
+      qty = 3 (script line 1)
+      price = 411.5 (script line 1)
+      net = 1234.5 (script line 2)
+      tax = 98.76 (script line 3)
+    formulas:
+      net+tax = 1333.26
+    closest line:
+           4 | Total $1,333.27
+    `)
+}
+
 test "each formula and offset is given once, as it was written, in the kind that it matches" {
   above = "check: base [[b:hex]], slot [[i:int]]"
   expect formulas("{above}\nnext: at [[b+i*8]]", "base 0x10, slot 3\nat 40") == ["b+i*8 = 0x28"]
