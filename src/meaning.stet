@@ -186,6 +186,7 @@ pub proof fn an_amount_is_never_part_of_a_number(
   // Nor is it the 05 of .05.
   claim if is_digit_at(text, start) and text.get(start - 1) == '.' {
     text.get(start - 2) is not none | some(' ' | '\t' | '\n' | '-' | '$' | '(')
+      and (text[start - 2] == '.' or ends_in_word(text[..start - 1]))
   }
 }
 
