@@ -1,7 +1,7 @@
 # Notes
 
 ## Open questions about the spec
-- Should `[[a:amount]]` find 5 in "US$5"? For now it doesn't, since the placeholder has to take the `$`, and then touches a word. So a `not:` misses it too. `US[[a:amount]]` and `$[[a:amount]]` find it.
+None.
 
 ## Rules that must always hold
 1. Each ordered check matches after the one before it, and an adjacent check on the very next line.
@@ -13,8 +13,8 @@
 7. A label never picks a heading by part of a word, unless it asks to with `[[..]]`.
 8. A number is never matched by the front of a fraction, unless the pattern spells out what follows the dot.
 9. An amount is never matched by part of its digits, nor without its minus unless the pattern spells that minus out.
-10. A formula matches its exact value and nothing else, wherever it's used.
-11. A new kind of placeholder never changes the verdicts or the matches of a script that was accepted before.
+10. A formula matches its exact value and nothing else, wherever it's used. One that ends with `round` matches that value rounded once, with a half going away from zero, and nothing else.
+11. A new kind of placeholder, or a new word in one such as `round`, never changes the verdicts or the matches of a script that was accepted before.
 
 ## Other rules
 - A section reports only its first failure.
@@ -35,7 +35,8 @@
 - An amount has at most one minus and one currency sign, which are those nearest to its digits. So "--5" and "-$-5" are both -5. A minus after a word is its sign only if the pattern spells out that word, as for `int`.
 - A minus or a currency sign is spelled out only by text that's right beside the placeholder, and not by an earlier check or across a `[[..]]`. A pattern that spells out the minus needn't have the currency sign before it, so `-[[a:amount]]` captures 5 in "$-5".
 - A constant's fraction needs a digit on both sides of its dot, and can't be in hex. So `[[a+.5]]` is refused, and so is `[[n+1.0]]` if `n` is an `int`. A constant has no sign of its own.
-- A report gives a formula or an offset as it was written, once, and spells its value as the kind that it matches. A name has no value there if the failed check itself captures it.
+- `round` only rounds if a formula and a space come before it, and spaces and one digit end the placeholder. A tab won't do for those spaces. Anywhere else it's a name, so `[[a + round -1]]` is a sum.
+- A report gives a formula or an offset as it was written, once, and spells its value as the kind that it matches. A rounded value has no needless zeros either, so 5.00 is given as 5. A name has no value there if the failed check itself captures it.
 - A space in a pattern may stand for nothing if the text already has a space or tab just before it, so `a [[..]] b` matches "a b".
 - Matching is case-sensitive, and the text's lines end with LF or CR LF. Any other CR in it is an ordinary character.
 - A script is refused if it has no checks, or if parts of a pattern would run together, as in `[[n:int]]0`.
