@@ -127,6 +127,8 @@ All the digits that single commas or dots join are one number, and the placehold
 
 These are the limits:
 - Brackets and a trailing minus aren't signs, so "(7)" and "7-" are both 7.
+- Nor is a minus, if a space comes between it and the digits. So "-$ 5" is 5.
+- A bare `[[a:amount]]` finds nothing in "US$5", since it has to take the `$` and then touches a word. So a `not:` misses it too. To match it, write `US[[a:amount]]` or `$[[a:amount]]`.
 - Decimal commas aren't understood. There's no amount in "1.234,56", and "1,234" is over a thousand.
 - Nor are numbers that are parted only by commas. There's no amount in "10,20,30", and "100,200" is one.
 - Nothing is rounded, so a rounded product won't match. For 19.99, `[[net*0.075]]` is 1.49925 and not 1.50.

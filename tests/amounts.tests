@@ -22,6 +22,11 @@ test "a minus may be on either side of the currency sign, but is a dash after a 
   expect amount_in("(7)") == "7"
 }
 
+test "a minus isn't a sign if a space comes between it and the digits" {
+  expect amount_in(each("-$ 5", "$- 5", "- $5", "−€ 5")) == "5"
+  expect amount_in("$ -5") == "-5"
+}
+
 test "an amount may begin at its dot, unless that follows a word or a dot" {
   expect amount_in("€.05") == "0.05" and amount_in("-.05") == "-0.05"
   expect amount_in("Total....500") == "500" and amount_in("No.5") == "5"
