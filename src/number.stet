@@ -155,6 +155,15 @@ pub fn Number.div(self, divisor: Number) -> Number? {
   if division.remainder.is_zero() { Number.new(division.quotient, @places + extra) } else { none }
 }
 
+// A half goes away from zero.
+pub fn Number.round(self, places: Size) -> Number {
+  if @places <= places { return self }
+
+  units = @units.div_rounded(power_of_ten(@places - places), :half_up)
+    else panic("a power of ten isn't zero")
+  Number.new(units, places)
+}
+
 // Roughly how many 64-bit words arithmetic on it has to handle.
 pub fn Number.size_in_words(self) -> Size { 1 + @units.magnitude.limbs.size + @places / 19 }
 

@@ -35,3 +35,17 @@ test "a quotient has as many places as it needs, unless they never end" {
   expect number(1, 0).div(number(-1_024, 0)) == number(-9_765_625, 10)
   expect number(1, 0).div(number(3, 1)) is none
 }
+
+test "rounding goes by the first digit that's dropped" (units: i32, dropped: Places, kept: Places) {
+  size = Int(units).abs()
+  goes_up = dropped > 0 and size / 10.pow(dropped - 1) % 10 >= 5
+  expect number(units, kept + dropped).round(kept)
+    == number(Int(units).sign() * (size / 10.pow(dropped) + Int(goes_up)), kept)
+}
+
+test "a half goes away from zero, and a hair less doesn't" {
+  (sign, hair) = (each(1, -1), number(1, each(4, 19, 2_000)))
+  expect number(125 * sign, 3).round(2) == number(13 * sign, 2)
+  expect number(125, 3).sub(hair).mul(number(sign, 0)).round(2) == number(12 * sign, 2)
+  expect number(4 * sign, 3).round(2).decimal() == "0"
+}
