@@ -6,8 +6,9 @@ import ./names { Binding, Slot, Values, look_up }
 import ./number { Number }
 import ./script { Check }
 
-// The formula has to come to zero.
-pub type Equation { formula: Formula, pub readonly slots: List<Slot> }
+// The formula has to come to the number that it matched, which is in the slot `own`. Unless it's
+// rounded, that's been subtracted from it, so that it has to come to zero.
+pub type Equation { formula: Formula, own: Slot, pub readonly slots: List<Slot> }
 
 pub type Equations {
   pub readonly all: List<Equation> = [],
@@ -26,8 +27,12 @@ pub fn Equations.of(checks: [Check], known: Values) -> Equations {
       if not check.pattern.leaves_open(written, known) { continue }
 
       var formula = written.with_values([], known)
-      formula.terms.push(Term { coefficient: Number.from_int(-1), slots: [slot] })
-      all.push(Equation { slots: formula.slots(), formula })
+      slots = formula.slots() + [slot]
+      if formula.places is none {
+        formula.terms.push(Term { coefficient: Number.from_int(-1), slots: [slot] })
+      }
+
+      all.push(Equation { formula, own: slot, slots })
     }
   }
 
@@ -68,7 +73,8 @@ pub fn Equations.with_implied(self, take slots: List<Slot>) -> List<Slot> {
     count = slots.size
     for equation in @all {
       unknown = equation.unknown(@assumed).filter(slot => not slots.has(slot))
-      if not unknown.is_empty() and are_one_slot(unknown) { slots.push(unknown[0]) }
+      if unknown.is_empty() or not are_one_slot(unknown) { continue }
+      if equation.formula.places is none or unknown[0] == equation.own { slots.push(unknown[0]) }
     }
 
     if slots.size == count { return slots }
@@ -113,6 +119,15 @@ fn Equation.solve(self, assumed: [Binding], edit budget: Budget) -> Solution fai
       [_] => factor = factor.add(term.coefficient)
       else => return :may_hold
     }
+  }
+
+  if @formula.places is some(places) {
+    // Many values of a name round alike, so no one of them follows.
+    if not factor.units.is_zero() { return :may_hold }
+
+    rounded = Binding { slot: @own, value: :number(constant.round(places)) }
+    matched = look_up(@own, assumed, Values()) else return :needs(rounded)
+    return if matched == rounded.value { :may_hold } else { :cannot_hold }
   }
 
   if factor.units.is_zero() {

@@ -6,8 +6,8 @@ import ./names { Binding, Slot, Values, look_up }
 import ./number { Number }
 import ./token { Value }
 
-// It's the sum of its terms.
-pub data Formula { terms: List<Term> }
+// It's the sum of its terms, which is then rounded if it has a number of `places`.
+pub data Formula { terms: List<Term>, places: Size? = none }
 
 // It's the product of its names and its coefficient, which has its sign and all of its constants.
 pub data Term { coefficient: Number, slots: List<Slot> = [] }
@@ -62,7 +62,7 @@ pub fn Formula.value_in(self, bindings: [Binding], known: Values) -> Number? {
     sum = next
   }
 
-  sum
+  if @places is some(places) { sum.round(places) } else { sum }
 }
 
 fn Term.value_in(self, bindings: [Binding], known: Values) -> Number? {
@@ -117,11 +117,13 @@ pub fn Formula.with_values(self, bindings: [Binding], known: Values) -> Formula 
     terms.push(left)
   }
 
-  Formula { terms }
+  Formula { terms, places: @places }
 }
 
 // Returns the constant, if the formula is just a name plus a constant.
 pub fn Formula.offset(self) -> Number? {
+  if @places is not none { return none }
+
   [name, constant] = @terms else return none
   is_offset =
     name.slots.size == 1 and name.coefficient == Number.from_int(1) and constant.slots.is_empty()

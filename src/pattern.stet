@@ -314,7 +314,7 @@ fn parse_token(body: Str, line: Int, edit scope: Scope) -> Piece fails BadPatter
 
 const operators = ascii_set("+-*")
 
-// Reads a name by itself, or a formula that begins with one.
+// Reads a name by itself, or a formula that begins with one. Either may be rounded.
 fn parse_reuse(body: Str, line: Int, edit scope: Scope) -> Piece fails BadPattern {
   formula = parse_formula(body, scope)
   slots = formula.slots()
@@ -339,6 +339,10 @@ fn parse_reuse(body: Str, line: Int, edit scope: Scope) -> Piece fails BadPatter
     fail BadPattern { reason: "[[{body}]] can't have a fraction, since it names no amount" }
   }
 
+  if kind != :amount and formula.places is not none {
+    fail BadPattern { reason: "[[{body}]] can't be rounded, since it names no amount" }
+  }
+
   if offset is some(constant) { return :token(kind, :reuse(slots[0], constant, body)) }
   slot = scope.declare(Name { text: body, kind, line, is_formula: true })
   :token(kind, :formula(slot, formula, body))
@@ -347,7 +351,8 @@ fn parse_reuse(body: Str, line: Int, edit scope: Scope) -> Piece fails BadPatter
 fn parse_formula(body: Str, scope: Scope) -> Formula fails BadPattern {
   claim if succeeds and scope.is_sound() { result.is_below(scope.names.size) }
 
-  var terms = List<Term>(), input = scan.new(body), operator: Char? = '+'
+  (sum, places) = cut_rounding(body)
+  var terms = List<Term>(), input = scan.new(sum), operator: Char? = '+'
   while operator is some(mark) {
     if mark != '*' {
       terms.push(Term { coefficient: Number.from_int(if mark == '-' { -1 } else { 1 }) })
@@ -359,6 +364,10 @@ fn parse_formula(body: Str, scope: Scope) -> Formula fails BadPattern {
       slot = scope.visible.get(operand)
         else fail BadPattern { reason: "`{operand}` hasn't been captured" }
       term.slots.push(slot)
+    } else if operand.words().has("round") {
+      fail BadPattern {
+        reason: "in [[{body}]], `round` has to come once, at the end, with one digit after it",
+      }
     } else {
       constant = parse_constant(operand) else fail BadPattern {
         reason: "[[{body}]] isn't a formula, such as [[at+4]], [[at-0x10]] or [[qty*price-0.50]]",
@@ -370,7 +379,18 @@ fn parse_formula(body: Str, scope: Scope) -> Formula fails BadPattern {
     operator = input.next()
   }
 
-  Formula { terms }
+  Formula { terms, places }
+}
+
+// Takes a final `round 2` off a formula. Any other `round` may be a name, as in `a + round -1`.
+fn cut_rounding(body: Str) -> (Str, Size?) {
+  if body.bytes is [.., ' ', digit]
+      and digit.to_digit(10) is some(places)
+      and body[..body.size - 1].trim_chars(" ").strip_suffix(" round") is some(sum) {
+    (sum, places)
+  } else {
+    (body, none)
+  }
 }
 
 fn is_name(text: Str) -> Bool {

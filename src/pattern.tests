@@ -37,3 +37,12 @@ test "an anchor has to be at its own end of the pattern" {
   expect refusal("a[[^]]b") == "[[^]] has to come first"
   expect refusal("a[[$]]b") == "[[$]] has to come last"
 }
+
+test "a refusal says what's wrong with a `round`" {
+  expect refusal("[[n:int]] [[n*3 round 2]]")
+    == "[[n*3 round 2]] can't be rounded, since it names no amount"
+
+  suffix = each("", " 10", " -1", " a", " 2+1", " 2 round 1")
+  expect refusal("[[a:amount]] [[a round{suffix}]]")
+    == "in [[a round{suffix}]], `round` has to come once, at the end, with one digit after it"
+}
