@@ -31,7 +31,8 @@ fn spelling_of(part: Part) -> Text {
     :line_end => "[[$]]"
     :any_token(sort) => "[[_:{sort.name}]]"
     :capture(name) => "[[{name}:{sort_of(name).name}]]"
-    :formula(words) => "[[{words.join(if words.size > 3 { " " } else { "" })}]]"
+    :formula(words) if words.size > 3 or words.has("round") => "[[{words.join(" ")}]]"
+    :formula(words) => "[[{words.join("")}]]"
     :reuse(name, 0) => "[[{name}]]"
     :reuse(name, offset) => {
       // Even offsets are written in hex, whichever radix the name has.

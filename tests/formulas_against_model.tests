@@ -7,17 +7,21 @@ import ./model { Kind, Part, Rule, sort_of }
 // There are few numbers, so that a formula often comes to one of them, in several ways.
 const numbers: List<Text> = ["0", "1", "1", "2", "2", "3", "4", "6", "-1", "-2", "0.5", "$1.50"]
 
-fn draw_rows(edit rng: Rng) -> Text {
+// These often come to a half, or to a little more or less than one.
+const fractions: List<Text> = ["0.5", "-.5", "0.25", "-0.25", "0.3", "-0.3", "1.45", "0.49", "1.5"]
+
+fn draw_rows(edit rng: Rng, rounds: Bool) -> Text {
+  choices = if rounds { numbers + fractions } else { numbers }
   var text = ""
   for _ in 0..2 + rng.below(3) {
-    for _ in 0..1 + rng.below(4) { text.add("{pick(edit rng, numbers)} ") }
+    for _ in 0..1 + rng.below(4) { text.add("{pick(edit rng, choices)} ") }
     text.add("\n")
   }
 
   text
 }
 
-fn draw_formula(edit rng: Rng, captured: [Text]) -> Part {
+fn draw_formula(edit rng: Rng, captured: [Text], rounds: Bool) -> Part {
   var words: List<Text> = [pick(edit rng, captured)]
   for _ in 0..1 + rng.below(2) {
     words.push(pick(edit rng, ["+", "-", "*"]))
@@ -26,11 +30,23 @@ fn draw_formula(edit rng: Rng, captured: [Text]) -> Part {
     words.push(if rng.below(3) == 0 { pick(edit rng, constants) } else { pick(edit rng, captured) })
   }
 
+  if rounds and rng.below(4) > 0 {
+    if sort_of(words[0]) == :amount and rng.below(3) == 0 { words.truncate(1) }
+    if words.any(word => sort_of(word) == :amount) {
+      words.extend(["round", pick<Text>(edit rng, ["0", "0", "1", "9"])])
+    }
+  }
+
   :formula(words)
 }
 
 // Most of the checks are of one kind, so that they make a run or a group.
-fn draw_rules(edit rng: Rng, first_line: Int, take captured: List<Text>) -> List<Rule> {
+fn draw_rules(
+  edit rng: Rng,
+  first_line: Int,
+  take captured: List<Text>,
+  rounds: Bool,
+) -> List<Rule> {
   var rules = List<Rule>()
   usual = pick<Kind>(edit rng, [:next, :unordered])
   for line in first_line..first_line + 2 + rng.below(3) {
@@ -50,7 +66,7 @@ fn draw_rules(edit rng: Rng, first_line: Int, take captured: List<Text>) -> List
       } else if rng.below(5) == 0 {
         parts.push(:reuse(pick(edit rng, captured), rng.below(2)))
       } else {
-        parts.push(draw_formula(edit rng, captured))
+        parts.push(draw_formula(edit rng, captured, rounds))
       }
     }
 
@@ -62,31 +78,38 @@ fn draw_rules(edit rng: Rng, first_line: Int, take captured: List<Text>) -> List
 }
 
 // Returns whether the text passed.
-fn compare_one(edit rng: Rng) -> Bool {
-  rules = draw_rules(edit rng, 1, [])
-  compare(rules, draw_rows(edit rng))
+fn compare_one(edit rng: Rng, rounds: Bool) -> Bool {
+  rules = draw_rules(edit rng, 1, [], rounds)
+  compare(rules, draw_rows(edit rng, rounds))
 }
 
 test "formulas in runs, groups and bans have the model's verdicts" (seed: u64) {
   var rng = random.new(seed)
-  for _ in 0..10 { _ = compare_one(edit rng) }
+  for _ in 0..10 { _ = compare_one(edit rng, rounds: false) }
+}
+
+test "so do formulas that are rounded" (seed: u64) {
+  var rng = random.new(seed)
+  for _ in 0..10 { _ = compare_one(edit rng, rounds: true) }
 }
 
 test "the texts for formulas often pass, and often fail" {
+  rounds = each(false, true)
   var rng = random.new(1), passes = 0
-  for _ in 0..300 { passes += Int(compare_one(edit rng)) }
+  for _ in 0..300 { passes += Int(compare_one(edit rng, rounds)) }
   expect 40 < passes < 260
 }
 
 test "so do formulas in a section, with names from the top and from its label" (seed: u64) {
+  rounds = each(false, true)
   var rng = random.new(seed)
   for _ in 0..5 {
     top: List<Rule> = [Rule { line: 2, kind: :check, parts: [:capture("a")] }]
     label = Rule { line: 3, kind: :label, parts: [:text("="), :capture("n")] }
-    rules = [label] + draw_rules(edit rng, 4, ["a", "n"])
+    rules = [label] + draw_rules(edit rng, 4, ["a", "n"], rounds)
     source = "heading: =\n{source_of(top + rules)}"
     above = "{pick(edit rng, numbers)}\n"
-    text = "{above}={rng.below(3)} {draw_rows(edit rng)}"
+    text = "{above}={rng.below(3)} {draw_rows(edit rng, rounds)}"
     inherited = model.judge(top, text, 0, above.size).captures
     expect (source, text, result_of(Script.parse(source).check(text).sections[0]))
       == (source, text, model.judge(rules, text, above.size, text.size, inherited))
@@ -104,6 +127,28 @@ test "so do formulas in a group whose checks have many matches" {
   rules: List<Rule> = [
     Rule { line: 1, kind: :unordered, parts: [:text("x"), :space, :capture("a")] },
     Rule { line: 2, kind: :unordered, parts: [:text("y"), :space, :capture("n")] },
+    Rule { line: 3, kind: :unordered, parts: [:text("z"), :space, formula] },
+  ]
+
+  _ = compare(rules, text)
+}
+
+// In quarters, several values round alike, and some come to just a half.
+fn draw_quarters(edit rng: Rng) -> Text { (F64(rng.below(41) - 20) / 4.0).to_fixed(2) }
+
+test "so do rounded formulas in a group whose checks have many matches" {
+  var rng = random.new(each(1, 2, 3)), text = ""
+  for _ in 0..34 {
+    text.add("x {draw_quarters(edit rng)} y {draw_quarters(edit rng)} ")
+  }
+
+  text = "z {rng.below(21) - 10} {text}z {rng.below(2)}"
+
+  sum = each("a + b", "a - b * 0.5", "a * b", "a * a - b", "b * b", "a * 0 - b")
+  formula: Part = :formula("{sum} round 0".split(' ').map(word => Text(word)))
+  rules: List<Rule> = [
+    Rule { line: 1, kind: :unordered, parts: [:text("x"), :space, :capture("a")] },
+    Rule { line: 2, kind: :unordered, parts: [:text("y"), :space, :capture("b")] },
     Rule { line: 3, kind: :unordered, parts: [:text("z"), :space, formula] },
   ]
 

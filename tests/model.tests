@@ -15,7 +15,7 @@ pub type Part =
   | any_token(Sort)
   | capture(name: Text)
   | reuse(name: Text, offset: Int)
-  | formula(List<Text>)  // Names or constants, with an operator between each two.
+  | formula(List<Text>)  // Names or constants, with an operator between each two, as `round` is.
 
 pub type Sort = word | int | hex | amount
 

@@ -81,8 +81,21 @@ pub fn shown(parts: Integer) -> Text {
   "{if parts.negative { "-" } else { "" }}{digits.trim_suffix(".")}"
 }
 
-// The operator that's applied last is the last + or -, or else the last *.
+// It cuts the digits short, and adds one to the last if the next was 5 or more.
+fn rounded(parts: Integer, kept: Int) -> Integer {
+  digits = parts.abs().decimal().pad_start(places + 1, '0')
+  cut = digits.size - places + kept
+  front = Integer.parse_decimal(digits[..cut]) else panic("it has digits")
+  unit = Integer.from_int(10).pow(places - kept)
+  front.add_int(Int(digits[cut] >= '5')).mul(unit).mul_int(parts.sign())
+}
+
+// The operator that's applied last is `round`, or else the last + or -, or else the last *.
 pub fn work_out(words: [Text], names: Names) -> Integer {
+  if words is [.., "round", kept] {
+    return rounded(work_out(words[..words.size - 2], names), kept.to_int() else panic("a digit"))
+  }
+
   at = words.find_last_where(word => word is "+" | "-") else words.find_last("*") else {
     if words[0].strip_prefix("0x") is some(hex) {
       return parts_of("{hex.parse_digits(16) else panic("a constant has hex digits")}")
