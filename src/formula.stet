@@ -1,7 +1,9 @@
 // Sums and products of captured numbers, as in [[qty*price-0.50]].
 part formula_proof
 
-import ./fraction { Fraction, equals_in_turn, products_of_equals, sums_of_equals }
+import ./fraction {
+  Fraction, equals_in_turn, equals_round_alike, products_of_equals, sums_of_equals,
+}
 import ./names { Binding, Slot, Values, look_up }
 import ./number { Number }
 import ./token { Value }
@@ -30,7 +32,7 @@ pub fn Formula.value_in(self, bindings: [Binding], known: Values) -> Number? {
     any slot: Slot { @mentions(slot) and look_up(slot, bindings, known) is none }
   }
 
-  // It's the exact value, and no other number is.
+  // It's what the formula comes to, and no other number is.
   claim every values: Values {
     if result is some(value)
         and every term in @terms { agrees_on(term.slots, values, bindings, known) } {
@@ -62,7 +64,15 @@ pub fn Formula.value_in(self, bindings: [Binding], known: Values) -> Number? {
     sum = next
   }
 
-  if @places is some(places) { sum.round(places) } else { sum }
+  places = @places else return sum
+  rounded = sum.round(places)
+  prove every values: Values {
+    if is_exactly(sum, sum_of(@terms, values)) { @comes_to(rounded, values) }
+  } by {
+    round_the_sum(self, values, sum, rounded, places)
+  }
+
+  rounded
 }
 
 fn Term.value_in(self, bindings: [Binding], known: Values) -> Number? {
@@ -130,9 +140,16 @@ pub fn Formula.offset(self) -> Number? {
   if is_offset { constant.coefficient } else { none }
 }
 
-// Each of its names stands for a number, and its exact value is this one.
+// Each of its names stands for a number, and its exact value is this one, or rounds to this one.
 pub spec fn Formula.comes_to(self, number: Number, values: Values) -> Bool {
-  is_exactly(number, sum_of(@terms, values))
+  places = @places else return is_exactly(number, sum_of(@terms, values))
+  is_rounded(number, sum_of(@terms, values), places)
+}
+
+spec fn is_rounded(number: Number, exact: Fraction?, places: Size) -> Bool {
+  opaque
+
+  exact is some(fraction) and number.is_rounded_from(fraction, places)
 }
 
 spec fn is_exactly(number: Number, exact: Fraction?) -> Bool {

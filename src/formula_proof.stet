@@ -12,7 +12,30 @@ proof fn is_only_value(formula: Formula, value: Number, values: Values) {
   claim every number: Number {
     if formula.comes_to(value, values) and formula.comes_to(number, values) { number == value }
   } by {
-    if sum_of(formula.terms, values) is some(sum) { number.equals_by_value(value) }
+    if sum_of(formula.terms, values) is some(sum) {
+      match formula.places {
+        some(places) => number.is_only_rounding(value, sum, places)
+        none => number.equals_by_value(value)
+      }
+    }
+  }
+}
+
+proof fn round_the_sum(
+  formula: Formula,
+  values: Values,
+  sum: Number,
+  rounded: Number,
+  places: Size,
+) {
+  require formula.places == places and rounded.is_rounded_from(sum.fraction(), places)
+  require is_exactly(sum, sum_of(formula.terms, values))
+
+  claim formula.comes_to(rounded, values)
+
+  if sum_of(formula.terms, values) is some(exact) {
+    spec count = rounded.units.value() * 10.power(places - rounded.places)
+    equals_round_alike(sum.fraction(), exact, count, 10.power(places))
   }
 }
 

@@ -1,7 +1,7 @@
 // Exact decimal numbers of any size.
 import big { Integer }
 
-import ./fraction { Fraction, equals_in_turn, sums_of_equals }
+import ./fraction { Fraction, equals_in_turn, rounds_one_way, sums_of_equals }
 
 // It stands for `units` divided by ten to the power `places`. It has no needless zeros, so `==`
 // compares values.
@@ -38,6 +38,7 @@ pub fn Number.from_int(n: Int) -> Number { Number.whole(Integer.from_int(n)) }
 
 pub fn Number.new(take units: Integer, places: Size) -> Number {
   claim result.fraction().equals(Fraction { top: (old units).value(), bottom: 10.power(places) })
+  claim result.places <= places
 
   if places == 0 or units.to_int() is some(small) and small % 10 != 0 {
     return Number { units, places }
@@ -155,13 +156,50 @@ pub fn Number.div(self, divisor: Number) -> Number? {
   if division.remainder.is_zero() { Number.new(division.quotient, @places + extra) } else { none }
 }
 
+// It has no more than these places, and is what the fraction rounds to.
+pub spec fn Number.is_rounded_from(self, exact: Fraction, places: Size) -> Bool {
+  @places <= places
+    and exact.rounds_to(@units.value() * 10.power(places - @places), 10.power(places))
+}
+
+pub proof fn Number.is_only_rounding(self, other: Number, exact: Fraction, places: Size) {
+  require @is_rounded_from(exact, places), other.is_rounded_from(exact, places)
+
+  claim self == other
+
+  spec mine = @units.value() * 10.power(places - @places)
+  spec theirs = other.units.value() * 10.power(places - other.places)
+  rounds_one_way(exact, mine, theirs, 10.power(places))
+  power_of_sum(10, places - @places, @places)
+  power_of_sum(10, places - other.places, other.places)
+  equals_in_turn(@fraction(), Fraction { top: mine, bottom: 10.power(places) }, other.fraction())
+  @equals_by_value(other)
+}
+
 // A half goes away from zero.
 pub fn Number.round(self, places: Size) -> Number {
-  if @places <= places { return self }
+  claim result.is_rounded_from(@fraction(), places)
+
+  if @places <= places {
+    proof power_of_sum(10, places - @places, @places)
+    return self
+  }
 
   units = @units.div_rounded(power_of_ten(@places - places), :half_up)
     else panic("a power of ten isn't zero")
-  Number.new(units, places)
+  spec count = units.value()
+  spec shifted = Fraction { top: @units.value(), bottom: 10.power(@places - places) }
+  prove shifted.rounds_to(count, 1)
+  prove @fraction().rounds_to(count, 10.power(places)) by {
+    power_of_sum(10, @places - places, places)
+  }
+
+  rounded = Number.new(units, places)
+  prove rounded.units.value() * 10.power(places - rounded.places) == count by {
+    power_of_sum(10, places - rounded.places, rounded.places)
+  }
+
+  rounded
 }
 
 // Roughly how many 64-bit words arithmetic on it has to handle.
