@@ -80,6 +80,7 @@ A pattern matches a fragment of one line, so `ret 1` is found in `ret 10`, and `
 | `[[name]]` | The same word, or a number with the same value. |
 | `[[name+4]]`, `[[name-0x10]]` | The number at that offset. |
 | `[[net+tax]]`, `[[base+i*8]]` | The number that the formula comes to. |
+| `[[net*0.0825 round 2]]` | The amount that it comes to, rounded to that many places. |
 | `[[..]]` | Any text within the line, and as little as will do. |
 | `[[^]]`, `[[$]]` | The start and the end of the line. A space beside one may also stand for nothing. |
 | `[["text"]]` | Exactly that text, such as `[["[["]]` or an indent. |
@@ -95,28 +96,27 @@ After an `int` or a `hex`, a dot that ends the pattern or comes just before `[[.
 const invoice = `
   check: [[qty:int]] x [[price:amount]] = [[qty*price]]
   check: Net [[net:amount]]
-  next: Tax [[tax:amount]]
-  next: Total [[net+tax]]
+  next: Tax [[net*0.0825 round 2]]
+  next: Total [[net+net*0.0825 round 2]]
   `
 
 test "the invoice adds up" {
-  text = "Chairs 3 x $411.50 = $1,234.50\nNet $1,234.50\nTax $98.76\nTotal $1,333.26\n"
+  text = "Chairs 3 x $411.50 = $1,234.50\nNet $1,234.50\nTax $101.85\nTotal $1,336.35\n"
   textcheck.assert(invoice, text)
 }
 ```
 
-If the total is a cent too high, the report ends with:
+If the tax is a cent too low, the report ends with:
 
 ```
 captures:
   qty = 3 (script line 1)
   price = 411.5 (script line 1)
   net = 1234.5 (script line 2)
-  tax = 98.76 (script line 3)
 formulas:
-  net+tax = 1333.26
+  net*0.0825 round 2 = 101.85
 closest line:
-       4 | Total $1,333.27
+       3 | Tax $101.84
 ```
 
 **An amount** has digits, either plain or with commas between groups of three, and may have a dot and more digits. It may begin at the dot, unless a word or another dot comes just before that. It may have one of `$ € £ ¥` in front, and a minus (`-` or `−`) on either side of that sign or just before the number. A minus right after a word is a dash. Amounts are compared by exact value, so commas, needless zeros and the currency sign don't count.
@@ -125,13 +125,16 @@ All the digits that single commas or dots join are one number, and the placehold
 
 **A formula** begins with a name, and joins captured numbers and constants with `+`, `-` and `*`. Multiplying comes first, and there are no brackets. If any of its names is an amount, it matches an amount, and its constants may have fractions, as in `[[qty*price-0.50]]`. Otherwise it matches the kind of its first name. It works wherever a reuse does.
 
+**To round,** end a formula, an offset or a lone name with `round` and one digit for the decimal places, as in `[[net*0.0825 round 2]]`. `round` needs a space on each side, and one of the names has to be an amount. The whole is worked out exactly, and then rounded once. A half goes away from zero, so to two places 0.125 is 0.13 and -0.125 is -0.13. The number in the text isn't rounded, so where 201.66 is wanted, "201.660" matches and "201.66135" doesn't. `round` can still be a name.
+
 These are the limits:
 - Brackets and a trailing minus aren't signs, so "(7)" and "7-" are both 7.
 - Nor is a minus, if a space comes between it and the digits. So "-$ 5" is 5.
 - A bare `[[a:amount]]` finds nothing in "US$5", since it has to take the `$` and then touches a word. So a `not:` misses it too. To match it, write `US[[a:amount]]` or `$[[a:amount]]`.
 - Decimal commas aren't understood. There's no amount in "1.234,56", and "1,234" is over a thousand.
 - Nor are numbers that are parted only by commas. There's no amount in "10,20,30", and "100,200" is one.
-- Nothing is rounded, so a rounded product won't match. For 19.99, `[[net*0.075]]` is 1.49925 and not 1.50.
+- Halves never go to the even digit, so a text that rounds 0.125 to 0.12 won't match.
+- Nothing is rounded without `round`, and part of a formula can't be. To add up lines that were each rounded, capture them.
 
 ## Speed
 On a million lines, each of the first eleven scripts in test/large.stet takes about a second or less, and so does a check for an amount or a formula. A run whose formula is wrong on every third line takes 2 to 3 s. A formula is worked out for each number that it's tried on, which is slow if its values have thousands of digits. A pattern with placeholders or gaps can take quadratic time in the length of one line, which only shows on lines of many kilobytes.
@@ -149,7 +152,7 @@ These hold for every script and text, in each call that returns. That no call pa
 - Each `next:` matches on the line below the one where the matches before it end.
 - No forbidden fragment is anywhere between its neighboring matches.
 - Each reuse has the value that was captured, plus its offset, also within a group and for names from the top. A reused word has the same bytes. No placeholder touches an ASCII letter, digit or underscore, unless the pattern spells out what it touches.
-- Each formula matches a number with exactly the value that it comes to. If one of its names comes from another line of its group, or of a run whose first values didn't fit, that's checked on every call.
+- Each formula matches a number with exactly the value that it comes to. With `round`, that's the nearest number with those places to its exact value, or of two that are as near, the one further from zero. If one of its names comes from another line of its group, or of a run whose first values didn't fit, that's checked on every call.
 - No `int` or `hex` has a dot and a digit after it, unless the pattern spells out that dot and more.
 - No amount begins or ends among digits that single commas or dots join. None begins after its minus, unless the pattern spells that minus out.
 - The top was checked on all the text above the first heading, and each section on all the text from the one heading that matches its label to the next. The headings are just the lines that match a `heading:`.
@@ -161,10 +164,10 @@ These hold for every script and text, in each call that returns. That no call pa
 **Two kinds of failure are real.** A fragment that's reported as forbidden is there, between its neighbors. A `check:` that's reported as not found is nowhere in its section after the matches before it. Both rest on the search for one pattern, which is proved to return the leftmost match, and to miss none. Both take the values of reused names as given, and in a section that fails it's only tested that those are the captured ones.
 
 ## What's only tested
-- Reading the pattern that follows a keyword, including a formula's order of operations and the kind that it matches, which capture a name refers to, and which scripts are refused, apart from what's said above. The proofs take each pattern as it was read. So that a label keeps to whole words, and that a comment after a ban is refused, are only tested.
+- Reading the pattern that follows a keyword, including a formula's order of operations, the places that it's rounded to and the kind that it matches, which capture a name refers to, and which scripts are refused, apart from what's said above. The proofs take each pattern as it was read. So that a label keeps to whole words, and that a comment after a ban is refused, are only tested.
 - The value of a number's digits and its minus, and the finer points of where a word or a number ends, such as signs, fractions, `0x`, letters outside ASCII and which amounts are well formed. The proofs use src/token.stet and src/amount.stet for those.
 - That the other failures are real. In particular, that a group is placed whenever it can be, and that a run of `next:` lines is found wherever it fits.
 - Which of several possible matches a check takes, alone or in a run or a group. That decides how far a `not:` beside it reaches.
 - The captures, formulas, regions and closest lines in a report, its wording, and `assert`.
 
-A slow model (tests/model.tests) gives the matches, the failed check and its problem, and a passing section's captures. It's compared with the package on generated scripts that have every kind of line, label and placeholder, including long scripts, long lines and many sections. Formulas are compared on short scripts of their own. The placing of groups is also compared with brute force.
+A slow model (tests/model.tests) gives the matches, the failed check and its problem, and a passing section's captures. It's compared with the package on generated scripts that have every kind of line, label and placeholder, including long scripts, long lines and many sections. Formulas, rounded or not, are compared on short scripts of their own. The placing of groups is also compared with brute force.

@@ -96,21 +96,20 @@ test "the invoice in README.md passes, and is reported as it shows" {
   invoice = `
     check: [[qty:int]] x [[price:amount]] = [[qty*price]]
     check: Net [[net:amount]]
-    next: Tax [[tax:amount]]
-    next: Total [[net+tax]]
+    next: Tax [[net*0.0825 round 2]]
+    next: Total [[net+net*0.0825 round 2]]
     `
-  text = "Chairs 3 x $411.50 = $1,234.50\nNet $1,234.50\nTax $98.76\nTotal $1,333.26\n"
+  text = "Chairs 3 x $411.50 = $1,234.50\nNet $1,234.50\nTax $101.85\nTotal $1,336.35\n"
   textcheck.assert(invoice, text)
-  expect shown(invoice, text.replace("333.26", "333.27")).ends_with(`
+  expect shown(invoice, text.replace("101.85", "101.84")).ends_with(`
     captures:
       qty = 3 (script line 1)
       price = 411.5 (script line 1)
       net = 1234.5 (script line 2)
-      tax = 98.76 (script line 3)
     formulas:
-      net+tax = 1333.26
+      net*0.0825 round 2 = 101.85
     closest line:
-           4 | Total $1,333.27
+           3 | Tax $101.84
     `)
 }
 
