@@ -137,11 +137,11 @@ These are the limits:
 - Nothing is rounded without `round`, and part of a formula can't be. To add up lines that were each rounded, capture them.
 
 ## Speed
-On a million lines, each of the first eleven scripts in test/large.stet takes about a second or less, and so does a check for an amount or a formula. A run whose formula is wrong on every third line takes 2 to 3 s. A formula is worked out for each number that it's tried on, which is slow if its values have thousands of digits. A pattern with placeholders or gaps can take quadratic time in the length of one line, which only shows on lines of many kilobytes.
+On a million lines, each of the first eleven scripts in test/large.stet takes about a second or less, and so does a check for an amount or a formula, rounded or not. A run whose formula is wrong on every third line takes 2 to 3 s. A formula is worked out for each number that it's tried on, which is slow if its values have thousands of digits. A pattern with placeholders or gaps can take quadratic time in the length of one line, which only shows on lines of many kilobytes.
 
 A capture that follows a gap can take any value on its line, and several of them multiply the work, if the pattern itself or its group or run reuses one. A run avoids that work where the line below couldn't match its `next:` with any values. So `check: [[a:int]] [[..]] [[b:int]] [[..]] [[c:int]]` and `next: sum [[a]] [[b]] [[c]]` pass over 10,000 rows of 24 numbers in about 0.01 s. It stays slow where the line below could match with other values, even if a later `next:` couldn't. Without the `sum`, those rows take 30 to 50 s, or 2 to 3 s with two captures and one gap. Spell out more of either line to avoid that.
 
-Placing an unordered group is a search, and some groups are too hard, such as ten interchangeable pairs of checks whose values repeat unevenly, or 300 identical checks. With formulas, so are ten interchangeable sums of which one is wrong, or thousands of items and thousands of totals that seldom agree. After a few seconds, and up to about a gigabyte, such a group fails with `gave_up`. So does a run that's as hard at any one place. To search for longer or less long, pass `max_group_steps` to `check`. A group of thousands of checks can take more memory than that: 8,000 take 1.5 GB.
+Placing an unordered group is a search, and some groups are too hard, such as ten interchangeable pairs of checks whose values repeat unevenly, or 300 identical checks. With formulas, so are ten interchangeable sums of which one is wrong, or thousands of items and thousands of totals that seldom agree. Rounding takes more steps, so 300,000 nets and as many rounded taxes that never agree are too hard, though 50,000 aren't. After a few seconds, and up to about a gigabyte, such a group fails with `gave_up`. So does a run that's as hard at any one place. To search for longer or less long, pass `max_group_steps` to `check`. A group of thousands of checks can take more memory than that: 8,000 take 1.5 GB.
 
 ## What's proved
 These hold for every script and text, in each call that returns. That no call panics is only tested. That no match is empty, and that a formula's names have values when its check is placed, are checked on every call.

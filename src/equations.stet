@@ -53,7 +53,7 @@ pub fn Equations.assume(edit self, bindings: [Binding], edit budget: Budget) -> 
 
   while touched.last() is some(index) {
     match @all[index].solve(@assumed, edit budget) {
-      :may_hold => {}
+      :may_hold | :within(_) => {}
       :cannot_hold => return none
       :needs(binding) => {
         @add(binding, edit touched)
@@ -72,13 +72,47 @@ pub fn Equations.with_implied(self, take slots: List<Slot>) -> List<Slot> {
   loop {
     count = slots.size
     for equation in @all {
-      unknown = equation.unknown(@assumed).filter(slot => not slots.has(slot))
-      if unknown.is_empty() or not are_one_slot(unknown) { continue }
-      if equation.formula.places is none or unknown[0] == equation.own { slots.push(unknown[0]) }
+      slot = @last_unknown(equation, slots) else continue
+      if equation.formula.places is none or slot == equation.own { slots.push(slot) }
     }
 
     if slots.size == count { return slots }
   }
+}
+
+// Whether it's one of a rounded formula's names, and so may come to be kept to a range.
+pub fn Equations.may_limit(self, slot: Slot) -> Bool {
+  @all.any(each => each.formula.places is not none and slot != each.own and each.slots.has(slot))
+}
+
+// Returns the equation's one slot that's neither assumed nor among these, if there's just one.
+fn Equations.last_unknown(self, equation: Equation, slots: [Slot]) -> Slot? {
+  unknown = equation.unknown(@assumed).filter(slot => not slots.has(slot))
+  if are_one_slot(unknown) { unknown.first() } else { none }
+}
+
+// Returns a range that the slot has to be in, if one follows from what's been assumed.
+pub fn Equations.range_of(self, slot: Slot, edit budget: Budget) -> Range? fails OutOfSteps {
+  for equation in @all {
+    if @last_unknown(equation, []) == slot
+        and equation.solve(@assumed, edit budget) is :within(range) {
+      return range
+    }
+  }
+
+  none
+}
+
+// The values for which `factor * value + constant` rounds to what was matched. The factor isn't
+// zero.
+pub type Range { factor: Number, constant: Number, places: Size, matched: Number }
+
+// Returns -1, 0 or 1, as the value is below the range, in it or above it.
+pub fn Range.side_of(self, value: Number, edit budget: Budget) -> Int fails OutOfSteps {
+  words = value.size_in_words() + @factor.size_in_words() + @constant.size_in_words()
+  budget.spend(steps_to_compare(words + @matched.size_in_words()))
+  rounded = @factor.mul(value).add(@constant).round(@places)
+  rounded.sub(@matched).units.sign() * @factor.units.sign()
 }
 
 fn Equation.unknown(self, assumed: [Binding]) -> List<Slot> {
@@ -101,7 +135,7 @@ fn Equations.add(edit self, binding: Binding, edit touched: List<Size>) {
   if is_needed { @assumed.push(binding) }
 }
 
-type Solution = may_hold | cannot_hold | needs(Binding)
+type Solution = may_hold | cannot_hold | needs(Binding) | within(Range)
 
 // Solving for the last slot lets the fitting look its value up, and not try each one in turn.
 fn Equation.solve(self, assumed: [Binding], edit budget: Budget) -> Solution fails OutOfSteps {
@@ -122,12 +156,12 @@ fn Equation.solve(self, assumed: [Binding], edit budget: Budget) -> Solution fai
   }
 
   if @formula.places is some(places) {
-    // Many values of a name round alike, so no one of them follows.
-    if not factor.units.is_zero() { return :may_hold }
+    matched = look_up(@own, assumed, Values())?.as_number()
+      else return :needs(Binding { slot: @own, value: :number(constant.round(places)) })
 
-    rounded = Binding { slot: @own, value: :number(constant.round(places)) }
-    matched = look_up(@own, assumed, Values()) else return :needs(rounded)
-    return if matched == rounded.value { :may_hold } else { :cannot_hold }
+    // Many values of a name round alike, so no one of them follows.
+    if not factor.units.is_zero() { return :within(Range { factor, constant, places, matched }) }
+    return if matched == constant.round(places) { :may_hold } else { :cannot_hold }
   }
 
   if factor.units.is_zero() {
@@ -142,6 +176,11 @@ fn Equation.solve(self, assumed: [Binding], edit budget: Budget) -> Solution fai
 const steps_to_look_up = 4
 const steps_per_word = 12
 const products_per_step = 16
+
+// Comparing numbers of this many words takes about a quarter as long as solving for one.
+pub fn steps_to_compare(words: Size) -> Size {
+  words * steps_per_word / 4 + words * words / products_per_step
+}
 
 fn Equation.size_in_words(self, assumed: [Binding]) -> Size {
   @formula.terms.sum(term => term.coefficient.size_in_words())

@@ -2,8 +2,9 @@
 // name, and each formula holds. That's NP-hard in general, so the search runs on a budget.
 import graph { Network }
 
-import ./equations { Equations }
+import ./equations { Equations, steps_to_compare }
 import ./names { Binding, Slot }
+import ./number { Number }
 import ./search { Match, agree }
 
 pub data Budget { steps_left: Int }
@@ -82,8 +83,8 @@ pub fn choose_most(
   chosen
 }
 
-// The matches that are still open to one check.
-type Options { check: Size, matches: List<read Match> }
+// The matches that are still open to one check. A lookup may have sorted them by a slot's value.
+type Options { check: Size, matches: List<read Match>, sorted_by: Slot? = none }
 
 type Solver {
   budget: Budget,
@@ -279,8 +280,14 @@ fn Solver.left_by(
   from open, lookup
 
   implied = try @equations.assume(claimed.bindings, edit @budget)
-  agreeing = lookup?.agreeing_with(claimed.bindings + implied, open)
-  @narrowed(agreeing else open, index, claimed, implied)
+  agreeing = lookup?.agreeing_with(claimed.bindings + implied, open, @equations, edit @budget)
+  var rest = @narrowed(agreeing else open, index, claimed, implied)
+  for edit options in rest {
+    if options.sorted_by is none { continue }
+    options.matches = in_range(options.matches, options.sorted_by, @equations, edit @budget)
+  }
+
+  rest
 }
 
 // Returns what's open to the other checks, once the one at `index` has claimed a match.
@@ -320,7 +327,15 @@ fn Solver.narrowed(
 // the slots that follow from those. Without this, each of that check's matches would be compared
 // with all of them.
 type Lookup { files: List<File> }
-type File { check: Size, slots: List<Slot>, matches: Map<List<Binding>, List<read Match>> }
+
+type File {
+  check: Size,
+  slots: List<Slot>,
+  matches: Map<List<Binding>, List<read Match>>,
+
+  // A slot that a rounded formula may keep to a range. Each list is sorted by its value.
+  sorted_by: Slot?,
+}
 
 // Filing a match costs about this many steps, so it doesn't pay if there are fewer to look up.
 const steps_to_file = 32
@@ -336,11 +351,17 @@ fn Solver.lookup_for(edit self, open: [Options], index: Size) -> Lookup? fails O
   for options in open {
     @budget.spend(options.matches.size * steps_to_file)
     slots = options.slots().filter(slot => settled.has(slot))
-    var file = File { check: options.check, slots, matches: Map() }
+    sorted_by =
+      options.slots().first_where(slot => not settled.has(slot) and @equations.may_limit(slot))
+    var file = File { check: options.check, slots, matches: Map(), sorted_by }
     if options.check != open[index].check {
       for found in options.matches {
         file.matches.get_or_insert(key_of(found.bindings, slots), []).push(found)
       }
+    }
+
+    if sorted_by is some(slot) and sorted_by != options.sorted_by {
+      for _, edit matches in file.matches { sort_by_value(edit matches, slot, edit @budget) }
     }
 
     files.push(file)
@@ -349,7 +370,28 @@ fn Solver.lookup_for(edit self, open: [Options], index: Size) -> Lookup? fails O
   Lookup { files }
 }
 
-fn Lookup.agreeing_with(self, values: [Binding], open: [Options]) -> List<Options> {
+fn sort_by_value(edit matches: [read Match], slot: Slot, edit budget: Budget) fails OutOfSteps {
+  matches.sort_with((a, b) => {
+    first = number_in(a, slot)
+    second = number_in(b, slot)
+    budget.spend(steps_to_compare(first.size_in_words() + second.size_in_words()))
+    first.sub(second).units.negative
+  })
+}
+
+fn number_in(found: Match, slot: Slot) -> read Number {
+  binding = found.bindings.first_where(each => each.slot == slot)
+    else panic("all of a check's matches bind the same names")
+  binding.value.as_number()
+}
+
+fn Lookup.agreeing_with(
+  self,
+  values: [Binding],
+  open: [Options],
+  equations: Equations,
+  edit budget: Budget,
+) -> List<Options> fails OutOfSteps {
   from self, open
 
   var agreeing = List<Options>()
@@ -359,11 +401,29 @@ fn Lookup.agreeing_with(self, values: [Binding], open: [Options]) -> List<Option
     if key.size < file.slots.size {
       agreeing.push(open[index])
     } else {
-      agreeing.push(Options { check: file.check, matches: file.matches.get(key) else [] })
+      filed = file.matches.get(key) else []
+      matches = in_range(filed, file.sorted_by, equations, edit budget)
+      agreeing.push(Options { check: file.check, matches, sorted_by: file.sorted_by })
     }
   }
 
   agreeing
+}
+
+// Leaves out the matches that are too low or too high for a rounded formula, if they're sorted.
+fn in_range(
+  matches: [read Match],
+  sorted_by: Slot?,
+  equations: Equations,
+  edit budget: Budget,
+) -> [read Match] fails OutOfSteps {
+  from matches
+
+  slot = sorted_by else return matches
+  range = equations.range_of(slot, edit budget) else return matches
+  start = matches.partition_point(found => range.side_of(number_in(found, slot), edit budget) < 0)
+  end = matches.partition_point(found => range.side_of(number_in(found, slot), edit budget) <= 0)
+  matches[start..end]
 }
 
 // All of a check's matches bind the same names.

@@ -59,6 +59,20 @@ fn run_amounts() {
 
   items = "unordered: Net [[net:amount]]\nunordered: Tax [[tax:amount]]"
   run("a group that's too hard", "{items}\nunordered: Total [[net+tax+0.001]]", text, :gave_up)
+
+  run("a ban on a rounded formula", "{first}\nnot: [[tax-net*0.0825 round 2]]", text, none)
+  run(
+    "a run that's rounded right late",
+    "check: Net [[net:amount]]\nnext: Tax [[net*0.1369 round 2]]",
+    text,
+    none,
+  )
+  run(
+    "a rounded group that never agrees",
+    "unordered: Net [[net:amount]]\nunordered: Tax [[net*0.0825+9000 round 2]]",
+    invoices(50_000),
+    :not_found,
+  )
 }
 
 fn run(case: Str, script: Str, text: Str, problem: Problem?, limit: Duration? = none) {

@@ -88,6 +88,22 @@ test "a group and a run choose the captures that round to what they match" {
   expect outcome(run, "0.24 0.35 0.25\n0.25") == "2 not_on_next_line"
 }
 
+test "a group finds the net for a rounded tax without trying every pair" {
+  script = Script.parse("unordered: Net [[net:amount]]\nunordered: Tax [[net*0.0825 round 2]]")
+  text = List.filled_by(1_000, n => "Net {n + 1}\nTax 0.0{n % 7 + 1}\n").join("") + "Net 0\nNet 0\n"
+  expect script.check("{text}Tax 82.42", max_group_steps: 30_000_000).passed()
+  expect script.check("{text}Tax 82.43", max_group_steps: 30_000_000).top.failure?.problem
+    == :not_found
+}
+
+test "so it does for two names, even at the edge of what rounds to the sum" {
+  (formula, sum) = each(("a+b", "2,001"), ("a-b", "-1,000"), ("a*b*0.001", "1,001"))
+  script =
+    "unordered: x [[a:amount]]\nunordered: y [[b:amount]]\nunordered: = [[{formula} round 0]]"
+  text = List.filled_by(1_000, n => "x {1_000 - n}\ny {n * 7 % 1_000}\n").join("")
+  expect Script.parse(script).check("= {sum}\n{text}y 1000.5", max_group_steps: 30_000_000).passed()
+}
+
 test "any other use of `round` is refused" {
   pattern = each(
     "[[a round]]",
