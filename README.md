@@ -144,24 +144,29 @@ A capture that follows a gap can take any value on its line, and several of them
 Placing an unordered group is a search, and some groups are too hard, such as ten interchangeable pairs of checks whose values repeat unevenly, or 300 identical checks. With formulas, so are ten interchangeable sums of which one is wrong, or thousands of items and thousands of totals that seldom agree. Rounding takes more steps, so 300,000 nets and as many rounded taxes that never agree are too hard, though 50,000 aren't. After a few seconds, and up to about a gigabyte, such a group fails with `gave_up`. So does a run that's as hard at any one place. To search for longer or less long, pass `max_group_steps` to `check`. A group of thousands of checks can take more memory than that: 8,000 take 1.5 GB.
 
 ## What's proved
-These hold for every script and text, in each call that returns. That no call panics is only tested. That no match is empty, and that a formula's names have values when its check is placed, are checked on every call.
+These hold for every script and text, unless the call panics. That none does is only tested. Three things are checked on every call, which would panic sooner than give a wrong answer:
+- No match is empty.
+- A formula's names have values when its check is placed.
+- Where a group or a run had to search for those values, the formula comes to the number that it matched.
 
 **A pass means what it says.** `verify` succeeds, and `passed()` is true, just when neither the top nor any section has a failure. In a text that passes:
 - Every expected check has a match, and its pattern does match that text, as src/meaning.stet defines it.
 - Each match ends before the next check's match begins, except within an unordered group, and no two of a section's matches overlap.
 - Each `next:` matches on the line below the one where the matches before it end.
 - No forbidden fragment is anywhere between its neighboring matches.
-- Each reuse has the value that was captured, plus its offset, also within a group and for names from the top. A reused word has the same bytes. No placeholder touches an ASCII letter, digit or underscore, unless the pattern spells out what it touches.
-- Each formula matches a number with exactly the value that it comes to. With `round`, that's the nearest number with those places to its exact value, or of two that are as near, the one further from zero. If one of its names comes from another line of its group, or of a run whose first values didn't fit, that's checked on every call.
+- Each reuse has the value that was captured, plus its offset, also within a group and for names from the top. A reused word has the same bytes.
+- No word or number that a placeholder matches touches an ASCII letter, digit or underscore, unless the pattern spells out what it touches.
+- Each formula matches a number with exactly the value that it comes to. With `round`, that value is rounded once, and a half goes away from zero.
 - No `int` or `hex` has a dot and a digit after it, unless the pattern spells out that dot and more.
-- No amount begins or ends among digits that single commas or dots join. None begins after its minus, unless the pattern spells that minus out.
+- No amount begins or ends among digits that single commas or dots join.
+- No amount leaves out its minus, unless the pattern spells that minus out. This is proved only for a `-` or `−` that's right before the number or its `$ € £ ¥`, and doesn't follow a word. So it doesn't cover "-US$5", "-₹5" or "CHF-5", where 5 is found.
 - The top was checked on all the text above the first heading, and each section on all the text from the one heading that matches its label to the next. The headings are just the lines that match a `heading:`.
 
-**No line of a script is skipped.** In a script that's accepted, each line is blank, a comment, or kept as the kind of check that its keyword names. The checks are in the script's order, under their own label, and each `not:` is between the checks that it was written between. No comment has a CR within it, nor does a line without a `[["`. On a line that has one, finding a CR outside the quotes is only tested.
+**No line of a script is skipped.** In a script that's accepted, each line is blank, a comment, or kept as the kind of check that its keyword names. The checks are in the script's order, under their own label, and each `not:` is between the checks that it was written between. No check can hide behind a stray CR, though on a line with `[["…"]]` that's only tested.
 
-**A failure stays in its section.** Once a script has been read, a section has the same outcome as it would with the other sections taken out.
+**A failure stays in its section.** Once a script has been read, a section's verdict on a text is the same as if the script had no other sections. That it stays the same when another section's text changes is only tested, and holds only if the headings are intact.
 
-**Two kinds of failure are real.** A fragment that's reported as forbidden is there, between its neighbors. A `check:` that's reported as not found is nowhere in its section after the matches before it. Both rest on the search for one pattern, which is proved to return the leftmost match, and to miss none. Both take the values of reused names as given, and in a section that fails it's only tested that those are the captured ones.
+**Two kinds of failure are real.** A fragment that's reported as forbidden is there, between its neighbors. A `check:` that's reported as not found is nowhere in its section after the matches before it. Both are proved for the stretch of text that was searched, and the values that its names were given. Where a check fails, it's only tested that those were the section's own text and the captured values.
 
 ## What's only tested
 - Reading the pattern that follows a keyword, including a formula's order of operations, the places that it's rounded to and the kind that it matches, which capture a name refers to, and which scripts are refused, apart from what's said above. The proofs take each pattern as it was read. So that a label keeps to whole words, and that a comment after a ban is refused, are only tested.
