@@ -1,13 +1,6 @@
 import textcheck { Script, ScriptError }
 
-import ./helpers { outcome }
-
-// Returns what the pattern's first match captures.
-fn captured(pattern: Str, text: Str) -> Text {
-  report = Script.parse("check: {pattern}").check(text)
-  if not report.passed() { return "not found" }
-  report.top.captures.map(capture => capture.value).join(" ")
-}
+import ./helpers { captured, outcome }
 
 fn amount_in(text: Str) -> Text { captured("[[a:amount]]", text) }
 

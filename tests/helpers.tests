@@ -11,3 +11,10 @@ pub fn outcome(script: Str, text: Str) -> Text {
 pub fn starts(script: Str, text: Str) -> List<Int> {
   Script.parse(script).check(text).top.matches.map(found => Int(found.start))
 }
+
+// Returns what the pattern's first match captures.
+pub fn captured(pattern: Str, text: Str) -> Text {
+  report = Script.parse("check: {pattern}").check(text)
+  if not report.passed() { return "not found" }
+  report.top.captures.map(capture => capture.value).join(" ")
+}
