@@ -1,4 +1,6 @@
 // What it means for a pattern to match. Only claims use this, and the search is proved against it.
+import unicode
+
 import ./amount
 import ./names { Slot, Values }
 import ./pattern { Pattern, Piece, Role }
@@ -218,6 +220,71 @@ pub proof fn an_amount_keeps_its_minus(
   claim if start == minus_at + minus.size or start == body {
     is_spelled_out(pieces, index - 1)
       and if pieces[index - 1] is :literal(spelled) { start - spelled.size < minus_at + minus.size }
+  }
+}
+
+// An amount with a minus before its currency isn't taken as positive, unless that's spelled out.
+pub proof fn a_minus_reaches_across_a_currency(
+  pieces: [Piece],
+  index: Size,
+  text: [u8],
+  minus_at: Size,
+  minus: [u8],
+  currency_at: Size,
+  body: Size,
+  start: Size,
+  end: Size,
+  values: Values,
+) {
+  require piece_matches(pieces, index, text, start, end, values)
+  require pieces[index] is :token(:amount, _) and (start == currency_at or start == body)
+  require minus == "-" or minus == "−"
+  require appears_at(text, minus, minus_at) and not ends_in_word(text[..minus_at])
+  require minus_at + minus.size <= currency_at <= minus_at + minus.size + 3
+  require every at in minus_at + minus.size..currency_at { text.get(at) is some('A'..='Z') }
+  require text.get(body) is some('0'..='9' | '.')
+  require text[..body].decode_char(currency_at) is some((sign, size))
+    and unicode.category(sign) == :currency_symbol
+    and body == currency_at + size
+
+  claim has_minus_before(pieces, index) or not stands_for_positive(pieces[index], values)
+}
+
+// Nor is a hex number whose placeholder begins after its -0x.
+pub proof fn a_minus_reaches_across_0x(
+  pieces: [Piece],
+  index: Size,
+  text: [u8],
+  minus_at: Size,
+  start: Size,
+  end: Size,
+  values: Values,
+) {
+  require piece_matches(pieces, index, text, start, end, values)
+  require pieces[index] is :token(:hex, _) and start >= minus_at + 3
+  require text[minus_at..end] is ['-', '0', 'x' | 'X', _, ..] and not ends_in_word(text[..minus_at])
+  require every at in minus_at + 3..end { text[at] is '0'..='9' | 'a'..='f' | 'A'..='F' }
+
+  claim has_minus_before(pieces, index) or not stands_for_positive(pieces[index], values)
+}
+
+// The pattern has a minus, and then only text and words up to this piece.
+spec fn has_minus_before(pieces: [Piece], index: Int) -> Bool {
+  any i, piece in pieces {
+    i < index
+      and piece is :literal(spelled)
+      and (spelled.contains("-") or spelled.contains("−"))
+      and every j in i..index { pieces.get(j) is some(:literal(_) | :token(:word, _)) }
+  }
+}
+
+spec fn stands_for_positive(piece: Piece, values: Values) -> Bool {
+  slot = piece.slot() else return false
+  some(:number(number)) = values.get(slot) else return false
+  if piece is :token(_, :reuse(_, offset, _)) {
+    number.fraction().plus(offset.fraction()).top > 0
+  } else {
+    number.fraction().top > 0
   }
 }
 

@@ -3,7 +3,7 @@
 // that it knows outside ASCII is é.
 import big { Integer }
 
-import ./model_amounts { amount_size, parts_of, shown, work_out }
+import ./model_amounts { amount_size, is_prefixed_amount, parts_of, shown, work_out }
 
 pub type Part =
   | text(Text)
@@ -35,7 +35,9 @@ pub data Rule { line: Int, kind: Kind, parts: List<Part> }
 pub data Result { spans: List<(Int, Int)>, failure: Text?, captures: Names = Names() }
 
 pub type Names = Map<Text, Text>  // Numbers are kept in decimal.
-data Way { start: Int, end: Int, names: Names }
+
+// From `spelled_from` to its end, a way has only matched spelled-out text and words.
+data Way { start: Int, end: Int, spelled_from: Int, names: Names }
 
 pub fn judge(rules: [Rule], text: Str, start: Int, end: Int, inherited: Names = Names()) -> Result {
   expected = rules.filter(rule => rule.kind != :forbid)
@@ -144,7 +146,8 @@ fn ways_in(rule: Rule, text: Str, from: Int, to: Int, names: Names) -> List<Way>
   var ways = List<Way>()
   for start in from..to {
     ways.extend(
-      extend(Way { start, end: start, names }, rule.parts, 0, text).filter(way => way.end <= to)
+      extend(Way { start, end: start, spelled_from: start, names }, rule.parts, 0, text)
+        .filter(way => way.end <= to)
     )
   }
 
@@ -198,7 +201,11 @@ fn extend(way: Way, parts: [Part], index: Int, text: [u8]) -> List<Way> {
 
       for size in sizes {
         var names = copy way.names
-        value = value_of(sort, rest[..size])
+        var value = value_of(sort, rest[..size])
+        if ends_in_signed_prefix(sort, text[..way.end + size], way.spelled_from) {
+          value = shown(parts_of(value).neg())
+        }
+
         if part is :capture(name) { names[name] = value }
         if part is :reuse(name, offset) and value != plus(names[name], offset) { continue }
         if part is :formula(words) and value != shown(work_out(words, names)) { continue }
@@ -207,9 +214,26 @@ fn extend(way: Way, parts: [Part], index: Int, text: [u8]) -> List<Way> {
     }
   }
 
-  steps.flat_map(
-    ((size, names)) => extend(Way { ..way, end: way.end + size, names }, parts, index + 1, text)
-  )
+  is_spelled = part.spelling() is not none or part.sort() == :word
+  steps.flat_map(((size, names)) => {
+    end = way.end + size
+    spelled_from = if is_spelled { way.spelled_from } else { end }
+    extend(Way { ..way, end, spelled_from, names }, parts, index + 1, text)
+  })
+}
+
+// Whether the text ends in a minus that's neither a dash nor spelled out, one prefix and a number.
+fn ends_in_signed_prefix(sort: Sort, text: [u8], spelled_from: Int) -> Bool {
+  for at in reverse 0..spelled_from {
+    rest = text[at..].strip_prefix("-") else text[at..].strip_prefix("−") else continue
+    return not ends_in_word(text[..at]) and match sort {
+      :amount => is_prefixed_amount(rest)
+      :hex => text[at..] is ['-', '0', 'x' | 'X', ..] and is_token(:hex, rest)
+      :word | :int => false
+    }
+  }
+
+  false
 }
 
 fn Part.sort(self) -> Sort? {

@@ -30,6 +30,17 @@ pub fn amount_size(text: [u8], start: Int, spelled: [u8], may_touch_word: Bool) 
   end - start
 }
 
+// These are the other currency signs that are drawn. A placeholder doesn't take them.
+const other_currencies: List<Text> = ["¢", "₹", "\u{1e2ff}"]
+
+// Whether it's up to three capitals, a currency sign and a number.
+pub fn is_prefixed_amount(text: [u8]) -> Bool {
+  capitals = text.find_where(byte => byte is not 'A'..='Z') else return false
+  capitals <= 3 and (currencies[1..] + other_currencies).any(sign => {
+    text[capitals..].strip_prefix(sign) is some(number) and numbers_in(number) == [(0, number.size)]
+  })
+}
+
 fn has_minus_at(text: [u8], at: Int) -> Bool {
   text[at..].starts_with("-") or text[at..].starts_with("−")
 }

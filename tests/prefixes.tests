@@ -1,4 +1,8 @@
+import random { Rng }
+
+import ./comparing { compare, pick }
 import ./helpers { captured, outcome }
+import ./model { Kind, Part, Rule, run_together }
 
 test "an amount with a minus before its currency isn't the positive one" {
   (spelled, prefix) = each<(Str, Str)>(("US", "US$"), ("$", "US$"), ("₹", "₹"), ("", "₹"))
@@ -32,4 +36,57 @@ test "a minus before a prefix isn't a sign if it's spelled out, or follows a wor
 test "a ban on any number still catches one with a minus before its prefix" {
   expect outcome("not: US[[_:amount]]", "-US$5") == "1 forbidden"
   expect outcome("not: 0x[[_:hex]](%rbp)", "mov -0x10(%rbp),%eax") == "1 forbidden"
+}
+
+// Draws what's in front of a number, in the pieces that a pattern may spell out.
+fn draw_front(edit rng: Rng, is_hex: Bool) -> List<Text> {
+  var front = List<Text>()
+  if rng.below(3) == 0 { front.push(pick(edit rng, ["x", "é", "1", "(", "-", "$"])) }
+  if rng.below(4) > 0 { front.push(pick(edit rng, ["-", "-", "−"])) }
+  for _ in 0..pick(edit rng, [0, 1, 1, 1, 1, 2]) {
+    if is_hex {
+      front.extend(["0", pick(edit rng, ["x", "X"])])
+    } else {
+      for _ in 0..rng.below(5) { front.push(pick(edit rng, ["A", "U", "S", "Z", "s"])) }
+      front.push(pick(edit rng, ["$", "$", "€", "¢", "₹", "\u{1e2ff}", "→"]))
+    }
+  }
+
+  if rng.below(5) == 0 { front.push(pick(edit rng, ["-", "0", "."])) }
+  front
+}
+
+fn draw_spelling(edit rng: Rng, front: [Text]) -> List<Part> {
+  var parts = List<Part>()
+  for piece in front[rng.below(front.size + 1)..] {
+    parts.push(match rng.below(12) {
+      0 => :gap
+      1 => :any_token(:word)
+      else => :text(piece)
+    })
+  }
+
+  parts
+}
+
+test "a number has the model's sign, whatever is in front of it or spelled out" (seed: u64) {
+  var rng = random.new(seed)
+  for _ in 0..30 {
+    name = pick(edit rng, ["a", "h"])
+    later = pick<Part>(edit rng, [:reuse(name, 0), :reuse(name, -10), :formula([name, "*", "1"])])
+    var rules = List<Rule>(), text = ""
+    for (kind, part) in [(Kind.check, Part.capture(name)), (pick(edit rng, Kind.all[1..]), later)] {
+      front = draw_front(edit rng, name == "h")
+      text.add("{front.join("")}5\n")
+      rules.push(Rule {
+        line: rules.size + 1,
+        kind,
+        parts: draw_spelling(edit rng, front) + [part],
+      })
+    }
+
+    if rules.any(rule => run_together(rule.parts)) { continue }
+    _ = compare(rules[..1], text)
+    _ = compare(rules, text)
+  }
 }
