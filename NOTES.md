@@ -1,7 +1,7 @@
 # Notes
 
 ## Open questions about the spec
-None.
+- Should a Unicode minus be a sign for a `hex`? It isn't before plain digits, so it isn't before `0x` either, and "−0x10" is 0x10.
 
 ## Rules that must always hold
 1. Each ordered check matches after the one before it, and an adjacent check on the very next line.
@@ -15,6 +15,7 @@ None.
 9. An amount is never matched by part of its digits, nor without its minus unless the pattern spells that minus out.
 10. A formula matches its exact value and nothing else, wherever it's used. One that ends with `round` matches that value rounded once, with a half going away from zero, and nothing else.
 11. A new kind of placeholder, or a new word in one such as `round`, never changes the verdicts or the matches of a script that was accepted before.
+12. A number with a minus before its prefix is never taken as positive, unless the pattern spells out that minus.
 
 ## Other rules
 - A section reports only its first failure.
@@ -29,11 +30,12 @@ None.
 - Rule 2 has one exception: a group that runs out of steps fails as `gave_up`, and never passes. So does a run, which spends no steps at a place where no values could take it further than it has already got. In deciding that, a formula that has one of the run's names from a line above counts as matching any number.
 - Capturing a name again replaces it from there on. A name that's captured in a `not:` or a `heading:` ends with that line.
 - If the checks above the first label fail to capture a name, each section that reuses it fails as `never_captured`.
-- `int` and `hex` are whole numbers, and either may be negative. Only a `-` just before the digits is a sign, and a fraction needs a digit before its dot, so 5 is found in .05, 1e-5, -$5 and −5 with a Unicode minus.
+- `int` and `hex` are whole numbers, and either may be negative. Only a `-` just before the digits, or before the `0x` of a `hex`, is a sign, and a fraction needs a digit before its dot, so 5 is found in .05, 1e-5, -$5 and −5 with a Unicode minus.
 - A number is reused in the radix that it was captured in, and leading zeros and the case of hex digits don't count. A minus right after a word, as in 3-5, isn't a sign, unless the pattern spells out that word, as in `sp[[n:int]]`. A fraction is a dot between digits. A letter before the dot counts only in a number with `0x`, so 7 is found in file.7 but not in 0xff.7. A letter after it never does, so 0x1 is found in 0x1.f.
 - An amount's first group has one to three digits if it has commas, and its fraction has no commas. Two marks in a row join nothing, so "1..5" is 1 and 5, and "1,.5" is 1 and 0.5. A dot that begins an amount is part of the number, so `.[[a:amount]]` isn't found in " .05".
 - An amount has at most one minus and one currency sign, which are those nearest to its digits. So "--5" and "-$-5" are both -5. A minus after a word is its sign only if the pattern spells out that word, as for `int`.
 - A minus or a currency sign is spelled out only by text that's right beside the placeholder, and not by an earlier check or across a `[[..]]`. A pattern that spells out the minus needn't have the currency sign before it, so `-[[a:amount]]` captures 5 in "$-5".
+- A minus before a prefix may also be spelled out across a word's placeholder, so `-[[c:word]]$[[a:amount]]` captures 5 in "-US$5". Spelling out a hex number's first digits doesn't drop its minus, so `0x00[[a:hex]]` captures -0x10 in "-0x0010".
 - A constant's fraction needs a digit on both sides of its dot, and can't be in hex. So `[[a+.5]]` is refused, and so is `[[n+1.0]]` if `n` is an `int`. A constant has no sign of its own.
 - `round` only rounds if a formula and a space come before it, and spaces and one digit end the placeholder. A tab won't do for those spaces. Anywhere else it's a name, so `[[a + round -1]]` is a sum.
 - A report gives a formula or an offset as it was written, once, and spells its value as the kind that it matches. A rounded value has no needless zeros either, so 5.00 is given as 5. A name has no value there if the failed check itself captures it.

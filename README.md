@@ -123,6 +123,8 @@ closest line:
 
 All the digits that single commas or dots join are one number, and the placeholder takes all of it or none, whatever the pattern spells out. So there's no amount in 1,23 or 1.2.3, and a pattern such as `[[a]].50` is refused. A pattern may spell out the currency sign or the minus, which then isn't part of the value, but a minus is never passed over. In "-$5", `[[a:amount]]` captures -5, `-$[[a:amount]]` captures 5, and `$[[a:amount]]` isn't found.
 
+**A minus before a prefix** makes the number negative, even if the placeholder begins after it. For an amount, a prefix is any of Unicode's currency signs, with up to three capitals from A to Z before it. For a `hex`, it's `0x` or `0X`. So `US[[a:amount]]` captures -5 in "-US$5", `[[a:amount]]` does in "-₹5", and `0x[[a:hex]]` captures -0x10 in "-0x10". Here too, a minus doesn't count if the pattern spells it out, or if it's right after a word, as in "[rbp-0x10]".
+
 **A formula** begins with a name, and joins captured numbers and constants with `+`, `-` and `*`. Multiplying comes first, and there are no brackets. If any of its names is an amount, it matches an amount, and its constants may have fractions, as in `[[qty*price-0.50]]`. Otherwise it matches the kind of its first name. It works wherever a reuse does.
 
 **To round,** end a formula, an offset or a lone name with `round` and one digit for the decimal places, as in `[[net*0.0825 round 2]]`. `round` needs a space on each side, and one of the names has to be an amount. The whole is worked out exactly, and then rounded once. A half goes away from zero, so to two places 0.125 is 0.13 and -0.125 is -0.13. The number in the text isn't rounded, so where 201.66 is wanted, "201.660" matches and "201.66135" doesn't. `round` can still be a name.
@@ -130,6 +132,7 @@ All the digits that single commas or dots join are one number, and the placehold
 These are the limits:
 - Brackets and a trailing minus aren't signs, so "(7)" and "7-" are both 7.
 - Nor is a minus, if a space comes between it and the digits. So "-$ 5" is 5.
+- Letters without a currency sign aren't a prefix, so `CHF[[a:amount]]` captures 5 in "-CHF5".
 - A bare `[[a:amount]]` finds nothing in "US$5", since it has to take the `$` and then touches a word. So a `not:` misses it too. To match it, write `US[[a:amount]]` or `$[[a:amount]]`.
 - Decimal commas aren't understood. There's no amount in "1.234,56", and "1,234" is over a thousand.
 - Nor are numbers that are parted only by commas. There's no amount in "10,20,30", and "100,200" is one.
@@ -159,7 +162,8 @@ These hold for every script and text, unless the call panics. That none does is 
 - Each formula matches a number with exactly the value that it comes to. With `round`, that value is rounded once, and a half goes away from zero.
 - No `int` or `hex` has a dot and a digit after it, unless the pattern spells out that dot and more.
 - No amount begins or ends among digits that single commas or dots join.
-- No amount leaves out its minus, unless the pattern spells that minus out. This is proved only for a `-` or `−` that's right before the number or its `$ € £ ¥`, and doesn't follow a word. So it doesn't cover "-US$5", "-₹5" or "CHF-5", where 5 is found.
+- No amount leaves out its minus, unless the pattern spells that minus out. This is proved only for a `-` or `−` that's right before the number or its `$ € £ ¥`, and doesn't follow a word. So it doesn't cover "CHF-5", where 5 is found.
+- A number with a minus before its prefix isn't taken as positive by a placeholder that begins after that prefix, or at its currency sign. The exceptions are a minus that follows a word, and a pattern that has a minus in the text and words that lead up to the placeholder.
 - The top was checked on all the text above the first heading, and each section on all the text from the one heading that matches its label to the next. The headings are just the lines that match a `heading:`.
 
 **No line of a script is skipped.** In a script that's accepted, each line is blank, a comment, or kept as the kind of check that its keyword names. The checks are in the script's order, under their own label, and each `not:` is between the checks that it was written between. No check can hide behind a stray CR, though on a line with `[["…"]]` that's only tested.

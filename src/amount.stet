@@ -1,8 +1,9 @@
 // How an amount is written, as in -$1,200.50.
 import big { Integer }
+import unicode
 
 import ./number { Number }
-import ./token { decimal_digit, ends_in_word }
+import ./token { decimal_digit, ends_in_word, last_char }
 
 // These give the size of the $, £, ¥ or €, or of the - or −, at one end of a text, or 0 if there's
 // none.
@@ -97,18 +98,36 @@ pub fn skips_currency(text: [u8], start: Size) -> Bool {
 pub fn skips_minus(text: [u8], start: Size, spelled_size: Size) -> Bool {
   signs = signs_of(text[start..])
   currency = if signs.has_currency { 0 } else { trailing_currency(text[..start]) }
-  before = text[..start - currency]
-  minus = trailing_minus(before)
+  not signs.has_minus and spelled_size <= currency and ends_in_sign(text[..start - currency])
+}
 
-  // After a word, as in 3-5, it's a dash and not a sign.
-  minus > 0
-    and not signs.has_minus
-    and spelled_size <= currency
-    and not ends_in_word(before[..before.size - minus])
+// Whether the amount that begins here has a minus, up to three capitals and any currency sign just
+// before its number, as in -US$5 or -₹5.
+pub fn has_signed_prefix(text: [u8], start: Size) -> Bool {
+  body = start + signs_of(text[start..]).size
+  (currency, currency_at) = last_char(text[..body]) else return false
+  if unicode.category(currency) != :currency_symbol { return false }
+
+  ends_in_sign(text[..currency_at - trailing_capitals(text[..currency_at])])
+}
+
+table trailing_capitals(text: [u8]) -> Size {
+  [.., 'A'..='Z', 'A'..='Z', 'A'..='Z'] => 3
+  [.., 'A'..='Z', 'A'..='Z']            => 2
+  [.., 'A'..='Z']                       => 1
+  else                                  => 0
+}
+
+// After a word, as in 3-5, a minus is a dash and not a sign.
+fn ends_in_sign(text: [u8]) -> Bool {
+  minus = trailing_minus(text)
+  minus > 0 and not ends_in_word(text[..text.size - minus])
 }
 
 // Returns the value of an amount that `end_from` found.
-pub fn value_of(token: Str) -> Number {
+pub fn value_of(token: Str, has_outer_minus: Bool) -> Number {
+  claim if has_outer_minus { result.units.value() <= 0 }
+
   signs = signs_of(token)
   var digits = ""
   for byte in token.bytes[signs.size..] {
@@ -117,5 +136,5 @@ pub fn value_of(token: Str) -> Number {
 
   magnitude = big.Nat.parse_decimal(digits, digits.size) else panic("an amount has digits")
   places = token.cut('.').1?.size else 0
-  Number.new(Integer.from_sign_and_magnitude(signs.has_minus, magnitude), places)
+  Number.new(Integer.from_sign_and_magnitude(signs.has_minus or has_outer_minus, magnitude), places)
 }

@@ -3,7 +3,7 @@ import unicode
 
 import ./amount
 import ./names { Slot, Values }
-import ./pattern { Pattern, Piece, Role }
+import ./pattern { Pattern, Piece, Role, spells_out_minus }
 import ./span { Span }
 import ./token { Kind, Value, ends_in_word, is_inside_word, is_word_byte_at }
 
@@ -52,7 +52,13 @@ pub spec fn piece_matches(
         or pieces.get(index - 1) is some(:line_start)
         or pieces.get(index + 1) is some(:line_end))
     :token(kind, role) => is_token(kind, pieces, index, text, start, end)
-      and plays(role, kind, text[start..end], values)
+      and plays(
+        role,
+        kind,
+        text[start..end],
+        kind.has_signed_prefix(text, start) and not spells_out_minus(pieces, index),
+        values,
+      )
   }
 }
 
@@ -93,24 +99,34 @@ spec fn goes_on(pieces: [Piece], index: Int) -> Bool {
 
 // A capture has its name's value, a reuse has that value plus its offset, and a formula has the
 // value that it comes to.
-pub spec fn plays(role: Role, kind: Kind, token: [u8], values: Values) -> Bool {
+pub spec fn plays(
+  role: Role,
+  kind: Kind,
+  token: [u8],
+  has_outer_minus: Bool,
+  values: Values,
+) -> Bool {
+  own = value_of(kind, token, has_outer_minus)
   match role {
     :anything => true
-    :capture(slot) => values.has(slot) and values.get(slot) == value_of(kind, token)
-    :reuse(slot, offset, _) => value_of(kind, token) is some(value)
+    :capture(slot) => values.has(slot) and values.get(slot) == own
+    :reuse(slot, offset, _) => own is some(value)
       and values.get(slot) is some(captured)
       and value.is_offset_from(captured, offset)
-    :formula(slot, formula, _) => value_of(kind, token) is some(:number(number))
-      and formula.comes_to(number, values)
-      and values.get(slot) == value_of(kind, token)
+    :formula(slot, formula, _) =>
+      own is some(:number(number)) and formula.comes_to(number, values) and values.get(slot) == own
   }
 }
 
-pub spec fn value_of(kind: Kind, token: [u8]) -> Value? {
+pub spec fn value_of(kind: Kind, token: [u8], has_outer_minus: Bool) -> Value? {
   opaque
 
   is_one = kind.end_from(token, 0) returns _ and kind.end_from(token, 0) == token.size
-  if is_one and kind.value_of(token) returns _ { kind.value_of(token) } else { none }
+  if is_one and kind.value_of(token, has_outer_minus) returns _ {
+    kind.value_of(token, has_outer_minus)
+  } else {
+    none
+  }
 }
 
 // `values` has what's known about each name that the pattern takes from earlier checks.
@@ -248,6 +264,11 @@ pub proof fn a_minus_reaches_across_a_currency(
     and body == currency_at + size
 
   claim has_minus_before(pieces, index) or not stands_for_positive(pieces[index], values)
+
+  prove token.last_char(text[..body]) is some((_, at)) and at == currency_at
+  prove amount.has_signed_prefix(text, start)
+
+  a_signed_prefix_counts(:amount, pieces, index, text, start, end, values)
 }
 
 // Nor is a hex number whose placeholder begins after its -0x.
@@ -266,6 +287,30 @@ pub proof fn a_minus_reaches_across_0x(
   require every at in minus_at + 3..end { text[at] is '0'..='9' | 'a'..='f' | 'A'..='F' }
 
   claim has_minus_before(pieces, index) or not stands_for_positive(pieces[index], values)
+
+  a_signed_prefix_counts(:hex, pieces, index, text, start, end, values)
+}
+
+proof fn a_signed_prefix_counts(
+  kind: Kind,
+  pieces: [Piece],
+  index: Size,
+  text: [u8],
+  start: Size,
+  end: Size,
+  values: Values,
+) {
+  require piece_matches(pieces, index, text, start, end, values)
+  require pieces[index] is :token(own, _) and own == kind and kind.has_signed_prefix(text, start)
+
+  claim has_minus_before(pieces, index) or not stands_for_positive(pieces[index], values)
+
+  prove if spells_out_minus(pieces, index) { has_minus_before(pieces, index) }
+  prove if value_of(kind, text[start..end], true) is some(:number(number)) {
+    number.fraction().top <= 0
+  } by {
+    unfold value_of(kind, text[start..end], true) 1
+  }
 }
 
 // The pattern has a minus, and then only text and words up to this piece.

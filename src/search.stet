@@ -9,7 +9,7 @@ import ./meaning {
 }
 import ./names { Binding, Slot, Values, look_up }
 import ./number { Number }
-import ./pattern { Pattern, Piece, Role, blank }
+import ./pattern { Pattern, Piece, Role, blank, spells_out_minus }
 import ./span { Span }
 import ./token { Kind, is_inside_word }
 
@@ -333,7 +333,9 @@ fn Search.bind_and_continue(edit self, index: Size, token: Span, kind: Kind, rol
   }
 
   count = @bindings.size
-  match @effect_of(index, @text[token.start..token.end], kind, role) {
+  has_outer_minus =
+    kind.has_signed_prefix(@text, token.start) and not spells_out_minus(@pattern.pieces, index)
+  match @effect_of(index, @text[token.start..token.end], has_outer_minus, kind, role) {
     :mismatch => return false
     :nothing => {}
     :binds(binding) => @bindings.push(binding)
@@ -349,7 +351,14 @@ fn Search.bind_and_continue(edit self, index: Size, token: Span, kind: Kind, rol
 type Effect = mismatch | nothing | binds(Binding)
 
 // Says what comes of giving a token this role, after what's been bound.
-fn Search.effect_of(self, index: Size, token: [u8], kind: Kind, role: Role) -> Effect {
+fn Search.effect_of(
+  self,
+  index: Size,
+  token: [u8],
+  has_outer_minus: Bool,
+  kind: Kind,
+  role: Role,
+) -> Effect {
   proved require @has_bound(index) and @pattern.pieces.get(index) == Piece.token(kind, role)
 
   claim if not is_tied(@pattern, role) { result is not :mismatch }
@@ -364,7 +373,7 @@ fn Search.effect_of(self, index: Size, token: [u8], kind: Kind, role: Role) -> E
   claim every values: Values {
     if respects(values, @known, @pattern)
         and has_repeated(values, @bindings, @pattern)
-        and plays(role, kind, token, values) {
+        and plays(role, kind, token, has_outer_minus, values) {
       result is not :mismatch
         and if result is :binds(binding) { values.get(binding.slot) == binding.value }
     }
@@ -377,17 +386,17 @@ fn Search.effect_of(self, index: Size, token: [u8], kind: Kind, role: Role) -> E
         and balances(values, @known, @pattern)
         and (result is :nothing
           or result is :binds(binding) and values.get(binding.slot) == binding.value) {
-      plays(role, kind, token, values)
+      plays(role, kind, token, has_outer_minus, values)
     }
   }
 
   match role {
     :anything => :nothing
-    :capture(slot) => :binds(Binding { slot, value: kind.value_of(token) })
+    :capture(slot) => :binds(Binding { slot, value: kind.value_of(token, has_outer_minus) })
     :reuse(slot, offset, _) => {
-      value = kind.value_of(token).minus(offset)
+      value = kind.value_of(token, has_outer_minus).minus(offset)
       prove every values: Values {
-        plays(role, kind, token, values) == (values.get(slot) == value)
+        plays(role, kind, token, has_outer_minus, values) == (values.get(slot) == value)
       }
 
       // If it has no value, the capture is in the same group or run, and will have to agree with
@@ -396,8 +405,8 @@ fn Search.effect_of(self, index: Size, token: [u8], kind: Kind, role: Role) -> E
       if value == captured { :nothing } else { :mismatch }
     }
     :formula(slot, formula, _) => {
-      value = kind.value_of(token)
-      prove value_of(kind, token) == value
+      value = kind.value_of(token, has_outer_minus)
+      prove value_of(kind, token, has_outer_minus) == value
       if @may_come_to(index, formula, value.as_number()) {
         :binds(Binding { slot, value })
       } else {

@@ -152,8 +152,25 @@ pub fn Kind.spell(self, value: Value) -> Text {
   }
 }
 
-// Returns the value of a token that `end_from` found.
-pub fn Kind.value_of(self, token: [u8]) -> Value {
+// Whether the token that begins here is in a number that has a minus before its prefix, as -US$5
+// and -0x10 do.
+pub fn Kind.has_signed_prefix(self, text: [u8], start: Size) -> Bool {
+  require start <= text.size
+
+  match self {
+    :word | :int => false
+    :amount => amount.has_signed_prefix(text, start)
+    :hex => {
+      body = start + @prefix_size(text[start..])
+      x = text[..body].find_last_where(byte => not hex_digit.has(byte)) else return false
+      text[..x + 1] is [.., '-', '0', 'x' | 'X'] and not ends_in_word(text[..x - 2])
+    }
+  }
+}
+
+// Returns the value of a token that `end_from` found. A number is negative if it has a minus, in
+// the token or outside it.
+pub fn Kind.value_of(self, token: [u8], has_outer_minus: Bool = false) -> Value {
   require @end_from(token, 0) == token.size
 
   claim if self == :word {
@@ -162,17 +179,20 @@ pub fn Kind.value_of(self, token: [u8]) -> Value {
     result is :number(_)
   }
 
+  claim if has_outer_minus and result is :number(number) { number.units.value() <= 0 }
+
   spelling = token.utf8() else panic("a token is made of whole characters")
   radix = match self {
     :word => return :word(spelling)
     :int => 10
     :hex => 16
-    :amount => return :number(amount.value_of(spelling))
+    :amount => return :number(amount.value_of(spelling, has_outer_minus))
   }
 
   magnitude = big.Nat.parse_radix(spelling[@prefix_size(token)..], radix, spelling.size)
     else panic("a number's token is made of digits")
-  :number(Number.whole(Integer.from_sign_and_magnitude(token[0] == '-', magnitude)))
+  is_negative = token[0] == '-' or has_outer_minus
+  :number(Number.whole(Integer.from_sign_and_magnitude(is_negative, magnitude)))
 }
 
 // Returns the size of a leading -, 0x or -0x.
@@ -193,9 +213,14 @@ pub fn begins_in_word(text: [u8]) -> Bool {
 }
 
 pub fn ends_in_word(text: [u8]) -> Bool {
+  last_char(text) is some((last, _)) and is_word_char(last)
+}
+
+// Returns the text's last character, and where that begins.
+pub fn last_char(text: [u8]) -> (Char, Size)? {
   // Bytes from 0x80 to 0xbf continue a character.
-  start = text.find_last_where(byte => byte is not 0x80..=0xbf) else return false
-  text.decode_char(start) is some((last, _)) and is_word_char(last)
+  start = try text.find_last_where(byte => byte is not 0x80..=0xbf)
+  ((try text.decode_char(start)).0, start)
 }
 
 // Without its 0x, a hex number can't be told from the end of a word such as file.
