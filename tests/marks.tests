@@ -1,6 +1,10 @@
+import random { Rng }
 import textcheck { Script }
 
+import ./comparing { pick, source_of }
 import ./helpers { captured, outcome }
+import ./model { Kind, Rule }
+import ./planting { Planter, draw_noise, draw_parts }
 
 // Puts the invisible U+FE0F after each symbol, as an emoji usually has.
 fn emoji(text: Str) -> Text {
@@ -37,4 +41,59 @@ test "a mark on a letter or a digit is part of its word" {
 
 test "a long run of marks isn't slow" {
   expect captured("[[n:int]]", "{each("a", "▶")}{"\u{301}".repeat(50_000)} 7") == "7"
+}
+
+// Each mark has a letter and a symbol of its own size, which no drawn pattern spells out.
+const marks = [('\u{301}', 'ñ', '¶'), ('\u{fe0f}', '東', '←'), ('\u{93f}', '京', '←')]
+
+// Scatters symbols and marks over a text. Returns that, and a twin that has a letter for each mark
+// that's on a word, and a symbol for any other.
+fn scatter(edit rng: Rng, text: Str) -> (Text, Text) {
+  var marked = "", twin = "", is_on_word = false
+  for c in text.chars {
+    if rng.below(10) == 0 {
+      marked.add(pick(edit rng, ["⚠", "ℹ"]))
+      twin.add("←")
+      is_on_word = false
+    }
+
+    while rng.below(if twin.ends_with("←") { 2 } else { 8 }) == 0 {
+      (mark, letter, symbol) = pick(edit rng, marks)
+      marked.push_char(mark)
+      twin.push_char(if is_on_word { letter } else { symbol })
+    }
+
+    marked.push_char(c)
+    twin.push_char(c)
+    is_on_word = c is 'a'..='z' | 'A'..='Z' | '0'..='9' | '_' | 'é'
+  }
+
+  (marked, twin)
+}
+
+test "every kind of line takes a mark as it would the character that it's on" (seed: u64) {
+  var rng = random.new(seed)
+  for _ in 0..30 {
+    var names = List<Text>(), planter = Planter {}, text = ""
+    rule = Rule {
+      line: 1,
+      kind: pick<Kind>(edit rng, [:check, :unordered, :forbid, :label]),
+      parts: draw_parts(edit rng, edit names),
+    }
+
+    for _ in 0..3 {
+      text.add(draw_noise(edit rng) + planter.write(edit rng, rule.parts, 12))
+    }
+
+    source =
+      (if rule.kind == :label { "heading: [[^]][[..]][[$]]\n" } else { "" }) + source_of([rule])
+    (marked, twin) = scatter(edit rng, text + "\n")
+    expect (source, marked, outcome(source, marked), matches(source, marked))
+      == (source, marked, outcome(source, twin), matches(source, twin))
+  }
+}
+
+fn matches(script: Str, text: Str) -> List<textcheck.Span> {
+  report = Script.parse(script).check(text)
+  ([report.top] + report.sections).flat_map(verdict => verdict.matches)
 }
