@@ -16,11 +16,13 @@
 10. A formula matches its exact value and nothing else, wherever it's used. One that ends with `round` matches that value rounded once, with a half going away from zero, and nothing else.
 11. A new kind of placeholder, or a new word in one such as `round`, never changes the verdicts or the matches of a script that was accepted before.
 12. A number with a minus before its prefix is never taken as positive, unless the pattern spells out that minus.
+13. A mark on a symbol never counts as a word.
 
 ## Other rules
 - A section reports only its first failure.
 - A section runs from its heading to the next one, labeled or not, so a label that's missing can't make the section above it longer.
 - A label's words are those of `[[_:word]]`, and any place in a heading where they're whole will do.
+- A mark that encloses its character, as a keycap's U+20E3 does, is never part of a word, and nor are the marks after it. The U+FE0F on a keycap's digit is, so a bare `int` finds no whole number there.
 - A label that matches no heading, or several, fails its section. Two labels may pick the same heading, and are judged separately.
 - A check isn't moved to suit a later `check:` or a `not:`. So `check: a`, `not: x`, `check: b` fails on "a x a b".
 - A run tries every value that its lines offer, and takes the first that fit. A label or a group keeps its match and its captures, whatever the run below it needs.

@@ -87,6 +87,8 @@ A pattern matches a fragment of one line, so `ret 1` is found in `ret 10`, and `
 
 A placeholder takes a whole word or number, so `r1` isn't found in `r10`, nor the number `5` in `-5` or `1.5`. To take part of one, spell out what it touches, as in `r[[n:int]]` or `[[name]]_exit`.
 
+A mark, such as an accent or the invisible U+FE0F in ⚠️, is part of a word only if the character that it's on is. The emoji ℹ is never part of a word, and a digit in a keycap is still a digit.
+
 After an `int` or a `hex`, a dot that ends the pattern or comes just before `[[..]]` is a full stop, and can't have a digit from 0 to 9 after it. So `Paid [[n:int]].` isn't found in "Paid 12.50". To match a fraction, spell out what follows the dot, as in `[[a:int]].[[b:int]]` or `[[n]].50`.
 
 **A comma ends an `int`,** even between thousands. So `subtotal [[n:int]]` and then `total [[n]]` pass on "subtotal 1,200" and "total 1,999". Use an `amount`, or spell out what follows the number, as in `[[n]][[$]]` or `[[n]],[[m]]`.

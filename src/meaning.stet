@@ -121,7 +121,8 @@ pub spec fn plays(
 pub spec fn value_of(kind: Kind, token: [u8], has_outer_minus: Bool) -> Value? {
   opaque
 
-  is_one = kind.end_from(token, 0) returns _ and kind.end_from(token, 0) == token.size
+  is_one =
+    kind == :word or kind.end_from(token, 0) returns _ and kind.end_from(token, 0) == token.size
   if is_one and kind.value_of(token, has_outer_minus) returns _ {
     kind.value_of(token, has_outer_minus)
   } else {

@@ -5,7 +5,7 @@ import scan { Scanner }
 import ./formula { Formula, Term }
 import ./names { Name, Scope, Slot, Values }
 import ./number { Number }
-import ./token { Kind, Value, begins_in_word, ends_in_word }
+import ./token { Kind, Value }
 
 pub const blank = ascii_set(" \t")
 
@@ -209,10 +209,8 @@ pub fn parse(source: Str, line: Int, edit scope: Scope, has_whole_words: Bool = 
 
   // A placeholder at either end already takes a whole word.
   if has_whole_words {
-    if pieces.last() is some(:literal(text)) and ends_in_word(text) { pieces.push(:word_edge) }
-    if pieces.first() is some(:literal(text)) and begins_in_word(text) and not begins_with_gap {
-      pieces.insert(0, :word_edge)
-    }
+    if pieces.last() is some(:literal(_)) { pieces.push(:word_edge) }
+    if pieces.first() is some(:literal(_)) and not begins_with_gap { pieces.insert(0, :word_edge) }
   }
 
   Pattern { pieces, slots: pieces.flat_map(piece => piece.slots()) }

@@ -85,6 +85,9 @@ pub fn Kind.is_tail(self, text: [u8], start: Size) -> Bool {
   claim if is_space_or_edge_at(text, start - 1) { not result }
 
   before = text[..start]
+
+  // Nothing begins between two marks, and looking back from each of many would take quadratic time.
+  if begins_with_mark(text[start..]) and ends_with_mark(before) { return true }
   if ends_in_word(before) { return true }
   if self == :word { return false }
   if self == :amount {
@@ -108,7 +111,7 @@ pub fn Kind.is_head(self, text: [u8], end: Size) -> Bool {
   claim if self != :word and text[end..] is ['.', '0'..='9', ..] { result }
   claim if is_space_or_edge_at(text, end) { not result }
 
-  if begins_in_word(text[end..]) { return true }
+  if continues_word(text[end..]) { return true }
   self != :word and text[end..] is ['.', digit, ..] and digit.is_digit()
 }
 
@@ -119,7 +122,7 @@ pub fn is_inside_word(text: [u8], at: Size) -> Bool {
   claim if is_word_byte_at(text, at - 1) and is_word_byte_at(text, at) { result }
   claim if is_space_or_edge_at(text, at - 1) or is_space_or_edge_at(text, at) { not result }
 
-  ends_in_word(text[..at]) and begins_in_word(text[at..])
+  ends_in_word(text[..at]) and continues_word(text[at..])
 }
 
 // Whether this byte would be read as one more digit of a number of this kind.
@@ -171,7 +174,7 @@ pub fn Kind.has_signed_prefix(self, text: [u8], start: Size) -> Bool {
 // Returns the value of a token that `end_from` found. A number is negative if it has a minus, in
 // the token or outside it.
 pub fn Kind.value_of(self, token: [u8], has_outer_minus: Bool = false) -> Value {
-  require @end_from(token, 0) == token.size
+  require self == :word or @end_from(token, 0) == token.size
 
   claim if self == :word {
     result is :word(word) and word.bytes == token
@@ -203,18 +206,41 @@ fn Kind.prefix_size(self, text: [u8]) -> Size {
 }
 
 fn word_end(text: [u8], start: Size) -> Size {
+  if begins_with_mark(text[start..]) and not ends_in_word(text[..start]) { return start }
+
   var at = text.skip(start, ascii_word)
-  while text.decode_char(at) is some((next, size)) and is_word_char(next) { at += size }
+  while text.decode_char(at) is some((next, size)) and (is_word_char(next) or is_mark(next)) {
+    at += size
+  }
+
   at
 }
 
-pub fn begins_in_word(text: [u8]) -> Bool {
-  text.decode_char(0) is some((first, _)) and is_word_char(first)
+// Whether a word that came just before this text would go on into it.
+fn continues_word(text: [u8]) -> Bool {
+  text.decode_char(0) is some((first, _)) and (is_word_char(first) or is_mark(first))
 }
 
 pub fn ends_in_word(text: [u8]) -> Bool {
-  last_char(text) is some((last, _)) and is_word_char(last)
+  claim if text is [] | [.., 0..=0x7f] { result == is_word_byte_at(text, text.size - 1) }
+
+  // A search asks this at nearly every byte of the text.
+  if text is [.., byte] and byte < 0x80 { return ascii_word.has(byte) }
+
+  var end = text.size
+  while last_char(text[..end]) is some((last, start)) {
+    if not is_mark(last) { return is_word_char(last) }
+    end = start
+  }
+
+  false
 }
+
+fn begins_with_mark(text: [u8]) -> Bool {
+  text.decode_char(0) is some((first, _)) and is_mark(first)
+}
+
+fn ends_with_mark(text: [u8]) -> Bool { last_char(text) is some((last, _)) and is_mark(last) }
 
 // Returns the text's last character, and where that begins.
 pub fn last_char(text: [u8]) -> (Char, Size)? {
@@ -231,5 +257,13 @@ fn ends_in_0x_number(text: [u8]) -> Bool {
 
 fn is_word_char(c: Char) -> Bool {
   if Int(c) < 0x80 { return ascii_word.has(u8(Int(c))) }
-  unicode.is_letter(c) or unicode.category(c) is :nonspacing_mark | :spacing_mark | :decimal_number
+
+  // Unicode calls this emoji a letter.
+  c != 'ℹ' and (unicode.is_letter(c) or unicode.category(c) == :decimal_number)
+}
+
+// Such a mark is part of a word just if the character that it's on is. One that encloses its
+// character, as a keycap does, never is.
+fn is_mark(c: Char) -> Bool {
+  Int(c) >= 0x80 and unicode.category(c) is :nonspacing_mark | :spacing_mark
 }
