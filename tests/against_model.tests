@@ -75,6 +75,18 @@ test "the drawn texts often pass, and often fail" {
   expect 75 < passes < 425
 }
 
+test "a byte order mark in front of the text changes no capture, and no word of the report" (
+  seed: u64,
+) {
+  var rng = random.new(seed)
+  for _ in 0..5 {
+    script = Script.parse(source_of(draw_rules(edit rng, 1)))
+    text = draw_text(edit rng)
+    (plain, marked) = (script.check(text), script.check("\u{feff}{text}"))
+    expect "{marked}" == "{plain}" and marked.top.captures == plain.top.captures
+  }
+}
+
 // Draws checks that share names, and that are mostly adjacent.
 fn draw_linked_rules(edit rng: Rng, first_line: Int, first_kind: Kind) -> List<Rule> {
   var rules = List<Rule>(), captured = List<Text>()
