@@ -17,6 +17,7 @@
 11. A new kind of placeholder, or a new word in one such as `round`, never changes the verdicts or the matches of a script that was accepted before.
 12. A number with a minus before its prefix is never taken as positive, unless the pattern spells out that minus.
 13. A mark on a symbol never counts as a word.
+14. A byte order mark that begins a text never changes a verdict.
 
 ## Other rules
 - A section reports only its first failure.
@@ -43,6 +44,7 @@
 - A report gives a formula or an offset as it was written, once, and spells its value as the kind that it matches. A rounded value has no needless zeros either, so 5.00 is given as 5. A name has no value there if the failed check itself captures it.
 - A space in a pattern may stand for nothing if the text already has a space or tab just before it, so `a [[..]] b` matches "a b".
 - Matching is case-sensitive, and the text's lines end with LF or CR LF. Any other CR in it is an ordinary character.
+- A report's lines and columns leave out a byte order mark that begins the text.
 - A script is refused if it has no checks, or if parts of a pattern would run together, as in `[[n:int]]0`.
 - In deciding whether a `#` in a `not:` or a `heading:` begins a comment, a placeholder or an anchor before it counts as other text, and spaces at the end of the line don't count. So `not: [[^]] # x` is refused, and `not: call #` isn't.
 - The closest line is sought in all of the section's unmatched text, so it may be outside the region. It's chosen without regard to `[[^]]`, `[[$]]` or where a word ends. A report shows three lines from each end of the region, and 160 bytes of a long line.

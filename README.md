@@ -47,6 +47,8 @@ closest line:
 
 demo/main.stet is a whole program, with sections and an unordered group.
 
+One byte order mark (U+FEFF) at the very start of a text isn't part of its first line, though the positions of matches count its three bytes. Anywhere else it's an ordinary character.
+
 ## Scripts
 Each line is blank, a `#` comment or one of these. Anything else is refused. Lines end with LF or CR LF, and a script with any other CR is refused, unless that's within a pattern's `[["…"]]`.
 
@@ -171,6 +173,8 @@ These hold for every script and text, unless the call panics. That none does is 
 **No line of a script is skipped.** In a script that's accepted, each line is blank, a comment, or kept as the kind of check that its keyword names. The checks are in the script's order, under their own label, and each `not:` is between the checks that it was written between. No check can hide behind a stray CR, though on a line with `[["…"]]` that's only tested.
 
 **A failure stays in its section.** Once a script has been read, a section's verdict on a text is the same as if the script had no other sections. That it stays the same when another section's text changes is only tested, and holds only if the headings are intact.
+
+**A byte order mark changes no verdict.** Put in front of a text that has none there, it leaves the same checks failing for the same reasons, and moves each match by three bytes. That the captures and the rest of the report stay the same is only tested.
 
 **Two kinds of failure are real.** A fragment that's reported as forbidden is there, between its neighbors. A `check:` that's reported as not found is nowhere in its section after the matches before it. Both are proved for the stretch of text that was searched, and the values that its names were given. Where a check fails, it's only tested that those were the section's own text and the captured values.
 

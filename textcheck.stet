@@ -43,22 +43,29 @@ pub fn Script.parse(source: Str) -> Script fails ScriptError {
   Script { parsed: scripts.parse(source) }
 }
 
+// At the very start of a text, it isn't part of the first line.
+const byte_order_mark = "\u{feff}"
+
 // Returns a verdict on each section. To fail unless they all pass, call `verify` instead.
 pub fn Script.check(self, text: Str, max_group_steps: Size = default_group_steps) -> Report {
-  spec judged = sections.judge_script(@parsed, text, max_group_steps)
+  spec checked = text.trim_prefix(byte_order_mark)
+  spec skipped = text.size - checked.size
+  spec judged = sections.judge_script(@parsed, checked, max_group_steps)
 
-  claim explain.is_faithful(result.top, judged.top)
-  claim result.sections.size == @parsed.sections.size
-    and every i, verdict in result.sections { explain.is_faithful(verdict, judged.sections[i]) }
+  claim explain.is_faithful(result.top, judged.top, skipped)
+  claim result.sections.size == @parsed.sections.size and every i, verdict in result.sections {
+    explain.is_faithful(verdict, judged.sections[i], skipped)
+  }
 
   // A text never passes unless the top and every section meet all of their checks.
   claim if result.passed() {
-    judged.top.meets(@parsed.top, text)
-      and every i, section in @parsed.sections { judged.sections[i].meets(section, text) }
+    judged.top.meets(@parsed.top, checked)
+      and every i, section in @parsed.sections { judged.sections[i].meets(section, checked) }
   }
 
-  outcomes = sections.judge_script(@parsed, text, max_group_steps)
-  explainer = explain.Explainer.new(text, outcomes.headings, @parsed.names)
+  body = text.trim_prefix(byte_order_mark)
+  outcomes = sections.judge_script(@parsed, body, max_group_steps)
+  explainer = explain.Explainer.new(body, text.size - body.size, outcomes.headings, @parsed.names)
   Report {
     top: explainer.verdict(@parsed.top, outcomes.top),
     sections: List.filled_by(@parsed.sections.size, index => {

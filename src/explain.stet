@@ -14,29 +14,40 @@ import ./span { Span, line_start, next_line_start }
 const edge_lines = 3
 const excerpt_radius = 80
 
-pub type Explainer { text: Str, lines: LineIndex, headings: [Span], names: [Name] }
+// The caller's text has `skipped` bytes in front of this one, which the positions of matches count.
+pub type Explainer {
+  text: Str,
+  pub readonly skipped: Size,
+  lines: LineIndex,
+  headings: [Span],
+  names: [Name],
+}
 
-pub fn Explainer.new(text: Str, headings: [Span], names: [Name]) -> Explainer {
-  Explainer { text, lines: LineIndex.new(text), headings, names }
+pub fn Explainer.new(text: Str, skipped: Size, headings: [Span], names: [Name]) -> Explainer {
+  Explainer { text, skipped, lines: LineIndex.new(text), headings, names }
 }
 
 // The verdict has the outcome's matches, and blames the same check for the same reason, if any.
-pub spec fn is_faithful(verdict: Verdict, outcome: Outcome) -> Bool {
+pub spec fn is_faithful(verdict: Verdict, outcome: Outcome, skipped: Int) -> Bool {
   verdict.failure?.problem == outcome.fault?.problem
     and verdict.failure?.check.number == outcome.fault?.check.line
     and verdict.matches.size == outcome.matches.size
     and every i, span in verdict.matches {
-      span.start == outcome.matches[i].start and span.end == outcome.matches[i].end
+      span.start == skipped + outcome.matches[i].start
+        and span.end == skipped + outcome.matches[i].end
     }
 }
 
 pub fn Explainer.verdict(self, section: Section, outcome: Outcome) -> Verdict {
-  claim is_faithful(result, outcome)
+  claim is_faithful(result, outcome, @skipped)
 
   label = section.expected.first_where(check => check.keyword == :section)
   Verdict {
     label: label.map(check => quote(check)),
-    matches: outcome.matches.map(found => Span { start: found.start, end: found.end }),
+    matches: outcome.matches.map(found => Span {
+      start: @skipped + found.start,
+      end: @skipped + found.end,
+    }),
     captures: @captures(outcome.values, outcome.fault?.check.line else Int.max_value()),
     failure: outcome.fault.map(fault => @failure(fault, outcome)),
   }
