@@ -75,13 +75,47 @@ fn run_amounts() {
   )
 }
 
-fn run(case: Str, script: Str, text: Str, problem: Problem?, limit: Duration? = none) {
+fn call_with(count: Size) -> Text {
+  "call void @f({List.filled_by(count, n => "ptr noundef %arg{n}").join(", ")})"
+}
+
+fn run_missing_lines() {
+  lines =
+    List.filled_by(1_000_000, n => "%v{n} = getelementptr inbounds i8, ptr %base, i64 {8 * n}\n")
+  (above, below) = (lines[..700_000].join(""), lines[700_000..].join(""))
+  for call in [call_with(3), call_with(30)] {
+    script = "check: {call}"
+    run("a missing line of {call.size} bytes", script, above + below, :not_found, limit: 5s)
+
+    text = "{above}{call.replace("@f", "@g")}\n{below}"
+    run("the same, with a near miss", script, text, :not_found, limit: 5s, closest: 700_001)
+  }
+
+  headings = List.filled_by(3_000, n => "@test_vector_shuffle_{n}(ptr %a, ptr %b, i64 %n)\n")
+  run(
+    "3,000 missing labels",
+    "heading: [[^]]define\n" + headings.map(rest => "section: define i64 {rest}").join(""),
+    headings.map(rest => "define i32 {rest}ret\n").join(""),
+    :no_such_heading,
+    limit: 15s,
+  )
+}
+
+fn run(
+  case: Str,
+  script: Str,
+  text: Str,
+  problem: Problem?,
+  limit: Duration? = none,
+  closest: Int? = none,
+) {
   start = Clock.monotonic()
   report = Script.parse(script).check(text)
   took = Clock.monotonic() - start
   Console.print("{case}: {took.ms()} ms")
   if limit is some(most) and took > most { fail TooSlow { case } }
-  if report.failures().first()?.problem != problem {
+  if report.failures().first()?.problem != problem
+      or closest is not none and report.top.failure?.closest?.number != closest {
     fail WrongVerdict { case, report: "{report}" }
   }
 }
@@ -120,4 +154,5 @@ fn main() {
     limit: 1s,
   )
   run_amounts()
+  run_missing_lines()
 }
