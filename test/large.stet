@@ -1,4 +1,5 @@
 // Runs each kind of check on a million lines, and prints how long it took.
+import random
 import textcheck { Problem, Script }
 
 const functions = 1_000
@@ -101,6 +102,35 @@ fn run_missing_lines() {
   )
 }
 
+// Each text is 20 MB of the pattern with two typos, apart from one line that has one.
+fn run_near_misses() {
+  var rng = random.new(1)
+  for size in [10, 100, 500] {
+    for separator in ["\n", " "] {
+      words = List.filled_by(size, _ => "w{rng.below(1_000)}")
+      var pattern = copy words, near = copy words, misses = List<Text>()
+      pattern[rng.below(size / 2)] = if rng.below(2) == 0 { "[[_:word]]" } else { "w[[_:int]]" }
+      near[size / 2 + rng.below(size / 2)].insert(1, "€")
+      for _ in 0..4_000_000 / size {
+        var miss = copy words
+        for _ in 0..2 { miss[size / 2 + rng.below(size / 2)].insert(1, "?") }
+        misses.push(miss.join(" ") + ";")
+      }
+
+      at = rng.below(misses.size)
+      above = misses[..at].join(separator) + "\n"
+      run(
+        "a near miss of {size} words, among {if separator == " " { "long" } else { "similar" }} lines",
+        "check: {pattern.join(" ")};",
+        "{above}{near.join(" ")};\n{misses[at..].join(separator)}",
+        :not_found,
+        limit: 5s,
+        closest: above.count("\n") + 1,
+      )
+    }
+  }
+}
+
 fn run(
   case: Str,
   script: Str,
@@ -133,6 +163,13 @@ fn main() {
     :not_on_next_line,
   )
   run("a thousand sections", every_section(), text, none)
+  run(
+    "a thousand sections that fail",
+    every_section().replace("not: call", "check: {call_with(30)}"),
+    text,
+    :not_found,
+    limit: 8s,
+  )
   run("a missing line", "check: store [[r:word]], [sp+8]", text, :not_found)
   run("a group that spans it all", "{"unordered: push\n".repeat(50)}unordered: end", text, none)
   run("a group with one match too few", "unordered: ret 99\n".repeat(12), text, :already_claimed)
@@ -155,4 +192,5 @@ fn main() {
   )
   run_amounts()
   run_missing_lines()
+  run_near_misses()
 }
