@@ -144,7 +144,9 @@ These are the limits:
 - Nothing is rounded without `round`, and part of a formula can't be. To add up lines that were each rounded, capture them.
 
 ## Speed
-On a million lines, each of the first eleven scripts in test/large.stet takes about a second or less, and so does a check for an amount or a formula, rounded or not. A run whose formula is wrong on every third line takes 2 to 3 s. A formula is worked out for each number that it's tried on, which is slow if its values have thousands of digits. A pattern with placeholders or gaps can take quadratic time in the length of one line, which only shows on lines of many kilobytes.
+On a million lines, each of the first twelve scripts in test/large.stet takes about a second or less, and so does a check for an amount or a formula, rounded or not. A run whose formula is wrong on every third line takes 2 to 3 s. A formula is worked out for each number that it's tried on, which is slow if its values have thousands of digits. A pattern with placeholders or gaps can take quadratic time in the length of one line, which only shows on lines of many kilobytes.
+
+**The closest line** is the one that needs the fewest bytes changed, though any that's within one character of matching comes first. Finding it takes a step for each byte of the pattern times each byte of the section, or of the headings for a missing label. A report has 400 million steps, which are shared equally by the top and the script's sections. Where a failure would need more than its share, the pick is rougher: only the lines that have most of the pattern's triples of bytes are compared. So a script of one 70-byte check gets a rough pick above about 6 MB. If just one line is within a character of matching, it's shown either way. A missing line of 600 bytes takes under a second to report on a million lines, and 3,000 missing labels about 3 s.
 
 A capture that follows a gap can take any value on its line, and several of them multiply the work, if the pattern itself or its group or run reuses one. A run avoids that work where the line below couldn't match its `next:` with any values. So `check: [[a:int]] [[..]] [[b:int]] [[..]] [[c:int]]` and `next: sum [[a]] [[b]] [[c]]` pass over 10,000 rows of 24 numbers in about 0.01 s. It stays slow where the line below could match with other values, even if a later `next:` couldn't. Without the `sum`, those rows take 30 to 50 s, or 2 to 3 s with two captures and one gap. Spell out more of either line to avoid that.
 
@@ -172,7 +174,7 @@ These hold for every script and text, unless the call panics. That none does is 
 
 **No line of a script is skipped.** In a script that's accepted, each line is blank, a comment, or kept as the kind of check that its keyword names. The checks are in the script's order, under their own label, and each `not:` is between the checks that it was written between. No check can hide behind a stray CR, though on a line with `[["…"]]` that's only tested.
 
-**A failure stays in its section.** Once a script has been read, a section's verdict on a text is the same as if the script had no other sections. That it stays the same when another section's text changes is only tested, and holds only if the headings are intact.
+**A failure stays in its section.** Once a script has been read, a section's verdict on a text is the same as if the script had no other sections, though with more sections its closest line may be a rougher pick. That it stays the same when another section's text changes is only tested, and holds only if the headings are intact.
 
 **A byte order mark changes no verdict.** Put in front of a text that has none there, it leaves the same checks failing for the same reasons, and moves each match by three bytes. That the captures and the rest of the report stay the same is only tested.
 

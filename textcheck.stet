@@ -65,7 +65,13 @@ pub fn Script.check(self, text: Str, max_group_steps: Size = default_group_steps
 
   body = text.trim_prefix(byte_order_mark)
   outcomes = sections.judge_script(@parsed, body, max_group_steps)
-  explainer = explain.Explainer.new(body, text.size - body.size, outcomes.headings, @parsed.names)
+  explainer = explain.Explainer.new(
+    body,
+    text.size - body.size,
+    outcomes.headings,
+    @parsed.names,
+    @parsed.sections.size,
+  )
   Report {
     top: explainer.verdict(@parsed.top, outcomes.top),
     sections: List.filled_by(@parsed.sections.size, index => {

@@ -1,45 +1,128 @@
 // Finds the line that comes closest to matching a pattern, by edit distance.
 import ./amount { currency_bytes, minus_bytes }
 import ./names { Values }
+import ./near { NearSearch }
 import ./pattern { Pattern, Piece, blank }
 import ./span { Span, next_line_start }
 import ./token { Kind, Value }
 
+// A step compares one byte of a line with one cell of a pattern. This many take under a second.
+pub const steps_per_report = 400_000_000
+
 // Returns a position in the line that needs the fewest bytes changed to hold a match, at the end of
-// that near match. Only the given stretches are compared, and a tie goes to the line that's nearest
-// to the region. Returns none if they're all blank.
+// that near match. If any lines are within a character of matching, it's one of those. If comparing
+// the lines would take more than `max_steps`, it's the best of the likeliest ones.
+//
+// Only the given stretches are compared, and a tie goes to the line that's nearest to the region.
+// Returns none if they're all blank.
 pub fn closest(
   pattern: Pattern,
   known: Values,
   text: [u8],
   stretches: [Span],
   region: Span,
+  max_steps: Size,
 ) -> Size? {
   require stretches.all(stretch => stretch.end <= text.size)
 
   cells = pattern.pieces.flat_map(piece => cells_for(piece, known))
+  var lines = lines_in(text, stretches), search = NearSearch(cells)
+  near = lines.filter(line => search.is_near(text[line.start..line.end]))
+  if not near.is_empty() { lines = near }
+
+  max_bytes = max_steps / max(1, cells.size)
+  if lines.sum(line => line.end - line.start) > max_bytes {
+    // Ranking takes time too, and the closest line is seldom far from the top.
+    lines = likeliest(cells, text, lines, region, max_bytes / 8)
+  }
+
   var costs = List.filled(cells.size, 0)
   var best: Size? = none, best_rank = (Int.max_value(), 0)
-  for stretch in stretches {
-    var start = stretch.start
-    while start < stretch.end {
-      end = min(next_line_start(text, start), stretch.end)
-      line = text[start..end].trim_end()
-      if not line.is_empty() {
-        (distance, offset) = near_match(cells, line, edit costs)
-        rank = (distance, max(0, max(region.start - start, start + 1 - region.end)))
-        if rank < best_rank { (best, best_rank) = (start + offset, rank) }
-      }
-
-      start = end
-    }
+  for line in lines {
+    (distance, offset) = near_match(cells, text[line.start..line.end], edit costs)
+    rank = (distance, bytes_between(line, region))
+    if rank < best_rank { (best, best_rank) = (line.start + offset, rank) }
   }
 
   best
 }
 
+fn bytes_between(line: Span, region: Span) -> Int {
+  max(0, max(region.start - line.start, line.start + 1 - region.end))
+}
+
+// Leaves out blank lines, and the spaces at the end of the others.
+fn lines_in(text: [u8], stretches: [Span]) -> List<Span> {
+  var lines = List<Span>()
+  for stretch in stretches {
+    var start = stretch.start
+    while start < stretch.end {
+      end = next_line_start(text[..stretch.end], start)
+      size = text[start..end].trim_end().size
+      if size > 0 { lines.push(Span { start, end: start + size }) }
+      start = end
+    }
+  }
+
+  lines
+}
+
+// One line can be as long as the text, so a rough pick takes it in parts.
+const max_part_bytes = 4096
+
+// Returns the lines that have most of the pattern's triples of bytes, up to about `max_bytes`.
+fn likeliest(
+  cells: [Cell],
+  text: [u8],
+  lines: [Span],
+  region: Span,
+  max_bytes: Size,
+) -> List<Span> {
+  // For each triple of the pattern, this has the end of the last part that it was counted in. No
+  // other triple is ever counted.
+  var counted_to = List.filled(triple_hashes, text.size), hash = 0
+  for cell in cells {
+    if cell.is_optional { continue }
+    hash = next_hash(hash, cell.example())
+    counted_to[hash] = 0
+  }
+
+  var scored = List<(Int, Span)>()
+  for line in lines {
+    for start in line.start..line.end by max_part_bytes {
+      end = min(start + max_part_bytes, line.end)
+      var score = 0
+      for byte in text[start..end] {
+        hash = next_hash(hash, byte)
+        if counted_to[hash] <= start {
+          counted_to[hash] = end
+          score += 1
+        }
+      }
+
+      scored.push((score, Span { start, end }))
+    }
+  }
+
+  scored.sort_by_int(((_, part)) => bytes_between(part, region))
+  scored.sort_by_int(((score, _)) => -score)
+  var parts = List<Span>(), size = 0
+  for (_, part) in scored {
+    parts.push(part)
+    size += part.end - part.start
+    if size >= max_bytes { break }
+  }
+
+  parts
+}
+
+const triple_hashes = 16 * 16 * 16
+
+// A byte drops out of the hash once three more have been added.
+fn next_hash(hash: Size, byte: u8) -> Size { ((hash * 16) ^ Int(byte)) % triple_hashes }
+
 // What a pattern wants at one position. For each byte, `costs` has 0 if it will do, or else 1.
-type Cell { costs: [u8; 256], repeats: Bool, is_optional: Bool }
+pub data Cell { costs: [u8; 256], repeats: Bool, is_optional: Bool }
 
 fn Cell.new(accepts: fn(u8) -> Bool, repeats: Bool = false, is_optional: Bool = false) -> Cell {
   var costs = [u8(1); 256]
@@ -48,6 +131,11 @@ fn Cell.new(accepts: fn(u8) -> Bool, repeats: Bool = false, is_optional: Bool = 
   }
 
   Cell { costs, repeats, is_optional }
+}
+
+// Returns the highest byte that will do.
+pub fn Cell.example(self) -> u8 {
+  u8(@costs.find_last(0) else panic("a cell accepts some byte"))
 }
 
 fn cells_for(piece: Piece, known: Values) -> List<Cell> {

@@ -1,7 +1,7 @@
 // Turns an outcome, which is in byte offsets, into a verdict that a person can act on.
 import scan { LineIndex }
 
-import ./closest { closest }
+import ./closest { closest, steps_per_report }
 import ./judge { Fault, Outcome }
 import ./names { Name, Values }
 import ./report { Capture, Failure, FormulaValue, Line, Region, Verdict }
@@ -21,10 +21,19 @@ pub type Explainer {
   lines: LineIndex,
   headings: [Span],
   names: [Name],
+  max_closest_steps: Size,
 }
 
-pub fn Explainer.new(text: Str, skipped: Size, headings: [Span], names: [Name]) -> Explainer {
-  Explainer { text, skipped, lines: LineIndex.new(text), headings, names }
+pub fn Explainer.new(
+  text: Str,
+  skipped: Size,
+  headings: [Span],
+  names: [Name],
+  section_count: Size,
+) -> Explainer {
+  // Each verdict has an equal share, so that its closest line doesn't depend on which others fail.
+  max_closest_steps = steps_per_report / (1 + section_count)
+  Explainer { text, skipped, lines: LineIndex.new(text), headings, names, max_closest_steps }
 }
 
 // The verdict has the outcome's matches, and blames the same check for the same reason, if any.
@@ -112,7 +121,7 @@ fn Explainer.closest_place(self, fault: Fault, outcome: Outcome) -> Size? {
     :forbidden | :already_claimed | :several_headings | :gave_up | :never_captured => return none
   }
 
-  closest(fault.check.pattern, outcome.values, @text, stretches, fault.region)
+  closest(fault.check.pattern, outcome.values, @text, stretches, fault.region, @max_closest_steps)
 }
 
 fn unclaimed(extent: Span, matches: [Match]) -> List<Span> {
