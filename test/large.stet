@@ -131,6 +131,23 @@ fn run_near_misses() {
   }
 }
 
+fn symbol_table() -> Text {
+  List.filled_by(100_000, n => "{(16 * n).hex(16)} T symbol_{n}_x\n").join("")
+}
+
+fn run_large_group() {
+  text = symbol_table()
+  script = List.filled_by(200, n => "unordered: [[_:hex]] T symbol_{500 * n}_x\n").join("")
+  run("a group of 200 symbols", script, text, none, limit: 5s)
+  run(
+    "the same, and one that's missing",
+    "{script}unordered: [[_:hex]] T nope",
+    text,
+    :not_found,
+    limit: 5s,
+  )
+}
+
 fn run(
   case: Str,
   script: Str,
@@ -193,4 +210,5 @@ fn main() {
   run_amounts()
   run_missing_lines()
   run_near_misses()
+  run_large_group()
 }
