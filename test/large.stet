@@ -148,6 +148,31 @@ fn run_large_group() {
   )
 }
 
+// Only a check's name tells its line from the others, and it isn't always the longest text.
+fn run_many_checks() {
+  text = symbol_table().replace("\n", " in_the_default_section\n")
+  for front in [
+    "[[_:word]] T",
+    "[[^]][[at:hex]] [[..]]",
+    "[[^]][[..]]",
+    "0 T",
+    "0[[_:hex]] [[_:word]]",
+  ] {
+    patterns = List.filled_by(200, n => "{front} symbol_{500 * n}_x in_the_default_section")
+    group = patterns.map(pattern => "unordered: {pattern}\n").join("")
+    run(
+      "a group of `{front} …`",
+      "{group}unordered: {patterns[0]}",
+      text,
+      :already_claimed,
+      limit: 8s,
+    )
+
+    bans = patterns.map(pattern => "not: {pattern.replace("_x", "_y")}\n").join("")
+    run("the same as bans", bans, text, none, limit: 2s)
+  }
+}
+
 fn run(
   case: Str,
   script: Str,
@@ -211,4 +236,5 @@ fn main() {
   run_missing_lines()
   run_near_misses()
   run_large_group()
+  run_many_checks()
 }
