@@ -150,11 +150,14 @@ On a million lines, each of the first twelve scripts in test/large.stet takes ab
 
 A capture that follows a gap can take any value on its line, and several of them multiply the work, if the pattern itself or its group or run reuses one. A run avoids that work where the line below couldn't match its `next:` with any values. So `check: [[a:int]] [[..]] [[b:int]] [[..]] [[c:int]]` and `next: sum [[a]] [[b]] [[c]]` pass over 10,000 rows of 24 numbers in about 0.01 s. It stays slow where the line below could match with other values, even if a later `next:` couldn't. Without the `sum`, those rows take 30 to 50 s, or 2 to 3 s with two captures and one gap. Spell out more of either line to avoid that.
 
+A search skips the lines that lack some of a pattern's plain text. So 200 checks such as `unordered: [[_:hex]] T symbol_500_x` pass on 100,000 lines in about 0.05 s, and fail in about 0.4 s if one more is missing. That doesn't help where only a reused value tells the lines apart.
+
 Placing an unordered group is a search, and some groups are too hard, such as ten interchangeable pairs of checks whose values repeat unevenly, or 300 identical checks. With formulas, so are ten interchangeable sums of which one is wrong, or thousands of items and thousands of totals that seldom agree. Rounding takes more steps, so 300,000 nets and as many rounded taxes that never agree are too hard, though 50,000 aren't. After a few seconds, and up to about a gigabyte, such a group fails with `gave_up`. So does a run that's as hard at any one place. To search for longer or less long, pass `max_group_steps` to `check`. A group of thousands of checks can take more memory than that: 8,000 take 1.5 GB.
 
 ## What's proved
-These hold for every script and text, unless the call panics. That none does is only tested. Three things are checked on every call, which would panic sooner than give a wrong answer:
+These hold for every script and text, unless the call panics. That none does is only tested. Four things are checked on every call, which would panic sooner than give a wrong answer:
 - No match is empty.
+- A pattern that has been read can only take a line break at its end.
 - A formula's names have values when its check is placed.
 - Where a group or a run had to search for those values, the formula comes to the number that it matched.
 

@@ -161,6 +161,85 @@ pub spec fn occurs_in(pattern: Pattern, text: [u8], region: Span, known: Values)
   any start in region.start..region.end { occurs_at(pattern, text, start, region.end, known) }
 }
 
+// The literal lies between `start` and `end`, with no line break before it.
+pub spec fn is_later_on_line(text: [u8], literal: [u8], start: Int, end: Int) -> Bool {
+  any at in start..=end - literal.size {
+    appears_at(text, literal, at) and every between in start..at { text.get(between) != '\n' }
+  }
+}
+
+// This is why a search may skip the lines that lack one.
+pub proof fn a_match_has_each_literal(
+  pattern: Pattern,
+  index: Size,
+  text: [u8],
+  start: Int,
+  limit: Int,
+  known: Values,
+) {
+  claim if pattern.pieces.get(index) is some(:literal(literal))
+      and occurs_at(pattern, text, start, limit, known) {
+    is_later_on_line(text, literal, start, limit)
+  }
+
+  if pattern.pieces.get(index) is some(:literal(literal)) {
+    prove every values: Values {
+      every end in start..=limit {
+        if rest_matches(pattern.pieces, 0, text, start, end, values) {
+          is_later_on_line(text, literal, start, end)
+        }
+      }
+    } by {
+      the_rest_has_each_literal(pattern, 0, index, text, start, end, values)
+    }
+  }
+}
+
+proof fn the_rest_has_each_literal(
+  pattern: Pattern,
+  first: Int,
+  index: Size,
+  text: [u8],
+  start: Int,
+  end: Int,
+  values: Values,
+) {
+  require 0 <= first <= index < pattern.pieces.size
+
+  decreases index - first
+
+  claim if pattern.pieces[index] is :literal(literal)
+      and rest_matches(pattern.pieces, first, text, start, end, values) {
+    is_later_on_line(text, literal, start, end)
+  }
+
+  if first < index and pattern.pieces[index] is :literal(literal) {
+    prove every cut in start..=end {
+      if piece_matches(pattern.pieces, first, text, start, cut, values)
+          and rest_matches(pattern.pieces, first + 1, text, cut, end, values) {
+        is_later_on_line(text, literal, start, end)
+      }
+    } by {
+      a_piece_stays_on_its_line(pattern.pieces, first, text, start, cut, values)
+      the_rest_has_each_literal(pattern, first + 1, index, text, cut, end, values)
+    }
+  }
+}
+
+proof fn a_piece_stays_on_its_line(
+  pieces: [Piece],
+  index: Int,
+  text: [u8],
+  start: Int,
+  end: Int,
+  values: Values,
+) {
+  claim if piece_matches(pieces, index, text, start, end, values)
+      and not pieces[index].takes_line_break() {
+    every at in start..end { text.get(at) != '\n' }
+  }
+}
+
 // Unless the pattern spells out what it touches, a reused word is that word, and isn't part of a
 // longer one. This guards against a slip in `is_token` or in what that calls.
 pub proof fn a_reused_word_is_exact(

@@ -42,9 +42,13 @@ pub type Pattern {
 
   // The slots that it captures or reuses, once for each time that it does.
   pub readonly slots: List<Slot>,
-}
+} where every i in 0..pieces.size - 1 { not pieces[i].takes_line_break() }
   claim @slots == @pieces.flat_map(piece => piece.slot_list())
   claim captures_come_first(@pieces)
+
+pub fn Piece.takes_line_break(self) -> Bool {
+  self is :line_end or self is :literal(text) and text.has('\n')
+}
 
 // No slot is captured twice, or reused before it's captured.
 spec fn captures_come_first(pieces: [Piece]) -> Bool {

@@ -61,6 +61,10 @@ pub fn Kind.end_from(self, text: [u8], start: Size) -> Size? {
     result is some(end) and text.get(end) is not some('0'..='9')
   }
 
+  claim if result is some(end) {
+    every at in start..end { text.get(at) != '\n' }
+  }
+
   body = start + @prefix_size(text[start..])
   end = match self {
     :word => word_end(text, body)
