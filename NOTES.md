@@ -47,4 +47,4 @@
 - A report's lines and columns leave out a byte order mark that begins the text.
 - A script is refused if it has no checks, or if parts of a pattern would run together, as in `[[n:int]]0`.
 - In deciding whether a `#` in a `not:` or a `heading:` begins a comment, a placeholder or an anchor before it counts as other text, and spaces at the end of the line don't count. So `not: [[^]] # x` is refused, and `not: call #` isn't.
-- The closest line is sought in all of the section's unmatched text, so it may be outside the region. It's chosen without regard to `[[^]]`, `[[$]]` or where a word ends, and a reused number counts in its usual spelling, with its minus after any prefix that the pattern spells out. A report shows three lines from each end of the region, and 160 bytes of a long line.
+- The closest line is sought in all of the section's unmatched text, so it may be outside the region. It's chosen without regard to `[[^]]`, `[[$]]` or where a word ends, and a reused number counts in its usual spelling, with its minus on either side of a prefix that the pattern spells out. A report shows three lines from each end of the region, and 160 bytes of a long line.

@@ -105,10 +105,21 @@ pub fn skips_minus(text: [u8], start: Size, spelled_size: Size) -> Bool {
 // before its number, as in -US$5 or -₹5.
 pub fn has_signed_prefix(text: [u8], start: Size) -> Bool {
   body = start + signs_of(text[start..]).size
-  (currency, currency_at) = last_char(text[..body]) else return false
-  if unicode.category(currency) != :currency_symbol { return false }
-
+  currency_at = currency_start(text[..body]) else return false
   ends_in_sign(text[..currency_at - trailing_capitals(text[..currency_at])])
+}
+
+// Returns the size of the capitals and the currency sign that a text ends with. It needn't have
+// both.
+pub fn trailing_prefix(text: [u8]) -> Size {
+  end = currency_start(text) else text.size
+  text.size - end + trailing_capitals(text[..end])
+}
+
+// Returns where the text's last character begins, if that's any of Unicode's currency signs.
+fn currency_start(text: [u8]) -> Size? {
+  (last, start) = try last_char(text)
+  if unicode.category(last) == :currency_symbol { start } else { none }
 }
 
 table trailing_capitals(text: [u8]) -> Size {

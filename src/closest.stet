@@ -25,10 +25,22 @@ pub fn closest(
 ) -> Size? {
   require stretches.all(stretch => stretch.end <= text.size)
 
-  cells = pattern.pieces.flat_map(piece => cells_for(piece, known))
+  var spellings: List<List<Cell>> = [pattern.pieces.flat_map(piece => cells_for(piece, known))]
+  spellings.push_unique(cells_with_minus_first(pattern, known))
+  picks = spellings.filter_map(
+    cells => pick_for(cells, text, stretches, region, max_steps / spellings.size)
+  )
+  picks.min_by(pick => (not pick.is_near, pick.rank))?.at
+}
+
+// The rank is the line's edit distance, and then how far it is from the region.
+type Pick { at: Size, is_near: Bool, rank: (Int, Int) }
+
+fn pick_for(cells: [Cell], text: [u8], stretches: [Span], region: Span, max_steps: Size) -> Pick? {
   var lines = lines_in(text, stretches), search = NearSearch(cells)
   near = lines.filter(line => search.is_near(text[line.start..line.end]))
-  if not near.is_empty() { lines = near }
+  is_near = not near.is_empty()
+  if is_near { lines = near }
 
   max_bytes = max_steps / max(1, cells.size)
   if lines.sum(line => line.end - line.start) > max_bytes {
@@ -37,11 +49,12 @@ pub fn closest(
   }
 
   var costs = List.filled(cells.size, 0)
-  var best: Size? = none, best_rank = (Int.max_value(), 0)
+  var best: Pick? = none
   for line in lines {
     (distance, offset) = near_match(cells, text[line.start..line.end], edit costs)
     rank = (distance, bytes_between(line, region))
-    if rank < best_rank { (best, best_rank) = (line.start + offset, rank) }
+    if best is some(pick) and pick.rank <= rank { continue }
+    best = Pick { at: line.start + offset, is_near, rank }
   }
 
   best
@@ -147,6 +160,30 @@ fn cells_for(piece: Piece, known: Values) -> List<Cell> {
     :token(kind, role) if role.wanted(known) is some(value) => spelled(kind, value)
     :token(kind, _) => [Cell(byte => kind.may_hold(byte), repeats: true)]
   }
+}
+
+// Puts a reused number's minus before the prefix that the pattern spells out, as in -0x10.
+fn cells_with_minus_first(pattern: Pattern, known: Values) -> List<Cell> {
+  var cells = List<Cell>()
+  for index, piece in pattern.pieces {
+    if piece is :token(kind, role)
+        and role.wanted(known) is some(:number(number))
+        and number.units.negative
+        and pattern.pieces.get(index - 1) is some(:literal(text))
+        and kind.trailing_prefix(text) > 0 {
+      prefix = cells.split_off(cells.size - kind.trailing_prefix(text))
+      cells.push(Cell(byte => minus_bytes.has(byte), repeats: true))
+      if kind == :amount {
+        cells.push(Cell(byte => byte is 'A'..='Z', repeats: true, is_optional: true))
+      }
+
+      cells.extend(prefix + spelled(kind, :number(number.neg())))
+    } else {
+      cells.extend(cells_for(piece, known))
+    }
+  }
+
+  cells
 }
 
 fn exactly(text: [u8]) -> List<Cell> { text.map(wanted => Cell(byte => byte == wanted)) }

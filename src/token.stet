@@ -175,6 +175,15 @@ pub fn Kind.has_signed_prefix(self, text: [u8], start: Size) -> Bool {
   }
 }
 
+// Returns the size of the 0x, or of the capitals and the currency sign, that a text ends with.
+pub fn Kind.trailing_prefix(self, text: [u8]) -> Size {
+  match self {
+    :word | :int => 0
+    :amount => amount.trailing_prefix(text)
+    :hex => if text is [.., '0', 'x' | 'X'] { 2 } else { 0 }
+  }
+}
+
 // Returns the value of a token that `end_from` found. A number is negative if it has a minus, in
 // the token or outside it.
 pub fn Kind.value_of(self, token: [u8], has_outer_minus: Bool = false) -> Value {

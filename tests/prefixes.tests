@@ -1,4 +1,5 @@
 import random { Rng }
+import textcheck { Script }
 
 import ./comparing { compare, pick }
 import ./helpers { captured, outcome }
@@ -36,6 +37,18 @@ test "a minus before a prefix isn't a sign if it's spelled out, or follows a wor
 test "a ban on any number still catches one with a minus before its prefix" {
   expect outcome("not: US[[_:amount]]", "-US$5") == "1 forbidden"
   expect outcome("not: 0x[[_:hex]](%rbp)", "mov -0x10(%rbp),%eax") == "1 forbidden"
+}
+
+test "the closest line allows for a minus before a prefix" {
+  (spelled, prefix, kind) = each<(Str, Str, Str)>(
+    ("0x", "0x", "hex"),
+    ("US", "US$", "amount"),
+    ("$", "US$", "amount"),
+    ("₹", "₹", "amount"),
+  )
+  script = Script.parse("check: {spelled}[[a:{kind}]]\ncheck: {spelled}[[a]] paid")
+  text = "-{prefix}12\n{prefix}32 paid\n-{prefix}18 paid"
+  expect script.check(text).top.failure?.closest?.number == 3
 }
 
 // Draws what's in front of a number, in the pieces that a pattern may spell out.
