@@ -220,23 +220,8 @@ proof fn the_rest_has_each_literal(
         is_later_on_line(text, literal, start, end)
       }
     } by {
-      a_piece_stays_on_its_line(pattern.pieces, first, text, start, cut, values)
       the_rest_has_each_literal(pattern, first + 1, index, text, cut, end, values)
     }
-  }
-}
-
-proof fn a_piece_stays_on_its_line(
-  pieces: [Piece],
-  index: Int,
-  text: [u8],
-  start: Int,
-  end: Int,
-  values: Values,
-) {
-  claim if piece_matches(pieces, index, text, start, end, values)
-      and not pieces[index].takes_line_break() {
-    every at in start..end { text.get(at) != '\n' }
   }
 }
 
