@@ -185,9 +185,9 @@ These hold for every script and text, unless the call panics. That none does is 
 
 ## What's only tested
 - Reading the pattern that follows a keyword, including a formula's order of operations, the places that it's rounded to and the kind that it matches, which capture a name refers to, and which scripts are refused, apart from what's said above. The proofs take each pattern as it was read. So that a label keeps to whole words, and that a comment after a ban is refused, are only tested.
-- The value of a number's digits and its minus, and the finer points of where a word or a number ends, such as signs, fractions, `0x`, letters outside ASCII and which amounts are well formed. The proofs use src/token.stet and src/amount.stet for those.
+- The value of a number's digits and its minus, and the finer points of where a word or a number ends, such as signs, fractions, `0x`, letters outside ASCII, marks and which amounts are well formed. The proofs use src/token.stet and src/amount.stet for those.
 - That the other failures are real. In particular, that a group is placed whenever it can be, and that a run of `next:` lines is found wherever it fits.
 - Which of several possible matches a check takes, alone or in a run or a group. That decides how far a `not:` beside it reaches.
 - The captures, formulas, regions and closest lines in a report, its wording, and `assert`.
 
-A slow model (tests/model.tests) gives the matches, the failed check and its problem, and a passing section's captures. It's compared with the package on generated scripts that have every kind of line, label and placeholder, including long scripts, long lines and many sections. Formulas, rounded or not, are compared on short scripts of their own. The placing of groups is also compared with brute force.
+A slow model (tests/model.tests) gives the matches, the failed check and its problem, and a passing section's captures. It's compared with the package on generated scripts that have every kind of line, label and placeholder, including long scripts, long lines and many sections. Formulas, rounded or not, are compared on short scripts of their own. The placing of groups is also compared with brute force, and so is finding the lines that are within a character of matching. Text with marks is compared with a twin that has plain letters and symbols in their places.
