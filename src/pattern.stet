@@ -182,6 +182,7 @@ pub data BadPattern { reason: Text }
 // Reads a pattern that's on the given line of a script, and declares the names that it captures.
 pub fn parse(source: Str, line: Int, edit scope: Scope, has_whole_words: Bool = false) -> Pattern
     fails BadPattern {
+  require not source.has('\n')
   proved require scope.is_sound()
 
   claim scope.is_sound() and scope.names.size >= (old scope).names.size
