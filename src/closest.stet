@@ -132,7 +132,7 @@ fn likeliest(
 const triple_hashes = 16 * 16 * 16
 
 // A byte drops out of the hash once three more have been added.
-fn next_hash(hash: Size, byte: u8) -> Size { ((hash * 16) ^ Int(byte)) % triple_hashes }
+inline fn next_hash(hash: Size, byte: u8) -> Size { ((hash * 16) ^ Int(byte)) % triple_hashes }
 
 // What a pattern wants at one position. For each byte, `costs` has 0 if it will do, or else 1.
 pub data Cell { costs: [u8; 256], repeats: Bool, is_optional: Bool }

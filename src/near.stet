@@ -101,18 +101,18 @@ fn NearSearch.advance_later(
   while @later.last()?.cells() == 0 { _ = @later.pop() }
 }
 
-fn NearSearch.has_matched(self, first: Reached) -> Bool {
+inline fn NearSearch.has_matched(self, first: Reached) -> Bool {
   @later.size == @blocks.size - 1 and ((@later.last() else first).cells() & @last_cell) != 0
 }
 
 // What a block in front of the first would have reached.
-fn start_if(may_start: Bool) -> Reached {
+inline fn start_if(may_start: Bool) -> Reached {
   Reached { exact: if may_start { u64(1) << 63 } else { 0 } }
 }
 
-fn Reached.cells(self) -> u64 { @exact | @changed | @pending }
+inline fn Reached.cells(self) -> u64 { @exact | @changed | @pending }
 
-fn Reached.is_at_edge(self) -> Bool { (@cells() >> 63) != 0 }
+inline fn Reached.is_at_edge(self) -> Bool { (@cells() >> 63) != 0 }
 
 // Reads a byte, given what the previous block had reached before and after reading it.
 inline fn Block.advance(
@@ -131,14 +131,16 @@ inline fn Block.advance(
   Reached { exact, changed: changed | own.pending | left_out, pending: exact | left_out }
 }
 
-fn Block.step(self, cells: u64, previous_block: u64, byte: u8) -> u64 {
+inline fn Block.step(self, cells: u64, previous_block: u64, byte: u8) -> u64 {
   (next_cells(cells, previous_block) | (cells & @repeats)) & @accepts[byte]
 }
 
-fn next_cells(cells: u64, previous_block: u64) -> u64 { (cells <<% 1) | (previous_block >> 63) }
+inline fn next_cells(cells: u64, previous_block: u64) -> u64 {
+  (cells <<% 1) | (previous_block >> 63)
+}
 
 // Adds each run of free cells that follows one of the cells. The sum carries through such a run.
-fn pass_over(free: u64, cells: u64, previous_block: u64) -> u64 {
+inline fn pass_over(free: u64, cells: u64, previous_block: u64) -> u64 {
   if free == 0 { return cells }
   entered = next_cells(cells, previous_block) & free
   cells | entered | (free & ~(free +% entered))
