@@ -144,6 +144,8 @@ These are the limits:
 - Nothing is rounded without `round`, and part of a formula can't be. To add up lines that were each rounded, capture them.
 
 ## Speed
+These times are for an optimized build. A development build can take ten times as long.
+
 On a million lines, each of the first twelve scripts in test/large.stet takes about a second or less, and so does a check for an amount or a formula, rounded or not. A run whose formula is wrong on every third line takes 2 to 3 s. A formula is worked out for each number that it's tried on, which is slow if its values have thousands of digits. A pattern with placeholders or gaps can take quadratic time in the length of one line, which only shows on lines of many kilobytes.
 
 **The closest line** is the one that needs the fewest bytes changed, though any that's within one character of matching comes first. Finding it takes a step for each byte of the pattern times each byte of the section, or of the headings for a missing label. A report has 400 million steps, which are shared equally by the top and the script's sections. Where a failure would need more than its share, the pick is rougher: only the lines that have most of the pattern's triples of bytes are compared. So a script of one 70-byte check gets a rough pick above about 6 MB. If just one line is within a character of matching, it's shown either way. A missing line of 600 bytes takes under a second to report on a million lines, and 3,000 missing labels about 3 s.

@@ -1,12 +1,8 @@
 // Runs each kind of check on a million lines, and prints how long it took.
-import random
-import textcheck { Problem, Script }
+import ./timing { call_with, run }
 
 const functions = 1_000
 const loads_per_function = 500
-
-data WrongVerdict { case: Text, report: Text }
-data TooSlow { case: Text }
 
 fn listing() -> Text {
   var text = ""
@@ -76,122 +72,6 @@ fn run_amounts() {
   )
 }
 
-fn call_with(count: Size) -> Text {
-  "call void @f({List.filled_by(count, n => "ptr noundef %arg{n}").join(", ")})"
-}
-
-fn run_missing_lines() {
-  lines =
-    List.filled_by(1_000_000, n => "%v{n} = getelementptr inbounds i8, ptr %base, i64 {8 * n}\n")
-  (above, below) = (lines[..700_000].join(""), lines[700_000..].join(""))
-  for call in [call_with(3), call_with(30)] {
-    script = "check: {call}"
-    run("a missing line of {call.size} bytes", script, above + below, :not_found, limit: 5s)
-
-    text = "{above}{call.replace("@f", "@g")}\n{below}"
-    run("the same, with a near miss", script, text, :not_found, limit: 5s, closest: 700_001)
-  }
-
-  headings = List.filled_by(3_000, n => "@test_vector_shuffle_{n}(ptr %a, ptr %b, i64 %n)\n")
-  run(
-    "3,000 missing labels",
-    "heading: [[^]]define\n" + headings.map(rest => "section: define i64 {rest}").join(""),
-    headings.map(rest => "define i32 {rest}ret\n").join(""),
-    :no_such_heading,
-    limit: 15s,
-  )
-}
-
-// Each text is 20 MB of the pattern with two typos, apart from one line that has one.
-fn run_near_misses() {
-  var rng = random.new(1)
-  for size in [10, 100, 500] {
-    for separator in ["\n", " "] {
-      words = List.filled_by(size, _ => "w{rng.below(1_000)}")
-      var pattern = copy words, near = copy words, misses = List<Text>()
-      pattern[rng.below(size / 2)] = if rng.below(2) == 0 { "[[_:word]]" } else { "w[[_:int]]" }
-      near[size / 2 + rng.below(size / 2)].insert(1, "€")
-      for _ in 0..4_000_000 / size {
-        var miss = copy words
-        for _ in 0..2 { miss[size / 2 + rng.below(size / 2)].insert(1, "?") }
-        misses.push(miss.join(" ") + ";")
-      }
-
-      at = rng.below(misses.size)
-      above = misses[..at].join(separator) + "\n"
-      run(
-        "a near miss of {size} words, among {if separator == " " { "long" } else { "similar" }} lines",
-        "check: {pattern.join(" ")};",
-        "{above}{near.join(" ")};\n{misses[at..].join(separator)}",
-        :not_found,
-        limit: 5s,
-        closest: above.count("\n") + 1,
-      )
-    }
-  }
-}
-
-fn symbol_table() -> Text {
-  List.filled_by(100_000, n => "{(16 * n).hex(16)} T symbol_{n}_x\n").join("")
-}
-
-fn run_large_group() {
-  text = symbol_table()
-  script = List.filled_by(200, n => "unordered: [[_:hex]] T symbol_{500 * n}_x\n").join("")
-  run("a group of 200 symbols", script, text, none, limit: 5s)
-  run(
-    "the same, and one that's missing",
-    "{script}unordered: [[_:hex]] T nope",
-    text,
-    :not_found,
-    limit: 5s,
-  )
-}
-
-// Only a check's name tells its line from the others, and it isn't always the longest text.
-fn run_many_checks() {
-  text = symbol_table().replace("\n", " in_the_default_section\n")
-  for front in [
-    "[[_:word]] T",
-    "[[^]][[at:hex]] [[..]]",
-    "[[^]][[..]]",
-    "0 T",
-    "0[[_:hex]] [[_:word]]",
-  ] {
-    patterns = List.filled_by(200, n => "{front} symbol_{500 * n}_x in_the_default_section")
-    group = patterns.map(pattern => "unordered: {pattern}\n").join("")
-    run(
-      "a group of `{front} …`",
-      "{group}unordered: {patterns[0]}",
-      text,
-      :already_claimed,
-      limit: 8s,
-    )
-
-    bans = patterns.map(pattern => "not: {pattern.replace("_x", "_y")}\n").join("")
-    run("the same as bans", bans, text, none, limit: 2s)
-  }
-}
-
-fn run(
-  case: Str,
-  script: Str,
-  text: Str,
-  problem: Problem?,
-  limit: Duration? = none,
-  closest: Int? = none,
-) {
-  start = Clock.monotonic()
-  report = Script.parse(script).check(text)
-  took = Clock.monotonic() - start
-  Console.print("{case}: {took.ms()} ms")
-  if limit is some(most) and took > most { fail TooSlow { case } }
-  if report.failures().first()?.problem != problem
-      or closest is not none and report.top.failure?.closest?.number != closest {
-    fail WrongVerdict { case, report: "{report}" }
-  }
-}
-
 fn main() {
   text = listing()
   Console.print("{text.count("\n").with_commas()} lines, {text.size.with_commas()} bytes")
@@ -210,7 +90,7 @@ fn main() {
     every_section().replace("not: call", "check: {call_with(30)}"),
     text,
     :not_found,
-    limit: 8s,
+    limit: 15s,
   )
   run("a missing line", "check: store [[r:word]], [sp+8]", text, :not_found)
   run("a group that spans it all", "{"unordered: push\n".repeat(50)}unordered: end", text, none)
@@ -233,8 +113,4 @@ fn main() {
     limit: 1s,
   )
   run_amounts()
-  run_missing_lines()
-  run_near_misses()
-  run_large_group()
-  run_many_checks()
 }
