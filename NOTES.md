@@ -1,23 +1,17 @@
 # Notes
 
-## Open questions about the spec
-- Should a Unicode minus be a sign for a `hex`? It isn't before plain digits, so it isn't before `0x` either, and "−0x10" is 0x10.
-
 ## Rules that must always hold
 1. Each ordered check matches after the one before it, and an adjacent check on the very next line.
-2. No two checks in an unordered group claim the same text, and a group isn't failed if there's a way to place it.
+2. No two checks in an unordered group claim the same text. A group isn't failed if there's a way to place it, unless it runs out of steps. A group or a run that does so fails as `gave_up`, and never passes.
 3. A forbidden fragment fails the check if it's between its neighboring matches, and nowhere else.
 4. A failure in one labeled section never changes the verdict on another.
-5. A reused capture matches the same value, plus its offset, and nothing else: `r1` isn't `r10`.
+5. A reuse matches the captured value plus its offset, a formula matches its exact value, and neither matches anything else: `r1` isn't `r10`. With `round`, the value is rounded once, and a half goes away from zero.
 6. No line of a script is skipped silently. A mistyped script is refused, and a text passes only if every check was met.
 7. A label never picks a heading by part of a word, unless it asks to with `[[..]]`.
-8. A number is never matched by the front of a fraction, unless the pattern spells out what follows the dot.
-9. An amount is never matched by part of its digits, nor without its minus unless the pattern spells that minus out.
-10. A formula matches its exact value and nothing else, wherever it's used. One that ends with `round` matches that value rounded once, with a half going away from zero, and nothing else.
-11. A new kind of placeholder, or a new word in one such as `round`, never changes the verdicts or the matches of a script that was accepted before.
-12. A number with a minus before its prefix is never taken as positive, unless the pattern spells out that minus.
-13. A mark on a symbol never counts as a word.
-14. A byte order mark that begins a text never changes a verdict.
+8. An amount is never matched by part of its digits. No other number is matched by the front of a fraction, unless the pattern spells out what follows the dot.
+9. An amount is never matched without its minus, and no number with a minus before its prefix is taken as positive, unless the pattern spells out that minus.
+10. A mark on a symbol never counts as a word.
+11. A byte order mark that begins a text never changes a verdict.
 
 ## Other rules
 - A section reports only its first failure.
@@ -30,10 +24,10 @@
 - A run that fits nowhere is blamed where it first got furthest, and none of its checks counts as having matched. One that gives up is blamed on its first check, which below a label or a group is a `next:`.
 - A `not:` isn't judged if the check after it didn't match. One that's among `unordered:` lines divides them into two groups.
 - If several placements of a group end equally early, each check in the script's order takes the earliest text that it can.
-- Rule 2 has one exception: a group that runs out of steps fails as `gave_up`, and never passes. So does a run, which spends no steps at a place where no values could take it further than it has already got. In deciding that, a formula that has one of the run's names from a line above counts as matching any number.
+- A run spends no steps at a place where no values could take it further than it has already got. In deciding that, a formula that has one of the run's names from a line above counts as matching any number.
 - Capturing a name again replaces it from there on. A name that's captured in a `not:` or a `heading:` ends with that line.
 - If the checks above the first label fail to capture a name, each section that reuses it fails as `never_captured`.
-- `int` and `hex` are whole numbers, and either may be negative. Only a `-` just before the digits, or before the `0x` of a `hex`, is a sign, and a fraction needs a digit before its dot, so 5 is found in .05, 1e-5, -$5 and −5 with a Unicode minus.
+- `int` and `hex` are whole numbers, and either may be negative. Only a `-` just before the digits, or before the `0x` of a `hex`, is a sign, and a fraction needs a digit before its dot, so 5 is found in .05, 1e-5, -$5 and −5 with a Unicode minus. That isn't a sign for a `hex` either, so "−0x10" is 0x10.
 - A number is reused in the radix that it was captured in, and leading zeros and the case of hex digits don't count. A minus right after a word, as in 3-5, isn't a sign, unless the pattern spells out that word, as in `sp[[n:int]]`. A fraction is a dot between digits. A letter before the dot counts only in a number with `0x`, so 7 is found in file.7 but not in 0xff.7. A letter after it never does, so 0x1 is found in 0x1.f.
 - An amount's first group has one to three digits if it has commas, and its fraction has no commas. Two marks in a row join nothing, so "1..5" is 1 and 5, and "1,.5" is 1 and 0.5. A dot that begins an amount is part of the number, so `.[[a:amount]]` isn't found in " .05".
 - An amount has at most one minus and one currency sign, which are those nearest to its digits. So "--5" and "-$-5" are both -5. A minus after a word is its sign only if the pattern spells out that word, as for `int`.
