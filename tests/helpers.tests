@@ -1,4 +1,4 @@
-import textcheck { Script }
+import textcheck { Script, Verdict }
 
 // Returns "ok", or each script line that failed and why, as in "2 not_found, 5 forbidden".
 pub fn outcome(script: Str, text: Str) -> Text {
@@ -7,14 +7,17 @@ pub fn outcome(script: Str, text: Str) -> Text {
   report.failures().map(failure => "{failure.check.number} {failure.problem.name}").join(", ")
 }
 
+// Returns the verdict on the checks before the first label, which is all of them if there's none.
+pub fn top_verdict(script: Str, text: Str) -> Verdict { Script.parse(script).check(text).top }
+
 // Returns the offset at which each expected check matched.
 pub fn starts(script: Str, text: Str) -> List<Int> {
-  Script.parse(script).check(text).top.matches.map(found => Int(found.start))
+  top_verdict(script, text).matches.map(found => Int(found.start))
 }
 
 // Returns what the pattern's first match captures.
 pub fn captured(pattern: Str, text: Str) -> Text {
-  report = Script.parse("check: {pattern}").check(text)
-  if not report.passed() { return "not found" }
-  report.top.captures.map(capture => capture.value).join(" ")
+  top = top_verdict("check: {pattern}", text)
+  if top.failure is not none { return "not found" }
+  top.captures.map(capture => capture.value).join(" ")
 }
