@@ -2,8 +2,8 @@
 import big { Integer }
 import unicode
 
-import ./number { Number }
-import ./token { decimal_digit, ends_in_word, last_char }
+import ./number { Number, decimal_digit }
+import ./word { ends_in_word, last_char }
 
 // These give the size of the $, £, ¥ or €, or of the - or −, at one end of a text, or 0 if there's
 // none.

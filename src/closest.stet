@@ -4,7 +4,8 @@ import ./names { Values }
 import ./near { NearSearch }
 import ./pattern { Pattern, Piece, blank }
 import ./span { Span, next_line_start }
-import ./token { Kind, Value }
+import ./token { Kind }
+import ./value { Value }
 
 // A step compares one byte of a line with one cell of a pattern. This many take under a second.
 pub const steps_per_report = 400_000_000

@@ -6,7 +6,7 @@ import ./fraction {
 }
 import ./names { Binding, Slot, Values, look_up }
 import ./number { Number }
-import ./token { Value }
+import ./value { Value }
 
 // It's the sum of its terms, which is then rounded if it has a number of `places`.
 pub data Formula { terms: List<Term>, places: Size? = none }

@@ -5,7 +5,9 @@ import ./amount
 import ./names { Slot, Values }
 import ./pattern { Pattern, Piece, Role, spells_out_minus }
 import ./span { Span }
-import ./token { Kind, Value, ends_in_word, is_inside_word, is_word_byte_at }
+import ./token { Kind }
+import ./value { Value }
+import ./word { ends_in_word, is_inside_word, is_word_byte_at, last_char }
 
 // The pattern matches just this stretch of the text, if each name stands for its entry in `values`.
 pub spec fn matches_at(pattern: Pattern, text: [u8], start: Int, end: Int, values: Values) -> Bool {
@@ -330,7 +332,7 @@ pub proof fn a_minus_reaches_across_a_currency(
 
   claim has_minus_before(pieces, index) or not stands_for_positive(pieces[index], values)
 
-  prove token.last_char(text[..body]) is some((_, at)) and at == currency_at
+  prove last_char(text[..body]) is some((_, at)) and at == currency_at
   prove amount.has_signed_prefix(text, start)
 
   a_signed_prefix_counts(:amount, pieces, index, text, start, end, values)

@@ -1,5 +1,6 @@
 // The names that a script captures.
-import ./token { Kind, Value }
+import ./token { Kind }
+import ./value { Value }
 
 // Each capture in a script has a slot of its own, even if it takes over an earlier one's name. So a
 // slot's value never changes once its check has been placed.

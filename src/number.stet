@@ -3,6 +3,8 @@ import big { Integer }
 
 import ./fraction { Fraction, equals_in_turn, rounds_one_way, sums_of_equals }
 
+pub const decimal_digit = ascii_set("0123456789")
+
 // It stands for `units` divided by ten to the power `places`. It has no needless zeros, so `==`
 // compares values.
 pub type Number { pub readonly units: Integer, pub readonly places: Size }

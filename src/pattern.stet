@@ -5,7 +5,8 @@ import scan { Scanner }
 import ./formula { Formula, Term }
 import ./names { Name, Scope, Slot, Values }
 import ./number { Number }
-import ./token { Kind, Value }
+import ./token { Kind }
+import ./value { Value }
 
 pub const blank = ascii_set(" \t")
 

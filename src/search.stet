@@ -11,7 +11,8 @@ import ./names { Binding, Slot, Values, look_up }
 import ./number { Number }
 import ./pattern { Pattern, Piece, Role, blank, spells_out_minus }
 import ./span { Span }
-import ./token { Kind, is_inside_word }
+import ./token { Kind }
+import ./word { is_inside_word }
 
 pub data Match { start: Size, end: Size, bindings: List<Binding> } where start < end
 

@@ -1,53 +1,17 @@
 // The words and numbers that placeholders stand for.
 import big { Integer }
-import unicode
 
 import ./amount
-import ./number { Number }
+import ./number { Number, decimal_digit }
+import ./value { Value }
+import ./word {
+  ascii_word, continues_word, ends_in_word, is_between_marks, is_space_or_edge_at, is_word_byte_at,
+  word_end,
+}
 
 pub type Kind = word | int | hex | amount
 
-// Numbers are compared by value, and can be of any size.
-pub type Value = word(Text) | number(Number)
-
-// A script can't give a word an offset, so a word is returned as it is.
-pub fn Value.plus(self, offset: Number) -> Value {
-  if self is :number(number) { :number(number.add(offset)) } else { self }
-}
-
-pub fn Value.as_number(self) -> read Number {
-  :number(number) = self else panic("a script can't put a word in a formula")
-  number
-}
-
-// Returns the one value that a name can have, if this is what it's reused as with the offset.
-pub fn Value.minus(self, offset: Number) -> Value {
-  claim every captured: Value { (result == captured) == @is_offset_from(captured, offset) }
-
-  if self is :number(number) { :number(number.sub(offset)) } else { self }
-}
-
-pub spec fn Value.is_offset_from(self, captured: Value, offset: Number) -> Bool {
-  match (self, captured) {
-    (:word(word), :word(other)) => word == other
-    (:number(number), :number(other)) =>
-      number.fraction().equals(other.fraction().plus(offset.fraction()))
-    else => false
-  }
-}
-
-const ascii_word = ascii_set_where(c => c is 'a'..='z' | 'A'..='Z' | '0'..='9' | '_')
-pub const decimal_digit = ascii_set("0123456789")
 const hex_digit = ascii_set("0123456789abcdefABCDEF")
-
-// An ASCII letter, digit or underscore is at this position.
-pub spec fn is_word_byte_at(text: [u8], at: Int) -> Bool {
-  0 <= at < text.size and text[at] is 'a'..='z' | 'A'..='Z' | '0'..='9' | '_'
-}
-
-spec fn is_space_or_edge_at(text: [u8], at: Int) -> Bool {
-  text.get(at) is none | some(' ' | '\t' | '\r' | '\n')
-}
 
 // Returns where the longest token of this kind that begins at `start` ends.
 pub fn Kind.end_from(self, text: [u8], start: Size) -> Size? {
@@ -91,8 +55,7 @@ pub fn Kind.is_tail(self, text: [u8], start: Size) -> Bool {
   before = text[..start]
 
   // Nothing begins between two marks, and looking back from each of many would take quadratic time.
-  if begins_with_mark(text[start..]) and ends_with_mark(before) { return true }
-  if ends_in_word(before) { return true }
+  if is_between_marks(text, start) or ends_in_word(before) { return true }
   if self == :word { return false }
   if self == :amount {
     return amount.skips_currency(text, start) or amount.skips_minus(text, start, 0)
@@ -117,16 +80,6 @@ pub fn Kind.is_head(self, text: [u8], end: Size) -> Bool {
 
   if continues_word(text[end..]) { return true }
   self != :word and text[end..] is ['.', digit, ..] and digit.is_digit()
-}
-
-// Whether there's part of a word on both sides of this position.
-pub fn is_inside_word(text: [u8], at: Size) -> Bool {
-  require at <= text.size
-
-  claim if is_word_byte_at(text, at - 1) and is_word_byte_at(text, at) { result }
-  claim if is_space_or_edge_at(text, at - 1) or is_space_or_edge_at(text, at) { not result }
-
-  ends_in_word(text[..at]) and continues_word(text[at..])
 }
 
 // Whether this byte would be read as one more digit of a number of this kind.
@@ -218,65 +171,8 @@ fn Kind.prefix_size(self, text: [u8]) -> Size {
   if has_0x { sign + 2 } else { sign }
 }
 
-fn word_end(text: [u8], start: Size) -> Size {
-  if begins_with_mark(text[start..]) and not ends_in_word(text[..start]) { return start }
-
-  var at = text.skip(start, ascii_word)
-  while text.decode_char(at) is some((next, size)) and (is_word_char(next) or is_mark(next)) {
-    at += size
-  }
-
-  at
-}
-
-// Whether a word that came just before this text would go on into it.
-fn continues_word(text: [u8]) -> Bool {
-  text.decode_char(0) is some((first, _)) and (is_word_char(first) or is_mark(first))
-}
-
-pub fn ends_in_word(text: [u8]) -> Bool {
-  claim if text is [] | [.., 0..=0x7f] { result == is_word_byte_at(text, text.size - 1) }
-
-  // A search asks this at nearly every byte of the text.
-  if text is [.., byte] and byte < 0x80 { return ascii_word.has(byte) }
-
-  var end = text.size
-  while last_char(text[..end]) is some((last, start)) {
-    if not is_mark(last) { return is_word_char(last) }
-    end = start
-  }
-
-  false
-}
-
-fn begins_with_mark(text: [u8]) -> Bool {
-  text.decode_char(0) is some((first, _)) and is_mark(first)
-}
-
-fn ends_with_mark(text: [u8]) -> Bool { last_char(text) is some((last, _)) and is_mark(last) }
-
-// Returns the text's last character, and where that begins.
-pub fn last_char(text: [u8]) -> (Char, Size)? {
-  // Bytes from 0x80 to 0xbf continue a character.
-  start = try text.find_last_where(byte => byte is not 0x80..=0xbf)
-  ((try text.decode_char(start)).0, start)
-}
-
 // Without its 0x, a hex number can't be told from the end of a word such as file.
 fn ends_in_0x_number(text: [u8]) -> Bool {
   x = text.find_last_where(byte => not hex_digit.has(byte)) else return false
   x + 1 < text.size and text[..x + 1] is [.., '0', 'x' | 'X']
-}
-
-fn is_word_char(c: Char) -> Bool {
-  if Int(c) < 0x80 { return ascii_word.has(u8(Int(c))) }
-
-  // Unicode calls this emoji a letter.
-  c != 'ℹ' and (unicode.is_letter(c) or unicode.category(c) == :decimal_number)
-}
-
-// Such a mark is part of a word just if the character that it's on is. One that encloses its
-// character, as a keycap does, never is.
-fn is_mark(c: Char) -> Bool {
-  Int(c) >= 0x80 and unicode.category(c) is :nonspacing_mark | :spacing_mark
 }
