@@ -1,9 +1,8 @@
 // How an amount is written, as in -$1,200.50.
 import big { Integer }
-import unicode
 
 import ./number { Number, decimal_digit }
-import ./word { ends_in_word, last_char }
+import ./word { ends_in_word }
 
 // These give the size of the $, £, ¥ or €, or of the - or −, at one end of a text, or 0 if there's
 // none.
@@ -14,7 +13,7 @@ table leading_currency(text: [u8]) -> Size {
   else                    => 0
 }
 
-table trailing_currency(text: [u8]) -> Size {
+pub table trailing_currency(text: [u8]) -> Size {
   [.., '$']               => 1
   [.., 0xc2, 0xa3 | 0xa5] => 2
   [.., 0xe2, 0x82, 0xac]  => 3
@@ -27,7 +26,7 @@ table leading_minus(text: [u8]) -> Size {
   else                   => 0
 }
 
-table trailing_minus(text: [u8]) -> Size {
+pub table trailing_minus(text: [u8]) -> Size {
   [.., '-']              => 1
   [.., 0xe2, 0x88, 0x92] => 3
   else                   => 0
@@ -37,9 +36,9 @@ pub const currency_bytes: [u8] = "$£¥€"
 pub const minus_bytes: [u8] = "-−"
 
 // What's in front of an amount's number.
-data Signs { size: Size, has_currency: Bool, has_minus: Bool }
+pub data Signs { size: Size, has_currency: Bool, has_minus: Bool }
 
-fn signs_of(text: [u8]) -> Signs {
+pub fn signs_of(text: [u8]) -> Signs {
   before = leading_minus(text)
   currency = leading_currency(text[before..])
   minus = if before > 0 { before } else { leading_minus(text[currency..]) }
@@ -93,52 +92,8 @@ pub fn skips_currency(text: [u8], start: Size) -> Bool {
   trailing_currency(text[..start]) > 0 and not signs_of(text[start..]).has_currency
 }
 
-// Whether an amount that begins here would leave out its minus, and that isn't among the bytes
-// before it that the pattern spells out.
-pub fn skips_minus(text: [u8], start: Size, spelled_size: Size) -> Bool {
-  signs = signs_of(text[start..])
-  currency = if signs.has_currency { 0 } else { trailing_currency(text[..start]) }
-  not signs.has_minus and spelled_size <= currency and ends_in_sign(text[..start - currency])
-}
-
-// Whether the amount that begins here has a minus, up to three capitals and any currency sign just
-// before its number, as in -US$5 or -₹5.
-pub fn has_signed_prefix(text: [u8], start: Size) -> Bool {
-  body = start + signs_of(text[start..]).size
-  currency_at = currency_start(text[..body]) else return false
-  ends_in_sign(text[..currency_at - trailing_capitals(text[..currency_at])])
-}
-
-// Returns the size of the capitals and the currency sign that a text ends with. It needn't have
-// both.
-pub fn trailing_prefix(text: [u8]) -> Size {
-  end = currency_start(text) else text.size
-  text.size - end + trailing_capitals(text[..end])
-}
-
-// Returns where the text's last character begins, if that's any of Unicode's currency signs.
-fn currency_start(text: [u8]) -> Size? {
-  (last, start) = try last_char(text)
-  if unicode.category(last) == :currency_symbol { start } else { none }
-}
-
-table trailing_capitals(text: [u8]) -> Size {
-  [.., 'A'..='Z', 'A'..='Z', 'A'..='Z'] => 3
-  [.., 'A'..='Z', 'A'..='Z']            => 2
-  [.., 'A'..='Z']                       => 1
-  else                                  => 0
-}
-
-// After a word, as in 3-5, a minus is a dash and not a sign.
-fn ends_in_sign(text: [u8]) -> Bool {
-  minus = trailing_minus(text)
-  minus > 0 and not ends_in_word(text[..text.size - minus])
-}
-
 // Returns the value of an amount that `end_from` found.
-pub fn value_of(token: Str, has_outer_minus: Bool) -> Number {
-  claim if has_outer_minus { result.units.value() <= 0 }
-
+pub fn value_of(token: Str) -> Number {
   signs = signs_of(token)
   var digits = ""
   for byte in token.bytes[signs.size..] {
@@ -147,5 +102,5 @@ pub fn value_of(token: Str, has_outer_minus: Bool) -> Number {
 
   magnitude = big.Nat.parse_decimal(digits, digits.size) else panic("an amount has digits")
   places = token.cut('.').1?.size else 0
-  Number.new(Integer.from_sign_and_magnitude(signs.has_minus or has_outer_minus, magnitude), places)
+  Number.new(Integer.from_sign_and_magnitude(signs.has_minus, magnitude), places)
 }

@@ -1,5 +1,6 @@
 // Finds the line that comes closest to matching a pattern, by edit distance.
 import ./amount { currency_bytes, minus_bytes }
+import ./minus { trailing_prefix }
 import ./names { Values }
 import ./near { NearSearch }
 import ./pattern { Pattern, Piece, blank }
@@ -171,8 +172,8 @@ fn cells_with_minus_first(pattern: Pattern, known: Values) -> List<Cell> {
         and role.wanted(known) is some(:number(number))
         and number.units.negative
         and pattern.pieces.get(index - 1) is some(:literal(text))
-        and kind.trailing_prefix(text) > 0 {
-      prefix = cells.split_off(cells.size - kind.trailing_prefix(text))
+        and trailing_prefix(kind, text) > 0 {
+      prefix = cells.split_off(cells.size - trailing_prefix(kind, text))
       cells.push(Cell(byte => minus_bytes.has(byte), repeats: true))
       if kind == :amount {
         cells.push(Cell(byte => byte is 'A'..='Z', repeats: true, is_optional: true))

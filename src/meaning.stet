@@ -1,9 +1,9 @@
 // What it means for a pattern to match. Only claims use this, and the search is proved against it.
 import unicode
 
-import ./amount
+import ./minus { has_signed_prefix, skips_minus, spells_out_minus }
 import ./names { Slot, Values }
-import ./pattern { Pattern, Piece, Role, spells_out_minus }
+import ./pattern { Pattern, Piece, Role }
 import ./span { Span }
 import ./token { Kind }
 import ./value { Value }
@@ -54,20 +54,14 @@ pub spec fn piece_matches(
         or pieces.get(index - 1) is some(:line_start)
         or pieces.get(index + 1) is some(:line_end))
     :token(kind, role) => is_token(kind, pieces, index, text, start, end)
-      and plays(
-        role,
-        kind,
-        text[start..end],
-        kind.has_signed_prefix(text, start) and not spells_out_minus(pieces, index),
-        values,
-      )
+      and plays(role, value_of(kind, pieces, index, text, start, end), values)
   }
 }
 
 spec fn is_blank_at(text: [u8], at: Int) -> Bool { 0 <= at < text.size and text[at] is ' ' | '\t' }
 
 // The stretch is a whole word or number, except on a side where the pattern spells out what it
-// touches. Even there, only a word can end early, and an amount keeps a minus that isn't spelled
+// touches. Even there, only a word can end early, and a number keeps a minus that isn't spelled
 // out.
 pub spec fn is_token(
   kind: Kind,
@@ -79,9 +73,9 @@ pub spec fn is_token(
 ) -> Bool {
   0 <= start < end <= text.size
     and (is_spelled_out(pieces, index - 1) or not kind.is_tail(text, start))
-    and not (kind == :amount
-      and pieces.get(index - 1) is some(:literal(spelled))
-      and amount.skips_minus(text, start, spelled.size))
+    and (is_spelled_out(pieces, index - 1) or not skips_minus(kind, text, start, 0))
+    and not (pieces.get(index - 1) is some(:literal(spelled))
+      and skips_minus(kind, text, start, spelled.size))
     and kind.end_from(text, start) is some(longest)
     and longest <= text.size
     and (goes_on(pieces, index + 1) or not kind.is_head(text, longest))
@@ -101,14 +95,7 @@ spec fn goes_on(pieces: [Piece], index: Int) -> Bool {
 
 // A capture has its name's value, a reuse has that value plus its offset, and a formula has the
 // value that it comes to.
-pub spec fn plays(
-  role: Role,
-  kind: Kind,
-  token: [u8],
-  has_outer_minus: Bool,
-  values: Values,
-) -> Bool {
-  own = value_of(kind, token, has_outer_minus)
+pub spec fn plays(role: Role, own: Value?, values: Values) -> Bool {
   match role {
     :anything => true
     :capture(slot) => values.has(slot) and values.get(slot) == own
@@ -120,15 +107,27 @@ pub spec fn plays(
   }
 }
 
-pub spec fn value_of(kind: Kind, token: [u8], has_outer_minus: Bool) -> Value? {
+// A number is negative if it has a minus before its prefix, and the pattern doesn't spell that out.
+pub spec fn value_of(
+  kind: Kind,
+  pieces: [Piece],
+  index: Int,
+  text: [u8],
+  start: Int,
+  end: Int,
+) -> Value? {
   opaque
 
+  if not (0 <= index <= pieces.size and 0 <= start <= end <= text.size) { return none }
+  token = text[start..end]
   is_one =
     kind == :word or kind.end_from(token, 0) returns _ and kind.end_from(token, 0) == token.size
-  if is_one and kind.value_of(token, has_outer_minus) returns _ {
-    kind.value_of(token, has_outer_minus)
+  if not (is_one and kind.value_of(token) returns _) { return none }
+
+  if has_signed_prefix(kind, text, start) and not spells_out_minus(pieces, index) {
+    kind.value_of(token).made_negative()
   } else {
-    none
+    kind.value_of(token)
   }
 }
 
@@ -333,7 +332,7 @@ pub proof fn a_minus_reaches_across_a_currency(
   claim has_minus_before(pieces, index) or not stands_for_positive(pieces[index], values)
 
   prove last_char(text[..body]) is some((_, at)) and at == currency_at
-  prove amount.has_signed_prefix(text, start)
+  prove has_signed_prefix(:amount, text, start)
 
   a_signed_prefix_counts(:amount, pieces, index, text, start, end, values)
 }
@@ -368,15 +367,16 @@ proof fn a_signed_prefix_counts(
   values: Values,
 ) {
   require piece_matches(pieces, index, text, start, end, values)
-  require pieces[index] is :token(own, _) and own == kind and kind.has_signed_prefix(text, start)
+  require pieces[index] is :token(own, _) and own == kind and has_signed_prefix(kind, text, start)
 
   claim has_minus_before(pieces, index) or not stands_for_positive(pieces[index], values)
 
   prove if spells_out_minus(pieces, index) { has_minus_before(pieces, index) }
-  prove if value_of(kind, text[start..end], true) is some(:number(number)) {
+  prove if not spells_out_minus(pieces, index)
+      and value_of(kind, pieces, index, text, start, end) is some(:number(number)) {
     number.fraction().top <= 0
   } by {
-    unfold value_of(kind, text[start..end], true) 1
+    unfold value_of(kind, pieces, index, text, start, end) 1
   }
 }
 

@@ -161,23 +161,6 @@ fn Pattern.has_capture(self, slot: Slot) -> Bool {
   @pieces.any(piece => piece is :token(_, :capture(own) | :formula(own, ..)) and own == slot)
 }
 
-// Whether the pattern has a minus in the text and the words that lead up to this piece. If the
-// piece is a number with a minus before its prefix, they then cover that minus, since a prefix has
-// none.
-pub fn spells_out_minus(pieces: [Piece], index: Size) -> Bool {
-  require index <= pieces.size
-
-  for piece in reverse pieces[..index] {
-    match piece {
-      :literal(text) => if text.contains("-") or text.contains("−") { return true }
-      :token(:word, _) => {}
-      else => break
-    }
-  }
-
-  false
-}
-
 pub data BadPattern { reason: Text }
 
 // Reads a pattern that's on the given line of a script, and declares the names that it captures.

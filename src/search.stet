@@ -1,17 +1,18 @@
 // Finds a pattern in a region of the text. A match never continues onto another line.
 part search_proof
 
-import ./amount
 import ./formula { Formula, agrees_on }
 import ./meaning {
   a_match_has_each_literal, balances, is_later_on_line, is_token, matches_at, occurs_at, occurs_in,
   piece_matches, plays, respects, rest_matches, value_of,
 }
+import ./minus { signed_value, would_lose_minus }
 import ./names { Binding, Slot, Values, look_up }
 import ./number { Number }
-import ./pattern { Pattern, Piece, Role, blank, spells_out_minus }
+import ./pattern { Pattern, Piece, Role, blank }
 import ./span { Span }
 import ./token { Kind }
+import ./value { Value }
 import ./word { is_inside_word }
 
 pub data Match { start: Size, end: Size, bindings: List<Binding> } where start < end
@@ -296,11 +297,7 @@ fn Search.match_token(edit self, index: Size, start: Size, kind: Kind, role: Rol
 
   if not @is_adjoining(index - 1) and kind.is_tail(@text, start) { return false }
   longest = kind.end_from(@text, start) else return false
-  if kind == :amount
-      and @pattern.pieces.get(index - 1) is some(:literal(spelled))
-      and amount.skips_minus(@text, start, spelled.size) {
-    return false
-  }
+  if would_lose_minus(kind, @pattern.pieces, index, @text, start) { return false }
 
   stands_alone = not @is_adjoining(index + 1) or @is_full_stop(index + 1)
   if stands_alone and kind.is_head(@text, longest) { return false }
@@ -372,9 +369,7 @@ fn Search.bind_and_continue(edit self, index: Size, token: Span, kind: Kind, rol
   }
 
   count = @bindings.size
-  has_outer_minus =
-    kind.has_signed_prefix(@text, token.start) and not spells_out_minus(@pattern.pieces, index)
-  match @effect_of(index, @text[token.start..token.end], has_outer_minus, kind, role) {
+  match @effect_of(index, token, kind, role) {
     :mismatch => return false
     :nothing => {}
     :binds(binding) => @bindings.push(binding)
@@ -390,15 +385,11 @@ fn Search.bind_and_continue(edit self, index: Size, token: Span, kind: Kind, rol
 type Effect = mismatch | nothing | binds(Binding)
 
 // Says what comes of giving a token this role, after what's been bound.
-fn Search.effect_of(
-  self,
-  index: Size,
-  token: [u8],
-  has_outer_minus: Bool,
-  kind: Kind,
-  role: Role,
-) -> Effect {
+fn Search.effect_of(self, index: Size, token: Span, kind: Kind, role: Role) -> Effect {
   proved require @has_bound(index) and @pattern.pieces.get(index) == Piece.token(kind, role)
+  proved require token.start <= token.end <= @text.size
+
+  spec own = value_of(kind, @pattern.pieces, index, @text, token.start, token.end)
 
   claim if not is_tied(@pattern, role) { result is not :mismatch }
   claim if role is :capture(_) | :formula(..) { result is not :nothing }
@@ -412,7 +403,7 @@ fn Search.effect_of(
   claim every values: Values {
     if respects(values, @known, @pattern)
         and has_repeated(values, @bindings, @pattern)
-        and plays(role, kind, token, has_outer_minus, values) {
+        and plays(role, own, values) {
       result is not :mismatch
         and if result is :binds(binding) { values.get(binding.slot) == binding.value }
     }
@@ -425,18 +416,16 @@ fn Search.effect_of(
         and balances(values, @known, @pattern)
         and (result is :nothing
           or result is :binds(binding) and values.get(binding.slot) == binding.value) {
-      plays(role, kind, token, has_outer_minus, values)
+      plays(role, own, values)
     }
   }
 
   match role {
     :anything => :nothing
-    :capture(slot) => :binds(Binding { slot, value: kind.value_of(token, has_outer_minus) })
+    :capture(slot) => :binds(Binding { slot, value: @value_at(index, token, kind) })
     :reuse(slot, offset, _) => {
-      value = kind.value_of(token, has_outer_minus).minus(offset)
-      prove every values: Values {
-        plays(role, kind, token, has_outer_minus, values) == (values.get(slot) == value)
-      }
+      value = @value_at(index, token, kind).minus(offset)
+      prove every values: Values { plays(role, own, values) == (values.get(slot) == value) }
 
       // If it has no value, the capture is in the same group or run, and will have to agree with
       // this.
@@ -444,8 +433,7 @@ fn Search.effect_of(
       if value == captured { :nothing } else { :mismatch }
     }
     :formula(slot, formula, _) => {
-      value = kind.value_of(token, has_outer_minus)
-      prove value_of(kind, token, has_outer_minus) == value
+      value = @value_at(index, token, kind)
       if @may_come_to(index, formula, value.as_number()) {
         :binds(Binding { slot, value })
       } else {
@@ -453,6 +441,14 @@ fn Search.effect_of(
       }
     }
   }
+}
+
+fn Search.value_at(self, index: Size, token: Span, kind: Kind) -> Value {
+  proved require index < @pattern.pieces.size
+
+  claim value_of(kind, @pattern.pieces, index, @text, token.start, token.end) == result
+
+  signed_value(kind, @pattern.pieces, index, @text, token)
 }
 
 // If one of the formula's names has no value yet, its group or run will have to settle this.

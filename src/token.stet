@@ -11,7 +11,7 @@ import ./word {
 
 pub type Kind = word | int | hex | amount
 
-const hex_digit = ascii_set("0123456789abcdefABCDEF")
+pub const hex_digit = ascii_set("0123456789abcdefABCDEF")
 
 // Returns where the longest token of this kind that begins at `start` ends.
 pub fn Kind.end_from(self, text: [u8], start: Size) -> Size? {
@@ -29,7 +29,7 @@ pub fn Kind.end_from(self, text: [u8], start: Size) -> Size? {
     every at in start..end { text.get(at) != '\n' }
   }
 
-  body = start + @prefix_size(text[start..])
+  body = start + @size_before_digits(text[start..])
   end = match self {
     :word => word_end(text, body)
     :int => text.skip(body, decimal_digit)
@@ -40,33 +40,25 @@ pub fn Kind.end_from(self, text: [u8], start: Size) -> Size? {
   if end > body { end } else { none }
 }
 
-// Whether a token that begins here would be the tail of a longer one, like the 5 of r5, 1.5 or -5.
+// Whether a token that begins here would be the tail of a longer one, like the 5 of r5, 1.5 or $5.
+// Whether it would lose a minus depends on the pattern, and is left to minus.stet.
 pub fn Kind.is_tail(self, text: [u8], start: Size) -> Bool {
   require start <= text.size
 
   claim if is_word_byte_at(text, start - 1) { result }
   claim if self is :int | :hex and text[..start] is [.., '0'..='9', '.'] { result }
-  claim if self is :int | :hex and text[..start] is [.., ' ', '-'] and text.get(start) != '-' {
-    result
-  }
-
   claim if is_space_or_edge_at(text, start - 1) { not result }
 
   before = text[..start]
 
   // Nothing begins between two marks, and looking back from each of many would take quadratic time.
   if is_between_marks(text, start) or ends_in_word(before) { return true }
-  if self == :word { return false }
-  if self == :amount {
-    return amount.skips_currency(text, start) or amount.skips_minus(text, start, 0)
-  }
 
-  match before {
-    [.., digit, '.'] => digit.is_digit() or ends_in_0x_number(before[..start - 1])
-
-    // After a word, as in 3-5, it's a dash and not a sign.
-    [.., '-'] => text.get(start) != '-' and not ends_in_word(before[..start - 1])
-    else => false
+  match self {
+    :word => false
+    :int | :hex =>
+      before is [.., digit, '.'] and (digit.is_digit() or ends_in_0x_number(before[..start - 1]))
+    :amount => amount.skips_currency(text, start)
   }
 }
 
@@ -112,34 +104,8 @@ pub fn Kind.spell(self, value: Value) -> Text {
   }
 }
 
-// Whether the token that begins here is in a number that has a minus before its prefix, as -US$5
-// and -0x10 do.
-pub fn Kind.has_signed_prefix(self, text: [u8], start: Size) -> Bool {
-  require start <= text.size
-
-  match self {
-    :word | :int => false
-    :amount => amount.has_signed_prefix(text, start)
-    :hex => {
-      body = start + @prefix_size(text[start..])
-      x = text[..body].find_last_where(byte => not hex_digit.has(byte)) else return false
-      text[..x + 1] is [.., '-', '0', 'x' | 'X'] and not ends_in_word(text[..x - 2])
-    }
-  }
-}
-
-// Returns the size of the 0x, or of the capitals and the currency sign, that a text ends with.
-pub fn Kind.trailing_prefix(self, text: [u8]) -> Size {
-  match self {
-    :word | :int => 0
-    :amount => amount.trailing_prefix(text)
-    :hex => if text is [.., '0', 'x' | 'X'] { 2 } else { 0 }
-  }
-}
-
-// Returns the value of a token that `end_from` found. A number is negative if it has a minus, in
-// the token or outside it.
-pub fn Kind.value_of(self, token: [u8], has_outer_minus: Bool = false) -> Value {
+// Returns the value of a token that `end_from` found.
+pub fn Kind.value_of(self, token: [u8]) -> Value {
   require self == :word or @end_from(token, 0) == token.size
 
   claim if self == :word {
@@ -148,24 +114,21 @@ pub fn Kind.value_of(self, token: [u8], has_outer_minus: Bool = false) -> Value 
     result is :number(_)
   }
 
-  claim if has_outer_minus and result is :number(number) { number.units.value() <= 0 }
-
   spelling = token.utf8() else panic("a token is made of whole characters")
   radix = match self {
     :word => return :word(spelling)
     :int => 10
     :hex => 16
-    :amount => return :number(amount.value_of(spelling, has_outer_minus))
+    :amount => return :number(amount.value_of(spelling))
   }
 
-  magnitude = big.Nat.parse_radix(spelling[@prefix_size(token)..], radix, spelling.size)
+  magnitude = big.Nat.parse_radix(spelling[@size_before_digits(token)..], radix, spelling.size)
     else panic("a number's token is made of digits")
-  is_negative = token[0] == '-' or has_outer_minus
-  :number(Number.whole(Integer.from_sign_and_magnitude(is_negative, magnitude)))
+  :number(Number.whole(Integer.from_sign_and_magnitude(token[0] == '-', magnitude)))
 }
 
 // Returns the size of a leading -, 0x or -0x.
-fn Kind.prefix_size(self, text: [u8]) -> Size {
+pub fn Kind.size_before_digits(self, text: [u8]) -> Size {
   sign = Int(self != :word and text is ['-', ..])
   has_0x = self == :hex and text[sign..] is ['0', 'x' | 'X', digit, ..] and hex_digit.has(digit)
   if has_0x { sign + 2 } else { sign }

@@ -1,11 +1,12 @@
+import ./minus { skips_minus }
+
 // Returns every token of the kind that stands by itself in the text.
 fn tokens(kind: Kind, text: Str) -> List<Text> {
   var found = List<Text>()
   for start in 0..text.size {
     end = kind.end_from(text, start) else continue
-    if not kind.is_tail(text, start) and not kind.is_head(text, end) {
-      found.push(text[start..end])
-    }
+    is_cut = kind.is_tail(text, start) or kind.is_head(text, end)
+    if not is_cut and not skips_minus(kind, text, start, 0) { found.push(text[start..end]) }
   }
 
   found

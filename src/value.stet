@@ -14,6 +14,13 @@ pub fn Value.as_number(self) -> read Number {
   number
 }
 
+// A second minus doesn't cancel the first, so a negative number is returned as it is. So is a word.
+pub fn Value.made_negative(take self) -> Value {
+  claim if result is :number(number) { number.units.value() <= 0 }
+
+  if self is :number(number) and not number.units.negative { :number(number.neg()) } else { self }
+}
+
 // Returns the one value that a name can have, if this is what it's reused as with the offset.
 pub fn Value.minus(self, offset: Number) -> Value {
   claim every captured: Value { (result == captured) == @is_offset_from(captured, offset) }
