@@ -3,7 +3,7 @@
 pub module
 
 import ./src/explain
-import ./src/judge
+import ./src/fault
 import ./src/report
 import ./src/script as scripts
 import ./src/sections
@@ -15,7 +15,7 @@ pub type Verdict = report.Verdict
 pub type Capture = report.Capture
 pub type Failure = report.Failure
 pub type FormulaValue = report.FormulaValue
-pub type Problem = judge.Problem
+pub type Problem = fault.Problem
 pub type Line = report.Line
 pub type Region = report.Region
 pub type Span = span.Span

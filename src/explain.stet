@@ -2,7 +2,8 @@
 import scan { LineIndex }
 
 import ./closest { closest, steps_per_report }
-import ./judge { Fault, Outcome }
+import ./fault { Fault }
+import ./judge { Outcome }
 import ./names { Name, Values }
 import ./report { Capture, Failure, FormulaValue, Line, Region, Verdict }
 import ./script { Check, Section }

@@ -1,23 +1,48 @@
 // Places the checks of an unordered group in a region of the text.
+import ./candidates { every_match, go_together, shares_a_new_name, steps_to_keep }
 import ./equations { Equations }
-import ./fitting { Budget, OutOfSteps, all_agree, none_overlap }
+import ./fault { Fault, Problem }
+import ./fitting { Budget, OutOfSteps, choose, none_overlap }
 import ./names { Values }
+import ./reuse { are_met, are_updated, confirm_formulas, leaves_room, remember_all }
 import ./script { Check }
-import ./search { Match, all_inside, all_matches, all_of, first_match }
+import ./search { Match, all_inside, all_of, first_match }
 import ./span { Span, next_line_start }
 
-// What keeping a match costs from the budget, which therefore limits memory as well as time.
-const steps_to_keep = 50
+// Returns a match for each check, and remembers what those capture. If they can't all be placed, it
+// blames the first that doesn't fit with those before it.
+pub fn place_group(
+  checks: [Check],
+  text: [u8],
+  region: Span,
+  edit values: Values,
+  max_steps: Size,
+) -> List<Match> fails Fault {
+  require checks.all(check => check.keyword == :unordered)
 
-// Each match is of its own check, and no two give a name different values.
-pub spec fn go_together(matches: [Match], checks: [Check], text: [u8], known: Values) -> Bool {
-  matches.size <= checks.size
-    and all_agree(matches)
-    and every i, found in matches { found.is_of(checks[i].pattern, text, known) }
+  claim if succeeds and leaves_room(old values, checks) {
+    are_met(result, checks, text, values) and are_updated(old values, values, checks)
+  }
+
+  claim if succeeds {
+    result.size == checks.size and all_inside(result, region) and none_overlap(result)
+  }
+
+  var budget = Budget { steps_left: max_steps }
+  matches = match_longest_front(checks, text, region, values, edit budget) catch _ {
+    fail Fault { check: checks[0], problem: :gave_up, region }
+  }
+
+  remember_all(matches, edit values)
+  confirm_formulas(checks[..matches.size], values)
+  left_out = checks.get(matches.size) else return matches
+  found_at = first_match(left_out.pattern, text, region, values)?.start
+  problem: Problem = if found_at is none { :not_found } else { :already_claimed }
+  fail Fault { check: left_out, problem, region, found_at, partners: matches }
 }
 
 // Returns a match for each check, or if they can't all be placed, for as many of the first as can.
-pub fn place_most(
+fn match_longest_front(
   checks: [Check],
   text: [u8],
   region: Span,
@@ -30,12 +55,12 @@ pub fn place_most(
 
   claim if succeeds { go_together(result, checks, text, known) }
 
-  if place(checks, text, region, known, edit budget) is some(all) { return all }
+  if match_all(checks, text, region, known, edit budget) is some(all) { return all }
 
   var placed = List<Match>(), too_many = checks.size
   while placed.size + 1 < too_many {
     count = (placed.size + too_many) / 2
-    match place(checks[..count], text, region, known, edit budget) {
+    match match_all(checks[..count], text, region, known, edit budget) {
       some(matches) => placed = matches
       none => too_many = count
     }
@@ -45,7 +70,7 @@ pub fn place_most(
 }
 
 // Returns a match for each check, or none if there's no way to place them all.
-fn place(
+fn match_all(
   checks: [Check],
   text: [u8],
   region: Span,
@@ -74,7 +99,7 @@ fn place(
       candidates.push(candidates_for(check, checks, text, window, known, edit budget))
     }
 
-    if fitting.choose(candidates, edit budget, equations) is some(chosen) { return chosen }
+    if choose(candidates, edit budget, equations) is some(chosen) { return chosen }
     if window.end == region.end { return none }
     window.end = min(region.end, window.end + (window.end - window.start))
   }
@@ -103,29 +128,6 @@ fn candidates_for(
   matches = matches_on_first_lines(check, text, window, known, group.size)
   budget.spend(matches.size * steps_to_keep)
   matches
-}
-
-pub fn every_match(
-  check: Check,
-  text: [u8],
-  window: Span,
-  known: Values,
-  edit budget: Budget,
-) -> List<Match> fails OutOfSteps {
-  claim if succeeds {
-    all_inside(result, window) and all_of(result, check.pattern, text, known)
-  }
-
-  matches = all_matches(check.pattern, text, window, known, budget.steps_left / steps_to_keep + 1)
-  budget.spend(matches.size * steps_to_keep)
-  matches
-}
-
-pub fn shares_a_new_name(check: Check, group: [Check], known: Values) -> Bool {
-  check.pattern.slots.any(
-    slot => not known.has(slot)
-      and group.any(other => other.line != check.line and other.pattern.slots.has(slot))
-  )
 }
 
 // Returns the shortest match at each position, on the first few lines that have any.

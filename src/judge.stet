@@ -1,6 +1,7 @@
 // Decides whether a stretch of text meets a section's checks.
-import ./fitting { Budget, none_overlap }
-import ./group
+import ./candidates { go_together, shares_a_new_name }
+import ./fault { Fault }
+import ./group { place_group }
 import ./meaning { balances, occurs_in }
 import ./names { Values }
 import ./reuse {
@@ -11,25 +12,6 @@ import ./run
 import ./script { Check, Section }
 import ./search { Match, all_inside, first_match }
 import ./span { Span, line_of, next_line_start }
-
-// Why a check wasn't met.
-pub type Problem =
-  | not_found
-  | not_on_next_line
-  | forbidden
-  | already_claimed  // It's there, but the rest of its unordered group needs that text.
-  | gave_up  // Its group or run ran out of steps, so it isn't known whether that can be placed.
-  | no_such_heading
-  | several_headings
-  | never_captured  // It reuses a name from above the first label, whose check didn't match.
-
-pub data Fault {
-  check: Check,
-  problem: Problem,
-  region: Span,
-  found_at: Size? = none,      // Where the pattern matched, if it did so in a place that won't do.
-  partners: List<Match> = [],  // The matches of the checks before it in its run or group.
-}
 
 pub data Outcome {
   extent: Span,
@@ -320,36 +302,6 @@ fn place_step(
   }
 }
 
-fn place_group(
-  checks: [Check],
-  text: [u8],
-  region: Span,
-  edit values: Values,
-  max_steps: Size,
-) -> List<Match> fails Fault {
-  require checks.all(check => check.keyword == :unordered)
-
-  claim if succeeds and leaves_room(old values, checks) {
-    are_met(result, checks, text, values) and are_updated(old values, values, checks)
-  }
-
-  claim if succeeds {
-    result.size == checks.size and all_inside(result, region) and none_overlap(result)
-  }
-
-  var budget = Budget { steps_left: max_steps }
-  matches = group.place_most(checks, text, region, values, edit budget) catch _ {
-    fail Fault { check: checks[0], problem: :gave_up, region }
-  }
-
-  remember_all(matches, edit values)
-  confirm_formulas(checks[..matches.size], values)
-  left_out = checks.get(matches.size) else return matches
-  found_at = first_match(left_out.pattern, text, region, values)?.start
-  problem: Problem = if found_at is none { :not_found } else { :already_claimed }
-  fail Fault { check: left_out, problem, region, found_at, partners: matches }
-}
-
 // Places a check and the adjacent checks that follow it, at the first line where they all fit. If
 // there's no such line, the fault is that of the earliest attempt that got furthest. A run that
 // begins with an adjacent check is below a label or a group, and has just one line to try.
@@ -403,7 +355,7 @@ fn place_run(
 
     // The check that's missing may yet match, if the lines above can give its names other values.
     // Trying those is slow, so it's only done if the run could get further here than it has yet.
-    if group.shares_a_new_name(checks[attempt.size], checks[..attempt.size], known)
+    if shares_a_new_name(checks[attempt.size], checks[..attempt.size], known)
         and furthest_reach(checks, attempt, text, region, known) > best.size {
       from_here = Span { ..region, start: found.start }
       other = run.place_most(checks, text, from_here, known, max_steps) catch _ {
@@ -463,7 +415,7 @@ proof fn go_together_and_are_met(
   before: Values,
   after: Values,
 ) {
-  require group.go_together(matches, checks, text, before), leaves_room(before, checks)
+  require go_together(matches, checks, text, before), leaves_room(before, checks)
   require reuse.are_remembered(matches, before, after)
   require every check in checks { balances(after, before, check.pattern) }
 

@@ -2,7 +2,7 @@
 import printf
 import scan { Position }
 
-import ./judge { Problem }
+import ./fault { Problem }
 import ./span { Span }
 
 pub data Report {

@@ -1,8 +1,8 @@
 // Places a run of adjacent checks that share names, where a line's first match may not be the one
 // that the lines below it need.
+import ./candidates { every_match, go_together, shares_a_new_name }
 import ./equations { Equations }
 import ./fitting { Budget, OutOfSteps, none_overlap }
-import ./group { every_match, go_together, shares_a_new_name }
 import ./names { Values }
 import ./script { Check }
 import ./search { Match, all_inside, all_matches, all_of }

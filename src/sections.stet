@@ -1,5 +1,6 @@
 // Divides a text at its headings, and judges each labeled section by itself.
-import ./judge { Fault, Outcome }
+import ./fault { Fault }
+import ./judge { Outcome }
 import ./meaning { occurs_at, occurs_in }
 import ./names { Slot, Values }
 import ./pattern { Pattern }
