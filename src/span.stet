@@ -32,3 +32,19 @@ pub fn line_start(text: [u8], at: Size) -> Size {
 
   if text[..at].find_last('\n') is some(line_break) { line_break + 1 } else { 0 }
 }
+
+// Whether `at` is on the line below that of a match which ends at `end`.
+pub spec fn is_line_below(text: [u8], end: Int, at: Int) -> Bool {
+  line_of(text, at) == line_of(text, end - 1) + 1
+}
+
+// Returns the line below a match, given the region that follows the match.
+pub fn line_below(text: [u8], region: Span) -> Span {
+  // It has all of that line that's in the region, and nothing else.
+  claim every at in 0..text.size {
+    (result.start <= at < result.end) == (at < region.end and is_line_below(text, region.start, at))
+  }
+
+  start = next_line_start(text, region.start - 1)
+  Span { start, end: min(next_line_start(text, start), region.end) }
+}
