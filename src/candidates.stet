@@ -1,13 +1,11 @@
 // What groups and runs share: the matches that they offer to the fitting, and what's true of those
 // that it chooses.
-import ./fitting { Budget, OutOfSteps, all_agree }
+import ./budget { Budget, OutOfSteps, steps_to_keep }
+import ./fitting { all_agree }
 import ./names { Values }
 import ./script { Check }
 import ./search { Match, all_inside, all_matches, all_of }
 import ./span { Span }
-
-// What keeping a match costs from the budget, which therefore limits memory as well as time.
-pub const steps_to_keep = 50
 
 // Whether the check has a name that isn't known yet, and that another of these checks has too. Its
 // first match may then not be the one that they need.

@@ -1,6 +1,6 @@
 // A formula may have names that another check of its group or run captures. A search then lets it
 // match any number, and binds that to the formula's own slot. It's here that the two have to agree.
-import ./fitting { Budget, OutOfSteps }
+import ./budget { Budget, OutOfSteps, steps_to_compare, steps_to_look_up, steps_to_solve }
 import ./formula { Formula, Term }
 import ./names { Binding, Slot, Values, look_up }
 import ./number { Number }
@@ -145,7 +145,7 @@ fn Equation.solve(self, assumed: [Binding], edit budget: Budget) -> Solution fai
 
   // What's left is `factor * unknown + constant`, unless the unknown is multiplied by itself.
   words = @size_in_words(assumed)
-  budget.spend(words * steps_per_word + words * words / products_per_step)
+  budget.spend(steps_to_solve(words))
   var factor = Number.from_int(0), constant = Number.from_int(0)
   for term in @formula.with_values(assumed, Values()).terms {
     match term.slots {
@@ -170,16 +170,6 @@ fn Equation.solve(self, assumed: [Binding], edit budget: Budget) -> Solution fai
 
   value = constant.neg().div(factor) else return :cannot_hold
   :needs(Binding { slot: unknown[0], value: :number(value) })
-}
-
-// These keep a step about as long as one comparison of two matches, however large the numbers are.
-const steps_to_look_up = 4
-const steps_per_word = 12
-const products_per_step = 16
-
-// Comparing numbers of this many words takes about a quarter as long as solving for one.
-pub fn steps_to_compare(words: Size) -> Size {
-  words * steps_per_word / 4 + words * words / products_per_step
 }
 
 fn Equation.size_in_words(self, assumed: [Binding]) -> Size {

@@ -2,18 +2,11 @@
 // name, and each formula holds. That's NP-hard in general, so the search runs on a budget.
 import graph { Network }
 
-import ./equations { Equations, steps_to_compare }
+import ./budget { Budget, OutOfSteps, steps_to_compare, steps_to_file, steps_to_place }
+import ./equations { Equations }
 import ./names { Binding, Slot }
 import ./number { Number }
 import ./search { Match, agree }
-
-pub data Budget { steps_left: Int }
-pub data OutOfSteps {}
-
-pub fn Budget.spend(edit self, steps: Size) fails OutOfSteps {
-  if steps > @steps_left { fail OutOfSteps {} }
-  @steps_left -= steps
-}
 
 pub spec fn are_apart(a: Match, b: Match) -> Bool { max(a.start, b.start) >= min(a.end, b.end) }
 
@@ -337,14 +330,14 @@ type File {
   sorted_by: Slot?,
 }
 
-// Filing a match costs about this many steps, so it doesn't pay if there are fewer to look up.
-const steps_to_file = 32
+// A lookup only pays if the check has more matches to look up than filing one costs in steps.
+const max_matches_without_lookup = 32
 
 fn Solver.lookup_for(edit self, open: [Options], index: Size) -> Lookup? fails OutOfSteps {
   from open
 
   own_slots = open[index].slots()
-  if own_slots.is_empty() or open[index].matches.size <= steps_to_file { return none }
+  if own_slots.is_empty() or open[index].matches.size <= max_matches_without_lookup { return none }
 
   settled = @equations.with_implied(own_slots)
   var files = List<File>()
@@ -467,6 +460,3 @@ fn Solver.has_enough_places(edit self, open: [Options]) -> Bool fails OutOfSteps
   network = Network.undirected(nodes, edges) else panic("the budget keeps the graph small")
   network.maximum_matching()[..open.size].all(edge => edge is not none)
 }
-
-// A step is one comparison of two matches, and this is roughly how many a match costs above.
-const steps_to_place = 16

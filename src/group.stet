@@ -1,8 +1,9 @@
 // Places the checks of an unordered group in a region of the text.
-import ./candidates { every_match, go_together, shares_a_new_name, steps_to_keep }
+import ./budget { Budget, OutOfSteps, steps_to_keep }
+import ./candidates { every_match, go_together, shares_a_new_name }
 import ./equations { Equations }
 import ./fault { Fault, Problem }
-import ./fitting { Budget, OutOfSteps, choose, none_overlap }
+import ./fitting { choose, none_overlap }
 import ./names { Values }
 import ./reuse { are_met, are_updated, confirm_formulas, leaves_room, remember_all }
 import ./script { Check }

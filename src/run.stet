@@ -3,10 +3,11 @@
 // may try the other values that those lines offer.
 part run_proof
 
+import ./budget { Budget, OutOfSteps }
 import ./candidates { every_match, go_together, shares_a_new_name }
 import ./equations { Equations }
 import ./fault { Fault }
-import ./fitting { Budget, OutOfSteps, choose_most, none_overlap }
+import ./fitting { choose_most, none_overlap }
 import ./meaning { balances, occurs_in }
 import ./names { Values }
 import ./reuse {
