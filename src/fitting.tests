@@ -1,5 +1,7 @@
 import random { Rng }
 
+import ./names { Binding, Slot }
+
 fn at(start: Size, end: Size) -> Match { Match { start, end, bindings: [] } }
 
 fn naming(start: Size, word: Str) -> Match {

@@ -21,6 +21,8 @@ pub spec fn Match.is_inside(self, region: Span) -> Bool {
   region.start <= @start and @end <= region.end
 }
 
+pub spec fn are_apart(a: Match, b: Match) -> Bool { max(a.start, b.start) >= min(a.end, b.end) }
+
 pub spec fn all_inside(matches: [Match], region: Span) -> Bool {
   every found in matches { found.is_inside(region) }
 }
