@@ -1,12 +1,10 @@
-// Finds the line that comes closest to matching a pattern, by edit distance.
-import ./amount { currency_bytes, minus_bytes }
-import ./minus { trailing_prefix }
+// Ranks lines by how close they come to matching a pattern, and picks the closest.
+import ./cells { Cell, spellings_of }
+import ./distance { near_match }
 import ./names { Values }
 import ./near { NearSearch }
-import ./pattern { Pattern, Piece, blank }
+import ./pattern { Pattern }
 import ./span { Span, next_line_start }
-import ./token { Kind }
-import ./value { Value }
 
 // A step compares one byte of a line with one cell of a pattern. This many take under a second.
 pub const steps_per_report = 400_000_000
@@ -27,8 +25,7 @@ pub fn closest(
 ) -> Size? {
   require stretches.all(stretch => stretch.end <= text.size)
 
-  var spellings: List<List<Cell>> = [pattern.pieces.flat_map(piece => cells_for(piece, known))]
-  spellings.push_unique(cells_with_minus_first(pattern, known))
+  spellings = spellings_of(pattern, known)
   picks = spellings.filter_map(
     cells => pick_for(cells, text, stretches, region, max_steps / spellings.size)
   )
@@ -135,123 +132,3 @@ const triple_hashes = 16 * 16 * 16
 
 // A byte drops out of the hash once three more have been added.
 inline fn next_hash(hash: Size, byte: u8) -> Size { ((hash * 16) ^ Int(byte)) % triple_hashes }
-
-// What a pattern wants at one position. For each byte, `costs` has 0 if it will do, or else 1.
-pub data Cell { costs: [u8; 256], repeats: Bool, is_optional: Bool }
-
-fn Cell.new(accepts: fn(u8) -> Bool, repeats: Bool = false, is_optional: Bool = false) -> Cell {
-  var costs = [u8(1); 256]
-  for byte in 0..256 {
-    if accepts(u8(byte)) { costs[byte] = 0 }
-  }
-
-  Cell { costs, repeats, is_optional }
-}
-
-// Returns the highest byte that will do.
-pub fn Cell.example(self) -> u8 {
-  u8(@costs.find_last(0) else panic("a cell accepts some byte"))
-}
-
-fn cells_for(piece: Piece, known: Values) -> List<Cell> {
-  match piece {
-    :literal(text) => exactly(text)
-    :blanks => [Cell(byte => blank.has(byte), repeats: true)]
-    :gap => [Cell(_ => true, repeats: true, is_optional: true)]
-    :line_start | :line_end | :word_edge => []
-    :token(kind, role) if role.wanted(known) is some(value) => spelled(kind, value)
-    :token(kind, _) => [Cell(byte => kind.may_hold(byte), repeats: true)]
-  }
-}
-
-// Puts a reused number's minus before the prefix that the pattern spells out, as in -0x10.
-fn cells_with_minus_first(pattern: Pattern, known: Values) -> List<Cell> {
-  var cells = List<Cell>()
-  for index, piece in pattern.pieces {
-    if piece is :token(kind, role)
-        and role.wanted(known) is some(:number(number))
-        and number.units.negative
-        and pattern.pieces.get(index - 1) is some(:literal(text))
-        and trailing_prefix(kind, text) > 0 {
-      prefix = cells.split_off(cells.size - trailing_prefix(kind, text))
-      cells.push(Cell(byte => minus_bytes.has(byte), repeats: true))
-      if kind == :amount {
-        cells.push(Cell(byte => byte is 'A'..='Z', repeats: true, is_optional: true))
-      }
-
-      cells.extend(prefix + spelled(kind, :number(number.neg())))
-    } else {
-      cells.extend(cells_for(piece, known))
-    }
-  }
-
-  cells
-}
-
-fn exactly(text: [u8]) -> List<Cell> { text.map(wanted => Cell(byte => byte == wanted)) }
-
-// The time grows with the number of cells, and a captured word can be as long as the text.
-const max_compared_bytes = 64
-
-fn spelled(kind: Kind, value: Value) -> List<Cell> {
-  spelling = Text(kind.spell(value).first_bytes(max_compared_bytes))
-  if kind == :amount { return spelled_amount(spelling) }
-  if kind != :hex { return exactly(spelling) }
-
-  (sign, some(digits)) = spelling.cut_text("0x") else panic("hex is spelled with 0x")
-  exactly(sign)
-    + [Cell(byte => byte is '0' | 'x' | 'X', repeats: true, is_optional: true)]
-    + digits.bytes.map(digit => Cell(byte => byte.lower_ascii() == digit))
-}
-
-// A currency sign, commas and zeros at the end cost nothing.
-fn spelled_amount(spelling: [u8]) -> List<Cell> {
-  currency = Cell(byte => currency_bytes.has(byte), repeats: true, is_optional: true)
-  var cells: List<Cell> = [currency]
-  if spelling[0] == '-' {
-    cells.extend([Cell(byte => minus_bytes.has(byte), repeats: true), currency])
-  }
-
-  digits = spelling.strip_prefix("-") else spelling
-  dot = digits.find_or_end('.')
-  for index, wanted in digits {
-    if 0 < index < dot and (dot - index) % 3 == 0 {
-      cells.push(Cell(byte => byte == ',', is_optional: true))
-    }
-
-    cells.push(Cell(byte => byte == wanted))
-  }
-
-  cells + [Cell(byte => byte is '.' | '0', repeats: true, is_optional: true)]
-}
-
-// Returns the least edit distance from the cells to any part of the line, and the offset of that
-// part's last byte. This is Sellers's algorithm: `costs[i]` is the distance from the cells up to i
-// to the best part that ends at the current byte.
-fn near_match(cells: [Cell], line: [u8], edit costs: [Int]) -> (Int, Size) {
-  require costs.size == cells.size
-
-  var skipped = 0
-  for index, cell in cells {
-    skipped += Int(not cell.is_optional)
-    costs[index] = skipped
-  }
-
-  var best = (skipped, Size(0))
-  for offset, byte in line {
-    var diagonal = 0, cost = 0
-    for index, cell in cells {
-      mismatch = Int(cell.costs[byte])
-      replaced = diagonal + mismatch
-      inserted = costs[index] + if cell.repeats { mismatch } else { 1 }
-      deleted = cost + Int(not cell.is_optional)
-      diagonal = costs[index]
-      cost = min(min(replaced, inserted), deleted)
-      costs[index] = cost
-    }
-
-    if cost < best.0 { best = (cost, offset) }
-  }
-
-  best
-}

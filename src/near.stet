@@ -1,6 +1,6 @@
 // Tells whether a line is within one character of holding a match, in far less time than it takes
 // to work out an edit distance. This is Wu and Manber's search, with a bit for each cell.
-import ./closest { Cell }
+import ./cells { Cell }
 
 const max_char_bytes = 4
 
