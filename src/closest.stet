@@ -5,6 +5,7 @@ import ./names { Values }
 import ./near { NearSearch }
 import ./pattern { Pattern }
 import ./span { Span, next_line_start }
+import ./triples { Triples }
 
 // A step compares one byte of a line with one cell of a pattern. This many take under a second.
 pub const steps_per_report = 400_000_000
@@ -90,29 +91,11 @@ fn likeliest(
   region: Span,
   max_bytes: Size,
 ) -> List<Span> {
-  // For each triple of the pattern, this has the end of the last part that it was counted in. No
-  // other triple is ever counted.
-  var counted_to = List.filled(triple_hashes, text.size), hash = 0
-  for cell in cells {
-    if cell.is_optional { continue }
-    hash = next_hash(hash, cell.example())
-    counted_to[hash] = 0
-  }
-
-  var scored = List<(Int, Span)>()
+  var triples = Triples(cells), scored = List<(Int, Span)>()
   for line in lines {
     for start in line.start..line.end by max_part_bytes {
       end = min(start + max_part_bytes, line.end)
-      var score = 0
-      for byte in text[start..end] {
-        hash = next_hash(hash, byte)
-        if counted_to[hash] <= start {
-          counted_to[hash] = end
-          score += 1
-        }
-      }
-
-      scored.push((score, Span { start, end }))
+      scored.push((triples.score(text[start..end]), Span { start, end }))
     }
   }
 
@@ -127,8 +110,3 @@ fn likeliest(
 
   parts
 }
-
-const triple_hashes = 16 * 16 * 16
-
-// A byte drops out of the hash once three more have been added.
-inline fn next_hash(hash: Size, byte: u8) -> Size { ((hash * 16) ^ Int(byte)) % triple_hashes }
