@@ -1,6 +1,6 @@
 import ./names { Name, Scope }
 import ./number { Number }
-import ./pattern as patterns
+import ./pattern_parser
 import ./span { line_start }
 
 // The pattern can use `r`, which is r7, and the hex number `at`, which is 0xf8.
@@ -14,7 +14,7 @@ fn closest_line(
   known[scope.declare(Name { text: "r", kind: :word, line: 1 })] = :word("r7")
   known[scope.declare(Name { text: "at", kind: :hex, line: 1 })] = :number(Number.from_int(0xf8))
 
-  pattern = patterns.parse(source, 2, edit scope)
+  pattern = pattern_parser.parse(source, 2, edit scope)
   whole = Span { start: 0, end: text.size }
   at = try closest(pattern, known, text, [whole], Span { ..whole, start: region_start }, max_steps)
   text[line_start(text, at)..next_line_start(text, at)].trim_end()

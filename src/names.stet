@@ -1,6 +1,11 @@
 // The names that a script captures.
 import ./token { Kind }
 import ./value { Value }
+import ./word { ascii_word }
+
+pub fn is_name(text: Str) -> Bool {
+  not text.is_empty() and not text[0].is_digit() and text.skip(0, ascii_word) == text.size
+}
 
 // Each capture in a script has a slot of its own, even if it takes over an earlier one's name. So a
 // slot's value never changes once its check has been placed.

@@ -1,6 +1,7 @@
 // A script, and how it's read. Each line is blank, a comment or `keyword: pattern`.
 import ./names { Name, Scope, Slot }
-import ./pattern as patterns { Pattern }
+import ./pattern { Pattern }
+import ./pattern_parser
 
 pub table Keyword | word: Str {
   check           | "check"
@@ -152,7 +153,7 @@ fn has_stray_return(line: Str) -> Bool {
   claim if line.has('\r') and (is_comment_or_blank(line) or not line.contains(`[["`)) { result }
 
   if line.is_blank() or line.trim().starts_with("#") { return line.has('\r') }
-  patterns.outside_quotes(line).any(text => text.has('\r'))
+  pattern_parser.outside_quotes(line).any(text => text.has('\r'))
 }
 
 fn Script.has_checks(self) -> Bool {
@@ -292,7 +293,7 @@ fn parse_check(source: Str, line: Int, edit scope: Scope) -> Check fails ScriptE
   // A ban or a heading has no one match to capture from, so its names end with its line.
   outer_names = if keyword is :forbid | :heading { some(scope.visible) } else { none }
   has_whole_words = keyword == :section
-  pattern = patterns.parse(pattern_source, line, edit scope, has_whole_words) catch e {
+  pattern = pattern_parser.parse(pattern_source, line, edit scope, has_whole_words) catch e {
     fail ScriptError { line, reason: e.reason }
   }
 
@@ -301,7 +302,7 @@ fn parse_check(source: Str, line: Int, edit scope: Scope) -> Check fails ScriptE
 }
 
 fn has_comment(pattern_source: Str) -> Bool {
-  patterns.outside_quotes(pattern_source.trim())
+  pattern_parser.outside_quotes(pattern_source.trim())
     .any(text => text.replace("\t", " ").contains(" # "))
 }
 

@@ -1,9 +1,9 @@
 import ./names { Scope }
-import ./pattern as patterns
+import ./pattern_parser
 
 fn find(source: Str, text: Str, region: Span) -> Span? {
   var scope = Scope {}
-  found = try first_match(patterns.parse(source, 1, edit scope), text, region, Map())
+  found = try first_match(pattern_parser.parse(source, 1, edit scope), text, region, Map())
   Span { start: found.start, end: found.end }
 }
 
