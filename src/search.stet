@@ -1,10 +1,10 @@
 // Finds a pattern in a region of the text. A match never continues onto another line.
-part search_proof
+part search_proof, search_skipping
 
 import ./formula { Formula, agrees_on }
 import ./meaning {
-  a_match_has_each_literal, balances, is_later_on_line, is_token, matches_at, occurs_at, occurs_in,
-  piece_matches, plays, respects, rest_matches, value_of,
+  balances, is_token, matches_at, occurs_at, occurs_in, piece_matches, plays, respects,
+  rest_matches, value_of,
 }
 import ./minus { signed_value, would_lose_minus }
 import ./names { Binding, Slot, Values, look_up }
@@ -136,52 +136,6 @@ pub fn all_matches(
   }
 
   search.found
-}
-
-// Skips the positions at which the text that the pattern begins with can't match.
-fn next_start(pattern: Pattern, text: [u8], from: Size, end: Size) -> Size? {
-  claim if result is some(start) { from <= start <= end }
-  claim every at in from..(result else end) {
-    every known: Values { not occurs_at(pattern, text, at, end, known) }
-  }
-
-  if from >= end { return none }
-  first = Int(pattern.pieces[0] is :word_edge)
-  :literal(literal) = pattern.pieces[first] else return from
-  from + try text[from..end].find_bytes(literal)
-}
-
-// Skips lines that lack some of the text that the pattern spells out after its first piece. Returns
-// where to go on from, and how far it had to look.
-fn skip_lines(pattern: Pattern, text: [u8], from: Size, end: Size) -> (Size, Size)? {
-  require from <= end <= text.size
-
-  claim if result is some((start, _)) { from <= start <= end }
-  claim every at in from..(result?.0 else end) {
-    every known: Values { not occurs_at(pattern, text, at, end, known) }
-  }
-
-  var start = from, seen_to: Size? = none
-  for index in 1..pattern.pieces.size {
-    invariant from <= start <= end and every at in from..start {
-      every known: Values { not occurs_at(pattern, text, at, end, known) }
-    }
-
-    :literal(literal) = pattern.pieces[index] else continue
-    prove every at in start..end {
-      every known: Values {
-        if occurs_at(pattern, text, at, end, known) { is_later_on_line(text, literal, at, end) }
-      }
-    } by {
-      a_match_has_each_literal(pattern, index, text, at, end, known)
-    }
-
-    found = start + try text[start..end].find_bytes(literal)
-    if text[start..found].find_last('\n') is some(line_break) { start += line_break + 1 }
-    seen_to = max(found, seen_to else found)
-  }
-
-  (start, seen_to else end)
 }
 
 // `text` is all of the text, and not just the region, so that the region's edge can't make part of
