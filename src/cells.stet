@@ -46,12 +46,11 @@ pub fn cells_for(pieces: [Piece], known: Values, place: MinusPlace = :after_pref
       :gap => cells.push(Cell(_ => true, repeats: true, is_optional: true))
       :line_start | :line_end | :word_edge => {}
       :token(kind, role) if role.wanted(known) is some(value) => {
-        prefix_size = match (place, pieces.get(index - 1)) {
-          (:before_prefix, some(:literal(text))) => trailing_prefix(kind, text)
-          else => 0
+        var prefix = List<Cell>()
+        if place == :before_prefix and pieces.get(index - 1) is some(:literal(text)) {
+          prefix = cells.split_off(cells.size - trailing_prefix(kind, text))
         }
 
-        prefix = cells.split_off(cells.size - prefix_size)
         cells.extend(spelled_with(prefix, kind, value))
       }
       :token(kind, _) => cells.push(Cell(byte => kind.may_hold(byte), repeats: true))
