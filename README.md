@@ -192,4 +192,4 @@ These hold for every script and text, unless the call panics. That none does is 
 - Which of several possible matches a check takes, alone or in a run or a group. That decides how far a `not:` beside it reaches.
 - The captures, formulas, regions and closest lines in a report, its wording, and `assert`.
 
-A slow model (tests/model.tests) gives the matches, the failed check and its problem, and a passing section's captures. It's compared with the package on generated scripts that have every kind of line, label and placeholder, including long scripts, long lines and many sections. Formulas, rounded or not, are compared on short scripts of their own. The placing of groups is also compared with brute force, and so is finding the lines that are within a character of matching. Text with marks is compared with a twin that has plain letters and symbols in their places.
+A slow model (tests/model/model.tests) gives the matches, the failed check and its problem, and a passing section's captures. It's compared with the package on generated scripts that have every kind of line, label and placeholder, including long scripts, long lines and many sections. Formulas, rounded or not, are compared on short scripts of their own. The placing of groups is also compared with brute force, and so is finding the lines that are within a character of matching. Text with marks is compared with a twin that has plain letters and symbols in their places.

@@ -1,5 +1,5 @@
 // Runs each kind of check on a million lines, and prints how long it took.
-import ./timing { call_with, run }
+import ./helpers/timing { call_with, run }
 
 const functions = 1_000
 const loads_per_function = 500

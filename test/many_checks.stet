@@ -1,5 +1,5 @@
 // Times hundreds of checks that each have to search all of a long text.
-import ./timing { run }
+import ./helpers/timing { run }
 
 fn symbol_table() -> Text {
   List.filled_by(100_000, n => "{(16 * n).hex(16)} T symbol_{n}_x\n").join("")

@@ -1,7 +1,7 @@
 // Times the search for the closest line, where comparing every line would take minutes.
 import random
 
-import ./timing { call_with, run }
+import ./helpers/timing { call_with, run }
 
 fn run_missing_lines() {
   lines =

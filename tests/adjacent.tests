@@ -1,6 +1,6 @@
 import textcheck { Capture, Script }
 
-import ./helpers { outcome, starts }
+import ./helpers/checking { outcome, starts }
 
 test "an adjacent check matches on the very next line, and on no other" {
   script = "check: cmp\nnext: jne"

@@ -1,8 +1,8 @@
 import random { Rng }
 import textcheck { Script }
 
-import ./comparing { compare, pick, result_of, source_of }
-import ./model { Kind, Part, Rule }
+import ./helpers/comparing { compare, pick, result_of, source_of }
+import ./model/model { Kind, Part, Rule }
 
 // There are few words, and some contain others, so that checks often compete for the same text.
 const words: List<Text> = ["a", "a", "b", "ab", "1", "2", "12"]

@@ -1,6 +1,6 @@
 import textcheck { Script, ScriptError }
 
-import ./helpers { captured, outcome }
+import ./helpers/checking { captured, outcome }
 
 fn amount_in(text: Str) -> Text { captured("[[a:amount]]", text) }
 

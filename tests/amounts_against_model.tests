@@ -1,8 +1,8 @@
 import random { Rng }
 import textcheck { Script }
 
-import ./comparing { compare, pick, source_of }
-import ./model { Kind, Part, Rule, run_together }
+import ./helpers/comparing { compare, pick, source_of }
+import ./model/model { Kind, Part, Rule, run_together }
 
 const digits: List<Text> = ["1", "1", "0", "10", "200", "000"]
 const marks: List<Text> = [",", ",", ".", ".", "$", "$", "€", "£", "¥", "-", "-", "−", "x", "é"]

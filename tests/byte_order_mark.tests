@@ -1,6 +1,6 @@
 import textcheck { Script, Span }
 
-import ./helpers { outcome }
+import ./helpers/checking { outcome }
 
 const mark = "\u{feff}"
 

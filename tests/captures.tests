@@ -1,4 +1,4 @@
-import ./helpers { outcome, starts }
+import ./helpers/checking { outcome, starts }
 
 test "a later check demands the same word, and not one that contains it" {
   script = "check: load [[r:word]]\ncheck: use [[r]]"

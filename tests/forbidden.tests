@@ -1,6 +1,6 @@
 import textcheck { Script, ScriptError }
 
-import ./helpers { outcome }
+import ./helpers/checking { outcome }
 
 test "a forbidden fragment counts only between its neighbors" {
   script = "check: begin\nnot: spill\ncheck: end"

@@ -1,6 +1,6 @@
 import textcheck { Script, ScriptError }
 
-import ./helpers { outcome }
+import ./helpers/checking { outcome }
 
 fn captures(script: Str, text: Str) -> Text {
   Script.parse(script).check(text).top.captures.map(each => "{each.name}={each.value}").join(" ")

@@ -1,8 +1,8 @@
 import random { Rng }
 import textcheck { Script }
 
-import ./comparing { compare, pick, result_of, source_of }
-import ./model { Kind, Part, Rule, sort_of }
+import ./helpers/comparing { compare, pick, result_of, source_of }
+import ./model/model { Kind, Part, Rule, sort_of }
 
 // There are few numbers, so that a formula often comes to one of them, in several ways.
 const numbers: List<Text> = ["0", "1", "1", "2", "2", "3", "4", "6", "-1", "-2", "0.5", "$1.50"]

@@ -1,10 +1,10 @@
 import random { Rng }
 import textcheck { Script }
 
-import ./comparing { pick, result_of, source_of }
-import ./helpers { outcome }
-import ./model { Part, Result, Rule }
-import ./planting { Planter, draw_noise, draw_parts }
+import ./helpers/comparing { pick, result_of, source_of }
+import ./helpers/checking { outcome }
+import ./model/model { Part, Result, Rule }
+import ./helpers/planting { Planter, draw_noise, draw_parts }
 
 const every_line_is_a_heading = "heading: [[^]][[..]][[$]]\n"
 

@@ -1,5 +1,5 @@
 // Answers that could surprise a user, and that README.md therefore lists among its limits.
-import ./helpers { captured, outcome, top_verdict }
+import ./helpers/checking { captured, outcome, top_verdict }
 
 test "a Unicode minus isn't a sign for a hex, and an en dash isn't one for an amount" {
   expect captured(each("0x[[a:hex]]", "[[a:hex]]"), "−0x10") == "0x10"

@@ -2,9 +2,9 @@
 import random { Rng }
 import textcheck { Script }
 
-import ./comparing { compare, pick, result_of, source_of }
-import ./model { Kind, Part, Rule }
-import ./planting { Planter, draw_parts }
+import ./helpers/comparing { compare, pick, result_of, source_of }
+import ./model/model { Kind, Part, Rule }
+import ./helpers/planting { Planter, draw_parts }
 
 // Each pattern begins with a marker, so that the model has few ways to try. Some rules share one.
 fn draw_rules(edit rng: Rng, first_line: Int, count: Int, take captured: List<Text>) -> List<Rule> {

@@ -3,8 +3,8 @@
 import random { Rng }
 import textcheck { Script }
 
-import ./comparing { compare, pick, result_of, source_of }
-import ./model { Kind, Part, Rule }
+import ./helpers/comparing { compare, pick, result_of, source_of }
+import ./model/model { Kind, Part, Rule }
 
 // Each of these can take any amount of a line that's made of `a_`.
 const choices: List<List<Part>> = [

@@ -1,10 +1,10 @@
 import random { Rng }
 import textcheck { Script }
 
-import ./comparing { pick, source_of }
-import ./helpers { captured, outcome }
-import ./model { Kind, Rule }
-import ./planting { Planter, draw_noise, draw_parts }
+import ./helpers/comparing { pick, source_of }
+import ./helpers/checking { captured, outcome }
+import ./model/model { Kind, Rule }
+import ./helpers/planting { Planter, draw_noise, draw_parts }
 
 // Puts the invisible U+FE0F after each symbol, as an emoji usually has.
 fn emoji(text: Str) -> Text {

@@ -1,4 +1,4 @@
-import ./helpers { outcome, starts }
+import ./helpers/checking { outcome, starts }
 
 test "checks have to match in the script's order, with anything in between" {
   script = "check: load\ncheck: store"

@@ -1,9 +1,9 @@
 import random { Rng }
 import textcheck { Script, ScriptError }
 
-import ./comparing { compare, pick, source_of }
-import ./model { Kind, Part, Rule, run_together }
-import ./planting { Planter, draw_any_parts, draw_noise, draw_parts }
+import ./helpers/comparing { compare, pick, source_of }
+import ./model/model { Kind, Part, Rule, run_together }
+import ./helpers/planting { Planter, draw_any_parts, draw_noise, draw_parts }
 
 // Compares two or three checks that share names, and returns whether the text passed.
 fn compare_one(edit rng: Rng) -> Bool {

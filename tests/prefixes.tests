@@ -1,9 +1,9 @@
 import random { Rng }
 import textcheck { Script }
 
-import ./comparing { compare, pick }
-import ./helpers { captured, outcome }
-import ./model { Kind, Part, Rule, run_together }
+import ./helpers/comparing { compare, pick }
+import ./helpers/checking { captured, outcome }
+import ./model/model { Kind, Part, Rule, run_together }
 
 test "an amount with a minus before its currency isn't the positive one" {
   (spelled, prefix) = each<(Str, Str)>(("US", "US$"), ("$", "US$"), ("₹", "₹"), ("", "₹"))

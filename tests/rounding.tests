@@ -1,6 +1,6 @@
 import textcheck { Script, ScriptError }
 
-import ./helpers { outcome, starts }
+import ./helpers/checking { outcome, starts }
 
 const taxed = "check: Net [[net:amount]]\nnext: Tax [[net*0.0825 round 2]]"
 

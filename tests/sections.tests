@@ -1,6 +1,6 @@
 import textcheck { Line, Script }
 
-import ./helpers { outcome }
+import ./helpers/checking { outcome }
 
 const script = `
   heading: [[^]]fn

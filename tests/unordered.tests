@@ -1,7 +1,7 @@
 import random
 import textcheck { Script }
 
-import ./helpers { outcome, starts }
+import ./helpers/checking { outcome, starts }
 
 test "a group's checks match in any order, between the checks around it" {
   script = "check: begin\nunordered: x\nunordered: y\ncheck: end"

@@ -1,3 +1,4 @@
+// Checks a text, and boils the report down to what a test compares.
 import textcheck { Script, Verdict }
 
 // Returns "ok", or each script line that failed and why, as in "2 not_found, 5 forbidden".

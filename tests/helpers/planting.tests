@@ -3,7 +3,7 @@
 import random { Rng }
 
 import ./comparing { pick }
-import ./model { Part, Sort, run_together, sort_of }
+import ../model/model { Part, Sort, run_together, sort_of }
 
 const plain: List<Text> = ["a", "b", "ab", "r", "_", "é", "0", "1", "x", "-", ".", ",", "→"]
 const quotable: List<Text> = [" ", "\t", "  ", "a b", "a ", "[[", "]]", "\"", "1"]

@@ -3,7 +3,7 @@ import big { Integer }
 import random { Rng }
 import textcheck { Capture, Script, Verdict }
 
-import ./model { Part, Result, Rule, sort_of }
+import ../model/model { Part, Result, Rule, sort_of }
 
 pub fn pick<T: Copy>(edit rng: Rng, choices: [T]) -> T { choices[rng.below(choices.size)] }
 
