@@ -1,5 +1,6 @@
 import random { Rng }
 
+import ../tests/helpers/drawing { count_passes }
 import ./names { Binding, Slot }
 
 fn at(start: Size, end: Size) -> Match { Match { start, end, bindings: [] } }
@@ -105,9 +106,7 @@ test "the choice is the best of all that fit, and there's one whenever any fits"
 }
 
 test "the drawn groups often fit, and often don't" {
-  var rng = random.new(1), fits = 0
-  for _ in 0..200 { fits += Int(compare_with_brute_force(edit rng)) }
-  expect 40 < fits < 160
+  expect 40 < count_passes(200, compare_with_brute_force) < 160
 }
 
 fn with_values(start: Size, slots: [Slot], values: [Int]) -> Match {

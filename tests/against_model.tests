@@ -1,7 +1,8 @@
 import random { Rng }
 import textcheck { Script }
 
-import ./helpers/comparing { compare, pick, result_of, source_of }
+import ./helpers/comparing { compare, result_of, source_of }
+import ./helpers/drawing { count_passes, draw_rows, draw_rules, pick }
 import ./model/model { Kind, Part, Rule }
 
 // There are few words, and some contain others, so that checks often compete for the same text.
@@ -43,24 +44,15 @@ fn draw_parts(edit rng: Rng, edit captured: List<Text>) -> List<Part> {
   parts
 }
 
-fn draw_rules(edit rng: Rng, first_line: Int) -> List<Rule> {
-  var rules = List<Rule>(), captured = List<Text>()
-  for line in first_line..first_line + 1 + rng.below(5) {
-    var kind = pick<Kind>(edit rng, [:check, :next, :forbid, :unordered, :unordered, :unordered])
-    has_match_above = first_line > 1 or rules.any(rule => rule.kind != :forbid)
-    if kind == :next and not has_match_above { kind = :check }
-
-    count = captured.size
-    rules.push(Rule { line, kind, parts: draw_parts(edit rng, edit captured) })
-    if kind == :forbid { captured.truncate(count) }
-  }
-
-  rules
+fn draw_script(edit rng: Rng, first_line: Int) -> List<Rule> {
+  kinds: List<Kind> = [:check, :next, :forbid, :unordered, :unordered, :unordered]
+  count = 1 + rng.below(5)
+  draw_rules(edit rng, count, kinds, draw_parts, first_line)
 }
 
 // Returns whether the text passed.
 fn compare_one(edit rng: Rng) -> Bool {
-  rules = draw_rules(edit rng, 1)
+  rules = draw_script(edit rng, 1)
   compare(rules, draw_text(edit rng))
 }
 
@@ -70,9 +62,7 @@ test "the matches and the failed check are the model's" (seed: u64) {
 }
 
 test "the drawn texts often pass, and often fail" {
-  var rng = random.new(1), passes = 0
-  for _ in 0..500 { passes += Int(compare_one(edit rng)) }
-  expect 75 < passes < 425
+  expect 75 < count_passes(500, compare_one) < 425
 }
 
 test "a byte order mark in front of the text changes no capture, and no word of the report" (
@@ -80,7 +70,7 @@ test "a byte order mark in front of the text changes no capture, and no word of 
 ) {
   var rng = random.new(seed)
   for _ in 0..5 {
-    script = Script.parse(source_of(draw_rules(edit rng, 1)))
+    script = Script.parse(source_of(draw_script(edit rng, 1)))
     text = draw_text(edit rng)
     (plain, marked) = (script.check(text), script.check("\u{feff}{text}"))
     expect "{marked}" == "{plain}" and marked.top.captures == plain.top.captures
@@ -110,27 +100,22 @@ fn draw_linked_rules(edit rng: Rng, first_line: Int, first_kind: Kind) -> List<R
 }
 
 // Each line offers several values, so a run seldom fits with the first of them.
-fn draw_rows(edit rng: Rng) -> Text {
-  var text = ""
-  for _ in 0..2 + rng.below(5) {
-    for _ in 0..1 + rng.below(4) { text.add("{rng.below(5)} ") }
-    text.add("\n")
-  }
-
-  text
+fn draw_digits(edit rng: Rng) -> Text {
+  count = 2 + rng.below(5)
+  draw_rows(edit rng, count, ["0", "1", "2", "3", "4"])
 }
 
 test "a run whose checks share names is placed or blamed where the model's is" (seed: u64) {
   var rng = random.new(seed)
   for _ in 0..10 {
-    _ = compare(draw_linked_rules(edit rng, 1, :check), draw_rows(edit rng))
+    _ = compare(draw_linked_rules(edit rng, 1, :check), draw_digits(edit rng))
   }
 }
 
 test "so are adjacent checks below a group" (seed: u64) {
   var rng = random.new(seed)
   for _ in 0..10 {
-    _ = compare(draw_linked_rules(edit rng, 1, :unordered), draw_rows(edit rng))
+    _ = compare(draw_linked_rules(edit rng, 1, :unordered), draw_digits(edit rng))
   }
 }
 
@@ -139,7 +124,7 @@ test "so are adjacent checks below a label" (seed: u64) {
   for _ in 0..10 {
     var rules = draw_linked_rules(edit rng, 2, :label)
     rules[0].parts = [:text("h"), :gap] + rules[0].parts
-    (source, text) = ("heading: h\n{source_of(rules)}", "h 1 1 2 2 {draw_rows(edit rng)}")
+    (source, text) = ("heading: h\n{source_of(rules)}", "h 1 1 2 2 {draw_digits(edit rng)}")
     expect (source, text, result_of(Script.parse(source).check(text).sections[0]))
       == (source, text, model.judge(rules, text, 0, text.size))
   }
@@ -152,7 +137,7 @@ test "a section's verdict is the model's for its own text, whatever becomes of t
   var expected = List<(List<Rule>, Int, Int)?>()
   for name in ["hp", "hq", "hr"] {
     label = Rule { line: source.count("\n") + 1, kind: :label, parts: [:text(name)] }
-    rules = draw_rules(edit rng, label.line + 1)
+    rules = draw_script(edit rng, label.line + 1)
     source.add("section: {name}\n{source_of(rules)}")
 
     start = text.size

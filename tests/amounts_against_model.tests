@@ -1,7 +1,8 @@
 import random { Rng }
 import textcheck { Script }
 
-import ./helpers/comparing { compare, pick, source_of }
+import ./helpers/comparing { compare, source_of }
+import ./helpers/drawing { count_passes, pick }
 import ./model/model { Kind, Part, Rule, run_together }
 
 const digits: List<Text> = ["1", "1", "0", "10", "200", "000"]
@@ -62,9 +63,7 @@ test "amounts among signs, marks and words match where the model's do" (seed: u6
 }
 
 test "the texts with amounts often pass, and often fail" {
-  var rng = random.new(1), passes = 0
-  for _ in 0..500 { passes += Int(compare_one(edit rng)) }
-  expect 50 < passes < 400
+  expect 50 < count_passes(500, compare_one) < 400
 }
 
 const front_marks: List<Text> = ["", "x", "1", ".", "-", "−", "$", "€"]

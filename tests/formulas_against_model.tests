@@ -1,7 +1,8 @@
 import random { Rng }
 import textcheck { Script }
 
-import ./helpers/comparing { compare, pick, result_of, source_of }
+import ./helpers/comparing { compare, result_of, source_of }
+import ./helpers/drawing { count_passes, draw_rows, draw_rules, pick }
 import ./model/model { Kind, Part, Rule, sort_of }
 
 // There are few numbers, so that a formula often comes to one of them, in several ways.
@@ -10,15 +11,9 @@ const numbers: List<Text> = ["0", "1", "1", "2", "2", "3", "4", "6", "-1", "-2",
 // These often come to a half, or to a little more or less than one.
 const fractions: List<Text> = ["0.5", "-.5", "0.25", "-0.25", "0.3", "-0.3", "1.45", "0.49", "1.5"]
 
-fn draw_rows(edit rng: Rng, rounds: Bool) -> Text {
-  choices = if rounds { numbers + fractions } else { numbers }
-  var text = ""
-  for _ in 0..2 + rng.below(3) {
-    for _ in 0..1 + rng.below(4) { text.add("{pick(edit rng, choices)} ") }
-    text.add("\n")
-  }
-
-  text
+fn draw_text(edit rng: Rng, rounds: Bool) -> Text {
+  count = 2 + rng.below(3)
+  draw_rows(edit rng, count, if rounds { numbers + fractions } else { numbers })
 }
 
 fn draw_formula(edit rng: Rng, captured: [Text], rounds: Bool) -> Part {
@@ -40,47 +35,44 @@ fn draw_formula(edit rng: Rng, captured: [Text], rounds: Bool) -> Part {
   :formula(words)
 }
 
-// Most of the checks are of one kind, so that they make a run or a group.
-fn draw_rules(
-  edit rng: Rng,
-  first_line: Int,
-  take captured: List<Text>,
-  rounds: Bool,
-) -> List<Rule> {
-  var rules = List<Rule>()
-  usual = pick<Kind>(edit rng, [:next, :unordered])
-  for line in first_line..first_line + 2 + rng.below(3) {
-    var kind = pick<Kind>(edit rng, [usual, usual, usual, usual, usual, :check, :forbid])
-    if kind == :next and rules.all(rule => rule.kind == :forbid) { kind = :check }
-
-    count = captured.size
-    var parts = List<Part>()
-    for index in 0..pick(edit rng, [1, 1, 1, 2, 2, 3]) {
-      if index > 0 {
-        parts.extend(pick<List<Part>>(edit rng, [[:space], [:space, :gap]]))
-      }
-
-      if rng.below(captured.size + 1) == 0 {
-        captured.push(pick(edit rng, ["a", "b", "n", "m", "h"]))
-        parts.push(:capture(captured[captured.size - 1]))
-      } else if rng.below(5) == 0 {
-        parts.push(:reuse(pick(edit rng, captured), rng.below(2)))
-      } else {
-        parts.push(draw_formula(edit rng, captured, rounds))
-      }
+fn draw_parts(edit rng: Rng, edit captured: List<Text>, rounds: Bool) -> List<Part> {
+  var parts = List<Part>()
+  for index in 0..pick(edit rng, [1, 1, 1, 2, 2, 3]) {
+    if index > 0 {
+      parts.extend(pick<List<Part>>(edit rng, [[:space], [:space, :gap]]))
     }
 
-    if kind == :forbid { captured.truncate(count) }
-    rules.push(Rule { line, kind, parts })
+    if rng.below(captured.size + 1) == 0 {
+      captured.push(pick(edit rng, ["a", "b", "n", "m", "h"]))
+      parts.push(:capture(captured[captured.size - 1]))
+    } else if rng.below(5) == 0 {
+      parts.push(:reuse(pick(edit rng, captured), rng.below(2)))
+    } else {
+      parts.push(draw_formula(edit rng, captured, rounds))
+    }
   }
 
-  rules
+  parts
+}
+
+// Most of the checks are of one kind, so that they make a run or a group.
+fn draw_script(edit rng: Rng, first_line: Int, inherited: [Text], rounds: Bool) -> List<Rule> {
+  usual = pick<Kind>(edit rng, [:next, :unordered])
+  count = 2 + rng.below(3)
+  draw_rules(
+    edit rng,
+    count,
+    [usual, usual, usual, usual, usual, :check, :forbid],
+    (edit source, edit captured) => draw_parts(edit source, edit captured, rounds),
+    first_line,
+    inherited,
+  )
 }
 
 // Returns whether the text passed.
 fn compare_one(edit rng: Rng, rounds: Bool) -> Bool {
-  rules = draw_rules(edit rng, 1, [], rounds)
-  compare(rules, draw_rows(edit rng, rounds))
+  rules = draw_script(edit rng, 1, [], rounds)
+  compare(rules, draw_text(edit rng, rounds))
 }
 
 test "formulas in runs, groups and bans have the model's verdicts" (seed: u64) {
@@ -95,9 +87,7 @@ test "so do formulas that are rounded" (seed: u64) {
 
 test "the texts for formulas often pass, and often fail" {
   rounds = each(false, true)
-  var rng = random.new(1), passes = 0
-  for _ in 0..300 { passes += Int(compare_one(edit rng, rounds)) }
-  expect 40 < passes < 260
+  expect 40 < count_passes(300, (edit rng) => compare_one(edit rng, rounds)) < 260
 }
 
 test "so do formulas in a section, with names from the top and from its label" (seed: u64) {
@@ -106,10 +96,10 @@ test "so do formulas in a section, with names from the top and from its label" (
   for _ in 0..5 {
     top: List<Rule> = [Rule { line: 2, kind: :check, parts: [:capture("a")] }]
     label = Rule { line: 3, kind: :label, parts: [:text("="), :capture("n")] }
-    rules = [label] + draw_rules(edit rng, 4, ["a", "n"], rounds)
+    rules = [label] + draw_script(edit rng, 4, ["a", "n"], rounds)
     source = "heading: =\n{source_of(top + rules)}"
     above = "{pick(edit rng, numbers)}\n"
-    text = "{above}={rng.below(3)} {draw_rows(edit rng, rounds)}"
+    text = "{above}={rng.below(3)} {draw_text(edit rng, rounds)}"
     inherited = model.judge(top, text, 0, above.size).captures
     expect (source, text, result_of(Script.parse(source).check(text).sections[0]))
       == (source, text, model.judge(rules, text, above.size, text.size, inherited))

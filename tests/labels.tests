@@ -1,7 +1,8 @@
 import random { Rng }
 import textcheck { Script }
 
-import ./helpers/comparing { pick, result_of, source_of }
+import ./helpers/comparing { result_of, source_of }
+import ./helpers/drawing { pick }
 import ./helpers/checking { outcome }
 import ./model/model { Part, Result, Rule }
 import ./helpers/planting { Planter, draw_noise, draw_parts }

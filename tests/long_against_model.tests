@@ -2,25 +2,24 @@
 import random { Rng }
 import textcheck { Script }
 
-import ./helpers/comparing { compare, pick, result_of, source_of }
+import ./helpers/comparing { compare, result_of, source_of }
+import ./helpers/drawing { count_passes, draw_rules, pick }
 import ./model/model { Kind, Part, Rule }
 import ./helpers/planting { Planter, draw_parts }
 
 // Each pattern begins with a marker, so that the model has few ways to try. Some rules share one.
-fn draw_rules(edit rng: Rng, first_line: Int, count: Int, take captured: List<Text>) -> List<Rule> {
-  var rules = List<Rule>()
-  for line in first_line..first_line + count {
-    var kind = pick<Kind>(edit rng, [:check, :next, :next, :forbid, :unordered, :unordered])
-    if kind == :next and rules.all(rule => rule.kind == :forbid) { kind = :check }
-
-    known = captured.size
-    marker: Part = :text("<{rng.below(count)}>")
-    parts = draw_parts(edit rng, edit captured).filter(part => part != :line_start)
-    rules.push(Rule { line, kind, parts: [marker] + parts })
-    if kind == :forbid { captured.truncate(known) }
-  }
-
-  rules
+fn draw_script(edit rng: Rng, first_line: Int, count: Int, inherited: [Text]) -> List<Rule> {
+  draw_rules(
+    edit rng,
+    count,
+    [:check, :next, :next, :forbid, :unordered, :unordered],
+    (edit source, edit captured) => {
+      marker: Part = :text("<{source.below(count)}>")
+      [marker] + draw_parts(edit source, edit captured).filter(part => part != :line_start)
+    },
+    first_line,
+    inherited,
+  )
 }
 
 // Writes a line for each expected check. A forbidden fragment is put anywhere, and so usually
@@ -56,7 +55,7 @@ fn draw_text(edit rng: Rng, edit planter: Planter, rules: [Rule]) -> Text {
 // Returns whether the text passed.
 fn compare_one(edit rng: Rng) -> Bool {
   var planter = Planter {}
-  rules = draw_rules(edit rng, 1, 6 + rng.below(14), [])
+  rules = draw_script(edit rng, 1, 6 + rng.below(14), [])
   compare(rules, draw_text(edit rng, edit planter, rules))
 }
 
@@ -65,11 +64,7 @@ test "a long script has the model's verdict" (seed: u64) {
   for _ in 0..3 { _ = compare_one(edit rng) }
 }
 
-test "the long texts often pass, and often fail" {
-  var rng = random.new(1), passes = 0
-  for _ in 0..100 { passes += Int(compare_one(edit rng)) }
-  expect 20 < passes < 80
-}
+test "the long texts often pass, and often fail" { expect 20 < count_passes(100, compare_one) < 80 }
 
 test "many sections, in any order and with names from the top, have the model's verdicts" (
   seed: u64,
@@ -87,7 +82,7 @@ test "many sections, in any order and with names from the top, have the model's 
   var sections = List<List<Rule>>(), bodies = List<(Int, Text)>()
   for index in 0..8 {
     label = Rule { line: source.count("\n") + 1, kind: :label, parts: [:text("f{index}(")] }
-    rules = draw_rules(edit rng, label.line + 1, 1 + rng.below(5), shared)
+    rules = draw_script(edit rng, label.line + 1, 1 + rng.below(5), shared)
     source.add("section: f{index}(\n{source_of(rules)}")
     sections.push([label] + rules)
 

@@ -3,7 +3,8 @@
 import random { Rng }
 import textcheck { Script }
 
-import ./helpers/comparing { compare, pick, result_of, source_of }
+import ./helpers/comparing { compare, result_of, source_of }
+import ./helpers/drawing { draw_rows, pick }
 import ./model/model { Kind, Part, Rule }
 
 // Each of these can take any amount of a line that's made of `a_`.
@@ -98,14 +99,8 @@ fn draw_run_over_rows(edit rng: Rng) -> List<Rule> {
   })
 }
 
-fn draw_rows(edit rng: Rng, count: Size) -> Text {
-  var text = ""
-  for _ in 0..count {
-    for _ in 0..3 + rng.below(2) { text.add("{rng.below(3)} ") }
-    text.add("\n")
-  }
-
-  text
+fn draw_wide_rows(edit rng: Rng, count: Size) -> Text {
+  draw_rows(edit rng, count, ["0", "1", "2"], min_width: 3)
 }
 
 test "a run spends no steps where a line couldn't match with any values" (seed: u64) {
@@ -116,7 +111,7 @@ test "a run spends no steps where a line couldn't match with any values" (seed: 
 
     // The only line with the mark fits the first values above it, so it needs no steps either.
     ending = pick(edit rng, ["", "{"7 7 7\n".repeat(3)}= 7 7 7"])
-    text = draw_rows(edit rng, 2 + rng.below(4)) + ending
+    text = draw_wide_rows(edit rng, 2 + rng.below(4)) + ending
     expect (source, text, result_of(Script.parse(source).check(text, max_group_steps: 0).top))
       == (source, text, model.judge(rules, text, 0, text.size))
   }
@@ -127,7 +122,7 @@ test "no place is passed over where a run would fit, or get further" (seed: u64)
   for _ in 0..3 {
     var text = ""
     for _ in 0..1 + rng.below(3) {
-      text.add("{draw_rows(edit rng, 1 + rng.below(3))}= {draw_rows(edit rng, 1)}")
+      text.add("{draw_wide_rows(edit rng, 1 + rng.below(3))}= {draw_wide_rows(edit rng, 1)}")
     }
 
     _ = compare(draw_run_over_rows(edit rng), text)

@@ -1,7 +1,8 @@
 import random { Rng }
 import textcheck { Script }
 
-import ./helpers/comparing { pick, source_of }
+import ./helpers/comparing { source_of }
+import ./helpers/drawing { pick }
 import ./helpers/checking { captured, outcome }
 import ./model/model { Kind, Rule }
 import ./helpers/planting { Planter, draw_noise, draw_parts }

@@ -1,29 +1,20 @@
 import random { Rng }
 import textcheck { Script, ScriptError }
 
-import ./helpers/comparing { compare, pick, source_of }
+import ./helpers/comparing { compare, source_of }
+import ./helpers/drawing { count_passes, draw_rules, pick }
 import ./model/model { Kind, Part, Rule, run_together }
 import ./helpers/planting { Planter, draw_any_parts, draw_noise, draw_parts }
 
 // Compares two or three checks that share names, and returns whether the text passed.
 fn compare_one(edit rng: Rng) -> Bool {
-  var rules = List<Rule>(), captured = List<Text>(), planter = Planter {}, text = ""
-  for line in 1..=2 + rng.below(2) {
-    kinds: List<Kind> = if line == 1 {
-      [:check, :unordered]
-    } else {
-      [:check, :next, :unordered, :forbid]
-    }
-
-    kind = pick(edit rng, kinds)
-    count = captured.size
-    parts = draw_parts(edit rng, edit captured)
-    if kind == :forbid { captured.truncate(count) }
-    rules.push(Rule { line, kind, parts })
-
+  count = 2 + rng.below(2)
+  rules = draw_rules(edit rng, count, [:check, :next, :unordered, :forbid], draw_parts)
+  var planter = Planter {}, text = ""
+  for rule in rules {
     for _ in 0..1 + rng.below(2) {
       text.add(draw_noise(edit rng))
-      text.add(planter.write(edit rng, parts, 6))
+      text.add(planter.write(edit rng, rule.parts, 6))
       text.add(pick(edit rng, ["", " ", "\t", ".5", "\n", "\n", "\r\n", "\r\n"]))
     }
   }
@@ -37,9 +28,7 @@ test "patterns of every kind match where the model's do" (seed: u64) {
 }
 
 test "the planted texts often pass, and often fail" {
-  var rng = random.new(1), passes = 0
-  for _ in 0..500 { passes += Int(compare_one(edit rng)) }
-  expect 100 < passes < 400
+  expect 100 < count_passes(500, compare_one) < 400
 }
 
 test "a pattern is refused just if the model says that its parts run together" (seed: u64) {

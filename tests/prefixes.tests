@@ -1,7 +1,8 @@
 import random { Rng }
 import textcheck { Script }
 
-import ./helpers/comparing { compare, pick }
+import ./helpers/comparing { compare }
+import ./helpers/drawing { pick }
 import ./helpers/checking { captured, outcome }
 import ./model/model { Kind, Part, Rule, run_together }
 

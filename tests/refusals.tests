@@ -2,7 +2,7 @@
 import random { Rng }
 import textcheck { Script, ScriptError }
 
-import ./helpers/comparing { pick }
+import ./helpers/drawing { pick }
 
 // Each is a whole piece of a pattern's source, so a mark is outside quotes just if it's by itself.
 const units: List<Text> = [" ", " ", "\t", "#", "#", "a", "\"]]", "[a", "[[..]]", "[[_:word]]"]

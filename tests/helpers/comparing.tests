@@ -1,11 +1,8 @@
 // Helpers for comparing the package with the model.
 import big { Integer }
-import random { Rng }
 import textcheck { Capture, Script, Verdict }
 
 import ../model/model { Part, Result, Rule, sort_of }
-
-pub fn pick<T: Copy>(edit rng: Rng, choices: [T]) -> T { choices[rng.below(choices.size)] }
 
 pub fn source_of(rules: [Rule]) -> Text {
   rules

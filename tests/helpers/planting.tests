@@ -2,7 +2,7 @@
 // A text that was drawn by itself would seldom match such a pattern.
 import random { Rng }
 
-import ./comparing { pick }
+import ./drawing { pick }
 import ../model/model { Part, Sort, run_together, sort_of }
 
 const plain: List<Text> = ["a", "b", "ab", "r", "_", "é", "0", "1", "x", "-", ".", ",", "→"]
