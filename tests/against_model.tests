@@ -1,7 +1,7 @@
 import random { Rng }
 import textcheck { Script }
 
-import ./helpers/comparing { compare, result_of, source_of }
+import ./helpers/comparing { Section, compare, compare_sections, source_of }
 import ./helpers/drawing { count_passes, draw_rows, draw_rules, pick }
 import ./model/model { Kind, Part, Rule }
 
@@ -124,34 +124,26 @@ test "so are adjacent checks below a label" (seed: u64) {
   for _ in 0..10 {
     var rules = draw_linked_rules(edit rng, 2, :label)
     rules[0].parts = [:text("h"), :gap] + rules[0].parts
-    (source, text) = ("heading: h\n{source_of(rules)}", "h 1 1 2 2 {draw_digits(edit rng)}")
-    expect (source, text, result_of(Script.parse(source).check(text).sections[0]))
-      == (source, text, model.judge(rules, text, 0, text.size))
+    text = "h 1 1 2 2 {draw_digits(edit rng)}"
+    compare_sections("h", [], [Section { rules, extent: (0, text.size) }], text)
   }
 }
 
 test "a section's verdict is the model's for its own text, whatever becomes of the others" (
   seed: u64,
 ) {
-  var rng = random.new(seed), source = "heading: [[^]]h\n", text = ""
-  var expected = List<(List<Rule>, Int, Int)?>()
+  var rng = random.new(seed), sections = List<Section>(), text = "", line = 2
   for name in ["hp", "hq", "hr"] {
-    label = Rule { line: source.count("\n") + 1, kind: :label, parts: [:text(name)] }
-    rules = draw_script(edit rng, label.line + 1)
-    source.add("section: {name}\n{source_of(rules)}")
+    rules = [Rule { line, kind: :label, parts: [:text(name)] }] + draw_script(edit rng, line + 1)
+    line += rules.size
 
     start = text.size
     is_missing = rng.below(4) == 0
     text.add("{if is_missing { "hz" } else { name }} {draw_text(edit rng)}\n")
-    expected.push(if is_missing { none } else { ([label] + rules, start, Int(text.size)) })
+    sections.push(Section { rules, extent: if is_missing { none } else { (start, text.size) } })
   }
 
-  for index, verdict in Script.parse(source).check(text).sections {
-    match expected[index] {
-      some((rules, start, end)) => expect result_of(verdict) == model.judge(rules, text, start, end)
-      none => expect verdict.failure?.problem == :no_such_heading
-    }
-  }
+  compare_sections("[[^]]h", [], sections, text)
 }
 
 const fragments = `[[ ]] [ " .. ^ $ x :word :int :hex + - 0x 1 . é`.split(' ')

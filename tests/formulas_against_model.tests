@@ -1,7 +1,6 @@
 import random { Rng }
-import textcheck { Script }
 
-import ./helpers/comparing { compare, result_of, source_of }
+import ./helpers/comparing { Section, compare, compare_sections }
 import ./helpers/drawing { count_passes, draw_rows, draw_rules, pick }
 import ./model/model { Kind, Part, Rule, sort_of }
 
@@ -97,12 +96,9 @@ test "so do formulas in a section, with names from the top and from its label" (
     top: List<Rule> = [Rule { line: 2, kind: :check, parts: [:capture("a")] }]
     label = Rule { line: 3, kind: :label, parts: [:text("="), :capture("n")] }
     rules = [label] + draw_script(edit rng, 4, ["a", "n"], rounds)
-    source = "heading: =\n{source_of(top + rules)}"
     above = "{pick(edit rng, numbers)}\n"
     text = "{above}={rng.below(3)} {draw_text(edit rng, rounds)}"
-    inherited = model.judge(top, text, 0, above.size).captures
-    expect (source, text, result_of(Script.parse(source).check(text).sections[0]))
-      == (source, text, model.judge(rules, text, above.size, text.size, inherited))
+    compare_sections("=", top, [Section { rules, extent: (above.size, text.size) }], text)
   }
 }
 

@@ -1,8 +1,7 @@
 // The other drawn scripts and lines are short, and would miss a fault that needs a long one.
 import random { Rng }
-import textcheck { Script }
 
-import ./helpers/comparing { compare, result_of, source_of }
+import ./helpers/comparing { Section, compare, compare_sections }
 import ./helpers/drawing { count_passes, draw_rules, pick }
 import ./model/model { Kind, Part, Rule }
 import ./helpers/planting { Planter, draw_parts }
@@ -75,33 +74,23 @@ test "many sections, in any order and with names from the top, have the model's 
     Rule { line: 2 + index, kind: :check, parts: [:text("="), :capture(shared[index])] }
   })
 
-  var source = "heading: [[^]]fn\n{source_of(top)}"
   var text = top.map(rule => planter.write(edit rng, rule.parts, Int.max_value()) + "\n").join("")
-  inherited = model.judge(top, text, 0, text.size).captures
-
-  var sections = List<List<Rule>>(), bodies = List<(Int, Text)>()
+  var sections = List<Section>(), bodies = List<(Int, Text)>(), line = 2 + top.size
   for index in 0..8 {
-    label = Rule { line: source.count("\n") + 1, kind: :label, parts: [:text("f{index}(")] }
-    rules = draw_script(edit rng, label.line + 1, 1 + rng.below(5), shared)
-    source.add("section: f{index}(\n{source_of(rules)}")
-    sections.push([label] + rules)
+    label = Rule { line, kind: :label, parts: [:text("f{index}(")] }
+    rules = draw_script(edit rng, line + 1, 1 + rng.below(5), shared)
+    sections.push(Section { rules: [label] + rules, extent: none })
+    line += 1 + rules.size
 
     var own_planter = copy planter
     bodies.push((index, "fn f{index}()\n{draw_text(edit rng, edit own_planter, rules)}"))
   }
 
   rng.shuffle(edit bodies)
-  var extents = Map<Int, (Int, Int)>()
   for (index, body) in bodies {
-    extents[index] = (text.size, text.size + body.size)
+    sections[index].extent = (text.size, text.size + body.size)
     text.add(body)
   }
 
-  report = Script.parse(source).check(text)
-  expect report.top.failure is none and report.sections.size == sections.size
-  for index, verdict in report.sections {
-    (start, end) = extents[index]
-    expect (source, text, result_of(verdict))
-      == (source, text, model.judge(sections[index], text, start, end, inherited))
-  }
+  compare_sections("[[^]]fn", top, sections, text)
 }

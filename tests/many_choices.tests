@@ -3,7 +3,7 @@
 import random { Rng }
 import textcheck { Script }
 
-import ./helpers/comparing { compare, result_of, source_of }
+import ./helpers/comparing { compare, source_of }
 import ./helpers/drawing { draw_rows, pick }
 import ./model/model { Kind, Part, Rule }
 
@@ -107,13 +107,11 @@ test "a run spends no steps where a line couldn't match with any values" (seed: 
   var rng = random.new(seed)
   for _ in 0..3 {
     rules = draw_run_over_rows(edit rng)
-    source = source_of(rules)
 
     // The only line with the mark fits the first values above it, so it needs no steps either.
     ending = pick(edit rng, ["", "{"7 7 7\n".repeat(3)}= 7 7 7"])
     text = draw_wide_rows(edit rng, 2 + rng.below(4)) + ending
-    expect (source, text, result_of(Script.parse(source).check(text, max_group_steps: 0).top))
-      == (source, text, model.judge(rules, text, 0, text.size))
+    _ = compare(rules, text, max_group_steps: 0)
   }
 }
 

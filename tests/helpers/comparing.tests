@@ -1,6 +1,6 @@
 // Helpers for comparing the package with the model.
 import big { Integer }
-import textcheck { Capture, Script, Verdict }
+import textcheck { Capture, Script, Verdict, default_group_steps }
 
 import ../model/model { Part, Result, Rule, sort_of }
 
@@ -59,11 +59,38 @@ fn in_decimal(capture: Capture) -> Text {
 }
 
 // Expects the model's verdict, and returns whether the text passed.
-pub fn compare(rules: [Rule], text: Str) -> Bool {
+pub fn compare(rules: [Rule], text: Str, max_group_steps: Size = default_group_steps) -> Bool {
   source = source_of(rules)
-  report = Script.parse(source).check(text)
-  expect (source, text, result_of(report.top))
-    == (source, text, model.judge(rules, text, 0, text.size))
+  report = Script.parse(source).check(text, max_group_steps)
+  expect_result(report.top, model.judge(rules, text, 0, text.size), source, text)
   expect "{report}".starts_with(if report.passed() { "all checks passed" } else { "script line" })
   report.passed()
+}
+
+// A label and its checks, and the part of the text that's under its heading, unless that's missing.
+pub data Section { rules: List<Rule>, extent: (Int, Int)? }
+
+// Expects the top to pass, and each section to have the model's verdict on its own text. The
+// script's first line is the heading.
+pub fn compare_sections(heading: Str, top: [Rule], sections: [Section], text: Str) {
+  source = "heading: {heading}\n{source_of(top + sections.flat_map(section => section.rules))}"
+  report = Script.parse(source).check(text)
+  top_end = sections.filter_map(section => section.extent?.0).min() else text.size
+  above = model.judge(top, text, 0, top_end)
+  expect_result(report.top, above, source, text)
+  expect above.failure is none and report.sections.size == sections.size
+
+  for index, section in sections {
+    wanted = match section.extent {
+      some((start, end)) => model.judge(section.rules, text, start, end, above.captures)
+      none => Result { spans: [], failure: "{section.rules[0].line} no_such_heading" }
+    }
+
+    expect_result(report.sections[index], wanted, source, text)
+  }
+}
+
+// The script and the text are only compared so that a failure shows them.
+fn expect_result(verdict: Verdict, wanted: Result, source: Str, text: Str) {
+  expect (source, text, result_of(verdict)) == (source, text, wanted)
 }
