@@ -76,7 +76,7 @@ test "a pattern can match a fraction by spelling out what follows the dot" {
 }
 
 test "a comma ends a number, even if it separates thousands" {
-  script = "check: subtotal [[n:int]]\nnext: total [[n]]"
+  script = "check: subtotal [[n:int]]\n{each("next", "check")}: total [[n]]"
   expect outcome(script, "subtotal 1,200\ntotal 1,999") == "ok"
 }
 

@@ -1,10 +1,6 @@
-import textcheck { Script, ScriptError }
+import textcheck { Capture, Script, ScriptError }
 
-import ./helpers/checking { outcome }
-
-fn captures(script: Str, text: Str) -> Text {
-  Script.parse(script).check(text).top.captures.map(each => "{each.name}={each.value}").join(" ")
-}
+import ./helpers/checking { outcome, top_verdict }
 
 const invoice = "check: Net [[net:amount]]\nnext: Tax [[tax:amount]]\ncheck: Total [[net+tax]]"
 
@@ -14,7 +10,10 @@ test "a total has to be exactly the sum of what was captured" {
 
   wrong = "{above}\nTotal {each("$1,333.27", "$1,333.265", "-$1,333.26")}"
   expect outcome(invoice, wrong) == "3 not_found"
-  expect captures(invoice, wrong) == "net=1234.5 tax=98.76"
+  expect top_verdict(invoice, wrong).captures == [
+    Capture { name: "net", value: "1234.5", line: 1 },
+    Capture { name: "tax", value: "98.76", line: 2 },
+  ]
 }
 
 test "a formula can use names from its own line, and is exact at any size" {
@@ -44,14 +43,20 @@ test "a formula matches an amount if it names one, and otherwise the kind of its
 test "a group chooses the captures that make a formula fit" {
   script = "unordered: item [[a:amount]]\nunordered: item [[b:amount]]\nunordered: sum [[a+b]]"
   text = "sum 5.50\nitem 1\nitem 2.25\nitem 3.25"
-  expect outcome(script, text) == "ok" and captures(script, text) == "a=2.25 b=3.25"
+  expect outcome(script, text) == "ok"
+  expect top_verdict(script, text).captures == [
+    Capture { name: "a", value: "2.25", line: 1 },
+    Capture { name: "b", value: "3.25", line: 2 },
+  ]
   expect outcome(script, "sum 2\nitem 1\nitem 3") == "3 not_found"
 }
 
 test "so does a run" {
   script = "check: [[a:amount]] [[..]] [[b:amount]]\nnext: diff [[b-a]]"
   text = "1.5 2 4.25\ndiff 2.25"
-  expect outcome(script, text) == "ok" and captures(script, text) == "a=2 b=4.25"
+  expect outcome(script, text) == "ok"
+  expect top_verdict(script, text).captures
+    == [Capture { name: "a", value: "2", line: 1 }, Capture { name: "b", value: "4.25", line: 1 }]
   expect outcome(script, "1.5 2 4.25\ndiff 2.26") == "2 not_on_next_line"
 }
 
@@ -127,9 +132,4 @@ test "any other formula is refused" {
   expect Script.parse(
     "check: [[w:word]] [[n:int]] [[a:amount]]\ncheck: {pattern}"
   ) fails ScriptError { line: 2, .. }
-}
-
-test "an int still ends at a comma" {
-  script = "check: subtotal [[n:int]]\ncheck: total [[n]]"
-  expect outcome(script, "subtotal 1,200\ntotal 1,999") == "ok"
 }
