@@ -92,6 +92,33 @@ test "a wrong total is shown what it should have been" {
     """)
 }
 
+test "the first example in README.md passes, and is reported as it shows" {
+  script = `
+    check: load [[r:word]], [sp+[[at:int]]]
+    not: call
+    check: store [[r]], [sp+[[at+8]]]
+    next: ret
+    `
+  text = "load r1, [sp+16]\nnop\nstore r1, [sp+24]\nret\n"
+  textcheck.assert(script, text)
+  expect shown(script, text.replace("24", "20")) == `
+    script line 3: this wasn't found
+           3 | check: store [[r]], [sp+[[at+8]]]
+    searched from 1:17 to 5:1:
+           1 | load r1, [sp+16]
+           2 | nop
+           3 | store r1, [sp+20]
+           4 | ret
+    captures:
+      r = r1 (script line 1)
+      at = 16 (script line 1)
+    formulas:
+      at+8 = 24
+    closest line:
+           3 | store r1, [sp+20]
+    `
+}
+
 test "the invoice in README.md passes, and is reported as it shows" {
   invoice = `
     check: [[qty:int]] x [[price:amount]] = [[qty*price]]
